@@ -1,0 +1,184 @@
+// Steps through one word of a shell line, following its quotes. Nothing is expanded. This is here
+// because shlex gives only a word's text, and a rewrite needs to know how the word was typed.
+import ./report { Refusal }
+
+pub const blanks = ascii_set(" \t")
+pub const line_continuation = "\\\n"
+
+const word_endings = ascii_set(" \t\n|&;()<>")
+const name_characters = ascii_set_where(c => c.is_letter() or c.is_digit() or c == '_')
+const placeholder_characters = ascii_set_where(c => c.is_letter() or c.is_digit() or "_-.".has(c))
+
+pub table Quote | mark: Str {
+  unquoted      | ""
+  single        | "'"
+  double        | "\""
+}
+
+pub type Piece =
+  | bare(Char)
+  | quoted(Char)
+  | placeholder(Text)  // Documentation's <file>.
+  | expansion(may_split: Bool)
+  | punctuation  // A quote mark or a line continuation, which the shell removes.
+
+pub type Scanner { pub readonly rest: Str, pub readonly quote: Quote, is_at_start: Bool }
+
+pub fn Scanner.new(text: Str) -> Scanner {
+  Scanner { rest: text, quote: :unquoted, is_at_start: true }
+}
+
+// Returns none at the end of the word.
+pub fn Scanner.next_piece(edit self) -> Piece? {
+  piece = match @quote {
+    :unquoted => try @unquoted_piece()
+    :single => @single_quoted_piece()
+    :double => @double_quoted_piece()
+  }
+
+  @is_at_start = false
+  piece
+}
+
+fn Scanner.unquoted_piece(edit self) -> Piece? {
+  if @skip(line_continuation) { return :punctuation }
+  if @skip("\\") { return :quoted(@take_char("an escape")) }
+  if @skip("'") { return @switch_to(:single) }
+  if @skip("\"") { return @switch_to(:double) }
+  if @expansion() is some(piece) { return piece }
+
+  // These are process substitutions, arrays and extended patterns.
+  if @skip("<(") or @skip(">(") or (not @is_at_start and @skip("(")) {
+    @skip_through(')')
+    return :expansion(may_split: true)
+  }
+
+  if placeholder_at_start(@rest) is some(placeholder) {
+    @rest = @rest[placeholder.size..]
+    return :placeholder(placeholder)
+  }
+
+  if word_endings.has(try @rest.get(0)) { return none }
+  :bare(try @rest.next_char())
+}
+
+fn Scanner.single_quoted_piece(edit self) -> Piece {
+  if @skip("'") { @switch_to(:unquoted) } else { :quoted(@take_char("a quote")) }
+}
+
+fn Scanner.double_quoted_piece(edit self) -> Piece {
+  if @skip(line_continuation) { return :punctuation }
+  if @skip("\"") { return @switch_to(:unquoted) }
+  if @expansion() is some(piece) { return piece }
+  if @rest.starts_with("\\") and @rest.get(1) is some('$' | '`' | '"' | '\\') { _ = @skip("\\") }
+  :quoted(@take_char("a quote"))
+}
+
+fn Scanner.expansion(edit self) -> Piece? {
+  start = @rest
+  if @skip("`") {
+    @skip_through('`')
+  } else if @skip("$(") {
+    @skip_through(')')
+  } else if @skip("$\{") {
+    @skip_through('}')
+  } else if @skip("$[") {
+    @skip_through(']')
+  } else if @quote == :unquoted and @skip("$'") {
+    @skip_through('\'')
+    return :expansion(may_split: false)
+  } else {
+    @rest = @rest[try parameter_size(@rest, @quote)..]
+  }
+
+  // "$@" and "${files[@]}" give several arguments, even in quotes.
+  source = start[..start.size - @rest.size]
+  is_list = source == "$@" or (source.starts_with("$\{") and source.has('@'))
+  :expansion(may_split: @quote == :unquoted or is_list)
+}
+
+// The size of the $NAME, $1 or $? that the text begins with.
+fn parameter_size(text: Str, quote: Quote) -> Int? {
+  if not text.starts_with("$") { return none }
+  next = try text.get(1)
+  if next.is_digit() or "@*#?-$!".has(next) { return 2 }
+  if name_characters.has(next) { return text.bytes.skip(1, name_characters) }
+
+  // Bash translates $"…", and a name may follow a line continuation.
+  if (next == '"' and quote == :unquoted) or text[1..].starts_with(line_continuation) { return 1 }
+  none
+}
+
+// Moves past `closing`, over whatever is nested before it. A ' here closes a $'…'.
+fn Scanner.skip_through(edit self, closing: Char) {
+  var awaited: List<Char> = [closing]
+  var is_at_word_start = true
+  is_arithmetic = closing == ')' and @rest.starts_with("(")
+  while awaited.last() is some(innermost) {
+    if innermost == ')' and not is_arithmetic and not @skip("<<<") {
+      refuse_unbalanced_syntax(@rest, is_at_word_start)
+    }
+
+    c = @take_char("an expansion")
+    is_at_word_start = c is ' ' | '\t' | '\n' | ';' | '&' | '|' | '('
+
+    if c == '\\' {
+      _ = @take_char("an expansion")
+    } else if c == innermost {
+      _ = awaited.pop()
+    } else if innermost is '`' | '\'' {
+      continue
+    } else if c == '`' or c == '"' {
+      awaited.push(c)
+    } else if c == '$' and @skip("(") {
+      awaited.push(')')
+    } else if c == '$' and @skip("\{") {
+      awaited.push('}')
+    } else if innermost == '"' {
+      continue
+    } else if c == '$' and @skip("'") {
+      awaited.push('\'')
+    } else if c == '\'' {
+      @rest = @rest.cut('\'').1 else fail Refusal.unclosed("a quote")
+    } else if c == '(' and innermost == ')' {
+      awaited.push(')')
+    } else if c == '[' and innermost == ']' {
+      awaited.push(']')
+    }
+  }
+}
+
+// Each of these may hold a lone bracket or quote, so a substitution's end would be misplaced, and
+// its words taken for the outer command's options.
+fn refuse_unbalanced_syntax(text: Str, is_at_word_start: Bool) {
+  if text.starts_with("<<") { fail Refusal.unsupported_shell("a here-document") }
+  if not is_at_word_start { return }
+  if text.starts_with("#") {
+    fail Refusal.unsupported_shell("a comment in a substitution")
+  }
+
+  if text.starts_with("case ") { fail Refusal.unsupported_shell("a case in a substitution") }
+}
+
+// A shell would read <file> as two redirections, but nobody who writes it means that.
+fn placeholder_at_start(text: Str) -> Str? {
+  if not text.starts_with("<") or not (try text.get(1)).is_letter() { return none }
+  end = text.bytes.skip(1, placeholder_characters)
+  if text.get(end) != '>' { return none }
+  if text.get(end + 1) is some(next) and name_characters.has(next) { return none }
+  text[..end + 1]
+}
+
+fn Scanner.switch_to(edit self, quote: Quote) -> Piece {
+  @quote = quote
+  :punctuation
+}
+
+fn Scanner.skip(edit self, prefix: Str) -> Bool {
+  @rest = @rest.strip_prefix(prefix) else return false
+  true
+}
+
+fn Scanner.take_char(edit self, inside: Str) -> Char {
+  @rest.next_char() else fail Refusal.unclosed(inside)
+}

@@ -1,0 +1,39 @@
+// Returns the first word of the text, as it was typed.
+fn first_word(text: Str) -> Text {
+  var scanner = Scanner(text)
+  while scanner.next_piece() is not none {}
+  text[..text.size - scanner.rest.size]
+}
+
+test "a word runs through its quotes and expansions" {
+  word = each(
+    `a'b c'"d e"\ f`,
+    `"a\"b c"`,
+    `$(ls -l "a) b" ')' $(pwd))`,
+    `"$(echo "a b")"`,
+    `${name:-a b}`,
+    `$'a\' b'`,
+    `$((1 << (2 + 3)))`,
+    `<(sort -u a)`,
+    `files=(a b)`,
+    `$(wc <<< "a b")`,
+    `<file>`,
+    "`date -u`",
+    "a\\\nb",
+  )
+
+  expect first_word("{word}{each("", " x", "|x", ";x", ">x", "\nx", ")")}") == word
+}
+
+test "two redirections aren't taken for a placeholder" {
+  expect first_word("sort<in>out") == "sort"
+}
+
+test "a word that never ends is refused" {
+  expect first_word(each(`'a`, `"a`, `a\`, `$(a`, `${a`, "`a", `$(a ')`)) fails :unclosed(_)
+}
+
+test "a substitution whose end can't be found by its brackets is refused" {
+  word = each("$(case x in a) ls -l;; esac)", "$(ls # )\n)", "$(cat <<E\n)\nE\n)")
+  expect first_word(word) fails :unsupported_shell(_)
+}
