@@ -1,0 +1,104 @@
+// A shell word: how it was typed, and what can be known of the argument that it stands for.
+import shlex
+
+import ./scanner { Scanner }
+
+pub data Word {
+  source: Text,
+  // The word without its quotes, up to its first expansion.
+  text: Text = "",
+  // Whether there's a variable, a substitution or a {a,b}, so that `text` is only the beginning.
+  has_expansion: Bool = false,
+  // Whether an expansion may give any number of arguments.
+  may_split: Bool = false,
+  may_be_empty: Bool = true,
+  has_wildcard: Bool = false,
+  has_placeholder: Bool = false,
+  has_tilde: Bool = false,
+  // Whether it begins with a #, which would start a comment after a space.
+  has_leading_hash: Bool = false,
+}
+
+// Reads the word that the text begins with, which is empty at a blank or an operator.
+pub fn Word.at_start(text: Str) -> Word {
+  var scanner = Scanner(text), word = Word { source: "" }
+  var text_before_brace: Int? = none, has_alternatives = false
+  while scanner.next_piece() is some(piece) {
+    match piece {
+      :bare(c) => {
+        match c {
+          '*' | '?' | '[' => word.has_wildcard = true
+          '~' => word.has_tilde = true
+          '#' if word.text.is_empty() => word.has_leading_hash = true
+          '{' if text_before_brace is none => text_before_brace = word.text.size
+          ',' if text_before_brace is not none => has_alternatives = true
+          '.' if text_before_brace is not none and scanner.rest.starts_with(".") => {
+            has_alternatives = true
+          }
+          else => {}
+        }
+
+        word.add_text("{c}")
+      }
+      :quoted(c) => word.add_text("{c}")
+      :placeholder(name) => {
+        word.has_placeholder = true
+        word.add_text(name)
+      }
+      :expansion(may_split) => {
+        word.has_expansion = true
+        word.may_split = word.may_split or may_split
+      }
+      :punctuation => {}
+    }
+  }
+
+  if has_alternatives and text_before_brace is some(size) {
+    word.text.truncate(size)
+    word.has_expansion = true
+    word.may_split = true
+  }
+
+  if word.may_split { word.may_be_empty = word.text.is_empty() }
+  word.source = text[..text.size - scanner.rest.size]
+  word
+}
+
+fn Word.add_text(edit self, text: Str) {
+  @may_be_empty = false
+  if not @has_expansion { @text.add(text) }
+}
+
+// A word that stands for exactly this text.
+pub fn Word.quoting(text: Str) -> Word {
+  Word { source: shlex.quote(text), text, may_be_empty: text.is_empty() }
+}
+
+// Whether the program gets exactly `text`.
+pub fn Word.is_literal(self) -> Bool {
+  not (@has_expansion or @has_wildcard or @has_placeholder or @has_tilde)
+}
+
+// What's left after the first `size` bytes of its text, quoted as it was.
+pub fn Word.after(self, size: Int) -> Word {
+  require 0 <= size <= @text.size
+
+  var scanner = Scanner(@source), passed = 0
+  while passed < size {
+    match scanner.next_piece() else panic("a word's source is shorter than its text") {
+      :bare(c) | :quoted(c) => passed += c.utf8_size()
+      :placeholder(name) => passed += name.size
+      :expansion(_) | :punctuation => {}
+    }
+  }
+
+  // A quote that's open at the cut is opened again, unless it's about to close.
+  mark = scanner.quote.mark
+  source = if scanner.rest.strip_prefix(mark) is some(rest) {
+    copy rest
+  } else {
+    mark + scanner.rest
+  }
+
+  Word.at_start(source)
+}

@@ -1,0 +1,38 @@
+test "a word's text has no quotes" {
+  expect Word.at_start(`a'b c'"d\"\e"\ f g`).text == `ab cd"\e f`
+  expect Word.at_start("--ver\\\nbose").text == "--verbose"
+}
+
+test "what only looks special is literal" {
+  expect Word.at_start(each(`'$HOME *'`, `\~`, `"~"`, `a$`, `"a$"`, `{}`, `{{name}}`, `a,b`))
+    .is_literal()
+}
+
+test "the text stops at an expansion" {
+  word = Word.at_start(each(`-o$X.tar`, `-o"$X".tar`, `-o{a,b}.tar`, `-o{1..3}`, `-o$'\t'`))
+  expect word.text == "-o" and word.has_expansion
+}
+
+test "an expansion may split unless it's in quotes" {
+  expect Word.at_start(each(`$X`, `$(ls)`, `"$@"`, `"${files[@]}"`, `{a,b}`)).may_split
+  expect not Word.at_start(each(`"$X"`, `"$(ls)"`, `"$*"`, `$'\t'`)).may_split
+}
+
+test "a word may be empty unless it's sure to begin with or hold some text" {
+  expect Word.at_start(each(`''`, `"$X"`, `$X.tar`, `{a,}`)).may_be_empty
+  expect not Word.at_start(each(`a`, `"$X".tar`, `a$X`, `*`)).may_be_empty
+}
+
+test "the end of a word keeps its quotes" {
+  expect Word.at_start(`-o'a b'`).after(2).source == `'a b'`
+  expect Word.at_start(`"-oa $X"`).after(2).source == `"a $X"`
+  expect Word.at_start(`'-o'a\ b`).after(2).source == `a\ b`
+  expect Word.at_start(`\-\oé`).after(2).source == `é`
+  expect Word.at_start(`"-o"`).after(2).source == ""
+}
+
+test "any text reads back from its quoted form, wherever that's cut" (start: Text, end: Text) {
+  quoted = Word.quoting(start + end)
+  expect Word.at_start(quoted.source) == quoted
+  expect quoted.after(start.size).text == end
+}
