@@ -2,10 +2,9 @@
 // because shlex gives only a word's text, and a rewrite needs to know how the word was typed.
 import ./report { Refusal }
 
-pub const blanks = ascii_set(" \t")
 pub const line_continuation = "\\\n"
 
-const word_endings = ascii_set(" \t\n|&;()<>")
+const word_endings = ascii_set(" \t\n|&;)<>")
 const name_characters = ascii_set_where(c => c.is_letter() or c.is_digit() or c == '_')
 const placeholder_characters = ascii_set_where(c => c.is_letter() or c.is_digit() or "_-.".has(c))
 
@@ -22,22 +21,17 @@ pub type Piece =
   | expansion(may_split: Bool)
   | punctuation  // A quote mark or a line continuation, which the shell removes.
 
-pub type Scanner { pub readonly rest: Str, pub readonly quote: Quote, is_at_start: Bool }
+pub type Scanner { pub readonly rest: Str, pub readonly quote: Quote }
 
-pub fn Scanner.new(text: Str) -> Scanner {
-  Scanner { rest: text, quote: :unquoted, is_at_start: true }
-}
+pub fn Scanner.new(text: Str) -> Scanner { Scanner { rest: text, quote: :unquoted } }
 
 // Returns none at the end of the word.
 pub fn Scanner.next_piece(edit self) -> Piece? {
-  piece = match @quote {
+  match @quote {
     :unquoted => try @unquoted_piece()
     :single => @single_quoted_piece()
     :double => @double_quoted_piece()
   }
-
-  @is_at_start = false
-  piece
 }
 
 fn Scanner.unquoted_piece(edit self) -> Piece? {
@@ -48,7 +42,7 @@ fn Scanner.unquoted_piece(edit self) -> Piece? {
   if @expansion() is some(piece) { return piece }
 
   // These are process substitutions, arrays and extended patterns.
-  if @skip("<(") or @skip(">(") or (not @is_at_start and @skip("(")) {
+  if @skip("<(") or @skip(">(") or @skip("(") {
     @skip_through(')')
     return :expansion(may_split: true)
   }

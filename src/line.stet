@@ -1,0 +1,108 @@
+// Splits a shell line into its simple commands, keeping every byte so that it can be put back.
+import ./report { Refusal }
+import ./scanner { line_continuation }
+import ./word { Word }
+
+// A redirection is kept as it was typed, with its target.
+pub type Content = word(Word) | redirection(Text)
+
+// `gap` is the blank space before it.
+pub data Token { gap: Text, content: Content }
+
+// `ending` has the last blank space, and the comment or operator that follows it.
+pub data SimpleCommand { tokens: List<Token>, ending: Text }
+
+const command_separators = ascii_set("\n|&;()")
+
+// Longer ones come first, since the first that matches is taken.
+const redirection_operators: List<Text> = [
+  "<<<", "&>>", "&>", ">>", ">&", "<&", ">|", "<>", ">", "<",
+]
+
+pub fn split_commands(line: Str) -> List<SimpleCommand> {
+  var commands = List<SimpleCommand>(), tokens = List<Token>(), rest = line
+  loop {
+    decreases rest.size
+
+    gap = gap_at_start(rest)
+    rest = rest[gap.size..]
+    if ending_at_start(rest) is some(ending) {
+      commands.push(SimpleCommand { tokens: replace(edit tokens, []), ending: gap + ending })
+      rest = rest[ending.size..]
+      if rest.is_empty() { return commands }
+    } else {
+      content = content_at_start(rest)
+      size = content.source().size
+      if size == 0 { panic("a token has no text") }
+      rest = rest[size..]
+      tokens.push(Token { gap, content })
+    }
+  }
+}
+
+pub fn Content.source(self) -> Str {
+  match self {
+    :word(word) => word.source
+    :redirection(source) => source
+  }
+}
+
+// The tokens as they were typed.
+pub fn source_of(tokens: [Token]) -> Text {
+  var source = ""
+  for token in tokens {
+    source.add(token.gap)
+    source.add(token.content.source())
+  }
+
+  source
+}
+
+fn gap_at_start(text: Str) -> Str {
+  var rest = text
+  loop {
+    decreases rest.size
+
+    rest = rest.strip_prefix(" ")
+      else rest.strip_prefix("\t")
+      else rest.strip_prefix(line_continuation)
+      else return text[..text.size - rest.size]
+  }
+}
+
+fn ending_at_start(text: Str) -> Str? {
+  first = text.get(0) else return text
+  if first == '#' { return text.cut('\n').0 }
+  if command_separators.has(first) and not text.starts_with("&>") { text[..1] } else { none }
+}
+
+fn content_at_start(text: Str) -> Content {
+  word = Word.at_start(text)
+  rest = text[word.source.size..]
+  if not word.source.is_empty() and (not names_descriptor(word) or rest.starts_with("&")) {
+    return :word(word)
+  }
+
+  operator =
+    redirection_operators.first_where(each => rest.starts_with(each)) else return :word(word)
+
+  // A here-document's lines are data, which would be mistaken for commands.
+  if operator == "<" and rest.starts_with("<<") {
+    fail Refusal.unsupported_shell("a here-document")
+  }
+
+  gap = gap_at_start(rest[operator.size..])
+  target_start = rest[operator.size + gap.size..]
+  target = Word.at_start(target_start)
+  if target.source.is_empty() or ending_at_start(target_start) is not none {
+    fail Refusal.unsupported_shell("a redirection with no target")
+  }
+
+  :redirection("{word.source}{operator}{gap}{target.source}")
+}
+
+// Whether it could be the 2 of 2>log, or the {log} of {log}>file.
+fn names_descriptor(word: Word) -> Bool {
+  source = word.source.replace(line_continuation, "")
+  source.bytes.all(c => c.is_digit()) or (source.starts_with("\{") and source.ends_with("}"))
+}
