@@ -1,0 +1,94 @@
+// The checked options of one version of a program.
+import ./definition { Option, TableError, Takes }
+import ./report { Refusal }
+
+// An option's position in the table.
+pub type OptionId = Size
+
+// A setting is known by the first option that sets it.
+pub type Setting = OptionId
+
+// What may be done with an argument, as far as its meaning goes.
+pub type Role = overrides(Setting) | adds_to(Setting) | in_order | barrier
+
+pub data Entry { names: List<Text>, takes: Takes, role: Role }
+
+pub type Catalog { entries: List<Entry>, ids: Map<Text, OptionId> }
+
+pub fn Catalog.new(options: [Option]) -> Catalog fails TableError {
+  var catalog = Catalog { entries: [], ids: Map() }
+  for option in options { catalog.add(option) }
+  catalog
+}
+
+pub fn Catalog.entry(self, id: OptionId) -> read Entry { @entries[id] }
+
+// Finds the option that a command means by a name, which may be an abbreviation if it's long.
+pub fn Catalog.resolve(self, typed: Str) -> OptionId fails Refusal {
+  if @ids.get(typed) is some(id) { return id }
+
+  var found: OptionId? = none
+  for name, id in @ids {
+    if not abbreviates(typed, name) { continue }
+    if found is some(other) and other != id {
+      fail :ambiguous(typed, @ids.keys().filter(each => abbreviates(typed, each)))
+    }
+
+    found = id
+  }
+
+  found else fail :unknown_option(typed)
+}
+
+fn abbreviates(typed: Str, name: Str) -> Bool {
+  typed.size > 2 and is_long(name) and name.starts_with(typed)
+}
+
+pub fn is_long(name: Str) -> Bool { name.starts_with("--") }
+
+fn Catalog.add(edit self, option: Option) fails TableError {
+  id = @entries.size
+  shared = if option.same_setting_as is some(name) { some(@setting_of(name)) } else { none }
+  @register(option.names, id)
+
+  role: Role = match option.repeat {
+    :last_wins => :overrides(shared else id)
+    :accumulates => :adds_to(shared else id)
+    :ordered => :in_order
+    :barrier => :barrier
+  }
+
+  if shared is not none and role.setting() is none { fail :has_no_setting(option.names[0]) }
+  @entries.push(Entry { names: option.names, takes: option.takes, role })
+}
+
+fn Catalog.register(edit self, names: [Text], id: OptionId) fails TableError {
+  if names.is_empty() { fail :unnamed_option }
+  for name in names {
+    if not is_option_name(name) { fail :bad_name(name) }
+    if @ids.has(name) { fail :duplicate_name(name) }
+    @ids[name] = id
+  }
+}
+
+// A table has to give names in full.
+fn Catalog.id_of(self, name: Str) -> OptionId fails TableError {
+  @ids.get(name) else fail :no_such_option(name)
+}
+
+fn Catalog.setting_of(self, name: Str) -> Setting fails TableError {
+  @entry(@id_of(name)).role.setting() else fail :has_no_setting(name)
+}
+
+pub fn Role.setting(self) -> Setting? {
+  match self {
+    :overrides(setting) | :adds_to(setting) => setting
+    :in_order | :barrier => none
+  }
+}
+
+// An = would begin the value, and a < might begin a placeholder.
+fn is_option_name(name: Str) -> Bool {
+  if name.has_controls() or name.has(' ') or name.has('=') or name.has('<') { return false }
+  if is_long(name) { name.size > 2 } else { name.starts_with("-") and name.char_count() == 2 }
+}

@@ -1,0 +1,40 @@
+// The table of options as its user writes it, before it's checked.
+
+pub data Option {
+  // Such as ["-o", "--output"]. A rewrite uses the first short name or the first long one.
+  names: List<Text>,
+  // This has no default, since a wrong guess would silently drop or move an argument.
+  repeat: Repeat,
+  takes: Takes = :no_value,
+  // An earlier option that sets the same thing, as --color is for --no-color.
+  same_setting_as: Text? = none,
+}
+
+// An optional value has to be attached, as in --color=always or -calways.
+pub type Takes = no_value | value | optional_value
+
+pub type Repeat =
+  | last_wins  // It overrides every earlier use of its setting.
+  | accumulates  // Each use counts, as in -v -v.
+  | ordered  // Its place among positional arguments and other ordered options matters.
+  | barrier  // Its place among all options matters, so nothing is moved or overridden across it.
+
+// A mistake in a table.
+pub type TableError =
+  | unnamed_option
+  | bad_name(name: Text)
+  | duplicate_name(name: Text)
+  | no_such_option(name: Text)
+  | has_no_setting(name: Text)
+
+pub TableError is Shown {
+  fn text(self) -> Text {
+    match self {
+      :unnamed_option => "an option has no names"
+      :bad_name(name) => "\"{name}\" isn't a name like -o or --output"
+      :duplicate_name(name) => "{name} is declared twice"
+      :no_such_option(name) => "{name} is used where the table has no such option"
+      :has_no_setting(name) => "{name} is ordered or a barrier, so it can't share a setting"
+    }
+  }
+}
