@@ -4,6 +4,9 @@
 pub type Refusal =
   | unknown_option(name: Text)
   | ambiguous(abbreviation: Text, candidates: List<Text>)
+  | missing_value(name: Text)
+  | unexpected_value(name: Text)
+  | hidden_option(argument: Text)
   | unclosed(opening: Text)
   | unsupported_shell(syntax: Text)
 
@@ -12,6 +15,9 @@ pub Refusal is Shown {
     match self {
       :unknown_option(name) => "unknown option {name}"
       :ambiguous(abbreviation, candidates) => "{abbreviation} could be {candidates.join(" or ")}"
+      :missing_value(name) => "{name} needs a value"
+      :unexpected_value(name) => "{name} doesn't take a value"
+      :hidden_option(argument) => "which options are given depends on how {argument} expands"
       :unclosed(opening) => "the line ends in the middle of {opening}"
       :unsupported_shell(syntax) => "can't safely read {syntax}"
     }

@@ -1,0 +1,51 @@
+// One of a command's arguments, with what it means and how it was typed.
+import ./catalog { Entry, OptionId, Role }
+import ./word { Word }
+
+// `gap` is the blank space before it.
+pub data Item { gap: Text, role: Role, kind: Kind }
+
+// Positional arguments and redirections are verbatim.
+pub type Kind = option(Use) | verbatim(Text)
+
+// One use of an option.
+pub data Use {
+  id: OptionId,
+  // As it was typed, so it may be an abbreviation.
+  name: Text,
+  value: Value?,
+  // The name and the value as they were typed, unless they were part of a bundle.
+  source: Text?,
+}
+
+pub data Value { word: Word, joint: Joint }
+
+// How a value follows its option's name: as in -o x, --output=x or -ox.
+pub table Joint | mark: Str {
+  separate      | " "
+  equals        | "="
+  glued         | ""
+}
+
+pub fn Item.of_option(gap: Str, take use: Use, entry: Entry) -> Item {
+  role: Role = if use.may_spill(entry) { :barrier } else { entry.role }
+  Item { gap, role, kind: :option(use) }
+}
+
+// Whether the shell may turn the value into several arguments, or into none, so that the option
+// takes the next argument instead.
+pub fn Use.may_spill(self, entry: Entry) -> Bool {
+  value = @value else return false
+  value.word.may_split or match value.joint {
+    :separate => value.word.has_wildcard
+    :equals => false
+    :glued => value.word.may_be_empty and entry.takes == :value
+  }
+}
+
+// How a note or a refusal refers to it.
+pub fn Use.description(self) -> Text {
+  if @source is some(source) { return source }
+  value = @value else return @name
+  "{@name}{value.joint.mark}{value.word.source}"
+}
