@@ -49,3 +49,15 @@ pub fn Use.description(self) -> Text {
   value = @value else return @name
   "{@name}{value.joint.mark}{value.word.source}"
 }
+
+// Whether the program would get the same value if it followed its name by this joint.
+pub fn Value.can_follow(self, joint: Joint) -> Bool {
+  if joint == @joint { return true }
+
+  // -o"" is -o with no value, which --output="" isn't.
+  if @word.may_be_empty and (joint == :glued or @joint == :glued) { return false }
+  if joint != :separate and @joint != :separate { return true }
+
+  // The shell treats ~/a, *.txt, #1 and $X differently when they're words by themselves.
+  not (@word.has_tilde or @word.has_wildcard or @word.has_leading_hash or @word.may_split)
+}

@@ -7,6 +7,7 @@ pub type Refusal =
   | missing_value(name: Text)
   | unexpected_value(name: Text)
   | hidden_option(argument: Text)
+  | cannot_write(argument: Text, name: Text)
   | unclosed(opening: Text)
   | unsupported_shell(syntax: Text)
 
@@ -18,6 +19,8 @@ pub Refusal is Shown {
       :missing_value(name) => "{name} needs a value"
       :unexpected_value(name) => "{name} doesn't take a value"
       :hidden_option(argument) => "which options are given depends on how {argument} expands"
+      :cannot_write(argument, name) =>
+        "{name} can't be given the value of {argument} as it's quoted"
       :unclosed(opening) => "the line ends in the middle of {opening}"
       :unsupported_shell(syntax) => "can't safely read {syntax}"
     }

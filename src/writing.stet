@@ -1,0 +1,54 @@
+// Writes a command's arguments in a form, changing as little of their text as it can.
+import shlex
+
+import ./catalog { Catalog, Entry, is_long }
+import ./item { Item, Joint, Use }
+import ./report { Refusal }
+import ./scanner { line_continuation }
+
+pub type Form = long | short
+
+data Spelling { name: Text, joint: Joint }
+
+pub fn write_items(items: [Item], catalog: Catalog, form: Form) -> Text {
+  var text = ""
+  for item in items {
+    // Only a redirection can have no gap. Without one, --level=2>log would become -l 2>log.
+    text.add(if item.gap.is_empty() { " " } else { item.gap })
+    match item.kind {
+      :option(use) => text.add(write_option(use, catalog.entry(use.id), form))
+      :verbatim(source) => text.add(source)
+    }
+  }
+
+  text
+}
+
+fn write_option(use: Use, entry: Entry, form: Form) -> Text {
+  spelling = spellings(entry, form)
+      .first_where(each => use.value is not some(value) or value.can_follow(each.joint))
+    else fail Refusal.cannot_write(use.description(), entry.names[0])
+  if use.source is some(source) and use.name == spelling.name { return source }
+
+  name = shlex.quote(spelling.name)
+  value = use.value else return name
+  is_blank = value.word.source.replace(line_continuation, "").is_empty()
+  source = if is_blank and spelling.joint == :separate { "''" } else { value.word.source }
+  "{name}{spelling.joint.mark}{source}"
+}
+
+// The ways to write an option, best first.
+fn spellings(entry: Entry, form: Form) -> List<Spelling> {
+  var long = List<Spelling>(), short = List<Spelling>()
+  if entry.names.first_where(name => is_long(name)) is some(name) {
+    long.push(Spelling { name, joint: :equals })
+    if entry.takes == :value { long.push(Spelling { name, joint: :separate }) }
+  }
+
+  if entry.names.first_where(name => not is_long(name)) is some(name) {
+    if entry.takes == :value { short.push(Spelling { name, joint: :separate }) }
+    short.push(Spelling { name, joint: :glued })
+  }
+
+  if form == :short { short + long } else { long + short }
+}
