@@ -1,5 +1,13 @@
 // The table of options as its user writes it, before it's checked.
 
+pub data Definition {
+  // The words that a command begins with, such as "backup" or "git commit".
+  program: Text,
+  options: List<Option>,
+  // Whether the first positional argument ends the options, as it does for env and xargs.
+  stops_at_positional: Bool = false,
+}
+
 pub data Option {
   // Such as ["-o", "--output"]. A rewrite uses the first short name or the first long one.
   names: List<Text>,
@@ -21,6 +29,7 @@ pub type Repeat =
 
 // A mistake in a table.
 pub type TableError =
+  | unnamed_program
   | unnamed_option
   | bad_name(name: Text)
   | duplicate_name(name: Text)
@@ -30,6 +39,7 @@ pub type TableError =
 pub TableError is Shown {
   fn text(self) -> Text {
     match self {
+      :unnamed_program => "the program has no name"
       :unnamed_option => "an option has no names"
       :bad_name(name) => "\"{name}\" isn't a name like -o or --output"
       :duplicate_name(name) => "{name} is declared twice"

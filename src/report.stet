@@ -1,5 +1,22 @@
 // What a rewrite tells its caller.
 
+pub type Outcome =
+  | ready(line: Text)
+  | needs_review(line: Text, notes: List<Note>)
+  | unchanged(line: Text, reason: Refusal)
+
+// Something about a rewritten line that a person should look at.
+pub type Note = may_hide_arguments(argument: Text) | not_rewritten(command: Text)
+
+pub Note is Shown {
+  fn text(self) -> Text {
+    match self {
+      :may_hide_arguments(argument) => "check that {argument} doesn't expand to options or to --"
+      :not_rewritten(command) => "this may run the program too, but wasn't rewritten: {command}"
+    }
+  }
+}
+
 // Why a line was left as it was.
 pub type Refusal =
   | unknown_option(name: Text)
@@ -8,6 +25,7 @@ pub type Refusal =
   | unexpected_value(name: Text)
   | hidden_option(argument: Text)
   | cannot_write(argument: Text, name: Text)
+  | program_not_found(program: Text)
   | unclosed(opening: Text)
   | unsupported_shell(syntax: Text)
 
@@ -21,6 +39,7 @@ pub Refusal is Shown {
       :hidden_option(argument) => "which options are given depends on how {argument} expands"
       :cannot_write(argument, name) =>
         "{name} can't be given the value of {argument} as it's quoted"
+      :program_not_found(program) => "no command begins with {program}"
       :unclosed(opening) => "the line ends in the middle of {opening}"
       :unsupported_shell(syntax) => "can't safely read {syntax}"
     }

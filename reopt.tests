@@ -1,0 +1,66 @@
+import ./src/samples { backup_options }
+
+fn table_for(name: Str) -> Table {
+  Table(Definition { program: name, options: backup_options() })
+}
+
+fn long(text: Str) -> Outcome { table_for("backup").rewrite(text, :long) }
+
+test "a command is rewritten up to its end-of-options marker" {
+  expect long("backup -vo out a --  -v --bogus")
+    == :ready("backup --verbose --output=out a --  -v --bogus")
+}
+
+test "a table can say that the first positional argument ends the options" {
+  options =
+    Table(Definition { program: "run", options: backup_options(), stops_at_positional: true })
+  expect options.rewrite("run -v ls -vl", :long) == :ready("run --verbose ls -vl")
+}
+
+test "the rest of the line is left alone" {
+  expect long("cd /srv/backup && TZ=UTC backup -v 2>&1 -t a | gzip -v >log # -v\n")
+    == :ready("cd /srv/backup && TZ=UTC backup --verbose 2>&1 --tag=a | gzip -v >log # -v\n")
+}
+
+test "every command that runs the program is rewritten" {
+  expect long("if backup -v -- -v; then (backup -q); fi")
+    == :ready("if backup --verbose -- -v; then (backup --quiet); fi")
+}
+
+test "the program may be quoted or in a folder" {
+  name = each("'backup'", "./backup", "~/bin/backup", `"$HOME/my tools/backup"`)
+  expect long("{name} -v") == :ready("{name} --verbose")
+}
+
+test "a table can be for a subcommand" {
+  options = table_for("vault backup")
+  expect options.rewrite("vault backup -v; vault list -v", :long)
+    == :ready("vault backup --verbose; vault list -v")
+}
+
+test "a line that doesn't run the program is unchanged" {
+  text = each("", "# backup -v", "rm backup -v", "my-backup -v", "backup$N -v", "A=/bin/backup")
+  expect long(text) == :unchanged(text, :program_not_found("backup"))
+}
+
+test "one bad option leaves the whole line unchanged" {
+  text = "backup -vz; backup -q --ver"
+  expect long(text) == :unchanged(text, :ambiguous("--ver", ["--verbose", "--verify"]))
+  expect long("backup -v -k") == :unchanged("backup -v -k", :unknown_option("-k"))
+}
+
+test "an expansion that may hold options needs review" {
+  expect long("backup -v $FLAGS -o $OUT")
+    == :needs_review("backup --verbose $FLAGS --output $OUT", [
+      :may_hide_arguments("$FLAGS"),
+      :may_hide_arguments("-o $OUT"),
+    ])
+}
+
+test "so does a command that may run the program some other way" {
+  other = each("sudo backup -q", "sh -c 'backup -q'", "A=$(backup -q)")
+  expect long("backup -v; {other}")
+    == :needs_review("backup --verbose; {other}", [:not_rewritten(other)])
+}
+
+test "a table has to name its program" { expect table_for(" ") fails :unnamed_program }

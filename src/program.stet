@@ -1,0 +1,61 @@
+// Tells the commands that run the table's program from the others on a line.
+import ./definition { TableError }
+import ./line { Token, source_of }
+
+// `name` is the first word, and `subcommand` is any others.
+pub type Program { pub readonly title: Text, name: Text, subcommand: List<Text> }
+
+pub fn Program.new(title: Str) -> Program fails TableError {
+  words: List<Text> = title.words().map(word => copy word)
+  name = words.first() else fail :unnamed_program
+  Program { title, name, subcommand: words[1..] }
+}
+
+// Returns the position of the first argument, or none if the command runs something else.
+pub fn Program.arguments_start(self, tokens: [Token]) -> Int? {
+  at = try tokens.find_where(token => not is_prefix(token))
+  :word(first) = tokens[at].content else return none
+  is_named = not first.has_expansion and first.text == @name
+  is_in_folder = first.source.trim_end_chars(quote_marks).ends_with("/{@name}")
+  if not is_named and not is_in_folder { return none }
+
+  for offset, expected in @subcommand {
+    :word(word) = (try tokens.get(at + 1 + offset)).content else return none
+    if word.has_expansion or word.text != expected { return none }
+  }
+
+  at + 1 + @subcommand.size
+}
+
+// Whether another command seems to pass the program options, as sudo backup -v does.
+pub fn Program.may_be_run_by(self, tokens: [Token]) -> Bool {
+  source = source_of(tokens)
+  words = source.words().map(word => word.trim_chars(quote_marks))
+  at = words.find_where(word => word.ends_with(@name)) else return false
+  later = words[at + 1..]
+  @subcommand.all(word => later.has(word)) and later.any(word => word.starts_with("-"))
+}
+
+const quote_marks = ascii_set("'\"")
+const variable_characters = ascii_set_where(c => c.is_letter() or c.is_digit() or c == '_')
+
+// These come before a command's name, and leave its arguments alone.
+const keywords: List<Text> = [
+  "!",
+  "\{",
+  "if",
+  "then",
+  "elif",
+  "else",
+  "while",
+  "until",
+  "do",
+  "exec",
+]
+
+fn is_prefix(token: Token) -> Bool {
+  :word(word) = token.content else return true
+  name_size = word.source.bytes.skip(0, variable_characters)
+  is_assignment = name_size > 0 and word.source.get(name_size) == '='
+  is_assignment or keywords.has(word.source)
+}
