@@ -64,3 +64,27 @@ test "so does a command that may run the program some other way" {
 }
 
 test "a table has to name its program" { expect table_for(" ") fails :unnamed_program }
+
+test "a setting that a later one overrides is dropped" {
+  expect long("backup -o a -z x --out b -z") == :ready("backup x --output=b -z")
+  expect long("backup --color --no-color") == :ready("backup --no-color")
+}
+
+test "an override drops what had accumulated, but not what follows it" {
+  expect long("backup -vvqv") == :ready("backup --quiet --verbose")
+}
+
+test "repeats that count are kept" {
+  text = "backup --verbose --tag=a --exclude=a --verbose --tag=a --exclude=a"
+  expect long(text) == :ready(text)
+}
+
+test "nothing is overridden across a barrier or the end of the options" {
+  text = "backup --output=a --config=b --output=c -- --output=d"
+  expect long(text) == :ready(text)
+}
+
+test "a value that may hold other arguments isn't dropped" {
+  text = "backup --output *.tar --output=a"
+  expect long(text) == :needs_review(text, [:may_hide_arguments("--output *.tar")])
+}
