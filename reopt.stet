@@ -12,7 +12,7 @@ import ./src/line { Token, source_of, split_commands }
 import ./src/program { Program }
 import ./src/reading { read_arguments }
 import ./src/report
-import ./src/tidying { without_overridden }
+import ./src/tidying { in_canonical_order, without_overridden }
 import ./src/writing { write_items }
 
 pub type Definition = definition.Definition
@@ -68,7 +68,9 @@ fn Table.rewrite_line(self, text: Str, form: Form, edit notes: List<Note>) -> Te
 fn Table.rewrite_arguments(self, tokens: [Token], form: Form, edit notes: List<Note>) -> Text {
   arguments = read_arguments(tokens, @catalog, @stops_at_positional)
   notes.append(arguments.items.filter_map(item => expansion_note(item, @catalog)))
-  write_items(without_overridden(arguments.items), @catalog, form) + arguments.tail
+  var items = without_overridden(arguments.items)
+  if form == :canonical { items = in_canonical_order(items) }
+  write_items(items, @catalog, form) + arguments.tail
 }
 
 fn expansion_note(argument: Item, known: Catalog) -> Note? {

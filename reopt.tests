@@ -88,3 +88,25 @@ test "a value that may hold other arguments isn't dropped" {
   text = "backup --output *.tar --output=a"
   expect long(text) == :needs_review(text, [:may_hide_arguments("--output *.tar")])
 }
+
+fn canonical(text: Str) -> Outcome { table_for("backup").rewrite(text, :canonical) }
+
+test "commands that mean the same have one canonical form" {
+  text =
+    each("backup a -zvo out", "backup  --output out \\\n a --verb -z", "backup -ox -z -v a -oout")
+  expect canonical(text) == :ready("backup --verbose -z --output=out a")
+}
+
+test "canonical form keeps the order of positional arguments, ordered options and repeats" {
+  expect canonical("backup b -x 2 -t y a -i 1 -v -t x -x 0 -- -z")
+    == :ready("backup --verbose --tag=y --tag=x b --exclude=2 a --include=1 --exclude=0 -- -z")
+}
+
+test "canonical form moves nothing across a barrier" {
+  expect canonical("backup a -z --config b -z -v") == :ready("backup -z a --config=b --verbose -z")
+}
+
+test "canonical form keeps quotes" {
+  expect canonical(`backup 'a' "--tag=b c" -o "$X" --tag   ~/d`)
+    == :ready(`backup --output="$X" "--tag=b c" --tag ~/d 'a'`)
+}

@@ -18,3 +18,27 @@ pub fn without_overridden(items: [Item]) -> List<Item> {
 
   kept.reversed()
 }
+
+// Between one barrier and the next, puts the options in the table's order, and then everything
+// whose order matters.
+pub fn in_canonical_order(items: [Item]) -> List<Item> {
+  var ordered = List<Item>(), start = 0
+  for at, item in items {
+    if item.role == :barrier {
+      ordered.append(sorted_by_setting(items[start..at]))
+      ordered.push(item)
+      start = at + 1
+    }
+  }
+
+  ordered + sorted_by_setting(items[start..])
+}
+
+// The sort is stable, so the uses of one setting keep their order, as do the items that have none.
+fn sorted_by_setting(items: [Item]) -> List<Item> {
+  var sorted = copy items
+  sorted.sort_by_int(item => rank(item))
+  sorted
+}
+
+fn rank(item: Item) -> Int { item.role.setting() else Int.max_value() }

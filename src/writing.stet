@@ -6,7 +6,8 @@ import ./item { Item, Joint, Use }
 import ./report { Refusal }
 import ./scanner { line_continuation }
 
-pub type Form = long | short
+// Canonical form is long form with the options in a fixed order, and one way to space them.
+pub type Form = long | short | canonical
 
 data Spelling { name: Text, joint: Joint }
 
@@ -14,7 +15,7 @@ pub fn write_items(items: [Item], catalog: Catalog, form: Form) -> Text {
   var text = ""
   for item in items {
     // Only a redirection can have no gap. Without one, --level=2>log would become -l 2>log.
-    text.add(if item.gap.is_empty() { " " } else { item.gap })
+    text.add(if item.gap.is_empty() or form == :canonical { " " } else { item.gap })
     match item.kind {
       :option(use) => text.add(write_option(use, catalog.entry(use.id), form))
       :verbatim(source) => text.add(source)
@@ -28,13 +29,19 @@ fn write_option(use: Use, entry: Entry, form: Form) -> Text {
   spelling = spellings(entry, form)
       .first_where(each => use.value is not some(value) or value.can_follow(each.joint))
     else fail Refusal.cannot_write(use.description(), entry.names[0])
-  if use.source is some(source) and use.name == spelling.name { return source }
+  if use.source is some(source) and is_already_in_form(use, spelling, form) { return source }
 
   name = shlex.quote(spelling.name)
   value = use.value else return name
   is_blank = value.word.source.replace(line_continuation, "").is_empty()
   source = if is_blank and spelling.joint == :separate { "''" } else { value.word.source }
   "{name}{spelling.joint.mark}{source}"
+}
+
+fn is_already_in_form(use: Use, best: Spelling, form: Form) -> Bool {
+  if use.name != best.name { return false }
+  value = use.value else return true
+  form != :canonical or (value.joint == best.joint and best.joint != :separate)
 }
 
 // The ways to write an option, best first.
