@@ -7,6 +7,7 @@ pub module
 
 import ./src/catalog { Catalog }
 import ./src/definition
+import ./src/history { History, Release }
 import ./src/item { Item }
 import ./src/line { Token, source_of, split_commands }
 import ./src/program { Program }
@@ -19,6 +20,9 @@ pub type Definition = definition.Definition
 pub type Option = definition.Option
 pub type Takes = definition.Takes
 pub type Repeat = definition.Repeat
+pub type Version = definition.Version
+pub type Change = definition.Change
+pub type Rename = definition.Rename
 pub type TableError = definition.TableError
 
 pub type Form = writing.Form
@@ -27,31 +31,50 @@ pub type Note = report.Note
 pub type Refusal = report.Refusal
 
 // A checked table of options. Make one, and use it for any number of lines.
-pub type Table { program: Program, stops_at_positional: Bool, catalog: Catalog }
+pub type Table { program: Program, stops_at_positional: Bool, history: History }
 
 pub fn Table.new(given: Definition) -> Table fails TableError {
   Table {
     program: Program(given.program),
     stops_at_positional: given.stops_at_positional,
-    catalog: Catalog(given.options),
+    history: History(given),
   }
 }
 
-// Rewrites each command on the line that runs the table's program. If any of them is refused,
+// Changes the form of a line that was written for `version`, which is the latest by default.
+pub fn Table.rewrite(self, text: Str, form: Form, version: Str? = none) -> Outcome {
+  name = version else @history.latest_version()
+  @migrate(text, form, from: name, to: name)
+}
+
+// Brings a line that was written for `from` up to `to`, which is the latest version by default.
+// This covers each command on the line that runs the table's program. If any of them is refused,
 // none is changed.
-pub fn Table.rewrite(self, text: Str, form: Form) -> Outcome {
+pub fn Table.migrate(self, text: Str, form: Form, from: Str, to: Str? = none) -> Outcome {
   var notes = List<Note>()
-  rewritten = @rewrite_line(text, form, edit notes) catch reason { return :unchanged(text, reason) }
+  rewritten = {
+    releases = @history.between(from, to else @history.latest_version())
+    @rewrite_line(text, form, releases, edit notes)
+  } catch reason {
+    return :unchanged(text, reason)
+  }
+
   if notes.is_empty() { :ready(rewritten) } else { :needs_review(rewritten, notes) }
 }
 
-fn Table.rewrite_line(self, text: Str, form: Form, edit notes: List<Note>) -> Text fails Refusal {
+fn Table.rewrite_line(
+  self,
+  text: Str,
+  form: Form,
+  releases: [Release],
+  edit notes: List<Note>,
+) -> Text {
   var rewritten = "", is_found = false
   for command in split_commands(text) {
     if @program.arguments_start(command.tokens) is some(start) {
       is_found = true
       rewritten.add(source_of(command.tokens[..start]))
-      rewritten.add(@rewrite_arguments(command.tokens[start..], form, edit notes))
+      rewritten.add(@rewrite_arguments(command.tokens[start..], form, releases, edit notes))
     } else {
       source = source_of(command.tokens)
       if @program.may_be_run_by(command.tokens) { notes.push(:not_rewritten(source.trim())) }
@@ -61,16 +84,25 @@ fn Table.rewrite_line(self, text: Str, form: Form, edit notes: List<Note>) -> Te
     rewritten.add(command.ending)
   }
 
-  if not is_found { fail :program_not_found(@program.title) }
+  if not is_found { fail Refusal.program_not_found(@program.title) }
   rewritten
 }
 
-fn Table.rewrite_arguments(self, tokens: [Token], form: Form, edit notes: List<Note>) -> Text {
-  arguments = read_arguments(tokens, @catalog, @stops_at_positional)
-  notes.append(arguments.items.filter_map(item => expansion_note(item, @catalog)))
+// The arguments are read by the first release's options, and written by the last one's.
+fn Table.rewrite_arguments(
+  self,
+  tokens: [Token],
+  form: Form,
+  releases: [Release],
+  edit notes: List<Note>,
+) -> Text {
+  first = releases[0].catalog
+  arguments = read_arguments(tokens, first, @stops_at_positional)
+  notes.append(arguments.items.filter_map(item => expansion_note(item, first)))
+
   var items = without_overridden(arguments.items)
   if form == :canonical { items = in_canonical_order(items) }
-  write_items(items, @catalog, form) + arguments.tail
+  write_items(items, releases[releases.size - 1].catalog, form) + arguments.tail
 }
 
 fn expansion_note(argument: Item, known: Catalog) -> Note? {

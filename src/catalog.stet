@@ -46,7 +46,7 @@ fn abbreviates(typed: Str, name: Str) -> Bool {
 
 pub fn is_long(name: Str) -> Bool { name.starts_with("--") }
 
-fn Catalog.add(edit self, option: Option) fails TableError {
+pub fn Catalog.add(edit self, option: Option) fails TableError {
   id = @entries.size
   shared = if option.same_setting_as is some(name) { some(@setting_of(name)) } else { none }
   @register(option.names, id)
@@ -60,6 +60,20 @@ fn Catalog.add(edit self, option: Option) fails TableError {
 
   if shared is not none and role.setting() is none { fail :has_no_setting(option.names[0]) }
   @entries.push(Entry { names: option.names, takes: option.takes, role })
+}
+
+// The option keeps its id, so a command that was read before the rename needs no change.
+pub fn Catalog.rename(edit self, name: Str, names: [Text]) fails TableError {
+  id = @remove(name)
+  @register(names, id)
+  @entries[id].names = names
+}
+
+// Frees all of an option's names. Its entry stays, since older commands still refer to it.
+fn Catalog.remove(edit self, name: Str) -> OptionId fails TableError {
+  id = @id_of(name)
+  @ids.retain((_, other) => other != id)
+  id
 }
 
 fn Catalog.register(edit self, names: [Text], id: OptionId) fails TableError {

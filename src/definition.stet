@@ -3,7 +3,11 @@
 pub data Definition {
   // The words that a command begins with, such as "backup" or "git commit".
   program: Text,
+  // The oldest version that commands were saved for, and its options.
+  version: Text = "1",
   options: List<Option>,
+  // Oldest first.
+  later_versions: List<Version> = [],
   // Whether the first positional argument ends the options, as it does for env and xargs.
   stops_at_positional: Bool = false,
 }
@@ -27,12 +31,21 @@ pub type Repeat =
   | ordered  // Its place among positional arguments and other ordered options matters.
   | barrier  // Its place among all options matters, so nothing is moved or overridden across it.
 
+// The changes are made in order, so each one calls an option by the names that it has by then.
+pub data Version { name: Text, changes: List<Change> }
+
+pub type Change = add(Option) | rename(Rename)
+
+// `to` is all of the option's names from now on, including those that stay.
+pub data Rename { option: Text, to: List<Text> }
+
 // A mistake in a table.
 pub type TableError =
   | unnamed_program
   | unnamed_option
   | bad_name(name: Text)
   | duplicate_name(name: Text)
+  | duplicate_version(name: Text)
   | no_such_option(name: Text)
   | has_no_setting(name: Text)
 
@@ -43,6 +56,7 @@ pub TableError is Shown {
       :unnamed_option => "an option has no names"
       :bad_name(name) => "\"{name}\" isn't a name like -o or --output"
       :duplicate_name(name) => "{name} is declared twice"
+      :duplicate_version(name) => "version {name} is declared twice"
       :no_such_option(name) => "{name} is used where the table has no such option"
       :has_no_setting(name) => "{name} is ordered or a barrier, so it can't share a setting"
     }

@@ -26,6 +26,8 @@ pub type Refusal =
   | hidden_option(argument: Text)
   | cannot_write(argument: Text, name: Text)
   | program_not_found(program: Text)
+  | unknown_version(name: Text)
+  | backward(from: Text, to: Text)
   | unclosed(opening: Text)
   | unsupported_shell(syntax: Text)
 
@@ -40,6 +42,8 @@ pub Refusal is Shown {
       :cannot_write(argument, name) =>
         "{name} can't be given the value of {argument} as it's quoted"
       :program_not_found(program) => "no command begins with {program}"
+      :unknown_version(name) => "the table has no version {name}"
+      :backward(from, to) => "can't migrate back from version {from} to {to}"
       :unclosed(opening) => "the line ends in the middle of {opening}"
       :unsupported_shell(syntax) => "can't safely read {syntax}"
     }

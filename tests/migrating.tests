@@ -1,0 +1,72 @@
+import reopt { Change, Definition, Option, Outcome, Rename, Table, Version }
+
+import /src/samples { backup_options }
+
+// Version 1 has the sample options, and each list of changes makes the next version.
+fn with_versions(versions: List<List<Change>>) -> Table {
+  later_versions =
+    List.filled_by(versions.size, at => Version { name: "{at + 2}", changes: versions[at] })
+  Table(Definition { program: "backup", options: backup_options(), later_versions })
+}
+
+fn migrated(text: Str, changes: List<Change>) -> Outcome {
+  with_versions([changes]).migrate(text, :long, from: "1")
+}
+
+fn rename(option: Str, to: List<Text>) -> Change { :rename(Rename { option, to }) }
+
+fn add_flag(name: Str) -> Change { :add(Option { names: [name], repeat: :last_wins }) }
+
+test "a renamed option is migrated however it was spelled" {
+  options = with_versions([[rename("--output", ["-d", "--dest"])]])
+  text = each("backup -o 'a b'", "backup --out 'a b'", "backup --output='a b'")
+  expect options.migrate(text, :long, from: "1") == :ready("backup --dest='a b'")
+  expect options.migrate(text, :short, from: "1") == :ready("backup -d 'a b'")
+}
+
+test "only the versions that were asked for are applied, in order" {
+  options = with_versions([[rename("--tag", ["--label"])], [rename("--label", ["--mark"])]])
+  expect options.migrate("backup -ta", :long, from: "1") == :ready("backup --mark=a")
+  expect options.migrate("backup -ta", :long, from: "1", to: "2") == :ready("backup --label=a")
+  expect options.migrate("backup --lab a", :long, from: "2") == :ready("backup --mark=a")
+  expect options.rewrite("backup -ta", :long, version: "1") == :ready("backup --tag=a")
+  expect options.rewrite("backup -ta", :long) == :unchanged("backup -ta", :unknown_option("-t"))
+}
+
+test "an abbreviation means what it did when the command was saved" {
+  expect migrated("backup --out=a", [add_flag("--outline"), add_flag("--out")])
+    == :ready("backup --output=a")
+}
+
+test "two options can trade names" {
+  changes: List<Change> = [
+    rename("-x", ["--spare"]),
+    rename("-i", ["--exclude"]),
+    rename("--spare", ["--include"]),
+  ]
+  expect migrated("backup -x a -i b", changes) == :ready("backup --include=a --exclude=b")
+}
+
+test "a rename is refused if no new name can take the value" {
+  expect migrated("backup --color=", [rename("-c", ["-k"])])
+    == :unchanged("backup --color=", :cannot_write("--color=", "-k"))
+}
+
+test "versions have to exist and go forward" {
+  options = with_versions([[]])
+  expect options.migrate("backup", :long, from: "0") == :unchanged("backup", :unknown_version("0"))
+  expect options.migrate("backup", :long, from: "2", to: "1")
+    == :unchanged("backup", :backward("2", "1"))
+}
+
+test "changes are checked against the options of their time" {
+  expect with_versions([[rename("-z", ["-y"])], [rename("-z", ["-w"])]]) fails :no_such_option("-z")
+  expect with_versions([[each(rename("-z", ["-v"]), add_flag("-v"))]]) fails :duplicate_name("-v")
+
+  again = Version { name: "1", changes: [] }
+  expect Table(Definition {
+    program: "a",
+    options: [],
+    later_versions: [again],
+  }) fails :duplicate_version("1")
+}
