@@ -10,10 +10,11 @@ import ./src/definition
 import ./src/history { History, Release }
 import ./src/item { Item }
 import ./src/line { Token, source_of, split_commands }
+import ./src/migration { migrate_items }
 import ./src/program { Program }
 import ./src/reading { read_arguments }
 import ./src/report
-import ./src/tidying { in_canonical_order, without_overridden }
+import ./src/tidying { drop_overridden, in_canonical_order }
 import ./src/writing { write_items }
 
 pub type Definition = definition.Definition
@@ -23,6 +24,7 @@ pub type Repeat = definition.Repeat
 pub type Version = definition.Version
 pub type Change = definition.Change
 pub type Rename = definition.Rename
+pub type Retire = definition.Retire
 pub type TableError = definition.TableError
 
 pub type Form = writing.Form
@@ -96,13 +98,16 @@ fn Table.rewrite_arguments(
   releases: [Release],
   edit notes: List<Note>,
 ) -> Text {
-  first = releases[0].catalog
-  arguments = read_arguments(tokens, first, @stops_at_positional)
-  notes.append(arguments.items.filter_map(item => expansion_note(item, first)))
+  arguments = read_arguments(tokens, releases[0].catalog, @stops_at_positional)
 
-  var items = without_overridden(arguments.items)
+  // This comes first, or retiring an option would revive the ones that it overrode.
+  var items = drop_overridden(arguments.items).kept
+  for release in releases[1..] { migrate_items(edit items, release, edit notes) }
+
+  last = releases[releases.size - 1].catalog
+  notes.append(items.filter_map(item => expansion_note(item, last)))
   if form == :canonical { items = in_canonical_order(items) }
-  write_items(items, releases[releases.size - 1].catalog, form) + arguments.tail
+  write_items(items, last, form) + arguments.tail
 }
 
 fn expansion_note(argument: Item, known: Catalog) -> Note? {

@@ -70,7 +70,7 @@ pub fn Catalog.rename(edit self, name: Str, names: [Text]) fails TableError {
 }
 
 // Frees all of an option's names. Its entry stays, since older commands still refer to it.
-fn Catalog.remove(edit self, name: Str) -> OptionId fails TableError {
+pub fn Catalog.remove(edit self, name: Str) -> OptionId fails TableError {
   id = @id_of(name)
   @ids.retain((_, other) => other != id)
   id

@@ -34,10 +34,13 @@ pub type Repeat =
 // The changes are made in order, so each one calls an option by the names that it has by then.
 pub data Version { name: Text, changes: List<Change> }
 
-pub type Change = add(Option) | rename(Rename)
+pub type Change = add(Option) | rename(Rename) | retire(Retire)
 
 // `to` is all of the option's names from now on, including those that stay.
 pub data Rename { option: Text, to: List<Text> }
+
+// The option is taken out of a command, and a note passes on the advice.
+pub data Retire { option: Text, advice: Text = "" }
 
 // A mistake in a table.
 pub type TableError =

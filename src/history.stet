@@ -1,29 +1,34 @@
 // Works out a program's options in each of its versions.
 import ./catalog { Catalog }
 import ./definition { Definition, TableError }
+import ./migration { Step }
 import ./report { Refusal }
 
-pub data Release { version: Text, catalog: Catalog }
+// `steps` bring a command here from the release before.
+pub data Release { version: Text, catalog: Catalog, steps: List<Step> }
 
 // Oldest first.
 pub type History { releases: List<Release> } where not releases.is_empty()
 
 pub fn History.new(given: Definition) -> History fails TableError {
   var catalog = Catalog(given.options)
-  var releases: List<Release> = [Release { version: given.version, catalog }]
+  var releases: List<Release> = [Release { version: given.version, catalog, steps: [] }]
   for version in given.later_versions {
     if releases.any(release => release.version == version.name) {
       fail :duplicate_version(version.name)
     }
 
+    var steps = List<Step>()
     for change in version.changes {
       match change {
         :add(option) => catalog.add(option)
         :rename(rename) => catalog.rename(rename.option, rename.to)
+        :retire(retire) =>
+          steps.push(Step { option: catalog.remove(retire.option), action: :retire(retire.advice) })
       }
     }
 
-    releases.push(Release { version: version.name, catalog })
+    releases.push(Release { version: version.name, catalog, steps })
   }
 
   History { releases }

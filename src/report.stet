@@ -6,11 +6,21 @@ pub type Outcome =
   | unchanged(line: Text, reason: Refusal)
 
 // Something about a rewritten line that a person should look at.
-pub type Note = may_hide_arguments(argument: Text) | not_rewritten(command: Text)
+pub type Note =
+  | retired(argument: Text, version: Text, advice: Text)
+  | overridden(argument: Text, version: Text)
+  | may_hide_arguments(argument: Text)
+  | not_rewritten(command: Text)
 
 pub Note is Shown {
   fn text(self) -> Text {
     match self {
+      :retired(argument, version, advice) => {
+        sentence = "removed {argument}, which version {version} retired"
+        if advice.is_empty() { sentence } else { "{sentence}: {advice}" }
+      }
+      :overridden(argument, version) =>
+        "removed {argument}, which a later option overrides in version {version}"
       :may_hide_arguments(argument) => "check that {argument} doesn't expand to options or to --"
       :not_rewritten(command) => "this may run the program too, but wasn't rewritten: {command}"
     }
@@ -24,6 +34,7 @@ pub type Refusal =
   | missing_value(name: Text)
   | unexpected_value(name: Text)
   | hidden_option(argument: Text)
+  | unknown_value(argument: Text, version: Text)
   | cannot_write(argument: Text, name: Text)
   | program_not_found(program: Text)
   | unknown_version(name: Text)
@@ -39,6 +50,8 @@ pub Refusal is Shown {
       :missing_value(name) => "{name} needs a value"
       :unexpected_value(name) => "{name} doesn't take a value"
       :hidden_option(argument) => "which options are given depends on how {argument} expands"
+      :unknown_value(argument, version) =>
+        "migrating {argument} to version {version} depends on how it expands"
       :cannot_write(argument, name) =>
         "{name} can't be given the value of {argument} as it's quoted"
       :program_not_found(program) => "no command begins with {program}"

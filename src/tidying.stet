@@ -2,11 +2,17 @@
 import ./catalog { Setting }
 import ./item { Item }
 
-// Leaves out each option whose setting a later one overrides, unless a barrier is between them.
-pub fn without_overridden(items: [Item]) -> List<Item> {
-  var kept = List<Item>(), overridden = Set<Setting>()
+pub data Sifted { kept: List<Item>, dropped: List<Item> }
+
+// Drops each option whose setting a later one overrides, unless a barrier is between them.
+pub fn drop_overridden(items: [Item]) -> Sifted {
+  var kept = List<Item>(), dropped = List<Item>(), overridden = Set<Setting>()
   for item in reverse items {
-    if item.role.setting() is some(setting) and overridden.has(setting) { continue }
+    if item.role.setting() is some(setting) and overridden.has(setting) {
+      dropped.push(item)
+      continue
+    }
+
     match item.role {
       :overrides(setting) => overridden.add(setting)
       :barrier => overridden = Set()
@@ -16,7 +22,7 @@ pub fn without_overridden(items: [Item]) -> List<Item> {
     kept.push(item)
   }
 
-  kept.reversed()
+  Sifted { kept: kept.reversed(), dropped: dropped.reversed() }
 }
 
 // Between one barrier and the next, puts the options in the table's order, and then everything

@@ -1,4 +1,4 @@
-import reopt { Change, Definition, Option, Outcome, Rename, Table, Version }
+import reopt { Change, Definition, Option, Outcome, Rename, Retire, Table, Version }
 
 import /src/samples { backup_options }
 
@@ -69,4 +69,39 @@ test "changes are checked against the options of their time" {
     options: [],
     later_versions: [again],
   }) fails :duplicate_version("1")
+}
+
+fn retire(option: Str) -> Change { :retire(Retire { option, advice: "see the manual" }) }
+
+test "a retired option is removed with its value and a note" {
+  expect migrated("backup -vt 'a b' c -- -t", [retire("--tag")])
+    == :needs_review("backup --verbose c -- -t", [:retired("-t 'a b'", "2", "see the manual")])
+}
+
+test "a command that doesn't use it needs no review" {
+  expect migrated("backup -v", [retire("--tag")]) == :ready("backup --verbose")
+}
+
+test "retiring an option doesn't revive one that it overrode" {
+  expect migrated("backup --color --no-color", [retire("--no-color")])
+    == :needs_review("backup", [:retired("--no-color", "2", "see the manual")])
+}
+
+test "retiring a barrier reports what's overridden without it" {
+  expect migrated("backup -o a -z --config b -o c -z", [retire("--config")])
+    == :needs_review("backup --output=c -z", [
+      :retired("--config b", "2", "see the manual"),
+      :overridden("-o a", "2"),
+    ])
+}
+
+test "a value that may hold other arguments isn't removed" {
+  expect migrated("backup -t *.txt", [retire("-t")])
+    == :unchanged("backup -t *.txt", :unknown_value("-t *.txt", "2"))
+}
+
+test "a retired name can be given to a new option" {
+  options = with_versions([[retire("-z"), add_flag("-z")]])
+  expect options.migrate("backup -z", :long, from: "1") is :needs_review("backup", _)
+  expect options.migrate("backup -z", :long, from: "2") == :ready("backup -z")
 }
