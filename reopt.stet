@@ -24,6 +24,8 @@ pub type Repeat = definition.Repeat
 pub type Version = definition.Version
 pub type Change = definition.Change
 pub type Rename = definition.Rename
+pub type Split = definition.Split
+pub type Part = definition.Part
 pub type Retire = definition.Retire
 pub type TableError = definition.TableError
 

@@ -86,7 +86,7 @@ fn Catalog.register(edit self, names: [Text], id: OptionId) fails TableError {
 }
 
 // A table has to give names in full.
-fn Catalog.id_of(self, name: Str) -> OptionId fails TableError {
+pub fn Catalog.id_of(self, name: Str) -> OptionId fails TableError {
   @ids.get(name) else fail :no_such_option(name)
 }
 

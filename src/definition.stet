@@ -34,10 +34,27 @@ pub type Repeat =
 // The changes are made in order, so each one calls an option by the names that it has by then.
 pub data Version { name: Text, changes: List<Change> }
 
-pub type Change = add(Option) | rename(Rename) | retire(Retire)
+pub type Change = add(Option) | rename(Rename) | split(Split) | retire(Retire)
 
 // `to` is all of the option's names from now on, including those that stay.
 pub data Rename { option: Text, to: List<Text> }
+
+// Replaces an option with others that are already in the table. It goes out of the table itself,
+// unless it's one of its own parts.
+pub data Split {
+  option: Text,
+  into: List<Part>,
+  // Cuts the old value into a piece for each part that needs one. Otherwise each gets all of it.
+  separator: Text? = none,
+}
+
+pub data Part {
+  option: Text,
+  // A value to give it in place of the old option's.
+  value: Text? = none,
+  // The old value that this part is for. Parts without a `when` are for all the other values.
+  when: Text? = none,
+}
 
 // The option is taken out of a command, and a note passes on the advice.
 pub data Retire { option: Text, advice: Text = "" }
@@ -51,6 +68,7 @@ pub type TableError =
   | duplicate_version(name: Text)
   | no_such_option(name: Text)
   | has_no_setting(name: Text)
+  | bad_split(name: Text, problem: Text)
 
 pub TableError is Shown {
   fn text(self) -> Text {
@@ -61,6 +79,7 @@ pub TableError is Shown {
       :duplicate_name(name) => "{name} is declared twice"
       :duplicate_version(name) => "version {name} is declared twice"
       :no_such_option(name) => "{name} is used where the table has no such option"
+      :bad_split(name, problem) => "can't split {name}: {problem}"
       :has_no_setting(name) => "{name} is ordered or a barrier, so it can't share a setting"
     }
   }

@@ -3,6 +3,7 @@ import ./catalog { Catalog }
 import ./definition { Definition, TableError }
 import ./migration { Step }
 import ./report { Refusal }
+import ./splitting { SplitRule }
 
 // `steps` bring a command here from the release before.
 pub data Release { version: Text, catalog: Catalog, steps: List<Step> }
@@ -23,6 +24,13 @@ pub fn History.new(given: Definition) -> History fails TableError {
       match change {
         :add(option) => catalog.add(option)
         :rename(rename) => catalog.rename(rename.option, rename.to)
+        :split(split) => {
+          option = catalog.id_of(split.option)
+          steps.push(Step { option, action: :split(SplitRule(split, catalog)) })
+          if split.into.all(part => catalog.id_of(part.option) != option) {
+            _ = catalog.remove(split.option)
+          }
+        }
         :retire(retire) =>
           steps.push(Step { option: catalog.remove(retire.option), action: :retire(retire.advice) })
       }

@@ -47,7 +47,7 @@ pub fn Use.may_spill(self, entry: Entry) -> Bool {
 pub fn Use.description(self) -> Text {
   if @source is some(source) { return source }
   value = @value else return @name
-  "{@name}{value.joint.mark}{value.word.source}"
+  "{@name} {value.word.source}"
 }
 
 // Whether the program would get the same value if it followed its name by this joint.

@@ -3,12 +3,13 @@ import ./catalog { OptionId }
 import ./history { Release }
 import ./item { Item, Use }
 import ./report { Note, Refusal }
+import ./splitting { SplitRule }
 import ./tidying { drop_overridden }
 
 // A change that affects the commands that use an option. Adding or renaming one needs no step.
 pub data Step { option: OptionId, action: Action }
 
-pub type Action = retire(advice: Text)
+pub type Action = split(SplitRule) | retire(advice: Text)
 
 pub fn migrate_items(edit items: List<Item>, release: Release, edit notes: List<Note>) {
   for step in release.steps {
@@ -18,6 +19,10 @@ pub fn migrate_items(edit items: List<Item>, release: Release, edit notes: List<
     for item in items {
       if item.kind is :option(use) and use.id == step.option {
         match step.action {
+          :split(rule) => for index, part in rule.apply(use, release.catalog, release.version) {
+            gap = if index == 0 { item.gap } else { " " }
+            changed.push(Item.of_option(gap, part, release.catalog.entry(part.id)))
+          }
           :retire(advice) => notes.push(retire(use, advice, release))
         }
       } else {

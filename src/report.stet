@@ -35,6 +35,7 @@ pub type Refusal =
   | unexpected_value(name: Text)
   | hidden_option(argument: Text)
   | unknown_value(argument: Text, version: Text)
+  | cannot_split(argument: Text, version: Text)
   | cannot_write(argument: Text, name: Text)
   | program_not_found(program: Text)
   | unknown_version(name: Text)
@@ -52,6 +53,8 @@ pub Refusal is Shown {
       :hidden_option(argument) => "which options are given depends on how {argument} expands"
       :unknown_value(argument, version) =>
         "migrating {argument} to version {version} depends on how it expands"
+      :cannot_split(argument, version) =>
+        "the options that replace {argument} in version {version} don't fit its value"
       :cannot_write(argument, name) =>
         "{name} can't be given the value of {argument} as it's quoted"
       :program_not_found(program) => "no command begins with {program}"

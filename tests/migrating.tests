@@ -1,4 +1,4 @@
-import reopt { Change, Definition, Option, Outcome, Rename, Retire, Table, Version }
+import reopt { Change, Definition, Option, Outcome, Part, Rename, Retire, Split, Table, Version }
 
 import /src/samples { backup_options }
 
@@ -104,4 +104,93 @@ test "a retired name can be given to a new option" {
   options = with_versions([[retire("-z"), add_flag("-z")]])
   expect options.migrate("backup -z", :long, from: "1") is :needs_review("backup", _)
   expect options.migrate("backup -z", :long, from: "2") == :ready("backup -z")
+}
+
+fn part(option: Str) -> Part { Part { option } }
+
+fn split(option: Str, into: List<Part>, separator: Text? = none) -> Change {
+  :split(Split { option, into, separator })
+}
+
+test "a flag splits into flags and fixed values, where it stood" {
+  changes: List<Change> = [split("-z", [part("--verify"), Part { option: "-x", value: "*.gz" }])]
+  expect migrated("backup a -z b", changes) == :ready("backup a --verify --exclude='*.gz' b")
+  expect with_versions([changes]).rewrite("backup -z", :long)
+    is :unchanged(_, :unknown_option("-z"))
+}
+
+test "a value goes to each part that takes one, quoted as before" {
+  changes: List<Change> = [split("-o", [part("-t"), part("-z"), part("-i")])]
+  expect migrated(`backup -o "$A b"`, changes) == :ready(`backup --tag="$A b" -z --include="$A b"`)
+
+  argument = each("-o $A", "-o *.txt", `-o "$(mktemp)"`)
+  expect migrated("backup {argument}", changes)
+    == :unchanged("backup {argument}", :unknown_value(argument, "2"))
+}
+
+test "a separator cuts the value into one piece for each part" {
+  changes: List<Change> = [split("-o", [part("-t"), part("-i")], separator: ":")]
+  expect migrated("backup -o 'a b:'", changes) == :ready("backup --tag='a b' --include=''")
+  expect migrated("backup -o {each("a", "a:b:c")}", changes) is :unchanged(_, :cannot_split(_, "2"))
+  expect migrated("backup -o {each(`"a:$B"`, "~/a:b", "<a>:<b>")}", changes)
+    is :unchanged(_, :unknown_value(_, "2"))
+}
+
+test "parts can be chosen by the value, and an option can be one of its own parts" {
+  changes: List<Change> = [
+    split("--color", [
+      Part { option: "--no-color", when: "never" },
+      Part { option: "--color", value: "always", when: "yes" },
+      part("--color"),
+    ]),
+  ]
+
+  expect migrated("backup -c'never'", changes) == :ready("backup --no-color")
+  expect migrated("backup -cnever -cyes", changes) == :ready("backup --color=always")
+  expect migrated("backup -c'auto'", changes) == :ready("backup --color='auto'")
+  expect migrated("backup -c", changes) == :ready("backup --color")
+}
+
+test "a split is refused if it would lose a value or lack one" {
+  only_fast = split("-o", [Part { option: "-z", when: "fast" }])
+  expect migrated("backup -o slow", [each(only_fast, split("-o", [part("-z")]))])
+    == :unchanged("backup -o slow", :cannot_split("-o slow", "2"))
+  expect migrated("backup -c", [split("-c", [part("-t")])])
+    == :unchanged("backup -c", :cannot_split("-c", "2"))
+}
+
+test "an overridden option isn't split" {
+  expect migrated("backup -o a -o b", [split("-o", [part("-t")])]) == :ready("backup --tag=b")
+}
+
+test "a part that clashes with another option needs review" {
+  changes: List<Change> = [split("-z", [Part { option: "--output", value: "a.gz" }])]
+  expect migrated("backup -o b -z", changes)
+    == :needs_review("backup --output=a.gz", [:overridden("-o b", "2")])
+  expect migrated("backup -z -o b", changes)
+    == :needs_review("backup --output=b", [:overridden("--output a.gz", "2")])
+  expect migrated("backup -o a.gz -z", changes) == :ready("backup --output=a.gz")
+}
+
+test "later changes apply to a split's parts" {
+  options = with_versions([
+    [split("-z", [part("--verify"), part("-v")]), rename("--verify", ["--check"])],
+    [split("--check", [Part { option: "-t", value: "checked" }])],
+  ])
+
+  expect options.migrate("backup -z", :long, from: "1", to: "2")
+    == :ready("backup --check --verbose")
+  expect options.migrate("backup -z", :long, from: "1") == :ready("backup --tag=checked --verbose")
+}
+
+test "a split that makes no sense is a mistake in the table" {
+  change = each(
+    split("-z", []),
+    split("-z", [part("-o")]),
+    split("-z", [Part { option: "-v", value: "1" }]),
+    split("-z", [Part { option: "-v", when: "1" }]),
+    split("-o", [part("-t")], separator: ""),
+  )
+
+  expect with_versions([[change]]) fails :bad_split(_, _)
 }

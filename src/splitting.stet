@@ -1,0 +1,100 @@
+// Replaces one option with several.
+import ./catalog { Catalog, OptionId }
+import ./definition { Split, TableError, Takes }
+import ./item { Use, Value }
+import ./report { Refusal }
+import ./word { Word }
+
+pub type SplitRule { targets: List<Target>, separator: Text? }
+
+// A part of a split, checked against the table.
+data Target { id: OptionId, name: Text, takes: Takes, fixed_value: Text?, when: Text? }
+
+fn Target.inherits_value(self) -> Bool { @takes != :no_value and @fixed_value is none }
+
+pub fn SplitRule.new(split: Split, catalog: Catalog) -> SplitRule fails TableError {
+  targets = split.into.map(part => {
+    id = catalog.id_of(part.option)
+    takes = catalog.entry(id).takes
+    Target { id, name: part.option, takes, fixed_value: part.value, when: part.when }
+  })
+
+  rule = SplitRule { targets, separator: split.separator }
+  if rule.problem(catalog.entry(catalog.id_of(split.option)).takes) is some(problem) {
+    fail :bad_split(split.option, problem)
+  }
+
+  rule
+}
+
+fn SplitRule.problem(self, old_takes: Takes) -> Text? {
+  if @targets.is_empty() { return "it has no parts" }
+  if @separator == "" { return "the separator is empty" }
+  if old_takes == :no_value and @looks_at_value() { return "it has no value to match or cut" }
+  for target in @targets {
+    if target.takes == :no_value and target.fixed_value is not none {
+      return "{target.name} doesn't take a value"
+    }
+
+    if old_takes == :no_value and target.takes == :value and target.fixed_value is none {
+      return "{target.name} needs a value"
+    }
+  }
+
+  none
+}
+
+fn SplitRule.looks_at_value(self) -> Bool {
+  @separator is not none or @targets.any(target => target.when is not none)
+}
+
+// Returns the options that replace one use of the old option.
+pub fn SplitRule.apply(self, use: Use, catalog: Catalog, version: Str) -> List<Use> fails Refusal {
+  if not @can_see_enough(use, catalog) { fail :unknown_value(use.description(), version) }
+  @replacements(use.value) else fail :cannot_split(use.description(), version)
+}
+
+// Whether the split comes out right however the shell expands the value.
+fn SplitRule.can_see_enough(self, use: Use, catalog: Catalog) -> Bool {
+  word = use.value?.word else return true
+  if word.is_literal() { return true }
+  if @looks_at_value() { return false }
+
+  // A second copy of the value would repeat any other arguments in it, or run its command again.
+  runs_command = word.source.contains("$(") or word.source.has('`')
+  @targets.count(target => target.inherits_value()) <= 1
+    or not (runs_command or use.may_spill(catalog.entry(use.id)))
+}
+
+// Returns none if any of the value would be lost, or a part would be left without one.
+fn SplitRule.replacements(self, value: Value?) -> List<Use>? {
+  matching = @targets.filter(target => target.when is not none and target.when == value?.word.text)
+  is_matched = not matching.is_empty()
+  targets = if is_matched { matching } else { @targets.filter(target => target.when is none) }
+  if targets.is_empty() { return none }
+
+  heirs = targets.count(target => target.inherits_value())
+  if value is not none and heirs == 0 and not is_matched { return none }
+
+  var shares = List.filled(heirs, value)
+  if value is some(whole) and @separator is some(separator) and not is_matched {
+    shares = whole.word.text.split_text(separator).map(piece => some(literal_value(piece)))
+    if shares.size != heirs { return none }
+  }
+
+  var uses = List<Use>(), next_share = 0
+  for target in targets {
+    var share = target.fixed_value.map(text => literal_value(text))
+    if target.inherits_value() {
+      share = shares[next_share]
+      next_share += 1
+    }
+
+    if share is none and target.takes == :value { return none }
+    uses.push(Use { id: target.id, name: target.name, value: share, source: none })
+  }
+
+  uses
+}
+
+fn literal_value(text: Str) -> Value { Value { word: Word.quoting(text), joint: :equals } }
