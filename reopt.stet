@@ -5,6 +5,8 @@
 
 pub module
 
+import json
+
 import ./src/catalog { Catalog }
 import ./src/definition
 import ./src/history { History, Release }
@@ -43,6 +45,11 @@ pub fn Table.new(given: Definition) -> Table fails TableError {
     stops_at_positional: given.stops_at_positional,
     history: History(given),
   }
+}
+
+// Reads a Definition. An unknown field is an error, since a misspelled one would change the table.
+pub fn Table.from_json(source: [u8]) -> Table fails json.Error | TableError {
+  Table(json.decode_strict<Definition>(source))
 }
 
 // Changes the form of a line that was written for `version`, which is the latest by default.

@@ -1,3 +1,5 @@
+import json
+
 import ./src/samples { backup_options }
 
 fn table_for(name: Str) -> Table {
@@ -64,6 +66,13 @@ test "so does a command that may run the program some other way" {
 }
 
 test "a table has to name its program" { expect table_for(" ") fails :unnamed_program }
+
+test "a table can be read from JSON, which is checked as strictly" {
+  source = `{"program": "ls", "options": [{"names": ["-w", "--width"], "repeat": "last_wins", "takes": "value"}]}`
+  expect Table.from_json(source).rewrite("ls -w80", :long) == :ready("ls --width=80")
+  expect Table.from_json(source.replace("takes", "take")) fails json.Error { .. }
+  expect Table.from_json(source.replace("--width", "width")) fails TableError.bad_name("width")
+}
 
 test "a setting that a later one overrides is dropped" {
   expect long("backup -o a -z x --out b -z") == :ready("backup x --output=b -z")

@@ -1,4 +1,5 @@
 // The table of options as its user writes it, before it's checked.
+import json { Json }
 
 pub data Definition {
   // The words that a command begins with, such as "backup" or "git commit".
@@ -11,6 +12,8 @@ pub data Definition {
   // Whether the first positional argument ends the options, as it does for env and xargs.
   stops_at_positional: Bool = false,
 }
+
+pub Definition is Json
 
 pub data Option {
   // Such as ["-o", "--output"]. A rewrite uses the first short name or the first long one.
