@@ -194,3 +194,35 @@ test "a split that makes no sense is a mistake in the table" {
 
   expect with_versions([[change]]) fails :bad_split(_, _)
 }
+
+const old_arguments: List<Text> = [
+  "-v", "-q", "-z", "--verify", "-o a:b", "--out='c d:'", "-c", "-cnever", "--no-color", "-t e",
+  "-x f", "--config g", "h", "--",
+]
+
+test "migrating in one go is the same as a version at a time" (picks: List<u8>) {
+  options = with_versions([
+    [
+      split("-o", [part("-t"), part("-i")], separator: ":"),
+      rename("--verify", ["-o", "--check"]),
+      split("-z", [part("-q"), part("--check")]),
+    ],
+    [
+      split("-c", [Part { option: "--no-color", when: "never" }, part("-c")]),
+      retire("--config"),
+      rename("-t", ["--verify"]),
+    ],
+  ])
+
+  text = "backup " + picks.map(pick => copy old_arguments[Int(pick) % old_arguments.size]).join(" ")
+  halfway = new_line(options.migrate(text, :short, from: "1", to: "2"))
+  expect new_line(options.migrate(halfway, :canonical, from: "2"))
+    == new_line(options.migrate(text, :canonical, from: "1"))
+}
+
+fn new_line(outcome: Outcome) -> Text {
+  match outcome {
+    :ready(line) | :needs_review(line, _) => line
+    :unchanged(_, reason) => panic("refused: {reason}")
+  }
+}
