@@ -121,7 +121,7 @@ fn Table.rewrite_arguments(
 
 fn expansion_note(argument: Item, known: Catalog) -> Note? {
   match argument.kind {
-    :option(use) if use.may_spill(known.entry(use.id)) => :may_hide_arguments(use.description())
+    :option(use) if use.may_spill(known.entry(use.id)) => :uncertain_value(use.description())
     :verbatim(source) if argument.role == :barrier => :may_hide_arguments(source)
     else => none
   }

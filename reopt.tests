@@ -55,7 +55,7 @@ test "an expansion that may hold options needs review" {
   expect long("backup -v $FLAGS -o $OUT")
     == :needs_review("backup --verbose $FLAGS --output $OUT", [
       :may_hide_arguments("$FLAGS"),
-      :may_hide_arguments("-o $OUT"),
+      :uncertain_value("-o $OUT"),
     ])
 }
 
@@ -95,7 +95,7 @@ test "nothing is overridden across a barrier or the end of the options" {
 
 test "a value that may hold other arguments isn't dropped" {
   text = "backup --output *.tar --output=a"
-  expect long(text) == :needs_review(text, [:may_hide_arguments("--output *.tar")])
+  expect long(text) == :needs_review(text, [:uncertain_value("--output *.tar")])
 }
 
 fn canonical(text: Str) -> Outcome { table_for("backup").rewrite(text, :canonical) }

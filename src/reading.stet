@@ -66,7 +66,10 @@ fn read_options(
   if catalog.entry(last.id).takes == :value and last.value is none {
     // As in getopt, the next word is the value, even if it looks like an option.
     next = following.first() else fail Refusal.missing_value(last.name)
-    :word(value) = next.content else fail Refusal.missing_value(last.name)
+
+    // This is likelier to be a placeholder such as <my file>, which a rewrite would take apart.
+    :word(value) = next.content
+      else fail Refusal.unsupported_shell("a redirection between {last.name} and its value")
     last.value = Value { word: value, joint: :separate }
     last.source = last.source.map(name => "{name}{next.gap}{value.source}")
     used = 1

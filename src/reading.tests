@@ -44,8 +44,12 @@ test "nothing is read after the end of the options" {
 
 test "what the program would reject is refused" {
   expect read("-vk") fails :unknown_option("-k")
-  expect read(each("-vo", "-o >log out")) fails :missing_value("-o")
+  expect read("-vo") fails :missing_value("-o")
   expect read("--verbose=2") fails :unexpected_value("--verbose")
+}
+
+test "a redirection between an option and its value is refused" {
+  expect read(each("-o >log out", "-o <my file> -v")) fails :unsupported_shell(_)
 }
 
 test "an option whose name comes from an expansion is refused" {

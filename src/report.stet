@@ -10,6 +10,7 @@ pub type Note =
   | retired(argument: Text, version: Text, advice: Text)
   | overridden(argument: Text, version: Text)
   | may_hide_arguments(argument: Text)
+  | uncertain_value(argument: Text)
   | not_rewritten(command: Text)
 
 pub Note is Shown {
@@ -22,6 +23,7 @@ pub Note is Shown {
       :overridden(argument, version) =>
         "removed {argument}, which a later option overrides in version {version}"
       :may_hide_arguments(argument) => "check that {argument} doesn't expand to options or to --"
+      :uncertain_value(argument) => "check that the value in {argument} expands to exactly one word"
       :not_rewritten(command) => "this may run the program too, but wasn't rewritten: {command}"
     }
   }

@@ -6,7 +6,9 @@ pub const line_continuation = "\\\n"
 
 const word_endings = ascii_set(" \t\n|&;)<>")
 const name_characters = ascii_set_where(c => c.is_letter() or c.is_digit() or c == '_')
-const placeholder_characters = ascii_set_where(c => c.is_letter() or c.is_digit() or "_-.".has(c))
+
+const placeholder_characters =
+  ascii_set_where(c => c.is_letter() or c.is_digit() or "_-.:/|".has(c))
 
 pub table Quote | mark: Str {
   unquoted      | ""

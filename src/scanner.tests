@@ -18,6 +18,7 @@ test "a word runs through its quotes and expansions" {
     `files=(a b)`,
     `$(wc <<< "a b")`,
     `<file>`,
+    `<host:port|path/to/socket>`,
     "`date -u`",
     "a\\\nb",
   )
