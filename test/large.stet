@@ -1,0 +1,75 @@
+// Rewrites very long lines and very many lines with a large table, to catch quadratic work.
+import reopt { Change, Definition, Option, Outcome, Part, Rename, Split, Table, Version }
+
+// 1,000 options. Each of 100 later versions renames one and splits another.
+fn large_table() -> Table {
+  var options = List.filled_by(1_000, n => Option {
+    names: ["--option-{n}-name"],
+    repeat: :last_wins,
+    takes: :value,
+  })
+
+  options.push(Option { names: ["-v", "--verbose"], repeat: :accumulates })
+
+  later_versions = List.filled_by(100, n => {
+    changes: List<Change> = [
+      :rename(Rename { option: "--option-{n}-name", to: ["--renamed-{n}"] }),
+      :split(Split { option: "--option-{n + 100}-name", into: [Part { option: "--renamed-{n}" }] }),
+    ]
+
+    Version { name: "{n + 2}", changes }
+  })
+
+  Table(Definition { program: "run", options, later_versions })
+}
+
+fn expect_line(title: Str, options: Table, saved: Str, expected: Str) {
+  start = Clock.monotonic()
+  if options.migrate(saved, :canonical, from: "1") != Outcome.ready(expected) {
+    panic("wrong result for {title}")
+  }
+
+  Console.print("{title}: {Clock.monotonic() - start}")
+}
+
+fn main() {
+  options = large_table()
+  count = 200_000
+
+  expect_line(
+    "a long bundle",
+    options,
+    "run -" + "v".repeat(count),
+    "run" + " --verbose".repeat(count),
+  )
+  expect_line(
+    "many overrides",
+    options,
+    "run" + " --option-100- a".repeat(count),
+    "run --renamed-0=a",
+  )
+  expect_line(
+    "many commands",
+    options,
+    "run --option-7-n 'a b' c\n".repeat(count),
+    "run --renamed-7='a b' c\n".repeat(count),
+  )
+
+  files = " 'a file'".repeat(count)
+  all_split = List.filled_by(100, n => " --option-{n + 100}-name=a").join("")
+  all_renamed = List.filled_by(100, n => " --renamed-{n}=a").join("")
+  expect_line(
+    "many files, through every split",
+    options,
+    "run{files}{all_split}",
+    "run{all_renamed}{files}",
+  )
+
+  nested = "\"" + "$(a ".repeat(count) + ")".repeat(count) + "\""
+  expect_line(
+    "a deeply nested value",
+    options,
+    "run --option-0-name {nested}",
+    "run --renamed-0={nested}",
+  )
+}
