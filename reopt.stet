@@ -54,6 +54,8 @@ pub fn Table.from_json(source: [u8]) -> Table fails json.Error | TableError {
 
 // Changes the form of a line that was written for `version`, which is the latest by default.
 pub fn Table.rewrite(self, text: Str, form: Form, version: Str? = none) -> Outcome {
+  claim if result is :unchanged(same, _) { same == text }
+
   name = version else @history.latest_version()
   @migrate(text, form, from: name, to: name)
 }
@@ -62,6 +64,8 @@ pub fn Table.rewrite(self, text: Str, form: Form, version: Str? = none) -> Outco
 // This covers each command on the line that runs the table's program. If any of them is refused,
 // none is changed.
 pub fn Table.migrate(self, text: Str, form: Form, from: Str, to: Str? = none) -> Outcome {
+  claim if result is :unchanged(same, _) { same == text }
+
   var notes = List<Note>()
   rewritten = {
     releases = @history.between(from, to else @history.latest_version())

@@ -25,10 +25,38 @@ pub fn Catalog.entry(self, id: OptionId) -> read Entry { @entries[id] }
 
 // Finds the option that a command means by a name, which may be an abbreviation if it's long.
 pub fn Catalog.resolve(self, typed: Str) -> OptionId fails Refusal {
+  // A whole name always finds its option.
+  claim if @ids.get(typed) is some(id) { succeeds and result == id }
+
+  // Nothing is guessed: any other answer is the only option that has a name beginning that way.
+  claim if succeeds and not @ids.has(typed) {
+    (any name, id in @ids { name.starts_with(typed) and id == result }) and every name, id in @ids {
+      if name.starts_with(typed) { id == result }
+    }
+  }
+
+  // An abbreviation is refused only if it fits no option, or more than one.
+  claim if fails and typed.starts_with("--") and typed.size > 2 {
+    every name, id in @ids {
+      if name.starts_with(typed) {
+        any rival, other in @ids { rival.starts_with(typed) and other != id }
+      }
+    }
+  }
+
   if @ids.get(typed) is some(id) { return id }
 
   var found: OptionId? = none
   for name, id in @ids {
+    invariant if found is some(chosen) {
+      is_abbreviation(typed)
+        and any seen, other in @ids { seen.starts_with(typed) and other == chosen }
+    }
+
+    invariant every seen, other in @ids {
+      if not _rest.has(seen) and abbreviates(typed, seen) { found == other }
+    }
+
     if not abbreviates(typed, name) { continue }
     if found is some(other) and other != id {
       fail :ambiguous(typed, @ids.keys().filter(each => abbreviates(typed, each)))
@@ -40,9 +68,9 @@ pub fn Catalog.resolve(self, typed: Str) -> OptionId fails Refusal {
   found else fail :unknown_option(typed)
 }
 
-fn abbreviates(typed: Str, name: Str) -> Bool {
-  typed.size > 2 and is_long(name) and name.starts_with(typed)
-}
+fn abbreviates(typed: Str, name: Str) -> Bool { is_abbreviation(typed) and name.starts_with(typed) }
+
+fn is_abbreviation(typed: Str) -> Bool { typed.size > 2 and is_long(typed) }
 
 pub fn is_long(name: Str) -> Bool { name.starts_with("--") }
 

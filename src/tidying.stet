@@ -1,13 +1,28 @@
 // Drops and reorders arguments, going by their roles alone.
 import ./catalog { Setting }
 import ./item { Item }
+import ./meaning { is_on_track, is_overridden, selected, survivors, track }
 
 pub data Sifted { kept: List<Item>, dropped: List<Item> }
 
 // Drops each option whose setting a later one overrides, unless a barrier is between them.
 pub fn drop_overridden(items: [Item]) -> Sifted {
+  claim every setting: Setting {
+    selected([], result.kept, setting) == selected([], items, setting)
+  } by {
+    meaning.survivors_select_the_same([], items, setting)
+  }
+
+  claim track(result.kept, none) == track(items, none) by { meaning.survivors_keep_order(items) }
+  claim result.kept == survivors(items)
+
   var kept = List<Item>(), dropped = List<Item>(), overridden = Set<Setting>()
-  for item in reverse items {
+  for at, item in reverse items {
+    invariant kept.reversed() == survivors(items[at..])
+    invariant every setting: Setting {
+      overridden.has(setting) == is_overridden(items[at..], setting)
+    }
+
     if item.role.setting() is some(setting) and overridden.has(setting) {
       dropped.push(item)
       continue
@@ -28,8 +43,19 @@ pub fn drop_overridden(items: [Item]) -> Sifted {
 // Between one barrier and the next, puts the options in the table's order, and then everything
 // whose order matters.
 pub fn in_canonical_order(items: [Item]) -> List<Item> {
+  claim every setting: Setting? { track(result, setting) == track(items, setting) }
+  claim every setting: Setting {
+    selected([], result, setting) == selected([], items, setting)
+  } by {
+    meaning.only_track_counts([], result, setting)
+    meaning.only_track_counts([], items, setting)
+  }
+
   var ordered = List<Item>(), start = 0
   for at, item in items {
+    invariant 0 <= start <= at and every each in items[start..at] { each.role != :barrier }
+    invariant every setting: Setting? { track(ordered, setting) == track(items[..start], setting) }
+
     if item.role == :barrier {
       ordered.append(sorted_by_setting(items[start..at]))
       ordered.push(item)
@@ -40,11 +66,36 @@ pub fn in_canonical_order(items: [Item]) -> List<Item> {
   ordered + sorted_by_setting(items[start..])
 }
 
-// The sort is stable, so the uses of one setting keep their order, as do the items that have none.
+// The uses of one setting keep their order, as do the items that have none, which go last.
 fn sorted_by_setting(items: [Item]) -> List<Item> {
-  var sorted = copy items
-  sorted.sort_by_int(item => rank(item))
+  proved require every item in items { item.role != :barrier }
+  claim every setting: Setting? { track(result, setting) == track(items, setting) }
+
+  var groups = items.group_by(item => item.role.setting()), sorted = List<Item>()
+  var settings = groups.keys()
+  settings.sort_by_int(setting => setting else Int.max_value())
+
+  prove every setting: Setting? { track(items, setting) == (groups.get(setting) else []) } by {
+    filter_same(items, item => is_on_track(item, setting), item => item.role.setting() == setting)
+  }
+
+  for at, next in settings {
+    invariant every setting, group in groups {
+      settings[at..].has(setting)
+        and every item in group { item.role != :barrier and item.role.setting() == setting }
+    }
+
+    invariant every setting: Setting? {
+      track(sorted, setting) + (groups.get(setting) else []) == track(items, setting)
+    }
+
+    group = groups.swap_remove(next) else panic("a setting has one group")
+    prove every setting: Setting? {
+      track(group, setting) == if setting == next { group } else { [] }
+    }
+
+    sorted.append(group)
+  }
+
   sorted
 }
-
-fn rank(item: Item) -> Int { item.role.setting() else Int.max_value() }

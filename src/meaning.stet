@@ -1,0 +1,90 @@
+// What a list of arguments means to the program. This is only here for tidying's claims.
+import ./catalog { Setting }
+import ./item { Item }
+
+// Reads the items from left to right, as the program would, while `held` has the uses of `setting`
+// that are in force. The result has those that are in force at each barrier, and at the end.
+pub spec fn selected(held: [Item], items: [Item], setting: Setting) -> [Item] {
+  first = items.first() else return held
+  match first.role {
+    :overrides(own) if own == setting => selected([first], items[1..], setting)
+    :adds_to(own) if own == setting => selected(held + [first], items[1..], setting)
+    :barrier => held + [first] + selected([], items[1..], setting)
+    else => selected(held, items[1..], setting)
+  }
+}
+
+// The uses of a setting, among the barriers. For none, it's the positional arguments, ordered
+// options and redirections among the barriers.
+pub spec fn track(items: [Item], setting: Setting?) -> [Item] {
+  items.filter(item => is_on_track(item, setting))
+}
+
+pub spec fn is_on_track(item: Item, setting: Setting?) -> Bool {
+  match item.role {
+    :overrides(own) | :adds_to(own) => setting == own
+    :in_order => setting is none
+    :barrier => true
+  }
+}
+
+// Whether one of the `later` items overrides the setting before any barrier.
+pub spec fn is_overridden(later: [Item], setting: Setting) -> Bool {
+  first = later.first() else return false
+  first.role == :overrides(setting)
+    or (first.role != :barrier and is_overridden(later[1..], setting))
+}
+
+// The items that no later one overrides.
+pub spec fn survivors(items: [Item]) -> [Item] {
+  first = items.first() else return []
+  if first.role is :overrides(own) | :adds_to(own) and is_overridden(items[1..], own) {
+    survivors(items[1..])
+  } else {
+    [first] + survivors(items[1..])
+  }
+}
+
+proof fn override_forgets(a: [Item], b: [Item], items: [Item], setting: Setting) {
+  claim if is_overridden(items, setting) {
+    selected(a, items, setting) == selected(b, items, setting)
+  }
+
+  if items.first() is some(first) {
+    override_forgets(a, b, items[1..], setting)
+    override_forgets(a + [first], b + [first], items[1..], setting)
+  }
+}
+
+pub proof fn survivors_select_the_same(held: [Item], items: [Item], setting: Setting) {
+  claim selected(held, survivors(items), setting) == selected(held, items, setting)
+
+  if items.first() is some(first) {
+    rest = items[1..]
+    survivors_select_the_same(held, rest, setting)
+    survivors_select_the_same(held + [first], rest, setting)
+    survivors_select_the_same([first], rest, setting)
+    survivors_select_the_same([], rest, setting)
+    override_forgets(held, [first], rest, setting)
+    override_forgets(held, held + [first], rest, setting)
+  }
+}
+
+pub proof fn survivors_keep_order(items: [Item]) {
+  claim track(survivors(items), none) == track(items, none)
+
+  if not items.is_empty() { survivors_keep_order(items[1..]) }
+}
+
+// A setting depends on nothing but its track.
+pub proof fn only_track_counts(held: [Item], items: [Item], setting: Setting) {
+  claim selected(held, track(items, setting), setting) == selected(held, items, setting)
+
+  if items.first() is some(first) {
+    rest = items[1..]
+    only_track_counts(held, rest, setting)
+    only_track_counts(held + [first], rest, setting)
+    only_track_counts([first], rest, setting)
+    only_track_counts([], rest, setting)
+  }
+}
