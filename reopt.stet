@@ -90,10 +90,14 @@ fn Table.rewrite_line(
       is_found = true
       rewritten.add(source_of(command.tokens[..start]))
       rewritten.add(@rewrite_arguments(command.tokens[start..], form, releases, edit notes))
+      for at, token in command.tokens {
+        if token.content is :word(word) and word.has_expansion {
+          @note_missed_run(command.tokens[at..at + 1], edit notes)
+        }
+      }
     } else {
-      source = source_of(command.tokens)
-      if @program.may_be_run_by(command.tokens) { notes.push(:not_rewritten(source.trim())) }
-      rewritten.add(source)
+      rewritten.add(source_of(command.tokens))
+      @note_missed_run(command.tokens, edit notes)
     }
 
     rewritten.add(command.ending)
@@ -101,6 +105,10 @@ fn Table.rewrite_line(
 
   if not is_found { fail Refusal.program_not_found(@program.title) }
   rewritten
+}
+
+fn Table.note_missed_run(self, tokens: [Token], edit notes: List<Note>) {
+  if @program.may_be_run_by(tokens) { notes.push(:not_rewritten(source_of(tokens).trim())) }
 }
 
 // The arguments are read by the first release's options, and written by the last one's.

@@ -65,6 +65,17 @@ test "so does a command that may run the program some other way" {
     == :needs_review("backup --verbose; {other}", [:not_rewritten(other)])
 }
 
+test "so does a substitution in one of its own arguments" {
+  expect long(`backup -o "$(backup -q)"`)
+    == :needs_review(`backup --output="$(backup -q)"`, [:not_rewritten(`"$(backup -q)"`)])
+}
+
+test "Windows line endings are refused, but a quoted carriage return isn't" {
+  expect long(each("backup -v \\\r\n  -q", "backup a -o b\r\n"))
+    is :unchanged(_, :unsupported_shell(_))
+  expect long("backup -t '\r'") == :ready("backup --tag='\r'")
+}
+
 test "a table has to name its program" { expect table_for(" ") fails :unnamed_program }
 
 test "a table can be read from JSON, which is checked as strictly" {

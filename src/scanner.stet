@@ -37,6 +37,11 @@ pub fn Scanner.next_piece(edit self) -> Piece? {
 }
 
 fn Scanner.unquoted_piece(edit self) -> Piece? {
+  // To a shell, CR LF isn't a line ending, so the options on a continued line would be missed.
+  if @rest.starts_with("\r") or @rest.starts_with("\\\r") {
+    fail Refusal.unsupported_shell("a carriage return")
+  }
+
   if @skip(line_continuation) { return :punctuation }
   if @skip("\\") { return :quoted(@take_char("an escape")) }
   if @skip("'") { return @switch_to(:single) }
