@@ -1,4 +1,5 @@
 import json
+import random
 
 import ./src/samples { backup_options }
 
@@ -129,4 +130,27 @@ test "canonical form moves nothing across a barrier" {
 test "canonical form keeps quotes" {
   expect canonical(`backup 'a' "--tag=b c" -o "$X" --tag   ~/d`)
     == :ready(`backup --output="$X" "--tag=b c" --tag ~/d 'a'`)
+}
+
+const fragments = ` _ _ _ -v -o -c -t -z - -- = --tag --color --config a é 2 ' " \ $ $X ( ) { } , < > <a> & ; # ~ * backup`
+
+// Shell syntax is thrown together at random, so most of these lines are odd and many are broken.
+test "any line is refused, or rewritten to one that's already in that form" (
+  seed: u64,
+  form: Form,
+) {
+  choices = fragments.words().map(word => word.replace("_", " ")) + ["\n", "\\\n", "`"]
+  options = table_for("backup")
+  var rng = random.new(seed)
+  for _ in 0..50 {
+    text = "backup " + List.filled_by(rng.below(10), _ => choices[rng.below(choices.size)]).join("")
+    match options.rewrite(text, form) {
+      :ready(once) | :needs_review(once, _) => {
+        (:ready(twice) | :needs_review(twice, _)) =
+          options.rewrite(once, form) else panic("{text} became {once}, which is refused")
+        expect twice == once
+      }
+      :unchanged(same, _) => expect same == text
+    }
+  }
 }
