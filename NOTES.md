@@ -3,6 +3,8 @@
 ## Open questions
 - **What is a stored command line?** SPEC.md doesn't say. It's taken to be text for a POSIX shell or bash, whose options are read as GNU `getopt_long` reads them. Windows quoting and single-dash long options, such as `-name`, aren't supported.
 - **What about `$FLAGS` among the arguments?** Its text can't be known, so rule 1 can't be promised for it. Refusing would shut out most saved jobs. So the command is rewritten on the assumption that `$FLAGS` holds whole arguments and no `--`, nothing is moved or overridden across it, and the result is marked for review.
+- **How far does "after the end-of-options marker" reach?** It's taken to mean the rest of that command. In `backup -- a; backup -v`, the second command is rewritten.
+- **Does a retired option stay in the command?** The new version would reject it, so it's removed, and the result is marked for review.
 
 ## Rules that must always hold
 1. Changing a command's form never changes the settings that it selects.
@@ -11,3 +13,19 @@
 4. If an abbreviation is ambiguous or an option is unknown, I get my whole line back unchanged, with the reason.
 5. An argument that didn't need to change is quoted as I quoted it, and the shell expands it as it did before.
 6. Migrations are applied in order, and none loses a setting without telling me.
+
+## Other rules
+- An option with no name of the form's kind keeps the kind that it has. Short form doesn't bundle letters.
+- Long and short form leave an option as it was typed if its name is already right. Canonical form also attaches its value with `=`, and puts one space before each argument up to the `--`.
+- A value stays attached or separate if the shell would treat it differently the other way, so `-o ~/a` becomes `--output ~/a`. One that may be empty can keep its option out of the form, as `--color=` has no short spelling.
+- An option whose value may expand to several words or to none, as in `-o $OUT` or `-o *.tar`, is treated as a barrier, and needs review. Retiring it or copying its value is refused.
+- A wildcard is assumed to match no file whose name begins with `-`.
+- `<file>` is a placeholder in documentation, and not two redirections, unless a letter, digit or `_` follows it.
+- A redirection among the options keeps its order with the positional arguments, and gets a space before it.
+- The program may be in any folder, and may follow variable assignments, `exec`, or a keyword such as `if`. Behind `sudo`, in `sh -c` or in a substitution, it isn't rewritten. That gets a note if it seems to be given options, and a line with no other run of it is refused.
+- These are refused too: a missing or unwanted value, an option whose name comes from an expansion, an open quote, a here-document, an unquoted carriage return, a comment or `case` inside a substitution, and a redirection that has no target or comes between an option and its value.
+- With `stops_at_positional`, an option after an argument such as `$X` is refused, since `$X` may have ended the options.
+- An abbreviation is completed by the options of the version that the command was written for.
+- Overridden options are dropped before a migration, without a note. One that's overridden only because of a migration gets a note, unless the same option and value remain.
+- A split is refused if it would lose the value, leave a part without one, cut it into the wrong number of pieces, or have to look inside a value that the shell expands. It won't copy a value that runs a command.
+- Migrating to an earlier version, or from or to an unknown one, is refused.
