@@ -8,6 +8,12 @@ test "what only looks special is literal" {
     .is_literal()
 }
 
+test "each kind of wildcard is seen, unless it's quoted" {
+  pattern = each("*.tar", "a?", "[ab].tar")
+  expect Word.at_start(pattern).has_wildcard and not Word.at_start(pattern).is_literal()
+  expect Word.at_start("'{pattern}'").is_literal()
+}
+
 test "the text stops at an expansion" {
   word = Word.at_start(each(`-o$X.tar`, `-o"$X".tar`, `-o{a,b}.tar`, `-o{1..3}`, `-o$'\t'`))
   expect word.text == "-o" and word.has_expansion

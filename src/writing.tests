@@ -35,12 +35,12 @@ test "line breaks stay where they were" {
 }
 
 test "a value that the shell expands by itself isn't attached" {
-  value = each("~/a", "a=~/b", "*.txt", "$X", "\{a,b}", "<(ls)")
+  value = each("~/a", "a=~/b", "*.txt", "a?", "[ab]", "$X", "\{a,b}", "<(ls)")
   expect written("-t {value}", :long) == "--tag {value}"
 }
 
 test "nor is an attached one set loose" {
-  value = each("~/a", "*.txt", "#1", "a$X")
+  value = each("~/a", "*.txt", "a?", "[ab]", "#1", "a$X")
   expect written("--tag={value}", :short) == "-t{value}"
 }
 

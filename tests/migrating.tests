@@ -128,6 +128,28 @@ test "a value goes to each part that takes one, quoted as before" {
     == :unchanged("backup {argument}", :unknown_value(argument, "2"))
 }
 
+test "a value that runs a command can be moved, but not copied" {
+  value = each(`"$(mktemp)"`, "\"`mktemp`\"", "\"$\{A:-`mktemp`}\"")
+  expect migrated("backup -o {value}", [split("-o", [part("-t"), part("-i")])])
+    == :unchanged("backup -o {value}", :unknown_value("-o {value}", "2"))
+  expect migrated("backup -o {value}", [split("-o", [part("-t"), part("-z")])])
+    == :ready("backup --tag={value} -z")
+}
+
+test "a part whose value may hold other arguments isn't overridden or moved" {
+  options = with_versions([[split("-t", [part("-o")])]])
+  value = each("$A", "*.txt", "\{a,b}")
+  expect options.migrate("backup c -t {value} -o d -v", :canonical, from: "1")
+    == :needs_review("backup c --output {value} --verbose --output=d", [
+      :uncertain_value("-o {value}"),
+    ])
+}
+
+test "an option that's split leaves the table, however many parts it has" {
+  options = with_versions([[split("-z", each([part("-v")], [part("-v"), part("--verify")]))]])
+  expect options.rewrite("backup -z", :long) == :unchanged("backup -z", :unknown_option("-z"))
+}
+
 test "a separator cuts the value into one piece for each part" {
   changes: List<Change> = [split("-o", [part("-t"), part("-i")], separator: ":")]
   expect migrated("backup -o 'a b:'", changes) == :ready("backup --tag='a b' --include=''")
@@ -170,6 +192,11 @@ test "a part that clashes with another option needs review" {
   expect migrated("backup -z -o b", changes)
     == :needs_review("backup --output=b", [:overridden("--output a.gz", "2")])
   expect migrated("backup -o a.gz -z", changes) == :ready("backup --output=a.gz")
+}
+
+test "losing one use of a counted option needs review, even if another remains" {
+  expect migrated("backup -v -z -v", [split("-z", [part("-q")])])
+    == :needs_review("backup --quiet --verbose", [:overridden("-v", "2")])
 }
 
 test "later changes apply to a split's parts" {
