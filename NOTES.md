@@ -26,6 +26,6 @@
 - These are refused too: a missing or unwanted value, an option whose name comes from an expansion, an open quote, a here-document, an unquoted carriage return, a comment or `case` inside a substitution, and a redirection that has no target or comes between an option and its value.
 - With `stops_at_positional`, an option after an argument such as `$X` is refused, since `$X` may have ended the options.
 - An abbreviation is completed by the options of the version that the command was written for.
-- Overridden options are dropped before a migration, without a note. One that's overridden only because of a migration gets a note, unless the same option and value remain.
+- Overridden options are dropped before a migration, without a note. One that's overridden only because of a migration gets a note, unless it's a `last_wins` option and what overrides it is the same option with the same value. A value that runs a command is never taken to be the same.
 - A split is refused if it would lose the value, leave a part without one, cut it into the wrong number of pieces, or have to look inside a value that the shell expands. It won't copy a value that runs a command.
 - Migrating to an earlier version, or from or to an unknown one, is refused.

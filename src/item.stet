@@ -43,6 +43,20 @@ pub fn Use.may_spill(self, entry: Entry) -> Bool {
   }
 }
 
+// Whether both are sure to give the program the same option with the same value.
+pub fn Use.is_same_as(self, other: Use) -> Bool {
+  if @id != other.id { return false }
+  mine = @value else return other.value is none
+  theirs = other.value else return false
+  if mine.word.is_literal() and theirs.word.is_literal() {
+    return mine.word.text == theirs.word.text
+  }
+
+  mine.word.source == theirs.word.source
+    and mine.can_follow(theirs.joint)
+    and not mine.word.runs_command()
+}
+
 // How a note or a refusal refers to it.
 pub fn Use.description(self) -> Text {
   if @source is some(source) { return source }

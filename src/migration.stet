@@ -46,19 +46,14 @@ fn retire(use: Use, advice: Str, release: Release) -> Note {
 // These options counted before the change, so losing one needs a note, unless it's only repeated.
 fn drop_newly_overridden(items: [Item], version: Str, edit notes: List<Note>) -> List<Item> {
   sifted = drop_overridden(items)
-  kept = Set.of(sifted.kept.filter_map(item => if item.kind is :option(use) {
-    some(choice(use))
-  } else {
-    none
-  }))
-
-  for item in sifted.dropped {
+  for dropped in sifted.dropped {
+    item = items[dropped.at]
     :option(use) = item.kind else panic("only options are overridden")
-    is_repeated = item.role is :overrides(_) and kept.has(choice(use))
+    is_repeated = item.role is :overrides(_)
+      and items[dropped.overrider].kind is :option(other)
+      and use.is_same_as(other)
     if not is_repeated { notes.push(:overridden(use.description(), version)) }
   }
 
   sifted.kept
 }
-
-fn choice(use: Use) -> (OptionId, Text?) { (use.id, use.value?.word.source) }

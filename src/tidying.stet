@@ -3,7 +3,10 @@ import ./catalog { Setting }
 import ./item { Item }
 import ./meaning { is_on_track, is_overridden, selected, survivors, track }
 
-pub data Sifted { kept: List<Item>, dropped: List<Item> }
+pub data Sifted { kept: List<Item>, dropped: List<Dropped> }
+
+// The positions of an option that was dropped, and of the one that's in force instead.
+pub data Dropped { at: Size, overrider: Size }
 
 // Drops each option whose setting a later one overrides, unless a barrier is between them.
 pub fn drop_overridden(items: [Item]) -> Sifted {
@@ -16,21 +19,21 @@ pub fn drop_overridden(items: [Item]) -> Sifted {
   claim track(result.kept, none) == track(items, none) by { meaning.survivors_keep_order(items) }
   claim result.kept == survivors(items)
 
-  var kept = List<Item>(), dropped = List<Item>(), overridden = Set<Setting>()
+  var kept = List<Item>(), dropped = List<Dropped>(), overriders = Map<Setting, Size>()
   for at, item in reverse items {
     invariant kept.reversed() == survivors(items[at..])
     invariant every setting: Setting {
-      overridden.has(setting) == is_overridden(items[at..], setting)
+      overriders.has(setting) == is_overridden(items[at..], setting)
     }
 
-    if item.role.setting() is some(setting) and overridden.has(setting) {
-      dropped.push(item)
+    if item.role.setting() is some(setting) and overriders.get(setting) is some(overrider) {
+      dropped.push(Dropped { at, overrider })
       continue
     }
 
     match item.role {
-      :overrides(setting) => overridden.add(setting)
-      :barrier => overridden = Set()
+      :overrides(setting) => overriders[setting] = at
+      :barrier => overriders = Map()
       :adds_to(_) | :in_order => {}
     }
 

@@ -79,6 +79,9 @@ pub fn Word.is_literal(self) -> Bool {
   not (@has_expansion or @has_wildcard or @has_placeholder or @has_tilde)
 }
 
+// Whether it may run a command, and so stand for something else each time.
+pub fn Word.runs_command(self) -> Bool { @source.contains("$(") or @source.has('`') }
+
 // What's left after the first `size` bytes of its text, quoted as it was.
 pub fn Word.after(self, size: Int) -> Word {
   require 0 <= size <= @text.size

@@ -194,6 +194,24 @@ test "a part that clashes with another option needs review" {
   expect migrated("backup -o a.gz -z", changes) == :ready("backup --output=a.gz")
 }
 
+test "so does one that's only repeated on the other side of a barrier" {
+  changes: List<Change> = [split("-z", [Part { option: "--output", value: "a" }])]
+  expect migrated("backup -o a --config=c -z -o b", changes)
+    == :needs_review("backup --output=a --config=c --output=b", [:overridden("--output a", "2")])
+  expect migrated("backup -z -o b --config=c -o a", changes)
+    == :needs_review("backup --output=b --config=c --output=a", [:overridden("--output a", "2")])
+}
+
+test "a repeat has to have the same value, and not just the same text" {
+  changes: List<Change> = [split("-t", [part("-o")])]
+  (first, second) = each(("~/a", "~/a"), (`"$(mktemp)"`, `"$(mktemp)"`), (`"$A"`, `'$A'`))
+  expect migrated("backup -t {first} --output={second}", changes)
+    == :needs_review("backup --output={second}", [:overridden("-o {first}", "2")])
+
+  expect migrated(`backup -t 'a' -o a`, changes) == :ready("backup --output=a")
+  expect migrated(`backup -t "$A" -o "$A"`, changes) == :ready(`backup --output="$A"`)
+}
+
 test "losing one use of a counted option needs review, even if another remains" {
   expect migrated("backup -v -z -v", [split("-z", [part("-q")])])
     == :needs_review("backup --quiet --verbose", [:overridden("-v", "2")])
