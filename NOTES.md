@@ -18,7 +18,7 @@
 - An option with no name of the form's kind keeps the kind that it has. Short form doesn't bundle letters.
 - Long and short form leave an option as it was typed if its name is already right. Canonical form also attaches its value with `=`, and puts one space before each argument up to the `--`.
 - A value stays attached or separate if the shell would treat it differently the other way, so `-o ~/a` becomes `--output ~/a`. One that may be empty can keep its option out of the form, as `--color=` has no short spelling.
-- An option whose value may expand to several words or to none, as in `-o $OUT` or `-o *.tar`, is treated as a barrier, and needs review. Retiring it or copying its value is refused.
+- An option whose value may expand to several words or to none, as in `-o $OUT` or `-o *.tar`, is treated as a barrier, and needs review. Retiring it or copying its value is refused, and so is giving the value of `-o"$OUT"` to an option whose value is optional.
 - A wildcard is assumed to match no file whose name begins with `-`.
 - `<file>` is a placeholder in documentation, and not two redirections, unless a letter, digit or `_` follows it.
 - A redirection among the options keeps its order with the positional arguments, and gets a space before it.

@@ -51,7 +51,15 @@ fn SplitRule.looks_at_value(self) -> Bool {
 // Returns the options that replace one use of the old option.
 pub fn SplitRule.apply(self, use: Use, catalog: Catalog, version: Str) -> List<Use> fails Refusal {
   if not @can_see_enough(use, catalog) { fail :unknown_value(use.description(), version) }
-  @replacements(use.value) else fail :cannot_split(use.description(), version)
+  parts = @replacements(use.value) else fail :cannot_split(use.description(), version)
+
+  // If $X is empty, -t"$X" takes the next argument, and a part whose value is optional wouldn't.
+  if use.may_spill(catalog.entry(use.id))
+      and not parts.any(part => part.may_spill(catalog.entry(part.id))) {
+    fail :unknown_value(use.description(), version)
+  }
+
+  parts
 }
 
 // Whether the split comes out right however the shell expands the value.

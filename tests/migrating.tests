@@ -145,6 +145,14 @@ test "a part whose value may hold other arguments isn't overridden or moved" {
     ])
 }
 
+test "a value that may take the next argument isn't given to a part that wouldn't" {
+  text = `backup -t"$A" b`
+  expect migrated(text, [split("-t", [part("-c")])])
+    == :unchanged(text, :unknown_value(`-t"$A"`, "2"))
+  expect migrated(text, [split("-t", [part("-o")])])
+    == :needs_review(`backup -o"$A" b`, [:uncertain_value(`-o "$A"`)])
+}
+
 test "an option that's split leaves the table, however many parts it has" {
   options = with_versions([[split("-z", each([part("-v")], [part("-v"), part("--verify")]))]])
   expect options.rewrite("backup -z", :long) == :unchanged("backup -z", :unknown_option("-z"))
