@@ -77,6 +77,8 @@ fn Scanner.double_quoted_piece(edit self) -> Piece {
 
 fn Scanner.expansion(edit self) -> Piece? {
   start = @rest
+  if start.strip_prefix("$") is some(after_dollar) { refuse_broken_opening(after_dollar) }
+
   if @skip("`") {
     @skip_through('`')
   } else if @skip("$(") {
@@ -92,9 +94,11 @@ fn Scanner.expansion(edit self) -> Piece? {
     @rest = @rest[try parameter_size(@rest, @quote)..]
   }
 
-  // "$@" and "${files[@]}" give several arguments, even in quotes.
+  // "$@" and "${files[@]}" give several arguments, even in quotes, and "${!name}" may stand for
+  // either.
   source = start[..start.size - @rest.size]
-  is_list = source == "$@" or (source.starts_with("$\{") and source.has('@'))
+  is_list =
+    source == "$@" or source.starts_with("$\{!") or (source.starts_with("$\{") and source.has('@'))
   :expansion(may_split: @quote == :unquoted or is_list)
 }
 
@@ -122,6 +126,7 @@ fn Scanner.skip_through(edit self, closing: Char) {
 
     c = @take_char("an expansion")
     is_at_word_start = c is ' ' | '\t' | '\n' | ';' | '&' | '|' | '('
+    if c == '$' { refuse_broken_opening(@rest) }
 
     if c == '\\' {
       _ = @take_char("an expansion")
@@ -159,6 +164,24 @@ fn refuse_unbalanced_syntax(text: Str, is_at_word_start: Bool) {
   }
 
   if text.starts_with("case ") { fail Refusal.unsupported_shell("a case in a substitution") }
+}
+
+// The shell joins continued lines first, so it would see a $( or a $@ that the scanner wouldn't.
+fn refuse_broken_opening(after_dollar: Str) {
+  joined = after_continuations(after_dollar)
+  if joined.size < after_dollar.size and joined.get(0) is some('(' | '{' | '[' | '\'' | '@') {
+    fail Refusal.unsupported_shell("a line break at the start of an expansion")
+  }
+}
+
+// The text after any line continuations that it begins with.
+pub fn after_continuations(text: Str) -> Str {
+  var rest = text
+  loop {
+    decreases rest.size
+
+    rest = rest.strip_prefix(line_continuation) else return rest
+  }
 }
 
 // A shell would read <file> as two redirections, but nobody who writes it means that.

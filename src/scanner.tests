@@ -38,3 +38,10 @@ test "a substitution whose end can't be found by its brackets is refused" {
   word = each("$(case x in a) ls -l;; esac)", "$(ls # )\n)", "$(cat <<E\n)\nE\n)")
   expect first_word(word) fails :unsupported_shell(_)
 }
+
+test "so is an expansion whose opening is broken by a line continuation" {
+  gap = each("\\\n", "\\\n\\\n")
+  word = each(`"$_(echo " -v ")"`, `$_{A:-a -v}`, `$_[1]`, `$_'\''`, `"$_@"`, `$(a "$_(b ")")")`)
+  expect first_word(word.replace("_", gap)) fails :unsupported_shell(_)
+  expect first_word("a${gap}B${gap} c") == "a${gap}B${gap}"
+}

@@ -1,7 +1,7 @@
 // A shell word: how it was typed, and what can be known of the argument that it stands for.
 import shlex
 
-import ./scanner { Scanner }
+import ./scanner { Scanner, after_continuations }
 
 pub data Word {
   source: Text,
@@ -32,7 +32,9 @@ pub fn Word.at_start(text: Str) -> Word {
           '#' if word.text.is_empty() => word.has_leading_hash = true
           '{' if text_before_brace is none => text_before_brace = word.text.size
           ',' if text_before_brace is not none => has_alternatives = true
-          '.' if text_before_brace is not none and scanner.rest.starts_with(".") => {
+          '.'
+              if text_before_brace is not none
+                and after_continuations(scanner.rest).starts_with(".") => {
             has_alternatives = true
           }
           else => {}

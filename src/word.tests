@@ -20,7 +20,9 @@ test "the text stops at an expansion" {
 }
 
 test "an expansion may split unless it's in quotes" {
-  expect Word.at_start(each(`$X`, `$(ls)`, `"$@"`, `"${files[@]}"`, `{a,b}`)).may_split
+  expect Word.at_start(
+    each(`$X`, `$(ls)`, `"$@"`, `"${files[@]}"`, `"${!name}"`, `{a,b}`, "\{a.\\\n.c}")
+  ).may_split
   expect not Word.at_start(each(`"$X"`, `"$(ls)"`, `"$*"`, `$'\t'`)).may_split
 }
 
