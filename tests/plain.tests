@@ -1,0 +1,131 @@
+// A slow, plain model of any table, written from README.md. It works on a command's words once a
+// shell has split them, and uses none of the package's code.
+import reopt { Option, Repeat, Takes }
+
+// `rank` tells options apart through renames, and `setting` is the rank of the first that sets it.
+pub data Known { rank: Int, setting: Int, names: List<Text>, takes: Takes, repeat: Repeat }
+
+pub fn Known.has_setting(self) -> Bool { @repeat is :last_wins | :accumulates }
+
+// The options of one version.
+pub data Options { known: List<Known> = [], added: Int = 0 }
+
+pub fn Options.add(edit self, option: Option) {
+  @known.push(Known {
+    rank: @added,
+    setting: if option.same_setting_as is some(name) { @named(name).setting } else { @added },
+    names: option.names,
+    takes: option.takes,
+    repeat: option.repeat,
+  })
+
+  @added += 1
+}
+
+pub fn Options.named(self, name: Str) -> Known {
+  @known.first_where(each => each.names.has(name)) else panic("no option is named {name}")
+}
+
+// A positional argument has no option, and its text is its value.
+pub data Given { option: Known?, name: Text, value: Text? }
+
+// `rest` is the words from the end of the options onward.
+pub data Call { given: List<Given>, rest: List<Text> }
+
+pub type Rejection = unknown(Text) | ambiguous(Text) | missing_value(Text) | unwanted_value(Text)
+
+fn Options.meant_by(self, name: Str) -> Known fails Rejection {
+  if @known.any(each => each.names.has(name)) { return @named(name) }
+  fitting = @known.filter(each => each.names.any(whole => whole.starts_with(name)))
+  if not name.starts_with("--") or name == "--" or fitting.is_empty() { fail :unknown(name) }
+  if fitting.size > 1 { fail :ambiguous(name) }
+  fitting[0]
+}
+
+pub fn Options.read(self, words: [Text], stops_at_positional: Bool) -> Call fails Rejection {
+  var given = List<Given>(), left = words.reversed()
+  while left.pop() is some(word) {
+    is_positional = word == "-" or not word.starts_with("-")
+    if word == "--" or (is_positional and stops_at_positional) {
+      left.push(word)
+      break
+    }
+
+    if is_positional {
+      given.push(Given { option: none, name: "", value: word })
+      continue
+    }
+
+    given.append(@unpack(word))
+    edit last = given[given.size - 1]
+    if last.option?.takes == :value and last.value is none {
+      last.value = left.pop() else fail :missing_value(last.name)
+    }
+  }
+
+  Call { given, rest: left.reversed() }
+}
+
+fn Options.unpack(self, word: Str) -> List<Given> fails Rejection {
+  if word.starts_with("--") {
+    (name, value) = word.cut('=')
+    option = @meant_by(name)
+    if option.takes == :no_value and value is not none { fail :unwanted_value(name) }
+    return [Given { option, name, value }]
+  }
+
+  var given = List<Given>(), rest = word[1..]
+  while rest.next_char() is some(letter) {
+    option = @meant_by("-{letter}")
+    if option.takes != :no_value and not rest.is_empty() {
+      return given + [Given { option, name: "-{letter}", value: rest }]
+    }
+
+    given.push(Given { option, name: "-{letter}", value: none })
+  }
+
+  given
+}
+
+fn Given.is_barrier(self) -> Bool { @option?.repeat == :barrier }
+
+// The last argument before the next barrier that overrides the one at `at`.
+pub fn overrider(given: [Given], at: Int) -> Given? {
+  option = try given[at].option
+  var found: Given? = none
+  for later in given[at + 1..] {
+    if later.is_barrier() { break }
+    if later.option is some(other)
+        and other.repeat == :last_wins
+        and other.setting == option.setting {
+      found = later
+    }
+  }
+
+  found
+}
+
+pub fn in_force(given: [Given]) -> List<Given> {
+  var kept = List<Given>()
+  for at, each in given {
+    if overrider(given, at) is none { kept.push(each) }
+  }
+
+  kept
+}
+
+pub fn in_canonical_order(given: [Given]) -> List<Given> {
+  var keyed = List<((Int, Int), Given)>(), barriers = 0
+  for each in given {
+    place = if each.option is some(option) and option.has_setting() {
+      option.setting
+    } else {
+      Int.max_value()
+    }
+
+    keyed.push(((barriers, place), each))
+    if each.is_barrier() { barriers += 1 }
+  }
+
+  keyed.sorted_by(((key, _)) => key).map(((_, each)) => each)
+}
