@@ -1,21 +1,38 @@
-// Rewrites random commands by random tables, and compares each outcome with the plain model's.
+// Rewrites and migrates random commands by random tables, and compares each outcome with the plain
+// model's.
 import random { Rng }
-import reopt { Definition, Form, Outcome, Refusal, Table }
+import reopt { Definition, Form, Note, Outcome, Refusal, Table, Version }
 import shlex
 
-import ./drawing { draw_arguments, draw_option, pick }
-import ./plain { Call, Given, Options, Rejection, in_canonical_order, in_force }
+import ./drawing { draw_arguments, draw_change, draw_option }
+import ./plain { Call, Given, Loss, Options, Rejection, in_canonical_order, in_force }
 
-fn words_of(line: Str) -> List<Text> { (shlex.split(line) else panic("can't split {line}"))[1..] }
+// `stages` has the model's options in each version. A version is named by its position there.
+data Sample { definition: Definition, stages: List<Options> }
 
-fn rejection_of(reason: Refusal) -> Rejection? {
-  match reason {
-    :unknown_option(name) => :unknown(name)
-    :ambiguous(name, _) => :ambiguous(name)
-    :missing_value(name) => :missing_value(name)
-    :unexpected_value(name) => :unwanted_value(name)
-    else => none
+data Request { typed: List<Text>, form: Form, from: Int, to: Int }
+
+fn line_of(typed: [Text]) -> Text { typed.map(word => " {word}").join("") }
+
+fn Sample.read(self, line: Str, version: Int) -> Call fails Rejection {
+  words = shlex.split(line) else panic("can't split {line}")
+  @stages[version].read(words[1..], @definition.stops_at_positional)
+}
+
+// What the new line should be read as, and what its notes should report.
+fn Sample.expected(self, request: Request) -> (Call, List<Loss>) fails Rejection {
+  call = @read("run" + line_of(request.typed), request.from)
+  var options = copy @stages[request.from], given = in_force(call.given), losses = List<Loss>()
+  for version in @definition.later_versions[request.from..request.to] {
+    losses.append(plain.migrate(edit options, edit given, version))
   }
+
+  if request.form == :canonical { given = in_canonical_order(given) }
+  for edit each in given {
+    each.name = name_in_form(each, request.form) else fail :unwritable
+  }
+
+  (Call { given, rest: call.rest }, losses)
 }
 
 // An empty optional value can only follow a long name.
@@ -27,34 +44,62 @@ fn name_in_form(given: Given, form: Form) -> Text? {
   if form == :short { short else long } else { long else short }
 }
 
-// Returns the outcome, once it has been found to be the model's.
-fn check(definition: Definition, options: Options, typed: [Text], form: Form) -> Outcome {
-  text = "run" + typed.map(word => " {word}").join("")
-  outcome = Table(definition).rewrite(text, form)
-  Log.line("{text} became {outcome}")
+fn rejection_of(reason: Refusal) -> Rejection? {
+  match reason {
+    :unknown_option(name) => :unknown(name)
+    :ambiguous(name, _) => :ambiguous(name)
+    :missing_value(name) => :missing_value(name)
+    :unexpected_value(name) => :unwanted_value(name)
+    :cannot_split(_, version) => :unsplittable(version)
+    :cannot_write(..) => :unwritable
+    else => none
+  }
+}
 
-  call = options.read(words_of(text), definition.stops_at_positional) catch rejection {
+fn reports(note: Note, loss: Loss) -> Bool {
+  (:retired(argument, version, _) | :overridden(argument, version)) = note else return false
+  unquoted = (shlex.split(argument) else return false).join("")
+  (note is :retired(..)) == loss.is_retired
+    and version == loss.version
+    and unquoted.starts_with(loss.given.name)
+    and unquoted.ends_with(loss.given.value else "")
+}
+
+// Returns the outcome, once it has been found to be the model's.
+fn Sample.check(self, request: Request) -> Outcome {
+  text = "run" + line_of(request.typed)
+  options = Table(@definition)
+  outcome = options.migrate(text, request.form, from: "{request.from}", to: "{request.to}")
+  Log.line("from {request.from} to {request.to}, {text} became {outcome}")
+  if request.from == request.to {
+    expect options.rewrite(text, request.form, version: "{request.from}") == outcome
+  }
+
+  (call, losses) = @expected(request) catch rejection {
     expect outcome is :unchanged(same, reason)
       and same == text
       and rejection_of(reason) == rejection
     return outcome
   }
 
-  var given = in_force(call.given)
-  if form == :canonical { given = in_canonical_order(given) }
-  for edit each in given {
-    each.name = name_in_form(each, form) else panic("it has no name")
-  }
+  (:ready(line) | :needs_review(line, _)) = outcome else panic("a good line was refused")
+  expect @read(line, request.to) == call
+  expect line.ends_with(line_of(request.typed.last_items(call.rest.size)))
 
-  :ready(line) = outcome else panic("a good line wasn't ready")
-  expect options.read(words_of(line), definition.stops_at_positional)
-    == Call { given, rest: call.rest }
-  expect line.ends_with(typed.last_items(call.rest.size).map(word => " {word}").join(""))
+  notes = if outcome is :needs_review(_, some_notes) { some_notes } else { [] }
+  expect (outcome is :ready(_)) == losses.is_empty() and notes.size == losses.size
+  for at, note in notes { expect reports(note, losses[at]) }
   outcome
 }
 
-fn check_table(edit rng: Rng) -> List<Outcome> {
-  var definition = Definition { program: "run", options: [], stops_at_positional: rng.chance(0.3) }
+fn draw_sample(edit rng: Rng) -> Sample {
+  var definition = Definition {
+    program: "run",
+    version: "0",
+    options: [],
+    stops_at_positional: rng.chance(0.3),
+  }
+
   var options = Options {}
   for _ in 0..=rng.below(5) {
     option = draw_option(options, edit rng)
@@ -62,11 +107,38 @@ fn check_table(edit rng: Rng) -> List<Outcome> {
     definition.options.push(option)
   }
 
-  Log.line("{definition}")
-  List.filled_by(8, _ => {
-    typed = draw_arguments(options, edit rng)
-    check(definition, options, typed, pick(Form.all, edit rng))
-  })
+  var stages: List<Options> = [options]
+  for _ in 0..rng.below(4) {
+    var version = Version { name: "{stages.size}", changes: [] }
+    for _ in 0..rng.below(4) {
+      change = draw_change(options, edit rng) else continue
+      options.change(change)
+      version.changes.push(change)
+    }
+
+    definition.later_versions.push(version)
+    stages.push(options)
+  }
+
+  Sample { definition, stages }
+}
+
+// Tries a command in each form, for each pair of a table's versions.
+fn check_table(edit rng: Rng) -> List<Outcome> {
+  sample = draw_sample(edit rng)
+  Log.line("{sample.definition}")
+
+  var outcomes = List<Outcome>()
+  for from, options in sample.stages {
+    for to in from..sample.stages.size {
+      for form in Form.all {
+        typed = draw_arguments(options, edit rng)
+        outcomes.push(sample.check(Request { typed, form, from, to }))
+      }
+    }
+  }
+
+  outcomes
 }
 
 test "any table gives the model's outcomes" (seed: u64) {
@@ -78,7 +150,11 @@ test "the random commands reach each kind of outcome" {
   var rng = random.new(1)
   outcomes = List.filled_by(500, _ => check_table(edit rng)).join([])
   expect outcomes.count(each => each is :ready(_)) >= 2_000
+  expect outcomes.count(each => each is :needs_review(_, [:retired(..), ..])) >= 50
+  expect outcomes.count(each => each is :needs_review(_, [:overridden(..), ..])) >= 50
   expect outcomes.count(each => each is :unchanged(_, :unknown_option(_))) >= 20
   expect outcomes.count(each => each is :unchanged(_, :ambiguous(..))) >= 5
   expect outcomes.count(each => each is :unchanged(_, :missing_value(_))) >= 5
+  expect outcomes.count(each => each is :unchanged(_, :cannot_split(..))) >= 50
+  expect outcomes.count(each => each is :unchanged(_, :cannot_write(..))) >= 1
 }

@@ -1,26 +1,26 @@
 // Draws tables and commands at random. There are few names and values, so that they often clash.
 import random { Rng }
-import reopt { Option, Repeat, Takes }
+import reopt { Change, Option, Part, Rename, Repeat, Retire, Split, Takes }
 import shlex
 
-import ./plain { Options }
+import ./plain { Known, Options }
 
 const all_names =
   "-a -b -c -d -e -é -1 -? --all --all-files --also --bar --baz --color --colour --d --éte --x.y"
 
 const values: List<Text> = ["a", "b", "a", "b", "a:b", "c d:", "", "-a", "--", "-", "it's", "=é"]
 
-pub fn pick<T: Copy>(choices: [T], edit rng: Rng) -> T {
+fn pick<T: Copy>(choices: [T], edit rng: Rng) -> T {
   rng.choice(choices) else panic("there's nothing to choose from")
 }
 
 // From one to three names that aren't taken, or fewer if they've run out.
-pub fn draw_names(taken: [Text], edit rng: Rng) -> List<Text> {
+fn draw_names(taken: [Text], edit rng: Rng) -> List<Text> {
   free = all_names.words().map(name => copy name).filter(name => not taken.has(name))
   rng.sample(free, min(free.size, 1 + rng.below(3)))
 }
 
-pub fn names_in(options: Options) -> List<Text> { options.known.flat_map(each => each.names) }
+fn names_in(options: Options) -> List<Text> { options.known.flat_map(each => each.names) }
 
 pub fn draw_option(options: Options, edit rng: Rng) -> Option {
   repeat = pick<Repeat>(
@@ -38,6 +38,41 @@ pub fn draw_option(options: Options, edit rng: Rng) -> Option {
   }
 
   option
+}
+
+// Returns none if the table has no options left to change, or no names left to give.
+pub fn draw_change(options: Options, edit rng: Rng) -> Change? {
+  target = try rng.choice(options.known)
+  name = pick(target.names, edit rng)
+  match rng.below(6) {
+    0 => {
+      option = draw_option(options, edit rng)
+      if option.names.is_empty() { none } else { :add(option) }
+    }
+    1 => {
+      taken = names_in(options).filter(each => not target.names.has(each))
+      :rename(Rename { option: name, to: draw_names(taken, edit rng) })
+    }
+    2 => :retire(Retire { option: name })
+    else => {
+      into = List.filled_by(1 + rng.below(3), _ => draw_part(target, options, edit rng))
+      is_cut = target.takes != :no_value and rng.chance(0.2)
+      :split(Split { option: name, into, separator: if is_cut { ":" } else { none } })
+    }
+  }
+}
+
+fn draw_part(whole: Known, options: Options, edit rng: Rng) -> Part {
+  option = pick(options.known, edit rng)
+  var part = Part { option: pick(option.names, edit rng) }
+  if whole.takes != :no_value and rng.chance(0.2) { part.when = pick(values, edit rng) }
+
+  needs_own_value = whole.takes == :no_value and option.takes == :value
+  if needs_own_value or (option.takes != :no_value and rng.chance(0.2)) {
+    part.value = pick(values, edit rng)
+  }
+
+  part
 }
 
 // A command's arguments, as they're typed.

@@ -1,6 +1,6 @@
 // A slow, plain model of any table, written from README.md. It works on a command's words once a
 // shell has split them, and uses none of the package's code.
-import reopt { Option, Repeat, Takes }
+import reopt { Change, Option, Repeat, Split, Takes, Version }
 
 // `rank` tells options apart through renames, and `setting` is the rank of the first that sets it.
 pub data Known { rank: Int, setting: Int, names: List<Text>, takes: Takes, repeat: Repeat }
@@ -26,13 +26,32 @@ pub fn Options.named(self, name: Str) -> Known {
   @known.first_where(each => each.names.has(name)) else panic("no option is named {name}")
 }
 
+pub fn Options.change(edit self, change: Change) {
+  match change {
+    :add(option) => @add(option)
+    :rename(rename) => for edit each in @known {
+      if each.names.has(rename.option) { each.names = rename.to }
+    }
+    :retire(retire) => @known.retain(each => not each.names.has(retire.option))
+    :split(split) => @known.retain(each => {
+      not each.names.has(split.option) or split.into.any(part => each.names.has(part.option))
+    })
+  }
+}
+
 // A positional argument has no option, and its text is its value.
 pub data Given { option: Known?, name: Text, value: Text? }
 
 // `rest` is the words from the end of the options onward.
 pub data Call { given: List<Given>, rest: List<Text> }
 
-pub type Rejection = unknown(Text) | ambiguous(Text) | missing_value(Text) | unwanted_value(Text)
+pub type Rejection =
+  | unknown(Text)
+  | ambiguous(Text)
+  | missing_value(Text)
+  | unwanted_value(Text)
+  | unsplittable(version: Text)
+  | unwritable
 
 fn Options.meant_by(self, name: Str) -> Known fails Rejection {
   if @known.any(each => each.names.has(name)) { return @named(name) }
@@ -90,7 +109,7 @@ fn Options.unpack(self, word: Str) -> List<Given> fails Rejection {
 fn Given.is_barrier(self) -> Bool { @option?.repeat == :barrier }
 
 // The last argument before the next barrier that overrides the one at `at`.
-pub fn overrider(given: [Given], at: Int) -> Given? {
+fn overrider(given: [Given], at: Int) -> Given? {
   option = try given[at].option
   var found: Given? = none
   for later in given[at + 1..] {
@@ -128,4 +147,66 @@ pub fn in_canonical_order(given: [Given]) -> List<Given> {
   }
 
   keyed.sorted_by(((key, _)) => key).map(((_, each)) => each)
+}
+
+// An argument that a migration took out, which its user has to be told of.
+pub data Loss { given: Given, version: Text, is_retired: Bool }
+
+// Makes a version's changes to a table and to a command, one at a time.
+pub fn migrate(edit options: Options, edit given: List<Given>, version: Version) -> List<Loss>
+    fails Rejection {
+  var losses = List<Loss>()
+  for change in version.changes {
+    var changed = List<Given>()
+    for each in given {
+      names = each.option?.names else []
+      match change {
+        :retire(retire) if names.has(retire.option) =>
+          losses.push(Loss { given: each, version: version.name, is_retired: true })
+        :split(split) if names.has(split.option) =>
+          changed.append(parts_of(each.value, split, options) else fail :unsplittable(version.name))
+        else => changed.push(each)
+      }
+    }
+
+    for at, each in changed {
+      winner = overrider(changed, at) else continue
+      if winner.option != each.option or winner.value != each.value {
+        losses.push(Loss { given: each, version: version.name, is_retired: false })
+      }
+    }
+
+    options.change(change)
+    given = in_force(changed)
+    for edit each in given {
+      each.option = options.known.first_where(known => known.rank == each.option?.rank)
+    }
+  }
+
+  losses
+}
+
+fn parts_of(value: Text?, split: Split, options: Options) -> List<Given>? {
+  is_matched = value is not none and split.into.any(part => part.when == value)
+  parts = split.into.filter(part => part.when == if is_matched { value } else { none })
+
+  var pieces: List<Text>? = none
+  if value is some(whole) and split.separator is some(separator) and not is_matched {
+    pieces = whole.split_text(separator).map(piece => copy piece).reversed()
+  }
+
+  var given = List<Given>(), is_value_kept = value is none or is_matched
+  for part in parts {
+    option = options.named(part.option)
+    var own = part.value
+    if own is none and option.takes != :no_value {
+      own = if edit pieces is some(left) { some(try left.pop()) } else { value }
+      is_value_kept = true
+    }
+
+    if own is none and option.takes == :value { return none }
+    given.push(Given { option, name: part.option, value: own })
+  }
+
+  if given.is_empty() or not is_value_kept or (pieces?.size else 0) > 0 { none } else { given }
 }
