@@ -111,6 +111,9 @@ fn letters(word: Word, catalog: Catalog) -> List<Use> {
   }
 
   if word.has_expansion and not has_value { fail Refusal.hidden_option(word.source) }
+
+  // -vo{a,b} is -voa -vob, so unpacking it would lose a -v.
+  if word.has_alternatives and uses.size > 1 { fail Refusal.hidden_option(word.source) }
   if uses.size == 1 { uses[0].source = word.source }
   uses
 }

@@ -58,6 +58,12 @@ test "an option whose name comes from an expansion is refused" {
   )
 }
 
+test "so is a bundle that braces would repeat" {
+  bundle = each(`-vt{a,b}`, `-vvtx{1..3}`, `-vt"$X"{a,b}`)
+  expect read(bundle) fails :hidden_option(bundle)
+  expect outline(`-t{a,b} -vt'{a,b}'`) == `-t[] -v -t[{a,b}]`
+}
+
 test "so is one that an expansion may have made positional" {
   expect read("$SCRIPT -v", stops_at_positional: true) fails :hidden_option("$SCRIPT")
   expect read("-v $HOST ls -l", stops_at_positional: true).tail == " ls -l"

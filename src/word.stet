@@ -11,6 +11,8 @@ pub data Word {
   has_expansion: Bool = false,
   // Whether an expansion may give any number of arguments.
   may_split: Bool = false,
+  // Whether there's a {a,b}, which repeats the rest of the word for each of them.
+  has_alternatives: Bool = false,
   may_be_empty: Bool = true,
   has_wildcard: Bool = false,
   has_placeholder: Bool = false,
@@ -22,7 +24,7 @@ pub data Word {
 // Reads the word that the text begins with, which is empty at a blank or an operator.
 pub fn Word.at_start(text: Str) -> Word {
   var scanner = Scanner(text), word = Word { source: "" }
-  var text_before_brace: Int? = none, has_alternatives = false
+  var text_before_brace: Int? = none
   while scanner.next_piece() is some(piece) {
     match piece {
       :bare(c) => {
@@ -31,11 +33,11 @@ pub fn Word.at_start(text: Str) -> Word {
           '~' => word.has_tilde = true
           '#' if word.text.is_empty() => word.has_leading_hash = true
           '{' if text_before_brace is none => text_before_brace = word.text.size
-          ',' if text_before_brace is not none => has_alternatives = true
+          ',' if text_before_brace is not none => word.has_alternatives = true
           '.'
               if text_before_brace is not none
                 and after_continuations(scanner.rest).starts_with(".") => {
-            has_alternatives = true
+            word.has_alternatives = true
           }
           else => {}
         }
@@ -55,7 +57,7 @@ pub fn Word.at_start(text: Str) -> Word {
     }
   }
 
-  if has_alternatives and text_before_brace is some(size) {
+  if word.has_alternatives and text_before_brace is some(size) {
     word.text.truncate(size)
     word.has_expansion = true
     word.may_split = true

@@ -29,8 +29,8 @@ const preamble: List<Text> = [
 const flags =
   `-v -q -vqv '-v' --verb --verify --ver -k -c --color --quiet=1 -- - 2>&1 </dev/null $MANY`
 
-const openings = `-o_ -o -vo_ -qo --output_ --output= --out= "--output="'' -c --color= -t_ -t --tag= \-t -x_ --ex= _ _`
-const pieces = `a é 2 - = # ~ ~/b a=~/b *bin b?n {c,d} {} '' "" 'e_f' "g_\"\h" \_ \~ $'i\tj' ${ONE} $ONE/ "$ONE" "$EMPTY" "$@" ${ONE:+"k_l"} "$(echo_"m)")" $((1+2)) -v`
+const openings = `-o_ -o -vo_ -qo -vo -vvt -qvx -vc --output_ --output= --out= "--output="'' -c --color= -t_ -t --tag= \-t -x_ --ex= _ _`
+const pieces = `a é 2 - = # ~ ~/b a=~/b *bin b?n [bs]*n [b]in {c,d} {} '' "" 'e_f' "g_\"\h" \_ \~ $'i\tj' ${ONE} $ONE/ "$ONE" "$EMPTY" "$@" ${ONE:+"k_l"} "$(echo_"m)")" $((1+2)) -v`
 
 type Disagreement { message: Text }
 
