@@ -11,7 +11,7 @@ pub data Arguments { items: List<Item>, tail: Text }
 pub fn read_arguments(tokens: [Token], catalog: Catalog, stops_at_positional: Bool) -> Arguments {
   var items = List<Item>(), at = 0
 
-  // An earlier argument that may have been a positional one, and so have ended the options.
+  // An earlier argument that may have been or held a positional one, and so have ended the options.
   var possible_end: Text? = none
 
   while at < tokens.size {
@@ -26,6 +26,11 @@ pub fn read_arguments(tokens: [Token], catalog: Catalog, stops_at_positional: Bo
     if is_option(word) {
       if possible_end is some(argument) { fail Refusal.hidden_option(argument) }
       at += read_options(word, token.gap, tokens[at + 1..], catalog, edit items)
+      if stops_at_positional
+          and items[items.size - 1].kind is :option(use)
+          and use.may_spill(catalog.entry(use.id)) {
+        possible_end = use.description()
+      }
     } else {
       if stops_at_positional {
         if not may_begin_with_dash(word) { break }

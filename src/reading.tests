@@ -69,6 +69,12 @@ test "so is one that an expansion may have made positional" {
   expect read("-v $HOST ls -l", stops_at_positional: true).tail == " ls -l"
 }
 
+test "a value that may be several words may end the options too" {
+  argument = each("-o $OUT", "--output=$OUT", "-o *.tar", `-o"$OUT"`)
+  expect read("{argument} -v", stops_at_positional: true) fails :hidden_option(argument)
+  expect read("-v {argument} ls -l", stops_at_positional: true).tail == " ls -l"
+}
+
 test "an argument that may hold other arguments is a barrier" {
   argument = each("$FLAGS", `"$X"`, "a$X", "-o $X", "--output=$X", "-o *.tar", `-o"$X"`)
   expect read(argument).items.map(item => item.role) == [:barrier]

@@ -2,9 +2,11 @@
 // stand-in that prints what getopt(1) makes of its arguments, so neither the shell's rules nor
 // getopt's come from the package.
 import exec
+import json
 import random
-import reopt { Form, Outcome, Table }
+import reopt { Definition, Form, Outcome, Table }
 import shlex
+import tasks
 
 const table_json = """
   \{"program": "backup", "options": [
@@ -18,11 +20,11 @@ const table_json = """
   ]}
   """
 
-// getopt(1) prints a missing optional value as an empty one. The leading - keeps positional
-// arguments where they are. Each run of the program prints one line.
+// getopt(1) prints a missing optional value as an empty one. Each run of the program prints one
+// line.
 const preamble: List<Text> = [
   `cd /usr; HOME=/home/ann ONE='p q' MANY='r -q -o s' EMPTY=; set -- u 'w x'`,
-  `backup() { getopt -q -o -vqo:c::t:x: -l verbose,quiet,verify,output:,color::,tag:,exclude: \`,
+  `backup() { getopt -q -o "$MODE"vqo:c::t:x: -l verbose,quiet,verify,output:,color::,tag:,exclude: \`,
   `  -- "$@" > "$SCRATCH" && read -r line < "$SCRATCH" && printf '%s\n' "$line" || echo rejected; }`,
 ]
 
@@ -31,6 +33,8 @@ const flags =
 
 const openings = `-o_ -o -vo_ -qo -vo -vvt -qvx -vc --output_ --output= --out= "--output="'' -c --color= -t_ -t --tag= \-t -x_ --ex= _ _`
 const pieces = `a é 2 - = # ~ ~/b a=~/b *bin b?n [bs]*n [b]in {c,d} {} '' "" 'e_f' "g_\"\h" \_ \~ $'i\tj' ${ONE} $ONE/ "$ONE" "$EMPTY" "$@" ${ONE:+"k_l"} "$(echo_"m)")" $((1+2)) -v`
+
+data Trial { shell: Text, form: Form, stops_at_positional: Bool }
 
 type Disagreement { message: Text }
 
@@ -83,27 +87,35 @@ fn settings(output: Str) -> Map<Text, List<Text>> {
 
 fn value_from(edit words: List<Text>) -> Text { words.pop() else panic("getopt printed no value") }
 
-fn run_all(shell: Str, lines: [Text]) -> List<Text> {
-  script: Text = "SCRATCH=$(mktemp)\n{preamble.join("\n")}\n{lines.join("\n")}\nrm $SCRATCH"
-  printed = exec.output(exec.any_shell(shell, script), timeout: 60s)
+fn Trial.run_all(self, lines: [Text]) -> List<Text> {
+  // With a +, getopt stops at a positional argument. With a -, it keeps each one where it is.
+  mode = if @stops_at_positional { "+" } else { "-" }
+  script: Text =
+    "SCRATCH=$(mktemp) MODE={mode}\n{preamble.join("\n")}\n{lines.join("\n")}\nrm $SCRATCH"
+  printed = exec.output(exec.any_shell(@shell, script), timeout: 120s)
   results = printed.lines().map(line => copy line)
-  if results.size != lines.size { fail Disagreement { message: "{shell} lost a line" } }
+  if results.size != lines.size { fail Disagreement { message: "{@shell} lost a line" } }
   results
 }
 
 // Returns how many rewrites were compared.
-fn compare(shell: Str, options: Table, lines: [Text], form: Form) -> Int {
-  outcomes = lines.map(line => options.rewrite(line, form))
+fn Trial.compare(self, lines: [Text]) -> Int {
+  options = Table(Definition {
+    ..json.decode_strict<Definition>(table_json),
+    stops_at_positional: @stops_at_positional,
+  })
+
+  outcomes = lines.map(line => options.rewrite(line, @form))
   rewritten = outcomes.map(outcome => match outcome {
     :ready(line) | :needs_review(line, _) | :unchanged(line, _) => line
   })
 
-  before = run_all(shell, lines)
-  after = run_all(shell, rewritten)
+  before = @run_all(lines)
+  after = @run_all(rewritten)
   for at, outcome in outcomes {
     if not agrees(lines[at], outcome, before[at], after[at]) {
       fail Disagreement {
-        message: "in {shell}, {lines[at]} gave {before[at]}, but {outcome} gave {after[at]}",
+        message: "in {self}, {lines[at]} gave {before[at]}, but {outcome} gave {after[at]}",
       }
     }
   }
@@ -124,18 +136,24 @@ fn agrees(line: Str, outcome: Outcome, before: Str, after: Str) -> Bool {
 }
 
 fn main() {
-  options = Table.from_json(table_json)
-  var rng = random.new(1), compared = 0
-  for shell in ["bash", "dash"] {
-    for form in Form.all {
-      lines = List.filled_by(800, _ => random_line(edit rng))
-      compared += compare(shell, options, lines, form)
+  var rng = random.new(1), trials = List<(Trial, List<Text>)>()
+  for stops_at_positional in [false, true] {
+    for shell in ["bash", "dash"] {
+      for form in Form.all {
+        lines = List.filled_by(800, _ => random_line(edit rng))
+        trials.push((Trial { shell, form, stops_at_positional }, lines))
+      }
     }
   }
 
-  if compared < 2_400 {
-    fail Disagreement { message: "only {compared} lines were rewritten" }
-  }
+  counts = tasks.map(trials, max_tasks: 4, ((trial, lines)) => {
+    compared = trial.compare(lines)
+    if compared < lines.size / 2 {
+      fail Disagreement { message: "in {trial}, only {compared} lines were rewritten" }
+    }
 
-  Console.print("compared {compared} rewrites")
+    compared
+  })
+
+  Console.print("compared {counts.sum()} rewrites")
 }
