@@ -2,7 +2,7 @@
 
 ## Open questions
 - **What is a stored command line?** SPEC.md doesn't say. It's taken to be text for a POSIX shell or bash, whose options are read as GNU `getopt_long` reads them. Windows quoting and single-dash long options, such as `-name`, aren't supported.
-- **What about `$FLAGS` among the arguments?** Its text can't be known, so rule 1 can't be promised for it. Refusing would shut out most saved jobs. So the command is rewritten on the assumption that `$FLAGS` holds whole arguments and no `--`, nothing is moved or overridden across it, and the result is marked for review.
+- **What about `$FLAGS` among the arguments?** Its text can't be known, so rule 1 can't be promised for it. Refusing would shut out most saved jobs. So the command is rewritten on the assumption that `$FLAGS` holds whole arguments and no `--`, nothing is moved or overridden across it, no option inside it is migrated, and the result is marked for review.
 - **How far does "after the end-of-options marker" reach?** It's taken to mean the rest of that command. In `backup -- a; backup -v`, the second command is rewritten.
 - **Does a retired option stay in the command?** The new version would reject it, so it's removed, and the result is marked for review.
 

@@ -1,10 +1,10 @@
-// Runs random commands in real shells, before and after each kind of rewrite. The program is a
-// stand-in that prints what getopt(1) makes of its arguments, so neither the shell's rules nor
-// getopt's come from the package.
+// Runs random commands in real shells, before and after each kind of rewrite and migration. The
+// program is a stand-in that prints what getopt(1) makes of its arguments, so neither the shell's
+// rules nor getopt's come from the package.
 import exec
 import json
 import random
-import reopt { Definition, Form, Outcome, Table }
+import reopt { Definition, Form, Note, Outcome, Table }
 import shlex
 import tasks
 
@@ -16,25 +16,44 @@ const table_json = """
     \{"names": ["-o", "--output"], "repeat": "last_wins", "takes": "value"},
     \{"names": ["-c", "--color"], "repeat": "last_wins", "takes": "optional_value"},
     \{"names": ["-t", "--tag"], "repeat": "accumulates", "takes": "value"},
-    \{"names": ["-x", "--exclude"], "repeat": "ordered", "takes": "value"}
-  ]}
+    \{"names": ["-x", "--exclude"], "repeat": "ordered", "takes": "value"},
+    \{"names": ["-r", "--remote"], "repeat": "last_wins", "takes": "value"}
+  ], "later_versions": [\{"name": "2", "changes": [
+    \{"rename": \{"option": "--output", "to": ["-o", "--archive"]}},
+    \{"add": \{"names": ["-l", "--label"], "repeat": "accumulates", "takes": "value"}},
+    \{"split": \{"option": "--tag", "into": [\{"option": "--label"}]}},
+    \{"add": \{"names": ["-t", "--trim"], "repeat": "ordered", "takes": "value"}},
+    \{"split": \{"option": "--exclude", "into": [\{"option": "--exclude"}, \{"option": "--trim"}]}},
+    \{"add": \{"names": ["--check"], "repeat": "last_wins", "takes": "optional_value"}},
+    \{"split": \{"option": "--verify", "into": [\{"option": "--check", "value": "it's ~ $ONE *"}]}},
+    \{"add": \{"names": ["-h", "--host"], "repeat": "last_wins", "takes": "value"}},
+    \{"add": \{"names": ["-p", "--port"], "repeat": "last_wins", "takes": "value"}},
+    \{"split": \{"option": "-r", "separator": ":", "into": [\{"option": "-h"}, \{"option": "-p"}]}},
+    \{"retire": \{"option": "--color"}}
+  ]}]}
   """
+
+// What each version of the program tells getopt(1).
+table Release | version: Str | letters: Str     | words: Str {
+  first       | "1"          | "vqo:c::t:x:r:"  | "verbose,quiet,verify,output:,color::,tag:,exclude:,remote:"
+  second      | "2"          | "vqo:l:t:x:h:p:" | "verbose,quiet,archive:,label:,trim:,exclude:,check::,host:,port:"
+}
 
 // getopt(1) prints a missing optional value as an empty one. Each run of the program prints one
 // line.
 const preamble: List<Text> = [
   `cd /usr; HOME=/home/ann ONE='p q' MANY='r -q -o s' EMPTY=; set -- u 'w x'`,
-  `backup() { getopt -q -o "$MODE"vqo:c::t:x: -l verbose,quiet,verify,output:,color::,tag:,exclude: \`,
+  `backup() { getopt -q -o "$LETTERS" -l "$WORDS" \`,
   `  -- "$@" > "$SCRATCH" && read -r line < "$SCRATCH" && printf '%s\n' "$line" || echo rejected; }`,
 ]
 
 const flags =
   `-v -q -vqv '-v' --verb --verify --ver -k -c --color --quiet=1 -- - 2>&1 </dev/null $MANY`
 
-const openings = `-o_ -o -vo_ -qo -vo -vvt -qvx -vc --output_ --output= --out= "--output="'' -c --color= -t_ -t --tag= \-t -x_ --ex= _ _`
+const openings = `-o_ -o -vo_ -qo -vo -vvt -qvx -vc --output_ --output= --out= "--output="'' -c --color= -t_ -t --tag= \-t -x_ --ex= -rh: --rem_: _ _`
 const pieces = `a é 2 - = # ~ ~/b a=~/b *bin b?n [bs]*n [b]in {c,d} {} '' "" 'e_f' "g_\"\h" \_ \~ $'i\tj' ${ONE} $ONE/ "$ONE" "$EMPTY" "$@" ${ONE:+"k_l"} "$(echo_"m)")" $((1+2)) -v`
 
-data Trial { shell: Text, form: Form, stops_at_positional: Bool }
+data Trial { shell: Text, form: Form, stops_at_positional: Bool, target: Release }
 
 type Disagreement { message: Text }
 
@@ -65,7 +84,7 @@ fn random_line(edit rng: random.Rng) -> Text {
 }
 
 // The settings that a line of getopt's output selects, and under "", what has to stay in order.
-fn settings(output: Str) -> Map<Text, List<Text>> {
+fn settings(output: Str, release: Release) -> Map<Text, List<Text>> {
   var selected = Map<Text, List<Text>>()
   var words = (shlex.split(output) else panic("getopt printed {output}")).reversed()
   while words.pop() is some(word) {
@@ -73,9 +92,16 @@ fn settings(output: Str) -> Map<Text, List<Text>> {
       "-v" | "--verbose" => selected.get_or_insert("verbosity", []).push("more")
       "-q" | "--quiet" => selected["verbosity"] = ["none"]
       "--verify" => selected["verify"] = []
-      "-o" | "--output" => selected["output"] = [value_from(edit words)]
+      "--check" => selected["check"] = [value_from(edit words)]
+      "-o" | "--output" | "--archive" => selected["output"] = [value_from(edit words)]
       "-c" | "--color" => selected["color"] = [value_from(edit words)]
-      "-t" | "--tag" => selected.get_or_insert("tags", []).push(value_from(edit words))
+      "-r" | "--remote" => selected["remote"] = [value_from(edit words)]
+      "-h" | "--host" => selected["host"] = [value_from(edit words)]
+      "-p" | "--port" => selected["port"] = [value_from(edit words)]
+      "-t" | "--trim" if release == :second =>
+        selected.get_or_insert("", []).push("trim {value_from(edit words)}")
+      "-t" | "--tag" | "-l" | "--label" =>
+        selected.get_or_insert("tags", []).push(value_from(edit words))
       "-x" | "--exclude" => selected.get_or_insert("", []).push("not {value_from(edit words)}")
       "--" => selected.get_or_insert("", []).append(replace(edit words, []).reversed())
       else => selected.get_or_insert("", []).push(word)
@@ -85,13 +111,37 @@ fn settings(output: Str) -> Map<Text, List<Text>> {
   selected
 }
 
+// The second version's settings for those of the first.
+fn carried_over(settings: Map<Text, List<Text>>) -> Map<Text, List<Text>> {
+  var selected = Map<Text, List<Text>>()
+  for name, values in settings {
+    match name {
+      "color" => {}
+      "verify" => selected["check"] = ["it's ~ $ONE *"]
+      "remote" => {
+        (host, port) = values[0].cut(':')
+        selected["host"] = [host]
+        selected["port"] = [port else "(no port)"]
+      }
+      "" => selected[""] = values.flat_map(value => with_its_trim(value))
+      else => selected[name] = values
+    }
+  }
+
+  selected
+}
+
+fn with_its_trim(step: Str) -> List<Text> {
+  if step.strip_prefix("not ") is some(pattern) { [step, "trim {pattern}"] } else { [step] }
+}
+
 fn value_from(edit words: List<Text>) -> Text { words.pop() else panic("getopt printed no value") }
 
-fn Trial.run_all(self, lines: [Text]) -> List<Text> {
+fn Trial.run_all(self, lines: [Text], release: Release) -> List<Text> {
   // With a +, getopt stops at a positional argument. With a -, it keeps each one where it is.
   mode = if @stops_at_positional { "+" } else { "-" }
-  script: Text =
-    "SCRATCH=$(mktemp) MODE={mode}\n{preamble.join("\n")}\n{lines.join("\n")}\nrm $SCRATCH"
+  variables = "SCRATCH=$(mktemp) LETTERS={mode}{release.letters} WORDS={release.words}"
+  script: Text = "{variables}\n{preamble.join("\n")}\n{lines.join("\n")}\nrm $SCRATCH"
   printed = exec.output(exec.any_shell(@shell, script), timeout: 120s)
   results = printed.lines().map(line => copy line)
   if results.size != lines.size { fail Disagreement { message: "{@shell} lost a line" } }
@@ -105,15 +155,15 @@ fn Trial.compare(self, lines: [Text]) -> Int {
     stops_at_positional: @stops_at_positional,
   })
 
-  outcomes = lines.map(line => options.rewrite(line, @form))
+  outcomes = lines.map(line => options.migrate(line, @form, from: "1", to: @target.version))
   rewritten = outcomes.map(outcome => match outcome {
     :ready(line) | :needs_review(line, _) | :unchanged(line, _) => line
   })
 
-  before = @run_all(lines)
-  after = @run_all(rewritten)
+  before = @run_all(lines, :first)
+  after = @run_all(rewritten, @target)
   for at, outcome in outcomes {
-    if not agrees(lines[at], outcome, before[at], after[at]) {
+    if not @agrees(lines[at], outcome, before[at], after[at]) {
       fail Disagreement {
         message: "in {self}, {lines[at]} gave {before[at]}, but {outcome} gave {after[at]}",
       }
@@ -125,30 +175,50 @@ fn Trial.compare(self, lines: [Text]) -> Int {
 
 // -o"$EMPTY" takes the next word as its value, which the package can't know. It then has to warn of
 // that value, and may refuse the next word as a bad option.
-fn agrees(line: Str, outcome: Outcome, before: Str, after: Str) -> Bool {
+fn Trial.agrees(self, line: Str, outcome: Outcome, before: Str, after: Str) -> Bool {
+  was = settings(before, :first)
+  is_migrated = @target == :second
+  is_same = settings(after, @target) == if is_migrated { carried_over(was) } else { was }
+  is_note_owed = is_migrated and was.has("color")
   match outcome {
-    :ready(_) => before != "rejected" and settings(before) == settings(after)
-    :needs_review(_, notes) => settings(before) == settings(after)
+    :ready(_) => before != "rejected" and is_same and not is_note_owed
+    :needs_review(_, notes) => (is_same
+        and (not is_note_owed or notes.any(note => note is :retired(..))))
       or notes.any(note => note is :uncertain_value(argument) and argument.contains("$EMPTY"))
+      or (is_migrated and notes.any(note => warns_of_hidden_option(note)))
     :unchanged(_, :hidden_option(_) | :unsupported_shell(_)) => true
+    :unchanged(_, :unknown_value(..) | :cannot_split(..)) => is_migrated
     :unchanged(..) => before == "rejected" or line.contains("$EMPTY")
   }
 }
+
+// In -o --tag={c,d}, the value is --tag=c, and --tag=d is an option that can't be migrated.
+fn warns_of_hidden_option(note: Note) -> Bool {
+  :uncertain_value(argument) = note else return false
+  value = argument.cut(' ').1 else return false
+  value.contains("\{c,d}") and value.trim_chars(quoting).starts_with("-")
+}
+
+const quoting = ascii_set(" \n\\'\"")
 
 fn main() {
   var rng = random.new(1), trials = List<(Trial, List<Text>)>()
   for stops_at_positional in [false, true] {
     for shell in ["bash", "dash"] {
       for form in Form.all {
-        lines = List.filled_by(800, _ => random_line(edit rng))
-        trials.push((Trial { shell, form, stops_at_positional }, lines))
+        for target in Release.all {
+          lines = List.filled_by(800, _ => random_line(edit rng))
+          trials.push((Trial { shell, form, stops_at_positional, target }, lines))
+        }
       }
     }
   }
 
   counts = tasks.map(trials, max_tasks: 4, ((trial, lines)) => {
     compared = trial.compare(lines)
-    if compared < lines.size / 2 {
+
+    // A migration also refuses the values that it can't cut, copy or remove.
+    if compared < lines.size / if trial.target == :first { 2 } else { 3 } {
       fail Disagreement { message: "in {trial}, only {compared} lines were rewritten" }
     }
 
