@@ -25,6 +25,7 @@ pub fn read_arguments(tokens: [Token], catalog: Catalog, stops_at_positional: Bo
     if word.text == "--" and not word.has_expansion { break }
     if is_option(word) {
       if possible_end is some(argument) { fail Refusal.hidden_option(argument) }
+      if stops_at_positional and may_follow_itself(word) { fail Refusal.hidden_option(word.source) }
       at += read_options(word, token.gap, tokens[at + 1..], catalog, edit items)
       if stops_at_positional
           and items[items.size - 1].kind is :option(use)
@@ -55,6 +56,11 @@ fn is_option(word: Word) -> Bool {
 }
 
 fn may_begin_with_dash(word: Word) -> Bool { word.text.is_empty() and word.has_expansion }
+
+// --tag={a,b}$X is two options, and a word from $X may come between them.
+fn may_follow_itself(word: Word) -> Bool {
+  word.has_alternatives and (word.source.has('$') or word.runs_command())
+}
 
 // Adds the options in one word, and returns how many of the following tokens they used.
 fn read_options(

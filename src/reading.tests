@@ -75,6 +75,13 @@ test "a value that may be several words may end the options too" {
   expect read("-v {argument} ls -l", stops_at_positional: true).tail == " ls -l"
 }
 
+test "that includes an option's own copy, where braces make one" {
+  argument = each(`--out={a,b}$X`, `-t"$@"{a,b}`, "-t\{a,b}`ls`")
+  expect read(argument, stops_at_positional: true) fails :hidden_option(argument)
+  expect read(argument).items.size == 1
+  expect read(`--tag={a,b} ls`, stops_at_positional: true).tail == " ls"
+}
+
 test "an argument that may hold other arguments is a barrier" {
   argument = each("$FLAGS", `"$X"`, "a$X", "-o $X", "--output=$X", "-o *.tar", `-o"$X"`)
   expect read(argument).items.map(item => item.role) == [:barrier]
