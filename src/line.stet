@@ -20,9 +20,18 @@ const redirection_operators: List<Text> = [
 ]
 
 pub fn split_commands(line: Str) -> List<SimpleCommand> {
+  // No byte of the line is lost, added or moved.
+  claim if succeeds {
+    result.flat_map(command => typed(command.tokens) + command.ending) == line
+  }
+
   var commands = List<SimpleCommand>(), tokens = List<Token>(), rest = line
   loop {
     decreases rest.size
+    invariant commands.flat_map(command => typed(command.tokens) + command.ending)
+        + typed(tokens)
+        + rest
+      == line
 
     gap = gap_at_start(rest)
     rest = rest[gap.size..]
@@ -48,7 +57,16 @@ pub fn Content.source(self) -> Str {
 }
 
 // The tokens as they were typed.
+pub spec fn typed(tokens: [Token]) -> [u8] {
+  tokens.flat_map(token => match token.content {
+    :word(word) => token.gap + word.source
+    :redirection(source) => token.gap + source
+  })
+}
+
 pub fn source_of(tokens: [Token]) -> Text {
+  claim result == typed(tokens)
+
   var source = ""
   for token in tokens {
     source.add(token.gap)
@@ -59,6 +77,8 @@ pub fn source_of(tokens: [Token]) -> Text {
 }
 
 fn gap_at_start(text: Str) -> Str {
+  claim text.starts_with(result)
+
   var rest = text
   loop {
     decreases rest.size
@@ -77,6 +97,8 @@ fn ending_at_start(text: Str) -> Str? {
 }
 
 fn content_at_start(text: Str) -> Content {
+  claim if succeeds { text.starts_with(result.source()) }
+
   word = Word.at_start(text)
   rest = text[word.source.size..]
   if not word.source.is_empty() and (not names_descriptor(word) or rest.starts_with("&")) {

@@ -23,6 +23,8 @@ pub data Word {
 
 // Reads the word that the text begins with, which is empty at a blank or an operator.
 pub fn Word.at_start(text: Str) -> Word {
+  claim if succeeds { text.starts_with(result.source) }
+
   var scanner = Scanner(text), word = Word { source: "" }
   var text_before_brace: Int? = none
   while scanner.next_piece() is some(piece) {
