@@ -23,6 +23,18 @@ pub fn Catalog.new(options: [Option]) -> Catalog fails TableError {
 
 pub fn Catalog.entry(self, id: OptionId) -> read Entry { @entries[id] }
 
+pub spec fn Catalog.takes(self, id: OptionId) -> Takes { @entries.get(id)?.takes else :no_value }
+
+// The option that a name stands for, or none if it's unknown or ambiguous.
+pub spec fn Catalog.meant_by(self, typed: [u8]) -> OptionId? {
+  known = @ids.entry_list()
+  if known.first_where(each => each.key.bytes == typed) is some(whole) { return whole.value }
+  if typed.size <= 2 or not typed.starts_with("--") { return none }
+  first = try known.first_where(each => each.key.starts_with(typed))
+  is_alone = known.all(each => not each.key.starts_with(typed) or each.value == first.value)
+  if is_alone { first.value } else { none }
+}
+
 // Finds the option that a command means by a name, which may be an abbreviation if it's long.
 pub fn Catalog.resolve(self, typed: Str) -> OptionId fails Refusal {
   // A whole name always finds its option.
@@ -43,6 +55,9 @@ pub fn Catalog.resolve(self, typed: Str) -> OptionId fails Refusal {
       }
     }
   }
+
+  // The reader's claims use this form of the rule.
+  claim if succeeds { @meant_by(typed) == result } else { @meant_by(typed) is none }
 
   if @ids.get(typed) is some(id) { return id }
 

@@ -1,20 +1,44 @@
 // Reads a command's arguments as getopt_long would.
 import ./catalog { Catalog, is_long }
 import ./item { Item, Use, Value }
-import ./line { Token, source_of }
+import ./line { Token, source_of, typed }
 import ./report { Refusal }
+import ./syntax {
+  argument_of, arguments_in, awaits_value, bundle, bundle_awaits_value, options_in, tail_of,
+}
 import ./word { Word }
 
 // `tail` is the text from the end of the options onward, which is never looked into.
 pub data Arguments { items: List<Item>, tail: Text }
 
 pub fn read_arguments(tokens: [Token], catalog: Catalog, stops_at_positional: Bool) -> Arguments {
+  // Each argument is read once and in order, up to the end of the options and no further.
+  claim if succeeds {
+    result.items.map(argument_of) == arguments_in(tokens, catalog, stops_at_positional)
+  }
+
+  claim if succeeds {
+    result.tail == typed(tail_of(tokens, catalog, stops_at_positional))
+  }
+
+  // An unknown or ambiguous name is always refused, and no other name is.
+  claim if arguments_in(tokens, catalog, stops_at_positional).has(:bad_name) { fails }
+  claim if fails :unknown_option(_) | :ambiguous(..) {
+    arguments_in(tokens, catalog, stops_at_positional).has(:bad_name)
+  }
+
   var items = List<Item>(), at = 0
 
   // An earlier argument that may have been or held a positional one, and so have ended the options.
   var possible_end: Text? = none
 
   while at < tokens.size {
+    invariant 0 <= at <= tokens.size
+    invariant items.map(argument_of) + arguments_in(tokens[at..], catalog, stops_at_positional)
+      == arguments_in(tokens, catalog, stops_at_positional)
+    invariant tail_of(tokens[at..], catalog, stops_at_positional)
+      == tail_of(tokens, catalog, stops_at_positional)
+
     token = tokens[at]
     :word(word) = token.content else {
       items.push(Item { gap: token.gap, role: :in_order, kind: :verbatim(token.content.source()) })
@@ -70,6 +94,17 @@ fn read_options(
   catalog: Catalog,
   edit items: List<Item>,
 ) -> Int {
+  proved require word.text.starts_with("-")
+  claim if succeeds {
+    items.map(argument_of) == (old items).map(argument_of) + options_in(word, catalog)
+  }
+
+  claim if succeeds {
+    result <= following.size and result == if awaits_value(word, catalog) { 1 } else { 0 }
+  }
+
+  claim if fails :unknown_option(_) | :ambiguous(..) { options_in(word, catalog).has(:bad_name) }
+
   var uses = if is_long(word.text) { [long_option(word, catalog)] } else { letters(word, catalog) }
 
   var used = 0
@@ -86,7 +121,11 @@ fn read_options(
     used = 1
   }
 
+  spec named = uses.map(use => syntax.Argument.option(use.id))
+  prove named == options_in(word, catalog)
   for index, use in take uses {
+    invariant items.map(argument_of) == (old items).map(argument_of) + named[..index]
+
     entry = catalog.entry(use.id)
     items.push(Item.of_option(if index == 0 { gap } else { " " }, use, entry))
   }
@@ -109,8 +148,34 @@ fn long_option(word: Word, catalog: Catalog) -> Use {
 
 // Unpacks -v or a bundle such as -vzofile, where a letter that takes a value takes all the rest.
 fn letters(word: Word, catalog: Catalog) -> List<Use> {
+  proved require word.text.starts_with("-")
+  claim if succeeds {
+    result.map(use => syntax.Argument.option(use.id)) == bundle(word.text.bytes[1..], catalog)
+  }
+
+  claim if succeeds and result.last() is some(last) {
+    (catalog.takes(last.id) == :value and last.value is none)
+      == (not word.has_expansion and bundle_awaits_value(word.text.bytes[1..], catalog))
+  }
+
+  claim if fails :unknown_option(_) | :ambiguous(..) {
+    bundle(word.text.bytes[1..], catalog).has(:bad_name)
+  }
+
   var uses = List<Use>(), size = 1, has_value = false
   for letter in word.text[1..].chars {
+    invariant 1 <= size <= word.text.size and _rest == word.text.bytes[size..] and not has_value
+    invariant uses.map(use => syntax.Argument.option(use.id)) + bundle(_rest, catalog)
+      == bundle(word.text.bytes[1..], catalog)
+    invariant if uses.last() is some(last) and catalog.takes(last.id) != :no_value {
+      _rest.is_empty()
+        and not word.has_expansion
+        and last.value is none
+        and bundle_awaits_value(word.text.bytes[1..], catalog) == (catalog.takes(last.id) == :value)
+    } else {
+      bundle_awaits_value(_rest, catalog) == bundle_awaits_value(word.text.bytes[1..], catalog)
+    }
+
     name = "-{letter}"
     var use = Use { id: catalog.resolve(name), name, value: none, source: none }
     size += letter.utf8_size()

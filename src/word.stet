@@ -91,6 +91,7 @@ pub fn Word.runs_command(self) -> Bool { @source.contains("$(") or @source.has('
 // What's left after the first `size` bytes of its text, quoted as it was.
 pub fn Word.after(self, size: Int) -> Word {
   require 0 <= size <= @text.size
+  claim if fails reason { reason is :unclosed(_) | :unsupported_shell(_) }
 
   var scanner = Scanner(@source), passed = 0
   while passed < size {
