@@ -11,11 +11,12 @@ import ./src/catalog { Catalog }
 import ./src/definition
 import ./src/history { History, Release }
 import ./src/item { Item }
-import ./src/line { Token, source_of, split_commands }
+import ./src/line { SimpleCommand, Token, source_of, split_commands, typed }
 import ./src/migration { migrate_items }
 import ./src/program { Program }
 import ./src/reading { read_arguments }
 import ./src/report
+import ./src/syntax { arguments_in, tail_of }
 import ./src/tidying { drop_overridden, in_canonical_order }
 import ./src/writing { write_items }
 
@@ -55,6 +56,7 @@ pub fn Table.from_json(source: [u8]) -> Table fails json.Error | TableError {
 // Changes the form of a line that was written for `version`, which is the latest by default.
 pub fn Table.rewrite(self, text: Str, form: Form, version: Str? = none) -> Outcome {
   claim if result is :unchanged(same, _) { same == text }
+  claim result == @migrate(text, form, from: version else @history.latest_version(), to: version)
 
   name = version else @history.latest_version()
   @migrate(text, form, from: name, to: name)
@@ -66,10 +68,19 @@ pub fn Table.rewrite(self, text: Str, form: Form, version: Str? = none) -> Outco
 pub fn Table.migrate(self, text: Str, form: Form, from: Str, to: Str? = none) -> Outcome {
   claim if result is :unchanged(same, _) { same == text }
 
+  // A bad name in any of the program's commands leaves the line unchanged, and is the reason given.
+  claim if split_commands(text) returns commands and @history.catalog_of(from) is some(known) {
+    if any command in commands { @has_bad_name(command, known) } { result is :unchanged(..) }
+  }
+
+  claim every Catalog.resolve(_, _) failed reason {
+    result is :unchanged(_, given) and given == reason
+  }
+
   var notes = List<Note>()
   rewritten = {
     releases = @history.between(from, to else @history.latest_version())
-    @rewrite_line(text, form, releases, edit notes)
+    @rewrite_line(split_commands(text), form, releases, edit notes)
   } catch reason {
     return :unchanged(text, reason)
   }
@@ -79,13 +90,24 @@ pub fn Table.migrate(self, text: Str, form: Form, from: Str, to: Str? = none) ->
 
 fn Table.rewrite_line(
   self,
-  text: Str,
+  commands: [SimpleCommand],
   form: Form,
   releases: [Release],
   edit notes: List<Note>,
 ) -> Text {
+  claim if succeeds and releases.size > 0 {
+    every command in commands { not @has_bad_name(command, releases[0].catalog) }
+  }
+
+  claim every Catalog.resolve(_, _) failed reason { fails given and given == reason }
+
   var rewritten = "", is_found = false
-  for command in split_commands(text) {
+  for index, command in commands {
+    invariant Catalog.resolve never failed
+    invariant if releases.size > 0 {
+      every done in commands[..index] { not @has_bad_name(done, releases[0].catalog) }
+    }
+
     if @program.arguments_start(command.tokens) is some(start) {
       is_found = true
       rewritten.add(source_of(command.tokens[..start]))
@@ -119,6 +141,12 @@ fn Table.rewrite_arguments(
   releases: [Release],
   edit notes: List<Note>,
 ) -> Text {
+  claim if succeeds {
+    not arguments_in(tokens, releases[0].catalog, @stops_at_positional).has(:bad_name)
+  }
+
+  claim every Catalog.resolve(_, _) failed reason { fails given and given == reason }
+
   arguments = read_arguments(tokens, releases[0].catalog, @stops_at_positional)
 
   // This comes first, or retiring an option would revive the ones that it overrode.
@@ -137,4 +165,11 @@ fn expansion_note(argument: Item, known: Catalog) -> Note? {
     :verbatim(source) if argument.role == :barrier => :may_hide_arguments(source)
     else => none
   }
+}
+
+spec fn Table.has_bad_name(self, command: SimpleCommand, known: Catalog) -> Bool {
+  opaque
+
+  start = @program.arguments_start(command.tokens) else return false
+  arguments_in(command.tokens[start..], known, @stops_at_positional).has(:bad_name)
 }

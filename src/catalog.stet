@@ -56,6 +56,17 @@ pub fn Catalog.resolve(self, typed: Str) -> OptionId fails Refusal {
     }
   }
 
+  // The reason has the name as it was typed, and says whether any option begins that way.
+  claim if fails reason {
+    if typed.size > 2
+        and typed.starts_with("--")
+        and any name, _ in @ids { name.starts_with(typed) } {
+      reason is :ambiguous(given, _) and given == typed
+    } else {
+      reason is :unknown_option(given) and given == typed
+    }
+  }
+
   // The reader's claims use this form of the rule.
   claim if succeeds { @meant_by(typed) == result } else { @meant_by(typed) is none }
 

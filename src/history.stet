@@ -44,8 +44,16 @@ pub fn History.new(given: Definition) -> History fails TableError {
 
 pub fn History.latest_version(self) -> Str { @releases[@releases.size - 1].version }
 
+pub spec fn History.catalog_of(self, version: Str) -> Catalog? {
+  @releases.first_where(release => release.version == version)?.catalog
+}
+
 // The releases from one version to another, including both.
 pub fn History.between(self, from: Str, to: Str) -> [Release] fails Refusal {
+  claim if succeeds {
+    result.size > 0 and identical(@catalog_of(from), some(result[0].catalog))
+  }
+
   first = @position_of(from)
   last = @position_of(to)
   if first > last { fail :backward(from, to) }

@@ -13,6 +13,8 @@ pub fn Program.new(title: Str) -> Program fails TableError {
 
 // Returns the position of the first argument, or none if the command runs something else.
 pub fn Program.arguments_start(self, tokens: [Token]) -> Int? {
+  claim if result is some(start) { 0 < start <= tokens.size }
+
   at = try tokens.find_where(token => not is_prefix(token))
   :word(first) = tokens[at].content else return none
   is_named = not first.has_expansion and first.text == @name

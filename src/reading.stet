@@ -27,12 +27,15 @@ pub fn read_arguments(tokens: [Token], catalog: Catalog, stops_at_positional: Bo
     arguments_in(tokens, catalog, stops_at_positional).has(:bad_name)
   }
 
+  claim every Catalog.resolve(_, _) failed reason { fails given and given == reason }
+
   var items = List<Item>(), at = 0
 
   // An earlier argument that may have been or held a positional one, and so have ended the options.
   var possible_end: Text? = none
 
   while at < tokens.size {
+    invariant Catalog.resolve never failed
     invariant 0 <= at <= tokens.size
     invariant items.map(argument_of) + arguments_in(tokens[at..], catalog, stops_at_positional)
       == arguments_in(tokens, catalog, stops_at_positional)
@@ -104,6 +107,7 @@ fn read_options(
   }
 
   claim if fails :unknown_option(_) | :ambiguous(..) { options_in(word, catalog).has(:bad_name) }
+  claim every Catalog.resolve(_, _) failed reason { fails given and given == reason }
 
   var uses = if is_long(word.text) { [long_option(word, catalog)] } else { letters(word, catalog) }
 
@@ -162,8 +166,11 @@ fn letters(word: Word, catalog: Catalog) -> List<Use> {
     bundle(word.text.bytes[1..], catalog).has(:bad_name)
   }
 
+  claim every Catalog.resolve(_, _) failed reason { fails given and given == reason }
+
   var uses = List<Use>(), size = 1, has_value = false
   for letter in word.text[1..].chars {
+    invariant Catalog.resolve never failed
     invariant 1 <= size <= word.text.size and _rest == word.text.bytes[size..] and not has_value
     invariant uses.map(use => syntax.Argument.option(use.id)) + bundle(_rest, catalog)
       == bundle(word.text.bytes[1..], catalog)
