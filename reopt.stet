@@ -77,6 +77,13 @@ pub fn Table.migrate(self, text: Str, form: Form, from: Str, to: Str? = none) ->
     result is :unchanged(_, given) and given == reason
   }
 
+  // A rewrite replaces only the arguments between the program's name and the end of its options.
+  claim if result is :ready(line) | :needs_review(line, _)
+      and split_commands(text) returns commands
+      and @history.catalog_of(from) is some(known) {
+    line == @spliced(commands, write_items.calls, known)
+  }
+
   var notes = List<Note>()
   rewritten = {
     releases = @history.between(from, to else @history.latest_version())
@@ -100,10 +107,17 @@ fn Table.rewrite_line(
   }
 
   claim every Catalog.resolve(_, _) failed reason { fails given and given == reason }
+  claim if succeeds and releases.size > 0 {
+    result == @spliced(commands, write_items.calls, releases[0].catalog)
+  }
 
   var rewritten = "", is_found = false
   for index, command in commands {
     invariant Catalog.resolve never failed
+    invariant if releases.size > 0 {
+      rewritten == @spliced(commands[..index], write_items.calls, releases[0].catalog)
+    }
+
     invariant if releases.size > 0 {
       every done in commands[..index] { not @has_bad_name(done, releases[0].catalog) }
     }
@@ -146,6 +160,11 @@ fn Table.rewrite_arguments(
   }
 
   claim every Catalog.resolve(_, _) failed reason { fails given and given == reason }
+  claim if succeeds {
+    write_items.calls.size == 1
+      and write_items.calls[0].result is some(written)
+      and result == written + typed(tail_of(tokens, releases[0].catalog, @stops_at_positional))
+  }
 
   arguments = read_arguments(tokens, releases[0].catalog, @stops_at_positional)
 
@@ -172,4 +191,24 @@ spec fn Table.has_bad_name(self, command: SimpleCommand, known: Catalog) -> Bool
 
   start = @program.arguments_start(command.tokens) else return false
   arguments_in(command.tokens[start..], known, @stops_at_positional).has(:bad_name)
+}
+
+// The commands as they were typed, except that each of the program's has the next of the `written`
+// texts in place of the arguments before its tail.
+spec fn Table.spliced(
+  self,
+  commands: [SimpleCommand],
+  written: [CallOf<write_items>],
+  known: Catalog,
+) -> [u8] {
+  last = commands.last() else return []
+  earlier = commands[..commands.size - 1]
+  start = @program.arguments_start(last.tokens)
+    else return @spliced(earlier, written, known) + typed(last.tokens) + last.ending
+  arguments = written.last()?.result else return []
+  @spliced(earlier, written[..written.size - 1], known)
+    + typed(last.tokens[..start])
+    + arguments
+    + typed(tail_of(last.tokens[start..], known, @stops_at_positional))
+    + last.ending
 }
