@@ -12,11 +12,12 @@ import ./src/definition
 import ./src/history { History, Release }
 import ./src/item { Item }
 import ./src/line { SimpleCommand, Token, source_of, split_commands, typed }
+import ./src/meaning { means_the_same }
 import ./src/migration { migrate_items }
 import ./src/program { Program }
 import ./src/reading { read_arguments }
 import ./src/report
-import ./src/syntax { arguments_in, tail_of }
+import ./src/syntax { argument_of, arguments_in, tail_of }
 import ./src/tidying { drop_overridden, in_canonical_order }
 import ./src/writing { write_items }
 
@@ -57,6 +58,12 @@ pub fn Table.from_json(source: [u8]) -> Table fails json.Error | TableError {
 pub fn Table.rewrite(self, text: Str, form: Form, version: Str? = none) -> Outcome {
   claim if result is :unchanged(same, _) { same == text }
   claim result == @migrate(text, form, from: version else @history.latest_version(), to: version)
+
+  // Each command is written with the settings that it was read with, and in the same order where
+  // that matters.
+  claim before write_items(items, _, _) {
+    last read_arguments returned arguments and means_the_same(items, arguments.items)
+  }
 
   name = version else @history.latest_version()
   @migrate(text, form, from: name, to: name)
@@ -160,6 +167,15 @@ fn Table.rewrite_arguments(
   }
 
   claim every Catalog.resolve(_, _) failed reason { fails given and given == reason }
+  claim before write_items(items, known, wanted) {
+    identical(known, releases[releases.size - 1].catalog)
+      and wanted == form
+      and last read_arguments returned arguments
+      and arguments.items.map(argument_of)
+        == arguments_in(tokens, releases[0].catalog, @stops_at_positional)
+      and if releases.size == 1 { means_the_same(items, arguments.items) }
+  }
+
   claim if succeeds {
     write_items.calls.size == 1
       and write_items.calls[0].result is some(written)

@@ -23,7 +23,9 @@ pub fn Catalog.new(options: [Option]) -> Catalog fails TableError {
 
 pub fn Catalog.entry(self, id: OptionId) -> read Entry { @entries[id] }
 
-pub spec fn Catalog.takes(self, id: OptionId) -> Takes { @entries.get(id)?.takes else :no_value }
+pub spec fn Catalog.find_entry(self, id: OptionId) -> Entry? { @entries.get(id) }
+
+pub spec fn Catalog.takes(self, id: OptionId) -> Takes { @find_entry(id)?.takes else :no_value }
 
 // The option that a name stands for, or none if it's unknown or ambiguous.
 pub spec fn Catalog.meant_by(self, typed: [u8]) -> OptionId? {

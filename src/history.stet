@@ -54,6 +54,8 @@ pub fn History.between(self, from: Str, to: Str) -> [Release] fails Refusal {
     result.size > 0 and identical(@catalog_of(from), some(result[0].catalog))
   }
 
+  claim if succeeds and from == to { result.size == 1 }
+
   first = @position_of(from)
   last = @position_of(to)
   if first > last { fail :backward(from, to) }

@@ -1,9 +1,18 @@
 // One of a command's arguments, with what it means and how it was typed.
-import ./catalog { Entry, OptionId, Role }
+import ./catalog { Catalog, Entry, OptionId, Role }
 import ./word { Word }
 
-// `gap` is the blank space before it.
+// `gap` is the blank space before it. Only an option can have a setting, and so be dropped or
+// sorted.
 pub data Item { gap: Text, role: Role, kind: Kind }
+  where kind is :option(_) or role is :in_order | :barrier
+
+// Whether an option has the role that the table gives it, or is a barrier if its value may spill.
+pub spec fn Item.has_its_role(self, catalog: Catalog) -> Bool {
+  :option(use) = @kind else return true
+  entry = catalog.find_entry(use.id) else return false
+  @role == if use.may_spill(entry) { :barrier } else { entry.role }
+}
 
 // Positional arguments and redirections are verbatim.
 pub type Kind = option(Use) | verbatim(Text)

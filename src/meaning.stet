@@ -1,4 +1,4 @@
-// What a list of arguments means to the program. This is only here for tidying's claims.
+// What a list of arguments means to the program. This is only here for claims.
 import ./catalog { Setting }
 import ./item { Item }
 
@@ -26,6 +26,11 @@ pub spec fn is_on_track(item: Item, setting: Setting?) -> Bool {
     :in_order => setting is none
     :barrier => true
   }
+}
+
+pub spec fn means_the_same(a: [Item], b: [Item]) -> Bool {
+  track(a, none) == track(b, none)
+    and every setting: Setting { selected([], a, setting) == selected([], b, setting) }
 }
 
 // Whether one of the `later` items overrides the setting before any barrier.

@@ -21,6 +21,10 @@ pub fn read_arguments(tokens: [Token], catalog: Catalog, stops_at_positional: Bo
     result.tail == typed(tail_of(tokens, catalog, stops_at_positional))
   }
 
+  claim if succeeds {
+    every item in result.items { item.has_its_role(catalog) }
+  }
+
   // An unknown or ambiguous name is always refused, and no other name is.
   claim if arguments_in(tokens, catalog, stops_at_positional).has(:bad_name) { fails }
   claim if fails :unknown_option(_) | :ambiguous(..) {
@@ -104,6 +108,10 @@ fn read_options(
 
   claim if succeeds {
     result <= following.size and result == if awaits_value(word, catalog) { 1 } else { 0 }
+  }
+
+  claim if succeeds and every item in old items { item.has_its_role(catalog) } {
+    every item in items { item.has_its_role(catalog) }
   }
 
   claim if fails :unknown_option(_) | :ambiguous(..) { options_in(word, catalog).has(:bad_name) }
