@@ -54,6 +54,14 @@ pub fn Use.may_spill(self, entry: Entry) -> Bool {
 
 // Whether both are sure to give the program the same option with the same value.
 pub fn Use.is_same_as(self, other: Use) -> Bool {
+  claim if result {
+    @id == other.id and @value?.word.text == other.value?.word.text
+  }
+
+  claim if result and @value?.word is some(word) and word.has_expansion {
+    other.value?.word == word
+  }
+
   if @id != other.id { return false }
   mine = @value else return other.value is none
   theirs = other.value else return false
@@ -61,9 +69,7 @@ pub fn Use.is_same_as(self, other: Use) -> Bool {
     return mine.word.text == theirs.word.text
   }
 
-  mine.word.source == theirs.word.source
-    and mine.can_follow(theirs.joint)
-    and not mine.word.runs_command()
+  mine.word == theirs.word and mine.can_follow(theirs.joint) and not mine.word.runs_command()
 }
 
 // How a note or a refusal refers to it.

@@ -50,6 +50,26 @@ pub spec fn survivors(items: [Item]) -> [Item] {
   }
 }
 
+// The last of the `later` items that overrides the setting before any barrier.
+pub spec fn overrider(later: [Item], setting: Setting) -> Item? {
+  claim (result is not none) == is_overridden(later, setting)
+
+  first = try later.first()
+  if first.role == :barrier { return none }
+  if overrider(later[1..], setting) is some(last) { return last }
+  if first.role == :overrides(setting) { first } else { none }
+}
+
+// The items that aren't survivors, each with the one that's in force instead.
+pub spec fn casualties(items: [Item]) -> [(Item, Item)] {
+  first = items.first() else return []
+  if first.role is :overrides(own) | :adds_to(own) and overrider(items[1..], own) is some(winner) {
+    [(first, winner)] + casualties(items[1..])
+  } else {
+    casualties(items[1..])
+  }
+}
+
 proof fn override_forgets(a: [Item], b: [Item], items: [Item], setting: Setting) {
   claim if is_overridden(items, setting) {
     selected(a, items, setting) == selected(b, items, setting)

@@ -2,6 +2,7 @@
 import ./catalog { OptionId }
 import ./history { Release }
 import ./item { Item, Use }
+import ./meaning { casualties, survivors }
 import ./report { Note, Refusal }
 import ./splitting { SplitRule }
 import ./tidying { drop_overridden }
@@ -45,8 +46,19 @@ fn retire(use: Use, advice: Str, release: Release) -> Note {
 
 // These options counted before the change, so losing one needs a note, unless it's only repeated.
 fn drop_newly_overridden(items: [Item], version: Str, edit notes: List<Note>) -> List<Item> {
+  claim result == survivors(items)
+  claim (old notes).is_prefix_of(notes)
+  claim every pair in casualties(items) {
+    is_accounted_for(pair.0, pair.1, version, notes[(old notes).size..])
+  }
+
   sifted = drop_overridden(items)
-  for dropped in sifted.dropped {
+  for index, dropped in sifted.dropped {
+    invariant (old notes).is_prefix_of(notes)
+    invariant every pair in casualties(items)[..index] {
+      is_accounted_for(pair.0, pair.1, version, notes[(old notes).size..])
+    }
+
     item = items[dropped.at]
     :option(use) = item.kind else panic("only options are overridden")
     is_repeated = item.role is :overrides(_)
@@ -56,4 +68,12 @@ fn drop_newly_overridden(items: [Item], version: Str, edit notes: List<Note>) ->
   }
 
   sifted.kept
+}
+
+// A note names the lost option, or it's a last_wins option that was only repeated.
+spec fn is_accounted_for(lost: Item, winner: Item, version: Str, notes: [Note]) -> Bool {
+  :option(use) = lost.kind else return false
+  (any note in notes {
+    note is :overridden(argument, when) and argument == use.description() and when == version
+  }) or (lost.role is :overrides(_) and winner.kind is :option(other) and use.is_same_as(other))
 }

@@ -1,12 +1,19 @@
 // Drops and reorders arguments, going by their roles alone.
 import ./catalog { Setting }
 import ./item { Item }
-import ./meaning { is_on_track, is_overridden, selected, survivors, track }
+import ./meaning { casualties, is_on_track, is_overridden, overrider, selected, survivors, track }
 
 pub data Sifted { kept: List<Item>, dropped: List<Dropped> }
 
 // The positions of an option that was dropped, and of the one that's in force instead.
 pub data Dropped { at: Size, overrider: Size }
+
+// Whether `dropped` has the positions of just these pairs.
+pub spec fn is_listed(dropped: [Dropped], items: [Item], pairs: [(Item, Item)]) -> Bool {
+  dropped.size == pairs.size and every index, each in dropped {
+    items.get(each.at) == pairs[index].0 and items.get(each.overrider) == pairs[index].1
+  }
+}
 
 // Drops each option whose setting a later one overrides, unless a barrier is between them.
 pub fn drop_overridden(items: [Item]) -> Sifted {
@@ -18,16 +25,22 @@ pub fn drop_overridden(items: [Item]) -> Sifted {
 
   claim track(result.kept, none) == track(items, none) by { meaning.survivors_keep_order(items) }
   claim result.kept == survivors(items)
+  claim is_listed(result.dropped, items, casualties(items))
 
   var kept = List<Item>(), dropped = List<Dropped>(), overriders = Map<Setting, Size>()
   for at, item in reverse items {
     invariant kept.reversed() == survivors(items[at..])
+    invariant is_listed(dropped.reversed(), items, casualties(items[at..]))
     invariant every setting: Setting {
-      overriders.has(setting) == is_overridden(items[at..], setting)
+      if overriders.get(setting) is some(winner) {
+        winner < items.size and overrider(items[at..], setting) == items[winner]
+      } else {
+        overrider(items[at..], setting) is none
+      }
     }
 
-    if item.role.setting() is some(setting) and overriders.get(setting) is some(overrider) {
-      dropped.push(Dropped { at, overrider })
+    if item.role.setting() is some(setting) and overriders.get(setting) is some(winner) {
+      dropped.push(Dropped { at, overrider: winner })
       continue
     }
 
