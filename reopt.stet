@@ -13,7 +13,7 @@ import ./src/history { History, Release }
 import ./src/item { Item }
 import ./src/line { SimpleCommand, Token, source_of, split_commands, typed }
 import ./src/meaning { means_the_same }
-import ./src/migration { migrate_items }
+import ./src/migration { migrate_through }
 import ./src/program { Program }
 import ./src/reading { read_arguments }
 import ./src/report
@@ -84,6 +84,27 @@ pub fn Table.migrate(self, text: Str, form: Form, from: Str, to: Str? = none) ->
     result is :unchanged(_, given) and given == reason
   }
 
+  // A command goes through just the releases that were asked for. Only tidying comes before and
+  // after.
+  claim before migrate_through(items, releases, _) {
+    last read_arguments returned arguments
+      and means_the_same(items, arguments.items)
+      and identical(releases, @history.between(from, to else @history.latest_version())[1..])
+  }
+
+  claim before write_items(items, _, _) {
+    last migrate_through(migrated, _, _) returned _ and means_the_same(items, migrated)
+  }
+
+  // No note of a migration is dropped.
+  claim every migrate_through(_, _, left) returned _ {
+    match result {
+      :ready(_) => left.is_empty()
+      :needs_review(_, all) => left.is_prefix_of(all)
+      :unchanged(..) => true
+    }
+  }
+
   // A rewrite replaces only the arguments between the program's name and the end of its options.
   claim if result is :ready(line) | :needs_review(line, _)
       and split_commands(text) returns commands
@@ -118,9 +139,14 @@ fn Table.rewrite_line(
     result == @spliced(commands, write_items.calls, releases[0].catalog)
   }
 
+  claim if succeeds {
+    every migrate_through(_, _, left) returned _ { left.is_prefix_of(notes) }
+  }
+
   var rewritten = "", is_found = false
   for index, command in commands {
     invariant Catalog.resolve never failed
+    invariant every migrate_through(_, _, left) returned _ { left.is_prefix_of(notes) }
     invariant if releases.size > 0 {
       rewritten == @spliced(commands[..index], write_items.calls, releases[0].catalog)
     }
@@ -182,11 +208,17 @@ fn Table.rewrite_arguments(
       and result == written + typed(tail_of(tokens, releases[0].catalog, @stops_at_positional))
   }
 
+  claim if succeeds {
+    every migrate_through(_, _, left) returned _ { left.is_prefix_of(notes) }
+  }
+
+  claim (old notes).is_prefix_of(notes)
+
   arguments = read_arguments(tokens, releases[0].catalog, @stops_at_positional)
 
   // This comes first, or retiring an option would revive the ones that it overrode.
   var items = drop_overridden(arguments.items).kept
-  for release in releases[1..] { migrate_items(edit items, release, edit notes) }
+  migrate_through(edit items, releases[1..], edit notes)
 
   last = releases[releases.size - 1].catalog
   notes.append(items.filter_map(item => expansion_note(item, last)))

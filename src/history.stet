@@ -54,6 +54,14 @@ pub fn History.between(self, from: Str, to: Str) -> [Release] fails Refusal {
     result.size > 0 and identical(@catalog_of(from), some(result[0].catalog))
   }
 
+  claim if succeeds {
+    result[0].version == from
+      and result[result.size - 1].version == to
+      and any start in 0..=@releases.size - result.size {
+        identical(result, @releases[start..start + result.size])
+      }
+  }
+
   claim if succeeds and from == to { result.size == 1 }
 
   first = @position_of(from)

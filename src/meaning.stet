@@ -1,5 +1,5 @@
 // What a list of arguments means to the program. This is only here for claims.
-import ./catalog { Setting }
+import ./catalog { OptionId, Setting }
 import ./item { Item }
 
 // Reads the items from left to right, as the program would, while `held` has the uses of `setting`
@@ -70,6 +70,29 @@ pub spec fn casualties(items: [Item]) -> [(Item, Item)] {
   }
 }
 
+// The arguments other than these options.
+pub spec fn others(items: [Item], options: [OptionId]) -> [Item] {
+  items.filter(item => not (item.kind is :option(use) and options.has(use.id)))
+}
+
+// Whether a migration kept the arguments that it had to. Positional arguments and ordered options
+// always stay, in order. Unless there's a note, so does each use of a counted option, and each
+// last_wins option is still there with its value.
+pub spec fn is_spared(before: [Item], after: [Item], has_note: Bool) -> Bool {
+  track(after, none) == track(before, none)
+    and (has_note
+      or (counted(after) == counted(before) and every item in before {
+        any other in after { choice(other) == choice(item) }
+      }))
+}
+
+spec fn counted(items: [Item]) -> [Item] { items.filter(item => item.role is not :overrides(_)) }
+
+spec fn choice(item: Item) -> (OptionId, Text?)? {
+  :option(use) = item.kind else return none
+  (use.id, use.value?.word.text)
+}
+
 proof fn override_forgets(a: [Item], b: [Item], items: [Item], setting: Setting) {
   claim if is_overridden(items, setting) {
     selected(a, items, setting) == selected(b, items, setting)
@@ -112,4 +135,54 @@ pub proof fn only_track_counts(held: [Item], items: [Item], setting: Setting) {
     only_track_counts([first], rest, setting)
     only_track_counts([], rest, setting)
   }
+}
+
+// Whether each casualty is a last_wins option that's overridden by the same choice.
+pub spec fn loses_only_repeats(items: [Item]) -> Bool {
+  every pair in casualties(items) {
+    pair.0.role is :overrides(_) and choice(pair.0) == choice(pair.1)
+  }
+}
+
+pub proof fn survivors_are_spared(items: [Item], involved: [OptionId], has_note: Bool) {
+  claim if has_note or loses_only_repeats(items) {
+    is_spared(others(items, involved), others(survivors(items), involved), has_note)
+  }
+
+  others_keep_order(items, involved)
+  counted_survive(items, involved)
+  choices_survive(items)
+}
+
+proof fn others_keep_order(items: [Item], involved: [OptionId]) {
+  claim track(others(survivors(items), involved), none) == track(others(items, involved), none)
+
+  if not items.is_empty() { others_keep_order(items[1..], involved) }
+}
+
+proof fn counted_survive(items: [Item], involved: [OptionId]) {
+  claim if loses_only_repeats(items) {
+    counted(others(survivors(items), involved)) == counted(others(items, involved))
+  }
+
+  if not items.is_empty() { counted_survive(items[1..], involved) }
+}
+
+proof fn choices_survive(items: [Item]) {
+  claim if loses_only_repeats(items) {
+    every item in items {
+      any other in survivors(items) { choice(other) == choice(item) }
+    }
+  }
+
+  if items.first() is some(first) {
+    choices_survive(items[1..])
+    if first.role is :overrides(own) { overrider_survives(items[1..], own) }
+  }
+}
+
+proof fn overrider_survives(later: [Item], setting: Setting) {
+  claim if overrider(later, setting) is some(winner) { survivors(later).has(winner) }
+
+  if not later.is_empty() { overrider_survives(later[1..], setting) }
 }

@@ -2,7 +2,7 @@
 import ./catalog { OptionId }
 import ./history { Release }
 import ./item { Item, Use }
-import ./meaning { casualties, survivors }
+import ./meaning { casualties, is_spared, others, survivors }
 import ./report { Note, Refusal }
 import ./splitting { SplitRule }
 import ./tidying { drop_overridden }
@@ -12,26 +12,97 @@ pub data Step { option: OptionId, action: Action }
 
 pub type Action = split(SplitRule) | retire(advice: Text)
 
-pub fn migrate_items(edit items: List<Item>, release: Release, edit notes: List<Note>) {
+// Whether the list has the option that this step takes out, and any that it puts in.
+pub spec fn Step.is_within(self, involved: [OptionId]) -> Bool {
+  involved.has(@option)
+    and if @action is :split(rule) {
+      every id in rule.part_ids() { involved.has(id) }
+    }
+}
+
+// Whether the options that aren't involved in any of the releases' steps were spared.
+pub spec fn spares_the_rest(
+  before: [Item],
+  after: [Item],
+  releases: [Release],
+  has_note: Bool,
+) -> Bool {
+  every involved: List<OptionId> {
+    if releases.all(release => release.steps.all(step => step.is_within(involved))) {
+      is_spared(others(before, involved), others(after, involved), has_note)
+    }
+  }
+}
+
+pub fn migrate_through(edit items: List<Item>, releases: [Release], edit notes: List<Note>) {
+  // Each release is applied once, in order.
+  claim before migrate_items(_, release, _) {
+    identical(releases.get(migrate_items.calls.size), some(release))
+  }
+
+  claim if succeeds { migrate_items.calls.size == releases.size }
+
+  claim if releases.is_empty() { items == old items }
+  claim (old notes).is_prefix_of(notes)
+  claim if succeeds {
+    spares_the_rest(old items, items, releases, notes.size > (old notes).size)
+  }
+
+  for at, release in releases {
+    invariant migrate_items.calls.size == at
+    invariant (old notes).is_prefix_of(notes)
+    invariant spares_the_rest(old items, items, releases, notes.size > (old notes).size)
+
+    migrate_items(edit items, release, edit notes)
+  }
+}
+
+fn migrate_items(edit items: List<Item>, release: Release, edit notes: List<Note>) {
+  claim (old notes).is_prefix_of(notes)
+  claim if succeeds {
+    spares_the_rest(old items, items, [release], notes.size > (old notes).size)
+  }
+
   for step in release.steps {
+    invariant (old notes).is_prefix_of(notes)
+    invariant spares_the_rest(old items, items, [release], notes.size > (old notes).size)
+
     if not items.any(item => item.kind is :option(use) and use.id == step.option) { continue }
 
-    var changed = List<Item>()
-    for item in items {
-      if item.kind is :option(use) and use.id == step.option {
-        match step.action {
-          :split(rule) => for index, part in rule.apply(use, release.catalog, release.version) {
-            gap = if index == 0 { item.gap } else { " " }
-            changed.push(Item.of_option(gap, part, release.catalog.entry(part.id)))
-          }
-          :retire(advice) => notes.push(retire(use, advice, release))
-        }
-      } else {
-        changed.push(item)
-      }
-    }
-
+    changed = apply_step(items, step, release, edit notes)
     items = drop_newly_overridden(changed, release.version, edit notes)
+  }
+}
+
+fn apply_step(items: [Item], step: Step, release: Release, edit notes: List<Note>) -> List<Item> {
+  claim (old notes).is_prefix_of(notes)
+  claim if succeeds { changes_only(step, items, result) }
+
+  var changed = List<Item>()
+  for at, item in items {
+    invariant (old notes).is_prefix_of(notes) and changes_only(step, items[..at], changed)
+
+    if item.kind is :option(use) and use.id == step.option {
+      match step.action {
+        :split(rule) => for index, part in rule.apply(use, release.catalog, release.version) {
+          invariant changes_only(step, items[..at], changed)
+
+          gap = if index == 0 { item.gap } else { " " }
+          changed.push(Item.of_option(gap, part, release.catalog.entry(part.id)))
+        }
+        :retire(advice) => notes.push(retire(use, advice, release))
+      }
+    } else {
+      changed.push(item)
+    }
+  }
+
+  changed
+}
+
+spec fn changes_only(step: Step, before: [Item], after: [Item]) -> Bool {
+  every involved: List<OptionId> {
+    if step.is_within(involved) { others(after, involved) == others(before, involved) }
   }
 }
 
@@ -47,6 +118,12 @@ fn retire(use: Use, advice: Str, release: Release) -> Note {
 // These options counted before the change, so losing one needs a note, unless it's only repeated.
 fn drop_newly_overridden(items: [Item], version: Str, edit notes: List<Note>) -> List<Item> {
   claim result == survivors(items)
+  claim every involved: List<OptionId> {
+    is_spared(others(items, involved), others(result, involved), notes.size > (old notes).size)
+  } by {
+    meaning.survivors_are_spared(items, involved, notes.size > (old notes).size)
+  }
+
   claim (old notes).is_prefix_of(notes)
   claim every pair in casualties(items) {
     is_accounted_for(pair.0, pair.1, version, notes[(old notes).size..])

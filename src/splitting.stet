@@ -48,8 +48,14 @@ fn SplitRule.looks_at_value(self) -> Bool {
   @separator is not none or @targets.any(target => target.when is not none)
 }
 
+pub spec fn SplitRule.part_ids(self) -> [OptionId] { @targets.map(target => target.id) }
+
 // Returns the options that replace one use of the old option.
 pub fn SplitRule.apply(self, use: Use, catalog: Catalog, version: Str) -> List<Use> fails Refusal {
+  claim if succeeds {
+    result.size > 0 and every part in result { @part_ids().has(part.id) }
+  }
+
   if not @can_see_enough(use, catalog) { fail :unknown_value(use.description(), version) }
   parts = @replacements(use.value) else fail :cannot_split(use.description(), version)
 
@@ -75,6 +81,10 @@ fn SplitRule.can_see_enough(self, use: Use, catalog: Catalog) -> Bool {
 
 // Returns none if any of the value would be lost, or a part would be left without one.
 fn SplitRule.replacements(self, value: Value?) -> List<Use>? {
+  claim if result is some(parts) {
+    parts.size > 0 and every part in parts { @part_ids().has(part.id) }
+  }
+
   matching = @targets.filter(target => target.when is not none and target.when == value?.word.text)
   is_matched = not matching.is_empty()
   targets = if is_matched { matching } else { @targets.filter(target => target.when is none) }
