@@ -1,7 +1,7 @@
 // Brings a command's arguments from one version to the next.
 import ./catalog { OptionId }
 import ./history { Release }
-import ./item { Item, Use }
+import ./item { Item, Kind, Use }
 import ./meaning { casualties, is_spared, others, survivors }
 import ./report { Note, Refusal }
 import ./splitting { SplitRule }
@@ -58,37 +58,95 @@ pub fn migrate_through(edit items: List<Item>, releases: [Release], edit notes: 
 }
 
 fn migrate_items(edit items: List<Item>, release: Release, edit notes: List<Note>) {
+  // So is each step.
+  claim before take_step(_, step, _, _) { release.steps.get(take_step.calls.size) == step }
+  claim if succeeds { take_step.calls.size == release.steps.size }
+
   claim (old notes).is_prefix_of(notes)
   claim if succeeds {
     spares_the_rest(old items, items, [release], notes.size > (old notes).size)
   }
 
-  for step in release.steps {
-    invariant (old notes).is_prefix_of(notes)
+  for at, step in release.steps {
+    invariant take_step.calls.size == at and (old notes).is_prefix_of(notes)
     invariant spares_the_rest(old items, items, [release], notes.size > (old notes).size)
 
-    if not items.any(item => item.kind is :option(use) and use.id == step.option) { continue }
-
-    changed = apply_step(items, step, release, edit notes)
-    items = drop_newly_overridden(changed, release.version, edit notes)
+    take_step(edit items, step, release, edit notes)
   }
 }
 
-fn apply_step(items: [Item], step: Step, release: Release, edit notes: List<Note>) -> List<Item> {
+fn take_step(edit items: List<Item>, step: Step, release: Release, edit notes: List<Note>) {
+  claim (old notes).is_prefix_of(notes)
+  claim if succeeds
+      and any item in old items { item.kind is :option(use) and use.id == step.option } {
+    last replace_uses(_, _, _, _) returned changed
+      and items == survivors(changed)
+      and drop_newly_overridden(changed) called
+  }
+
+  claim if succeeds {
+    every involved: List<OptionId> {
+      if step.is_within(involved) {
+        is_spared(
+          others(old items, involved),
+          others(items, involved),
+          notes.size > (old notes).size,
+        )
+      }
+    }
+  }
+
+  if not items.any(item => item.kind is :option(use) and use.id == step.option) { return }
+
+  changed = replace_uses(items, step, release, edit notes)
+  items = drop_newly_overridden(changed, release.version, edit notes)
+}
+
+fn replace_uses(items: [Item], step: Step, release: Release, edit notes: List<Note>) -> List<Item> {
   claim (old notes).is_prefix_of(notes)
   claim if succeeds { changes_only(step, items, result) }
+
+  // Each use of a retired option goes, with a note that names it.
+  claim if succeeds and step.action is :retire(_) {
+    result == others(items, [step.option])
+      and every item in items { is_reported(item, step, notes) }
+  }
+
+  // Each use of a split option has its parts where it stood, in the roles that the table gives
+  // them.
+  claim if succeeds and step.action is :split(_) {
+    result.map(item => item.kind) == with_parts(items, step.option, SplitRule.apply.calls)
+      and every item in result { items.has(item) or item.has_its_role(release.catalog) }
+  }
 
   var changed = List<Item>()
   for at, item in items {
     invariant (old notes).is_prefix_of(notes) and changes_only(step, items[..at], changed)
+    invariant if step.action is :retire(_) {
+      changed == others(items[..at], [step.option])
+        and every done in items[..at] { is_reported(done, step, notes) }
+    } else {
+      changed.map(each => each.kind) == with_parts(items[..at], step.option, SplitRule.apply.calls)
+    }
+
+    invariant every each in changed { items.has(each) or each.has_its_role(release.catalog) }
 
     if item.kind is :option(use) and use.id == step.option {
       match step.action {
-        :split(rule) => for index, part in rule.apply(use, release.catalog, release.version) {
-          invariant changes_only(step, items[..at], changed)
+        :split(rule) => {
+          spec earlier = changed.map(each => each.kind)
+          parts = rule.apply(use, release.catalog, release.version)
+          for index, part in parts {
+            invariant changes_only(step, items[..at], changed)
+            invariant changed.map(each => each.kind)
+              == earlier + parts[..index].map(each => Kind.option(each))
+            invariant every each in changed {
+              items.has(each) or each.has_its_role(release.catalog)
+            }
 
-          gap = if index == 0 { item.gap } else { " " }
-          changed.push(Item.of_option(gap, part, release.catalog.entry(part.id)))
+            gap = if index == 0 { item.gap } else { " " }
+            changed.push(Item.of_option(gap, part, release.catalog.entry(part.id)))
+          }
         }
         :retire(advice) => notes.push(retire(use, advice, release))
       }
@@ -98,6 +156,25 @@ fn apply_step(items: [Item], step: Step, release: Release, edit notes: List<Note
   }
 
   changed
+}
+
+spec fn is_reported(item: Item, step: Step, notes: [Note]) -> Bool {
+  :option(use) = item.kind else return true
+  use.id != step.option or any note in notes {
+    note is :retired(argument, _, _) and argument == use.description()
+  }
+}
+
+// The arguments, with the next of the `splits` in place of each use of the option.
+spec fn with_parts(items: [Item], option: OptionId, splits: [CallOf<SplitRule.apply>]) -> [Kind] {
+  last = items.last() else return []
+  earlier = items[..items.size - 1]
+  if not (last.kind is :option(use) and use.id == option) {
+    return with_parts(earlier, option, splits) + [last.kind]
+  }
+
+  parts = splits.last()?.result else return []
+  with_parts(earlier, option, splits[..splits.size - 1]) + parts.map(part => Kind.option(part))
 }
 
 spec fn changes_only(step: Step, before: [Item], after: [Item]) -> Bool {

@@ -56,6 +56,17 @@ pub fn SplitRule.apply(self, use: Use, catalog: Catalog, version: Str) -> List<U
     result.size > 0 and every part in result { @part_ids().has(part.id) }
   }
 
+  // A value that the shell expands is passed on whole. It's never copied if it runs a command, or
+  // may hold other arguments.
+  claim if succeeds and use.value is some(value) and not value.word.is_literal() {
+    copies = result.count(part => part.value == value)
+    copies >= 1
+      and (copies == 1
+        or not (value.word.source.contains("$(")
+          or value.word.source.has('`')
+          or use.may_spill(catalog.entry(use.id))))
+  }
+
   if not @can_see_enough(use, catalog) { fail :unknown_value(use.description(), version) }
   parts = @replacements(use.value) else fail :cannot_split(use.description(), version)
 
@@ -85,11 +96,21 @@ fn SplitRule.replacements(self, value: Value?) -> List<Use>? {
     parts.size > 0 and every part in parts { @part_ids().has(part.id) }
   }
 
+  claim if result is some(parts)
+      and value is some(whole)
+      and not whole.word.is_literal()
+      and not @looks_at_value() {
+    0
+      < parts.count(part => part.value == whole)
+      == @targets.count(target => target.inherits_value())
+  }
+
   matching = @targets.filter(target => target.when is not none and target.when == value?.word.text)
   is_matched = not matching.is_empty()
   targets = if is_matched { matching } else { @targets.filter(target => target.when is none) }
   if targets.is_empty() { return none }
 
+  prove if not @looks_at_value() { not is_matched and targets == @targets }
   heirs = targets.count(target => target.inherits_value())
   if value is not none and heirs == 0 and not is_matched { return none }
 
@@ -100,7 +121,11 @@ fn SplitRule.replacements(self, value: Value?) -> List<Use>? {
   }
 
   var uses = List<Use>(), next_share = 0
-  for target in targets {
+  for at, target in targets {
+    invariant if value is some(whole) and not whole.word.is_literal() and not @looks_at_value() {
+      uses.count(part => part.value == whole) == targets[..at].count(each => each.inherits_value())
+    }
+
     var share = target.fixed_value.map(text => literal_value(text))
     if target.inherits_value() {
       share = shares[next_share]
