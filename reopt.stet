@@ -109,7 +109,7 @@ pub fn Table.migrate(self, text: Str, form: Form, from: Str, to: Str? = none) ->
   claim if result is :ready(line) | :needs_review(line, _)
       and split_commands(text) returns commands
       and @history.catalog_of(from) is some(known) {
-    line == @spliced(commands, write_items.calls, known)
+    @spliced(commands, write_items.calls, known) == line.bytes
   }
 
   var notes = List<Note>()
@@ -136,7 +136,7 @@ fn Table.rewrite_line(
 
   claim every Catalog.resolve(_, _) failed reason { fails given and given == reason }
   claim if succeeds and releases.size > 0 {
-    result == @spliced(commands, write_items.calls, releases[0].catalog)
+    @spliced(commands, write_items.calls, releases[0].catalog) == result.bytes
   }
 
   claim if succeeds {
@@ -148,7 +148,7 @@ fn Table.rewrite_line(
     invariant Catalog.resolve never failed
     invariant every migrate_through(_, _, left) returned _ { left.is_prefix_of(notes) }
     invariant if releases.size > 0 {
-      rewritten == @spliced(commands[..index], write_items.calls, releases[0].catalog)
+      @spliced(commands[..index], write_items.calls, releases[0].catalog) == rewritten.bytes
     }
 
     invariant if releases.size > 0 {
@@ -242,19 +242,19 @@ spec fn Table.has_bad_name(self, command: SimpleCommand, known: Catalog) -> Bool
 }
 
 // The commands as they were typed, except that each of the program's has the next of the `written`
-// texts in place of the arguments before its tail.
+// texts in place of the arguments before its tail. It's none unless there's one text for each.
 spec fn Table.spliced(
   self,
   commands: [SimpleCommand],
   written: [CallOf<write_items>],
   known: Catalog,
-) -> [u8] {
-  last = commands.last() else return []
+) -> [u8]? {
+  last = commands.last() else return if written.is_empty() { some([]) } else { none }
   earlier = commands[..commands.size - 1]
   start = @program.arguments_start(last.tokens)
-    else return @spliced(earlier, written, known) + typed(last.tokens) + last.ending
-  arguments = written.last()?.result else return []
-  @spliced(earlier, written[..written.size - 1], known)
+    else return (try @spliced(earlier, written, known)) + typed(last.tokens) + last.ending
+  arguments = try written.last()?.result
+  (try @spliced(earlier, written[..written.size - 1], known))
     + typed(last.tokens[..start])
     + arguments
     + typed(tail_of(last.tokens[start..], known, @stops_at_positional))

@@ -165,16 +165,18 @@ spec fn is_reported(item: Item, step: Step, notes: [Note]) -> Bool {
   }
 }
 
-// The arguments, with the next of the `splits` in place of each use of the option.
-spec fn with_parts(items: [Item], option: OptionId, splits: [CallOf<SplitRule.apply>]) -> [Kind] {
-  last = items.last() else return []
+// The arguments, with the next of the `splits` in place of each use of the option. It's none unless
+// there's one split for each.
+spec fn with_parts(items: [Item], option: OptionId, splits: [CallOf<SplitRule.apply>]) -> [Kind]? {
+  last = items.last() else return if splits.is_empty() { some([]) } else { none }
   earlier = items[..items.size - 1]
   if not (last.kind is :option(use) and use.id == option) {
-    return with_parts(earlier, option, splits) + [last.kind]
+    return (try with_parts(earlier, option, splits)) + [last.kind]
   }
 
-  parts = splits.last()?.result else return []
-  with_parts(earlier, option, splits[..splits.size - 1]) + parts.map(part => Kind.option(part))
+  parts = try splits.last()?.result
+  (try with_parts(earlier, option, splits[..splits.size - 1]))
+    + parts.map(part => Kind.option(part))
 }
 
 spec fn changes_only(step: Step, before: [Item], after: [Item]) -> Bool {

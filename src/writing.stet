@@ -14,12 +14,12 @@ data Spelling { name: Text, joint: Joint }
 pub fn write_items(items: [Item], catalog: Catalog, form: Form) -> Text {
   // Each argument is written once and in order, and one that isn't an option is just as it was
   // typed.
-  claim if succeeds { result == laid_out(items, write_option.calls, form) }
+  claim if succeeds { laid_out(items, write_option.calls, form) == result.bytes }
   claim before write_option(use, entry, _) { entry == catalog.entry(use.id) }
 
   var text = ""
   for at, item in items {
-    invariant text == laid_out(items[..at], write_option.calls, form)
+    invariant laid_out(items[..at], write_option.calls, form) == text.bytes
 
     // Only a redirection can have no gap. Without one, --level=2>log would become -l 2>log.
     text.add(if item.gap.is_empty() or form == :canonical { " " } else { item.gap })
@@ -32,14 +32,15 @@ pub fn write_items(items: [Item], catalog: Catalog, form: Form) -> Text {
   text
 }
 
-// The items in a row, with the next of the `written` texts for each option.
-spec fn laid_out(items: [Item], written: [CallOf<write_option>], form: Form) -> [u8] {
-  last = items.last() else return []
+// The items in a row, with the next of the `written` texts for each option. It's none unless
+// there's one text for each.
+spec fn laid_out(items: [Item], written: [CallOf<write_option>], form: Form) -> [u8]? {
+  last = items.last() else return if written.is_empty() { some([]) } else { none }
   earlier = items[..items.size - 1]
   gap: [u8] = if form != :canonical and last.gap != "" { last.gap } else { " " }
-  if last.kind is :verbatim(source) { return laid_out(earlier, written, form) + gap + source }
-  option = written.last()?.result else return []
-  laid_out(earlier, written[..written.size - 1], form) + gap + option
+  if last.kind is :verbatim(source) { return (try laid_out(earlier, written, form)) + gap + source }
+  option = try written.last()?.result
+  (try laid_out(earlier, written[..written.size - 1], form)) + gap + option
 }
 
 fn write_option(use: Use, entry: Entry, form: Form) -> Text {
