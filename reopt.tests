@@ -31,7 +31,14 @@ test "every command that runs the program is rewritten" {
 }
 
 test "the program may be quoted or in a folder" {
-  name = each("'backup'", "./backup", "~/bin/backup", `"$HOME/my tools/backup"`)
+  name = each(
+    "'backup'",
+    "./backup",
+    "~/bin/backup",
+    "'/my tools/backup'",
+    "MY_VAR2=a backup",
+    `"$HOME/my tools/backup"`,
+  )
   expect long("{name} -v") == :ready("{name} --verbose")
 }
 
@@ -39,6 +46,7 @@ test "a table can be for a subcommand" {
   options = table_for("vault backup")
   expect options.rewrite("vault backup -v; vault list -v", :long)
     == :ready("vault backup --verbose; vault list -v")
+  expect options.rewrite("vault backup$N -v", :long) is :unchanged(_, :program_not_found(_))
 }
 
 test "a line that doesn't run the program is unchanged" {

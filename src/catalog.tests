@@ -35,7 +35,9 @@ test "anything else is unknown" {
 test "names are checked" {
   expect Catalog([flag([])]) fails :unnamed_option
   expect Catalog([flag(["-v"]), flag(["-v"])]) fails :duplicate_name("-v")
-  expect Catalog([flag([each("v", "-", "--", "-name", "--a=b", "--a b")])]) fails :bad_name(_)
+  expect Catalog([
+    flag([each("v", "-", "--", "-name", "--a=b", "--a b", "--a<b", "--a\tb", "ab")]),
+  ]) fails :bad_name(_)
 }
 
 test "options can share a setting, unless their place matters" {

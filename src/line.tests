@@ -25,6 +25,10 @@ test "a redirection takes its descriptor and its target" {
     == ["a,[2>&1],-l2,[>log],3,[>> 'x y'],4,[&>all],[<<<in]"]
 }
 
+test "a descriptor may be a name in braces, and input is redirected too" {
+  expect outline(`a {fd}>log <in {b>c d}>e`) == [`a,[{fd}>log],[<in],{b,[>c],d},[>e]`]
+}
+
 test "a placeholder or a process substitution isn't a redirection" {
   expect outline("a <file> --to=<dir>/x <(b -v)") == ["a,<file>,--to=<dir>/x,<(b -v)"]
 }

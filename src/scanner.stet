@@ -102,16 +102,22 @@ fn Scanner.expansion(edit self) -> Piece? {
   :expansion(may_split: @quote == :unquoted or is_list)
 }
 
-// The size of the $NAME, $1 or $? that the text begins with.
+// The size of the $NAME, $1 or $? that the text begins with. It goes on over line continuations.
 fn parameter_size(text: Str, quote: Quote) -> Int? {
-  if not text.starts_with("$") { return none }
-  next = try text.get(1)
-  if next.is_digit() or "@*#?-$!".has(next) { return 2 }
-  if name_characters.has(next) { return text.bytes.skip(1, name_characters) }
+  var rest = after_continuations(try text.strip_prefix("$"))
+  next = try rest.get(0)
+  if next.is_digit() or "@*#?-$!".has(next) { return text.size - rest.size + 1 }
 
-  // Bash translates $"…", and a name may follow a line continuation.
-  if (next == '"' and quote == :unquoted) or text[1..].starts_with(line_continuation) { return 1 }
-  none
+  // Bash translates $"…".
+  if next == '"' and quote == :unquoted { return 1 }
+  if not name_characters.has(next) { return none }
+  while rest.get(0) is some(c) and name_characters.has(c) {
+    decreases rest.size
+
+    rest = after_continuations(rest[1..])
+  }
+
+  text.size - rest.size
 }
 
 // Moves past `closing`, over whatever is nested before it. A ' here closes a $'…'.

@@ -18,12 +18,32 @@ test "a word runs through its quotes and expansions" {
     `files=(a b)`,
     `$(wc <<< "a b")`,
     `<file>`,
+    `<my_file-2.tar>`,
     `<host:port|path/to/socket>`,
     "`date -u`",
     "a\\\nb",
   )
 
-  expect first_word("{word}{each("", " x", "|x", ";x", ">x", "\nx", ")")}") == word
+  expect first_word("{word}{each("", " x", "\tx", "|x", ";x", ">x", "\nx", ")")}") == word
+}
+
+test "an expansion ends at its own closing mark, whatever it holds" {
+  word = each(
+    `$[a[1] + 2]`,
+    `${a:-${b:-c} d}`,
+    `${a:-(}`,
+    `${a:-[}`,
+    `${a:- #b}`,
+    `$(a {)`,
+    `$(a "(" "b # c" d#e)`,
+    `$(a $'\')' b)`,
+    `$(a '\' $b)`,
+    "$(a `b )` c)",
+    "`a ' \"`",
+    `"a$' b"`,
+  )
+
+  expect first_word("{word} x") == word
 }
 
 test "two redirections aren't taken for a placeholder" {
@@ -37,6 +57,7 @@ test "a word that never ends is refused" {
 test "a substitution whose end can't be found by its brackets is refused" {
   word = each("$(case x in a) ls -l;; esac)", "$(ls # )\n)", "$(cat <<E\n)\nE\n)")
   expect first_word(word) fails :unsupported_shell(_)
+  expect first_word("$(ls{each("\t", "\n", ";", "&", "|")}# )\n)") fails :unsupported_shell(_)
 }
 
 test "so is an expansion whose opening is broken by a line continuation" {

@@ -3,6 +3,18 @@ test "a word's text has no quotes" {
   expect Word.at_start("--ver\\\nbose").text == "--verbose"
 }
 
+test "in double quotes, a backslash escapes only a few characters" {
+  expect Word.at_start("\"\\$a\\`b\\\\c\\\nd\\e$\"").text == "$a`b\\cd\\e$"
+  expect Word.at_start(`"a\\"`).text == `a\`
+}
+
+test "every kind of parameter is an expansion" {
+  name = each("_a", "a1", "1", "*", "#", "?", "-", "$", "!", "\\\na", "a\\\nb")
+  expect Word.at_start("${name}").may_split
+  expect Word.at_start("\"${name}\"").has_expansion and Word.at_start("\"${name}\"").may_be_empty
+  expect Word.at_start(`$"a"`).has_expansion and Word.at_start(`$/a`).is_literal()
+}
+
 test "what only looks special is literal" {
   expect Word.at_start(each(`'$HOME *'`, `\~`, `"~"`, `a$`, `"a$"`, `{}`, `{{name}}`, `a,b`))
     .is_literal()
@@ -23,7 +35,8 @@ test "an expansion may split unless it's in quotes" {
   expect Word.at_start(
     each(`$X`, `$(ls)`, `"$@"`, `"${files[@]}"`, `"${!name}"`, `{a,b}`, "\{a.\\\n.c}")
   ).may_split
-  expect not Word.at_start(each(`"$X"`, `"$(ls)"`, `"$*"`, `$'\t'`)).may_split
+  expect Word.at_start(`$X"$Y"`).may_split
+  expect not Word.at_start(each(`"$X"`, `"$(ls)"`, `"$(ssh a@b)"`, `"$*"`, `$'\t'`)).may_split
 }
 
 test "a word may be empty unless it's sure to begin with or hold some text" {

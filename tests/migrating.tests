@@ -212,7 +212,13 @@ test "so does one that's only repeated on the other side of a barrier" {
 
 test "a repeat has to have the same value, and not just the same text" {
   changes: List<Change> = [split("-t", [part("-o")])]
-  (first, second) = each(("~/a", "~/a"), (`"$(mktemp)"`, `"$(mktemp)"`), (`"$A"`, `'$A'`))
+  (first, second) = each(
+    ("~/a", "~/a"),
+    (`"$(mktemp)"`, `"$(mktemp)"`),
+    (`"$A"`, `'$A'`),
+    (`a"$A"`, "a"),
+    ("a", `a"$A"`),
+  )
   expect migrated("backup -t {first} --output={second}", changes)
     == :needs_review("backup --output={second}", [:overridden("-o {first}", "2")])
 
