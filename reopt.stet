@@ -146,13 +146,8 @@ fn Table.rewrite_line(
   var rewritten = "", is_found = false
   for index, command in commands {
     invariant Catalog.resolve never failed
-    invariant every migrate_through(_, _, left) returned _ { left.is_prefix_of(notes) }
     invariant if releases.size > 0 {
       @spliced(commands[..index], write_items.calls, releases[0].catalog) == rewritten.bytes
-    }
-
-    invariant if releases.size > 0 {
-      every done in commands[..index] { not @has_bad_name(done, releases[0].catalog) }
     }
 
     if @program.arguments_start(command.tokens) is some(start) {

@@ -81,6 +81,7 @@ pub fn Catalog.resolve(self, typed: Str) -> OptionId fails Refusal {
         and any seen, other in @ids { seen.starts_with(typed) and other == chosen }
     }
 
+    // Each name so far that fits belongs to the option that was found.
     invariant every seen, other in @ids {
       if not _rest.has(seen) and abbreviates(typed, seen) { found == other }
     }

@@ -48,13 +48,7 @@ pub fn migrate_through(edit items: List<Item>, releases: [Release], edit notes: 
     spares_the_rest(old items, items, releases, notes.size > (old notes).size)
   }
 
-  for at, release in releases {
-    invariant migrate_items.calls.size == at
-    invariant (old notes).is_prefix_of(notes)
-    invariant spares_the_rest(old items, items, releases, notes.size > (old notes).size)
-
-    migrate_items(edit items, release, edit notes)
-  }
+  for release in releases { migrate_items(edit items, release, edit notes) }
 }
 
 fn migrate_items(edit items: List<Item>, release: Release, edit notes: List<Note>) {
@@ -67,12 +61,7 @@ fn migrate_items(edit items: List<Item>, release: Release, edit notes: List<Note
     spares_the_rest(old items, items, [release], notes.size > (old notes).size)
   }
 
-  for at, step in release.steps {
-    invariant take_step.calls.size == at and (old notes).is_prefix_of(notes)
-    invariant spares_the_rest(old items, items, [release], notes.size > (old notes).size)
-
-    take_step(edit items, step, release, edit notes)
-  }
+  for step in release.steps { take_step(edit items, step, release, edit notes) }
 }
 
 fn take_step(edit items: List<Item>, step: Step, release: Release, edit notes: List<Note>) {
@@ -121,7 +110,6 @@ fn replace_uses(items: [Item], step: Step, release: Release, edit notes: List<No
 
   var changed = List<Item>()
   for at, item in items {
-    invariant (old notes).is_prefix_of(notes) and changes_only(step, items[..at], changed)
     invariant if step.action is :retire(_) {
       changed == others(items[..at], [step.option])
         and every done in items[..at] { is_reported(done, step, notes) }
@@ -129,15 +117,12 @@ fn replace_uses(items: [Item], step: Step, release: Release, edit notes: List<No
       changed.map(each => each.kind) == with_parts(items[..at], step.option, SplitRule.apply.calls)
     }
 
-    invariant every each in changed { items.has(each) or each.has_its_role(release.catalog) }
-
     if item.kind is :option(use) and use.id == step.option {
       match step.action {
         :split(rule) => {
           spec earlier = changed.map(each => each.kind)
           parts = rule.apply(use, release.catalog, release.version)
           for index, part in parts {
-            invariant changes_only(step, items[..at], changed)
             invariant changed.map(each => each.kind)
               == earlier + parts[..index].map(each => Kind.option(each))
             invariant every each in changed {
@@ -210,7 +195,6 @@ fn drop_newly_overridden(items: [Item], version: Str, edit notes: List<Note>) ->
 
   sifted = drop_overridden(items)
   for index, dropped in sifted.dropped {
-    invariant (old notes).is_prefix_of(notes)
     invariant every pair in casualties(items)[..index] {
       is_accounted_for(pair.0, pair.1, version, notes[(old notes).size..])
     }

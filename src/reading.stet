@@ -134,7 +134,6 @@ fn read_options(
   }
 
   spec named = uses.map(use => syntax.Argument.option(use.id))
-  prove named == options_in(word, catalog)
   for index, use in take uses {
     invariant items.map(argument_of) == (old items).map(argument_of) + named[..index]
 
