@@ -35,12 +35,21 @@ pub spec fn spares_the_rest(
 }
 
 pub fn migrate_through(edit items: List<Item>, releases: [Release], edit notes: List<Note>) {
-  // Each release is applied once, in order.
-  claim before migrate_items(_, release, _) {
+  // Each release is applied once and in order, to what the one before it left.
+  claim before migrate_items(given, release, _) {
     identical(releases.get(migrate_items.calls.size), some(release))
+      and if migrate_items called {
+        last migrate_items(left, _, _) returned _ and given == left
+      } else {
+        given == old items
+      }
   }
 
-  claim if succeeds { migrate_items.calls.size == releases.size }
+  claim if succeeds {
+    migrate_items.calls.size == releases.size
+      and (releases.is_empty() or (last migrate_items(left, _, _) returned _ and items == left))
+      and every migrate_items(_, _, made) returned _ { made.is_prefix_of(notes) }
+  }
 
   claim if releases.is_empty() { items == old items }
   claim (old notes).is_prefix_of(notes)
@@ -52,9 +61,21 @@ pub fn migrate_through(edit items: List<Item>, releases: [Release], edit notes: 
 }
 
 fn migrate_items(edit items: List<Item>, release: Release, edit notes: List<Note>) {
-  // So is each step.
-  claim before take_step(_, step, _, _) { release.steps.get(take_step.calls.size) == step }
-  claim if succeeds { take_step.calls.size == release.steps.size }
+  // The same goes for each step.
+  claim before take_step(given, step, _, _) {
+    release.steps.get(take_step.calls.size) == step
+      and if take_step called {
+        last take_step(left, _, _, _) returned _ and given == left
+      } else {
+        given == old items
+      }
+  }
+
+  claim if succeeds {
+    take_step.calls.size == release.steps.size
+      and (release.steps.is_empty() or (last take_step(left, _, _, _) returned _ and items == left))
+      and every take_step(_, _, _, made) returned _ { made.is_prefix_of(notes) }
+  }
 
   claim (old notes).is_prefix_of(notes)
   claim if succeeds {
@@ -66,11 +87,17 @@ fn migrate_items(edit items: List<Item>, release: Release, edit notes: List<Note
 
 fn take_step(edit items: List<Item>, step: Step, release: Release, edit notes: List<Note>) {
   claim (old notes).is_prefix_of(notes)
-  claim if succeeds
-      and any item in old items { item.kind is :option(use) and use.id == step.option } {
-    last replace_uses(_, _, _, _) returned changed
+  claim if not any item in old items { item.kind is :option(use) and use.id == step.option } {
+    items == old items
+  } else if succeeds {
+    last replace_uses(given, taken, _, made) returned changed
+      and given == old items
+      and taken == step
+      and made.is_prefix_of(notes)
       and items == survivors(changed)
-      and drop_newly_overridden(changed) called
+      and every pair in casualties(changed) {
+        is_accounted_for(pair.0, pair.1, release.version, notes[made.size..])
+      }
   }
 
   claim if succeeds {
