@@ -89,12 +89,33 @@ A line is text for a POSIX shell or bash, and options are read as GNU `getopt_lo
 
 ## What's proved, and what's tested
 
-Proved, for any list of arguments once it's been read:
-- Dropping overridden options and putting the rest in canonical order never changes which uses of a setting are in force, at any barrier or at the end.
-- Neither step loses, adds or reorders a positional argument or an order-sensitive option, or moves one across a barrier.
+The proofs start from a table that's been built and a line that's been cut into words, and they're about calls that return.
 
-Proved, for any table once it's been built:
-- A whole name finds its own option. An abbreviation is completed when it fits exactly one option, and is refused otherwise.
+**Proved of every call to `rewrite` and `migrate`:**
 - A line that's reported as unchanged is exactly the line that you passed.
+- A whole name finds its own option, and an abbreviation is completed only if it fits exactly one. Any other name before the end of the options leaves the whole line unchanged. The reason gives that name, unless another problem was found first.
+- Only the arguments between the program's name and the end of its options are replaced. The `--` and all that follows it, other commands and comments are copied byte for byte. A `--` that's an option's value isn't the end, and with `stops_at_positional` a positional argument is.
+- Options are read once each and in order, as [src/syntax.stet](src/syntax.stet) says that `getopt_long` reads them, and get the repeat behavior of their table entries. One whose value may be several words is a barrier.
+- Positional arguments and redirections are written as they were typed.
 
-Everything else is only tested. That includes reading and writing the shell's text, so keeping quotes and leaving all that follows `--` alone. It also includes building the table, giving each argument its role, reporting a line as unchanged when one of its names is refused, and migration. Besides examples, generated commands are compared with a plain model, and random ones are run before and after in bash and dash with `getopt`. One script rewrites lines of 200,000 arguments by a table of 1,000 options and 100 versions.
+**Proved of `rewrite`,** between reading a command's arguments and writing them:
+- The same uses of each setting are in force, at each barrier and at the end.
+- No positional argument or order-sensitive option is lost, added, reordered or moved across a barrier.
+
+**Proved of `migrate`,** between the same two points:
+- The splits and retirements of just the versions that you asked for are applied, once each and in order. What's done before and after them keeps settings and order, as in `rewrite`.
+- Positional arguments all stay, in order. So do the order-sensitive options that aren't retired, split, or a part of a split.
+- Each use of a retired option that's in force is removed with a note. Each use of a split one has its parts where it stood.
+- A value that the shell expands is passed on whole. It isn't copied if it has a `$(` or a backquote, or may be several words.
+- An option that a change leaves overridden gets a note, unless it's `last_wins` and is overridden by the same option with the same value. No note of a migration is dropped.
+
+**Only tested:**
+- Reading shell text: where a word ends, what it is without its quotes, and whether it may expand or be several words. The same goes for telling which commands run the program.
+- Finding an option's value, and writing an option with its name, value and quotes. So it's only tested that the new line reads back as the arguments that were written.
+- Building the table, which includes adding and renaming options, and turning changes into splits and retirements.
+- Which parts and literal values a split gives, and that a value such as `~/a` may differ from one that's typed the same.
+- That a good line is accepted, that overridden options are gone from it and that canonical form is sorted. The notes on expansions and on missed runs are only tested too.
+
+Besides examples, random tables with random versions are compared with a plain model of rewriting and migration. Random lines are run before and after both, in bash and dash with `getopt`. That test lets a line differ if it's marked for review because a value may be empty, or may hold an option that wasn't migrated. One script rewrites lines of 200,000 arguments by a table of 1,000 options and 100 versions.
+
+Indexes and a few internal assumptions are checked at run time, so a bug there would panic.
