@@ -231,6 +231,29 @@ test "losing one use of a counted option needs review, even if another remains" 
     == :needs_review("backup --quiet --verbose", [:overridden("-v", "2")])
 }
 
+test "an option that comes to be overridden from beyond a barrier needs review" {
+  changes: List<Change> = [split("-z", [Part { option: "--output", value: "a.gz" }])]
+  expect notes_of(migrated("backup -o b --config=c -z", changes))
+    == ["a later option overrides -o b in version 2"]
+  expect notes_of(migrated(`backup -z "$SRC" -o b`, changes))[0]
+    == "a later option overrides --output a.gz in version 2"
+  expect migrated("backup -o a.gz --config=c -z", changes) is :ready(_)
+}
+
+test "so does one that stops being overridden" {
+  changes: List<Change> = [split("-o", [part("-t")])]
+  revived = "-t a was overridden by a later option, and isn't in version 2"
+  expect notes_of(migrated("backup -o a --config=c -o b", changes)) == [revived]
+
+  rest = each(`"$SRC" -o b`, "-o $B")
+  expect notes_of(migrated("backup -o a {rest}", changes))[0] == revived
+  expect migrated("backup -o a --config=c -o b", [split("-o", [part("-c")])]) is :ready(_)
+}
+
+fn notes_of(outcome: Outcome) -> List<Text> {
+  if outcome is :needs_review(_, notes) { notes.map(note => "{note}") } else { [] }
+}
+
 test "later changes apply to a split's parts" {
   options = with_versions([
     [split("-z", [part("--verify"), part("-v")]), rename("--verify", ["--check"])],
