@@ -89,7 +89,34 @@ fn Sample.check(self, request: Request) -> Outcome {
   notes = if outcome is :needs_review(_, some_notes) { some_notes } else { [] }
   expect (outcome is :ready(_)) == losses.is_empty() and notes.size == losses.size
   for at, note in notes { expect reports(note, losses[at]) }
+  if outcome is :ready(_) { @without_barriers().check_final_settings(request, line) }
   outcome
+}
+
+// A barrier holds a rewrite back, but the program still lets an option override one before it.
+fn Sample.without_barriers(self) -> Sample {
+  var sample = copy self
+  for edit options in sample.stages {
+    for edit option in options.known {
+      if option.repeat == :barrier { option.repeat = :ordered }
+    }
+  }
+
+  for edit version in sample.definition.later_versions {
+    for edit change in version.changes {
+      if edit change is :add(option) and option.repeat == :barrier { option.repeat = :ordered }
+    }
+  }
+
+  sample
+}
+
+// A line that needs no review ends with all of the old line's settings in force, and no others.
+fn Sample.check_final_settings(self, request: Request, line: Str) {
+  (call, losses) = @expected(request)
+  expect losses.is_empty()
+  expect in_canonical_order(in_force(@read(line, request.to).given))
+    == in_canonical_order(call.given)
 }
 
 fn draw_sample(edit rng: Rng) -> Sample {
