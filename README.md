@@ -66,7 +66,7 @@ Canonical form has the options in the table's order, and then the positional arg
   - `last_wins` overrides every earlier use of its setting.
   - `accumulates` counts each time, like `-v -v`.
   - `ordered` keeps its place among positional arguments and other ordered options, like `--exclude`.
-  - `barrier` keeps its place among everything, and nothing is overridden across it, like a `--config` that's loaded on the spot.
+  - `barrier` keeps its place among everything, and nothing is dropped for being overridden across it, like a `--config` that's loaded on the spot.
 - `same_setting_as`: an earlier option that sets the same thing, as `--color` is for `--no-color`.
 
 Each of `later_versions` has a `name` and a list of `changes`, which are applied in order:
@@ -107,13 +107,14 @@ The proofs start from a table that's been built and a line that's been cut into 
 - Positional arguments all stay, in order. So do the order-sensitive options that aren't retired, split, or a part of a split.
 - Each use of a retired option that's in force is removed with a note. Each use of a split one has its parts where it stood.
 - A value that the shell expands is passed on whole. It isn't copied if it has a `$(` or a backquote, or may be several words.
-- An option that a change leaves overridden gets a note, unless it's `last_wins` and is overridden by the same option with the same value. No note of a migration is dropped.
+- An option that a change leaves overridden before the next barrier gets a note, unless it's `last_wins` and is overridden by the same option with the same value. No note of a migration is dropped.
 
 **Only tested:**
 - Reading shell text: where a word ends, what it is without its quotes, and whether it may expand or be several words. The same goes for telling which commands run the program.
 - Finding an option's value, and writing an option with its name, value and quotes. So it's only tested that the new line reads back as the arguments that were written.
 - Building the table, which includes adding and renaming options, and turning changes into splits and retirements.
 - Which parts and literal values a split gives, and that a value such as `~/a` may differ from one that's typed the same.
+- The notes on an option that a migration overrides or brings back from beyond a barrier.
 - That a good line is accepted, that overridden options are gone from it and that canonical form is sorted. The notes on expansions and on missed runs are only tested too.
 
 Besides examples, random tables with random versions are compared with a plain model of rewriting and migration. Random lines are run before and after both, in bash and dash with `getopt`. That test lets a line differ if it's marked for review because a value may be empty, or may hold an option that wasn't migrated. One script rewrites lines of 200,000 arguments by a table of 1,000 options and 100 versions.

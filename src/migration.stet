@@ -3,6 +3,7 @@ import ./catalog { OptionId }
 import ./history { Release }
 import ./item { Item, Kind, Use }
 import ./meaning { casualties, is_spared, others, survivors }
+import ./overriding { notes_across_barriers }
 import ./report { Note, Refusal }
 import ./splitting { SplitRule }
 import ./tidying { drop_overridden }
@@ -90,7 +91,7 @@ fn take_step(edit items: List<Item>, step: Step, release: Release, edit notes: L
   claim if not any item in old items { item.kind is :option(use) and use.id == step.option } {
     items == old items
   } else if succeeds {
-    last replace_uses(given, taken, _, made) returned changed
+    last replace_uses(given, taken, _, _, made) returned changed
       and given == old items
       and taken == step
       and made.is_prefix_of(notes)
@@ -114,11 +115,21 @@ fn take_step(edit items: List<Item>, step: Step, release: Release, edit notes: L
 
   if not items.any(item => item.kind is :option(use) and use.id == step.option) { return }
 
-  changed = replace_uses(items, step, release, edit notes)
+  var origins = List<Size>()
+  changed = replace_uses(items, step, release, edit origins, edit notes)
+  distant = notes_across_barriers(items, changed, origins, release)
   items = drop_newly_overridden(changed, release.version, edit notes)
+  notes.append(distant)
 }
 
-fn replace_uses(items: [Item], step: Step, release: Release, edit notes: List<Note>) -> List<Item> {
+// `origins` gets the position in `items` that each item of the result came from.
+fn replace_uses(
+  items: [Item],
+  step: Step,
+  release: Release,
+  edit origins: List<Size>,
+  edit notes: List<Note>,
+) -> List<Item> {
   claim (old notes).is_prefix_of(notes)
   claim if succeeds { changes_only(step, items, result) }
 
@@ -165,6 +176,8 @@ fn replace_uses(items: [Item], step: Step, release: Release, edit notes: List<No
     } else {
       changed.push(item)
     }
+
+    origins.grow_to(changed.size, at)
   }
 
   changed

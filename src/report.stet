@@ -9,6 +9,9 @@ pub type Outcome =
 pub type Note =
   | retired(argument: Text, version: Text, advice: Text)
   | overridden(argument: Text, version: Text)
+  // These two stay in the line. What overrides them, or used to, is beyond a barrier.
+  | overridden_later(argument: Text, version: Text)
+  | revived(argument: Text, version: Text)
   | may_hide_arguments(argument: Text)
   | uncertain_value(argument: Text)
   | not_rewritten(command: Text)
@@ -22,6 +25,10 @@ pub Note is Shown {
       }
       :overridden(argument, version) =>
         "removed {argument}, which a later option overrides in version {version}"
+      :overridden_later(argument, version) =>
+        "a later option overrides {argument} in version {version}"
+      :revived(argument, version) =>
+        "{argument} was overridden by a later option, and isn't in version {version}"
       :may_hide_arguments(argument) => "check that {argument} doesn't expand to options or to --"
       :uncertain_value(argument) => "check that the value in {argument} expands to exactly one word"
       :not_rewritten(command) => "this may run the program too, but wasn't rewritten: {command}"

@@ -5,7 +5,7 @@ import reopt { Definition, Form, Note, Outcome, Refusal, Table, Version }
 import shlex
 
 import ./drawing { draw_arguments, draw_change, draw_option }
-import ./plain { Call, Given, Loss, Options, Rejection, in_canonical_order, in_force }
+import ./plain { Call, Fate, Given, Loss, Options, Rejection, in_canonical_order, in_force }
 
 // `stages` has the model's options in each version. A version is named by its position there.
 data Sample { definition: Definition, stages: List<Options> }
@@ -57,9 +57,16 @@ fn rejection_of(reason: Refusal) -> Rejection? {
 }
 
 fn reports(note: Note, loss: Loss) -> Bool {
-  (:retired(argument, version, _) | :overridden(argument, version)) = note else return false
+  (argument, version, fate) = match note {
+    :retired(argument, version, _) => (argument, version, Fate.retired)
+    :overridden(argument, version) => (argument, version, Fate.overridden)
+    :overridden_later(argument, version) => (argument, version, Fate.overridden_later)
+    :revived(argument, version) => (argument, version, Fate.revived)
+    else => return false
+  }
+
   unquoted = (shlex.split(argument) else return false).join("")
-  (note is :retired(..)) == loss.is_retired
+  fate == loss.fate
     and version == loss.version
     and unquoted.starts_with(loss.given.name)
     and unquoted.ends_with(loss.given.value else "")
@@ -179,6 +186,8 @@ test "the random commands reach each kind of outcome" {
   expect outcomes.count(each => each is :ready(_)) >= 2_000
   expect outcomes.count(each => each is :needs_review(_, [:retired(..), ..])) >= 50
   expect outcomes.count(each => each is :needs_review(_, [:overridden(..), ..])) >= 50
+  expect outcomes.count(each => each is :needs_review(_, [:overridden_later(..), ..])) >= 1
+  expect outcomes.count(each => each is :needs_review(_, [:revived(..), ..])) >= 1
   expect outcomes.count(each => each is :unchanged(_, :unknown_option(_))) >= 20
   expect outcomes.count(each => each is :unchanged(_, :ambiguous(..))) >= 5
   expect outcomes.count(each => each is :unchanged(_, :missing_value(_))) >= 5

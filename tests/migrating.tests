@@ -141,6 +141,7 @@ test "a part whose value may hold other arguments isn't overridden or moved" {
   value = each("$A", "*.txt", "\{a,b}")
   expect options.migrate("backup c -t {value} -o d -v", :canonical, from: "1")
     == :needs_review("backup c --output {value} --verbose --output=d", [
+      :overridden_later("-o {value}", "2"),
       :uncertain_value("-o {value}"),
     ])
 }

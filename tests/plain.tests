@@ -124,6 +124,20 @@ fn overrider(given: [Given], at: Int) -> Given? {
   found
 }
 
+// The position of the last argument that overrides the one at `at`, whatever is between them.
+fn final_overrider(given: [Given], at: Int) -> Int? {
+  option = try given[at].option
+  last = try given.find_last_where(each => {
+    each.option is some(other) and other.repeat == :last_wins and other.setting == option.setting
+  })
+
+  if last > at { last } else { none }
+}
+
+fn Given.is_same_as(self, other: Given) -> Bool {
+  @option == other.option and @value == other.value
+}
+
 pub fn in_force(given: [Given]) -> List<Given> {
   var kept = List<Given>()
   for at, each in given {
@@ -149,30 +163,47 @@ pub fn in_canonical_order(given: [Given]) -> List<Given> {
   keyed.sorted_by(((key, _)) => key).map(((_, each)) => each)
 }
 
-// An argument that a migration took out, which its user has to be told of.
-pub data Loss { given: Given, version: Text, is_retired: Bool }
+// An argument whose setting a migration took out or brought back, which its user has to be told of.
+pub data Loss { given: Given, version: Text, fate: Fate }
+
+pub type Fate = retired | overridden | overridden_later | revived
 
 // Makes a version's changes to a table and to a command, one at a time.
 pub fn migrate(edit options: Options, edit given: List<Given>, version: Version) -> List<Loss>
     fails Rejection {
   var losses = List<Loss>()
   for change in version.changes {
-    var changed = List<Given>()
-    for each in given {
+    var changed = List<Given>(), was_in_force = List<Bool>()
+    for at, each in given {
       names = each.option?.names else []
       match change {
         :retire(retire) if names.has(retire.option) =>
-          losses.push(Loss { given: each, version: version.name, is_retired: true })
+          losses.push(Loss { given: each, version: version.name, fate: :retired })
         :split(split) if names.has(split.option) =>
           changed.append(parts_of(each.value, split, options) else fail :unsplittable(version.name))
         else => changed.push(each)
+      }
+
+      while was_in_force.size < changed.size {
+        was_in_force.push(final_overrider(given, at) is none)
       }
     }
 
     for at, each in changed {
       winner = overrider(changed, at) else continue
-      if winner.option != each.option or winner.value != each.value {
-        losses.push(Loss { given: each, version: version.name, is_retired: false })
+      if not each.is_same_as(winner) {
+        losses.push(Loss { given: each, version: version.name, fate: :overridden })
+      }
+    }
+
+    for at, each in changed {
+      if final_overrider(changed, at) is some(last) {
+        is_distant = changed[at..last].any(between => between.is_barrier())
+        if was_in_force[at] and is_distant and not each.is_same_as(changed[last]) {
+          losses.push(Loss { given: each, version: version.name, fate: :overridden_later })
+        }
+      } else if not was_in_force[at] {
+        losses.push(Loss { given: each, version: version.name, fate: :revived })
       }
     }
 
