@@ -140,6 +140,28 @@ test "canonical form keeps quotes" {
     == :ready(`backup --output="$X" "--tag=b c" --tag ~/d 'a'`)
 }
 
+test "a value isn't moved or dropped if another expansion may depend on it" {
+  text = "backup " + each(
+    `--tag="${D:=x}" --output="$D"`,
+    `--output="${D=x}" --output=b --tag="$D"`,
+    `"a${D:=x}" --output="$D"`,
+    `--tag="$((i += 1))" --output="$i"`,
+    `--tag="$[i--]" --output="$i"`,
+    `--tag="${names[i++]}" --output="$i"`,
+    `--tag="$(head -n 1)" --output="$(head -n 1)"`,
+    `--tag="$?" --output="$(date)"`,
+  )
+
+  expect canonical(text) == :ready(text)
+}
+
+test "other values still are" {
+  expect canonical(`backup a -t "${D:-x}" -o b -o "$(env TZ=UTC date)" -v`)
+    == :ready(`backup --verbose --output="$(env TZ=UTC date)" --tag="${D:-x}" a`)
+  expect canonical(`backup -t "${D:=x}" a -o b -o c -v`)
+    == :ready(`backup --tag="${D:=x}" --verbose --output=c a`)
+}
+
 const fragments = ` _ _ _ -v -o -c -t -z - -- = --tag --color --config a é 2 ' " \ $ $X ( ) { } , < > <a> & ; # ~ * backup`
 
 // Shell syntax is thrown together at random, so most of these lines are odd and many are broken.

@@ -136,6 +136,12 @@ test "a value that runs a command can be moved, but not copied" {
     == :ready("backup --tag={value} -z")
 }
 
+test "nor is any other value that may differ the second time" {
+  value = each(`"$[i++]"`, `"${names[i++]}"`, `"/tmp/$RANDOM"`)
+  expect migrated("backup -o {value}", [split("-o", [part("-t"), part("-i")])])
+    == :unchanged("backup -o {value}", :unknown_value("-o {value}", "2"))
+}
+
 test "a part whose value may hold other arguments isn't overridden or moved" {
   options = with_versions([[split("-t", [part("-o")])]])
   value = each("$A", "*.txt", "\{a,b}")
