@@ -40,9 +40,11 @@ table Release | version: Str | letters: Str     | words: Str {
 }
 
 // getopt(1) prints a missing optional value as an empty one. Each run of the program prints one
-// line.
+// line. Before each line, `reset` undoes what the last one's expansions did.
 const preamble: List<Text> = [
-  `cd /usr; HOME=/home/ann ONE='p q' MANY='r -q -o s' EMPTY=; set -- u 'w x'`,
+  `cd /usr; HOME=/home/ann ONE='p q' MANY='r -q -o s' EMPTY=; set -- u 'w x'; seq 9 > "$SCRATCH.in"`,
+  `reset() { unset D; N=0 RANDOM=1; exec 3< "$SCRATCH.in"; }`,
+  `next() { read -r n <&3; echo "$n"; }`,
   `backup() { getopt -q -o "$LETTERS" -l "$WORDS" \`,
   `  -- "$@" > "$SCRATCH" && read -r line < "$SCRATCH" && printf '%s\n' "$line" || echo rejected; }`,
 ]
@@ -51,7 +53,7 @@ const flags =
   `-v -q -vqv '-v' --verb --verify --ver -k -c --color --quiet=1 -- - 2>&1 </dev/null $MANY`
 
 const openings = `-o_ -o -vo_ -qo -vo -vvt -qvx -vc --output_ --output= --out= "--output="'' -c --color= -t_ -t --tag= \-t -x_ --ex= -rh: --rem_: _ _`
-const pieces = `a é 2 - = # ~ ~/b a=~/b *bin b?n [bs]*n [b]in {c,d} {} '' "" 'e_f' "g_\"\h" \_ \~ $'i\tj' ${ONE} $ONE/ "$ONE" "$EMPTY" "$@" ${ONE:+"k_l"} "$(echo_"m)")" $((1+2)) -v`
+const pieces = `a é 2 - = # ~ ~/b a=~/b *bin b?n [bs]*n [b]in {c,d} {} '' "" 'e_f' "g_\"\h" \_ \~ $'i\tj' ${ONE} $ONE/ "$ONE" "$EMPTY" "$@" ${ONE:+"k_l"} "$(echo_"m)")" $((1+2)) -v "${D:=m}" "$D" "$((N+=1))" "$N" "$(next)" "$RANDOM"`
 
 data Trial { shell: Text, form: Form, stops_at_positional: Bool, target: Release }
 
@@ -141,7 +143,8 @@ fn Trial.run_all(self, lines: [Text], release: Release) -> List<Text> {
   // With a +, getopt stops at a positional argument. With a -, it keeps each one where it is.
   mode = if @stops_at_positional { "+" } else { "-" }
   variables = "SCRATCH=$(mktemp) LETTERS={mode}{release.letters} WORDS={release.words}"
-  script: Text = "{variables}\n{preamble.join("\n")}\n{lines.join("\n")}\nrm $SCRATCH"
+  runs = lines.map(line => "reset; {line}").join("\n")
+  script: Text = "{variables}\n{preamble.join("\n")}\n{runs}\nrm $SCRATCH $SCRATCH.in"
   printed = exec.output(exec.any_shell(@shell, script), timeout: 120s)
   results = printed.lines().map(line => copy line)
   if results.size != lines.size { fail Disagreement { message: "{@shell} lost a line" } }
