@@ -19,6 +19,7 @@
 - Long and short form leave an option as it was typed if its name is already right. Canonical form also attaches its value with `=`, and puts one space before each argument up to the `--`.
 - A value stays attached or separate if the shell would treat it differently the other way, so `-o ~/a` becomes `--output ~/a`. One that may be empty can keep its option out of the form, as `--color=` has no short spelling.
 - An option whose value may expand to several words or to none, as in `-o $OUT` or `-o *.tar`, is treated as a barrier, and needs review. Retiring it or copying its value is refused, and so is giving the value of `-o"$OUT"` to an option whose value is optional.
+- If an argument may set a variable, as `${A:=a}` and `$((n += 1))` do, or two arguments vary, then each option of that command whose value the shell expands is a barrier, and retiring one whose value varies is refused. An argument varies if it sets a variable, or has a `$(`, a backquote, `$RANDOM` or `$?`. Otherwise an overridden value is dropped even if it runs a command or is a check such as `${A:?}`.
 - A wildcard is assumed to match no file whose name begins with `-`.
 - `<file>` is a placeholder in documentation, and not two redirections, unless a letter, digit or `_` follows it.
 - A redirection among the options keeps its order with the positional arguments, and gets a space before it.
@@ -26,7 +27,7 @@
 - These are refused too: a missing or unwanted value, an option whose name comes from an expansion, a bundle that braces repeat, as in `-vo{a,b}`, an open quote, a here-document, an unquoted carriage return, a comment or `case` inside a substitution, a line continuation in the middle of an opening such as `$(`, and a redirection that has no target or comes between an option and its value.
 - With `stops_at_positional`, an option after an argument such as `$X` or `-o $X` is refused, since `$X` may have ended the options. So is `--tag={a,b}$X`, which is two options with `$X` between them.
 - An abbreviation is completed by the options of the version that the command was written for.
-- Overridden options are dropped before a migration, without a note. One that's overridden only because of a migration gets a note, unless it's a `last_wins` option and what overrides it is the same option with the same value. A value that runs a command is never taken to be the same.
+- Overridden options are dropped before a migration, without a note. One that's overridden only because of a migration gets a note, unless it's a `last_wins` option and what overrides it is the same option with the same value. A value that varies is never taken to be the same.
 - Nothing is dropped across a barrier, but the program is taken to override across one. So an option that a migration leaves overridden from beyond a barrier stays and gets a note, as does one that it stops being overridden.
-- A split is refused if it would lose the value, leave a part without one, cut it into the wrong number of pieces, or have to look inside a value that the shell expands. It won't copy a value that runs a command.
+- A split is refused if it would lose the value, leave a part without one, cut it into the wrong number of pieces, or have to look inside a value that the shell expands. It won't copy a value that varies.
 - Migrating to an earlier version, or from or to an unknown one, is refused.

@@ -95,7 +95,7 @@ The proofs start from a table that's been built and a line that's been cut into 
 - A line that's reported as unchanged is exactly the line that you passed.
 - A whole name finds its own option, and an abbreviation is completed only if it fits exactly one. Any other name before the end of the options leaves the whole line unchanged. The reason gives that name, unless another problem was found first.
 - Only the arguments between the program's name and the end of its options are replaced. The `--` and all that follows it, other commands and comments are copied byte for byte. A `--` that's an option's value isn't the end, and with `stops_at_positional` a positional argument is.
-- Options are read once each and in order, as [src/syntax.stet](src/syntax.stet) says that `getopt_long` reads them, and get the repeat behavior of their table entries. One whose value may be several words is a barrier.
+- Options are read once each and in order, as [src/syntax.stet](src/syntax.stet) says that `getopt_long` reads them, and get the repeat behavior of their table entries. One whose value may be several words is a barrier, and one whose value the shell expands in any other way may be.
 - Positional arguments and redirections are written as they were typed.
 
 **Proved of `rewrite`,** between reading a command's arguments and writing them:
@@ -110,7 +110,7 @@ The proofs start from a table that's been built and a line that's been cut into 
 - An option that a change leaves overridden before the next barrier gets a note, unless it's `last_wins` and is overridden by the same option with the same value. No note of a migration is dropped.
 
 **Only tested:**
-- Reading shell text: where a word ends, what it is without its quotes, and whether it may expand or be several words. The same goes for telling which commands run the program.
+- Reading shell text: where a word ends, what it is without its quotes, and whether it may expand, be several words or affect another word. The same goes for telling which commands run the program, and which expansions are barriers.
 - Finding an option's value, and writing an option with its name, value and quotes. So it's only tested that the new line reads back as the arguments that were written.
 - Building the table, which includes adding and renaming options, and turning changes into splits and retirements.
 - Which parts and literal values a split gives, and that a value such as `~/a` may differ from one that's typed the same.

@@ -7,11 +7,12 @@ import ./word { Word }
 pub data Item { gap: Text, role: Role, kind: Kind }
   where kind is :option(_) or role is :in_order | :barrier
 
-// Whether an option has the role that the table gives it, or is a barrier if its value may spill.
+// Whether an option has the role that the table gives it, or is a barrier if its value may spill or
+// is pinned.
 pub spec fn Item.has_its_role(self, catalog: Catalog) -> Bool {
   :option(use) = @kind else return true
   entry = catalog.find_entry(use.id) else return false
-  @role == if use.may_spill(entry) { :barrier } else { entry.role }
+  @role == if use.may_spill(entry) or use.is_pinned() { :barrier } else { entry.role }
 }
 
 // Positional arguments and redirections are verbatim.
@@ -27,7 +28,8 @@ pub data Use {
   source: Text?,
 }
 
-pub data Value { word: Word, joint: Joint }
+// `is_entangled` says that expanding one of its command's words may change what another one gives.
+pub data Value { word: Word, joint: Joint, is_entangled: Bool = false }
 
 // How a value follows its option's name: as in -o x, --output=x or -ox.
 pub table Joint | mark: Str {
@@ -37,7 +39,7 @@ pub table Joint | mark: Str {
 }
 
 pub fn Item.of_option(gap: Str, take use: Use, entry: Entry) -> Item {
-  role: Role = if use.may_spill(entry) { :barrier } else { entry.role }
+  role: Role = if use.may_spill(entry) or use.is_pinned() { :barrier } else { entry.role }
   Item { gap, role, kind: :option(use) }
 }
 
@@ -50,6 +52,13 @@ pub fn Use.may_spill(self, entry: Entry) -> Bool {
     :equals => false
     :glued => value.word.may_be_empty and entry.takes == :value
   }
+}
+
+// Whether dropping or moving it could change its own value or another one.
+pub fn Use.is_pinned(self) -> Bool {
+  claim if result { @value is some(value) and not value.word.is_literal() }
+
+  @value is some(value) and value.is_entangled and not value.word.is_literal()
 }
 
 // Whether both are sure to give the program the same option with the same value.
@@ -69,7 +78,7 @@ pub fn Use.is_same_as(self, other: Use) -> Bool {
     return mine.word.text == theirs.word.text
   }
 
-  mine.word == theirs.word and mine.can_follow(theirs.joint) and not mine.word.runs_command()
+  mine.word == theirs.word and mine.can_follow(theirs.joint) and not mine.word.may_vary()
 }
 
 // How a note or a refusal refers to it.

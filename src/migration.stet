@@ -211,8 +211,9 @@ spec fn changes_only(step: Step, before: [Item], after: [Item]) -> Bool {
 }
 
 fn retire(use: Use, advice: Str, release: Release) -> Note {
-  // Positional arguments could be lost with the value.
-  if use.may_spill(release.catalog.entry(use.id)) {
+  // Positional arguments could be lost with the value, or an effect that another value depends on.
+  may_be_needed = use.value is some(value) and value.is_entangled and value.word.may_vary()
+  if may_be_needed or use.may_spill(release.catalog.entry(use.id)) {
     fail Refusal.unknown_value(use.description(), release.version)
   }
 

@@ -34,6 +34,7 @@ pub fn read_arguments(tokens: [Token], catalog: Catalog, stops_at_positional: Bo
   claim every Catalog.resolve(_, _) failed reason { fails given and given == reason }
 
   var items = List<Item>(), at = 0
+  is_entangled = has_entangled_words(tokens)
 
   // An earlier argument that may have been or held a positional one, and so have ended the options.
   var possible_end: Text? = none
@@ -57,7 +58,7 @@ pub fn read_arguments(tokens: [Token], catalog: Catalog, stops_at_positional: Bo
     if is_option(word) {
       if possible_end is some(argument) { fail Refusal.hidden_option(argument) }
       if stops_at_positional and may_follow_itself(word) { fail Refusal.hidden_option(word.source) }
-      at += read_options(word, token.gap, tokens[at + 1..], catalog, edit items)
+      at += read_options(word, token.gap, tokens[at + 1..], catalog, is_entangled, edit items)
       if stops_at_positional
           and items[items.size - 1].kind is :option(use)
           and use.may_spill(catalog.entry(use.id)) {
@@ -82,6 +83,13 @@ pub fn read_arguments(tokens: [Token], catalog: Catalog, stops_at_positional: Bo
   Arguments { items, tail: source_of(tokens[at..]) }
 }
 
+// The shell expands words from left to right. That order matters if one sets a variable, or if two
+// vary, as commands that read the same input do.
+fn has_entangled_words(tokens: [Token]) -> Bool {
+  tokens.any(token => token.content is :word(word) and word.may_assign)
+    or tokens.count(token => token.content is :word(word) and word.may_vary()) > 1
+}
+
 fn is_option(word: Word) -> Bool {
   word.text.starts_with("-") and (word.text.size > 1 or word.has_expansion)
 }
@@ -99,6 +107,7 @@ fn read_options(
   gap: Str,
   following: [Token],
   catalog: Catalog,
+  is_entangled: Bool,
   edit items: List<Item>,
 ) -> Int {
   proved require word.text.starts_with("-")
@@ -132,6 +141,8 @@ fn read_options(
     last.source = last.source.map(name => "{name}{next.gap}{value.source}")
     used = 1
   }
+
+  if edit last.value is some(value) { value.is_entangled = is_entangled }
 
   spec named = uses.map(use => syntax.Argument.option(use.id))
   for index, use in take uses {

@@ -20,7 +20,7 @@ pub type Piece =
   | bare(Char)
   | quoted(Char)
   | placeholder(Text)  // Documentation's <file>.
-  | expansion(may_split: Bool)
+  | expansion(may_split: Bool, may_assign: Bool)
   | punctuation  // A quote mark or a line continuation, which the shell removes.
 
 pub type Scanner { pub readonly rest: Str, pub readonly quote: Quote }
@@ -51,7 +51,7 @@ fn Scanner.unquoted_piece(edit self) -> Piece? {
   // These are process substitutions, arrays and extended patterns.
   if @skip("<(") or @skip(">(") or @skip("(") {
     @skip_through(')')
-    return :expansion(may_split: true)
+    return :expansion(may_split: true, may_assign: false)
   }
 
   if placeholder_at_start(@rest) is some(placeholder) {
@@ -89,7 +89,7 @@ fn Scanner.expansion(edit self) -> Piece? {
     @skip_through(']')
   } else if @quote == :unquoted and @skip("$'") {
     @skip_through('\'')
-    return :expansion(may_split: false)
+    return :expansion(may_split: false, may_assign: false)
   } else {
     @rest = @rest[try parameter_size(@rest, @quote)..]
   }
@@ -99,7 +99,15 @@ fn Scanner.expansion(edit self) -> Piece? {
   source = start[..start.size - @rest.size]
   is_list =
     source == "$@" or source.starts_with("$\{!") or (source.starts_with("$\{") and source.has('@'))
-  :expansion(may_split: @quote == :unquoted or is_list)
+  :expansion(may_split: @quote == :unquoted or is_list, may_assign: may_assign(source))
+}
+
+// ${NAME:=a} and $((n += 1)) set a variable. A command can't, since it runs in a shell of its own.
+fn may_assign(expansion: Str) -> Bool {
+  source = expansion.replace(line_continuation, "")
+  is_command =
+    source.starts_with("`") or (source.starts_with("$(") and not source.starts_with("$(("))
+  not is_command and (source.has('=') or source.contains("++") or source.contains("--"))
 }
 
 // The size of the $NAME, $1 or $? that the text begins with. It goes on over line continuations.

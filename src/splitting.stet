@@ -85,9 +85,10 @@ fn SplitRule.can_see_enough(self, use: Use, catalog: Catalog) -> Bool {
   if word.is_literal() { return true }
   if @looks_at_value() { return false }
 
-  // A second copy of the value would repeat any other arguments in it, or run its command again.
+  // A second copy of the value would repeat any other arguments in it, or might differ from the
+  // first.
   @targets.count(target => target.inherits_value()) <= 1
-    or not (word.runs_command() or use.may_spill(catalog.entry(use.id)))
+    or not (word.may_vary() or use.may_spill(catalog.entry(use.id)))
 }
 
 // Returns none if any of the value would be lost, or a part would be left without one.

@@ -11,6 +11,8 @@ pub data Word {
   has_expansion: Bool = false,
   // Whether an expansion may give any number of arguments.
   may_split: Bool = false,
+  // Whether an expansion may set a variable.
+  may_assign: Bool = false,
   // Whether there's a {a,b}, which repeats the rest of the word for each of them.
   has_alternatives: Bool = false,
   may_be_empty: Bool = true,
@@ -51,9 +53,10 @@ pub fn Word.at_start(text: Str) -> Word {
         word.has_placeholder = true
         word.add_text(name)
       }
-      :expansion(may_split) => {
+      :expansion(may_split, may_assign) => {
         word.has_expansion = true
         word.may_split = word.may_split or may_split
+        word.may_assign = word.may_assign or may_assign
       }
       :punctuation => {}
     }
@@ -85,8 +88,16 @@ pub fn Word.is_literal(self) -> Bool {
   not (@has_expansion or @has_wildcard or @has_placeholder or @has_tilde)
 }
 
-// Whether it may run a command, and so stand for something else each time.
 pub fn Word.runs_command(self) -> Bool { @source.contains("$(") or @source.has('`') }
+
+// Whether it may stand for something else each time. In bash, $? changes with each substitution.
+pub fn Word.may_vary(self) -> Bool {
+  @runs_command()
+    or @may_assign
+    or (@has_expansion and varying_parameters.any(name => @source.contains(name)))
+}
+
+const varying_parameters: List<Text> = ["RANDOM", "$?", "$\{?"]
 
 // What's left after the first `size` bytes of its text, quoted as it was.
 pub fn Word.after(self, size: Int) -> Word {
@@ -98,7 +109,7 @@ pub fn Word.after(self, size: Int) -> Word {
     match scanner.next_piece() else panic("a word's source is shorter than its text") {
       :bare(c) | :quoted(c) => passed += c.utf8_size()
       :placeholder(name) => passed += name.size
-      :expansion(_) | :punctuation => {}
+      :expansion(..) | :punctuation => {}
     }
   }
 

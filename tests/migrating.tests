@@ -100,6 +100,14 @@ test "a value that may hold other arguments isn't removed" {
     == :unchanged("backup -t *.txt", :unknown_value("-t *.txt", "2"))
 }
 
+test "nor is one that another value may depend on" {
+  text = `backup -t "${D:=a}" -o "$D"`
+  expect migrated(text, [retire("-t")]) == :unchanged(text, :unknown_value(`-t "${D:=a}"`, "2"))
+  expect migrated(text, [retire("-o")]) is :needs_review(`backup --tag="${D:=a}"`, _)
+  expect migrated(`backup -t "$(date)" -o "$D"`, [retire("-t")])
+    is :needs_review(`backup --output="$D"`, _)
+}
+
 test "a retired name can be given to a new option" {
   options = with_versions([[retire("-z"), add_flag("-z")]])
   expect options.migrate("backup -z", :long, from: "1") is :needs_review("backup", _)
@@ -219,15 +227,15 @@ test "so does one that's only repeated on the other side of a barrier" {
 
 test "a repeat has to have the same value, and not just the same text" {
   changes: List<Change> = [split("-t", [part("-o")])]
-  (first, second) = each(
-    ("~/a", "~/a"),
-    (`"$(mktemp)"`, `"$(mktemp)"`),
-    (`"$A"`, `'$A'`),
-    (`a"$A"`, "a"),
-    ("a", `a"$A"`),
-  )
+  (first, second) = each(("~/a", "~/a"), (`"$A"`, `'$A'`), (`a"$A"`, "a"), ("a", `a"$A"`))
   expect migrated("backup -t {first} --output={second}", changes)
     == :needs_review("backup --output={second}", [:overridden("-o {first}", "2")])
+
+  // Two values that run commands are barriers, so both stay.
+  expect migrated(`backup -t "$(mktemp)" --output="$(mktemp)"`, changes)
+    == :needs_review(`backup --output="$(mktemp)" --output="$(mktemp)"`, [
+      :overridden_later(`-o "$(mktemp)"`, "2"),
+    ])
 
   expect migrated(`backup -t 'a' -o a`, changes) == :ready("backup --output=a")
   expect migrated(`backup -t "$A" -o "$A"`, changes) == :ready(`backup --output="$A"`)
