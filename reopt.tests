@@ -42,6 +42,24 @@ test "the program may be quoted or in a folder" {
   expect long("{name} -v") == :ready("{name} --verbose")
 }
 
+test "an assignment that ends with the program's name doesn't run it" {
+  assignment = each("PATH=/opt/backup", "PATH+=:/opt/backup", "a[0]=/opt/backup", "a[$i]+=/backup")
+  expect canonical("{assignment} backup a -v") == :ready("{assignment} backup --verbose a")
+  expect long("{assignment} rsync -v") is :unchanged(_, :program_not_found(_))
+}
+
+test "nor does an operand of a test or of arithmetic" {
+  condition = each(
+    "[[ ! -e stamp || /srv/backup -ot /srv/data ]]",
+    "[[ a && ( b ||\n /srv/backup -nt c ) ]]",
+    "(( backup -v ))",
+    "(( (a) && (backup -v) ))",
+  )
+
+  expect long("{condition} && backup -v") is :needs_review(line, [:not_rewritten(_)])
+    and line == "{condition} && backup --verbose"
+}
+
 test "a table can be for a subcommand" {
   options = table_for("vault backup")
   expect options.rewrite("vault backup -v; vault list -v", :long)
