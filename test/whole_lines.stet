@@ -1,0 +1,108 @@
+// Runs whole lines in real shells, before and after a migration that renames -v, and compares what
+// each command was given. So it's the shell that says where a word ends and what runs the program.
+import exec
+import reopt { Outcome, Table }
+import shlex
+import tasks
+
+// -e is here so that the -ef of a test looks like an option.
+const table_json = `
+  {"program": "backup", "options": [
+    {"names": ["-v"], "repeat": "accumulates"},
+    {"names": ["-e", "--exclude"], "repeat": "ordered", "takes": "value"}
+  ], "later_versions": [
+    {"name": "2", "changes": [{"rename": {"option": "-v", "to": ["--loud"]}}]}
+  ]}
+  `
+
+// Both stand-ins print their arguments. backup prints (flag) for the flag that its version knows.
+const preamble = `
+  cd "$(mktemp -d)" || exit; SCRATCH=$PWD PATH=$PWD:$PATH; exec 9>&1 >/dev/null 2>&1
+  printf '%s\n' '#!/bin/sh' 'printf " other" >&9; printf "[%s]" "$@" >&9' > other
+  printf '%s\n' '#!/bin/sh' 'printf " backup" >&9; for a; do [ "$a" = -- ] && FLAG=/' \
+    '[ "$a" = "$FLAG" ] && printf "(flag)" || printf "[%s]" "$a"; done >&9' > backup
+  chmod +x other backup
+  try() { (eval "$1"; wait); printf '<end>' >&9; }
+  `
+
+// Each of the patterns, with each of the fillings in place of its @.
+fn filled(patterns: [Text], fillings: [Text]) -> List<Text> {
+  patterns.flat_map(pattern => fillings.map(filling => pattern.replace("@", filling)))
+}
+
+// Lines that have the program's name where it's run, and where it isn't.
+fn commands() -> List<Text> {
+  assignments = filled(["@=/opt/backup", "@+=:/opt/backup", "@=a"], ["A", "_a1", "A[0]", "A[$v]"])
+  tests = filled(["[[ a && @ ]]", "[[ ! a || ( @ ) ]]", "[[(a) &&\n@ ]]"], ["./backup -ef backup"])
+  sums = filled(["((@))", "(( (1) && (@) ))", "(( 0 | @ ))"], ["backup -v"])
+  runs = filled(["@ backup -v", "@ other -v", "@ B=b ./backup -v -- -v"], assignments)
+  places: List<Text> = [
+    "@ && other -v",
+    "if @; then backup -v; fi",
+    "! @ || backup -v",
+    "( @ ) && backup -v",
+    "f() \{ @; }; f && backup -v",
+    "case backup in a | backup) @ && backup -v;; esac",
+  ]
+
+  filled(places, tests + sums + runs)
+}
+
+type Disagreement { message: Text }
+
+Disagreement is Shown {
+  fn text(self) -> Text { @message }
+}
+
+// What the commands of each line were given.
+fn traces(shell: Str, flag: Str, lines: [Text]) -> List<Text> {
+  tries = lines.map(line => "try {shlex.quote(line)}").join("\n")
+  script: Text = "{preamble}\nexport FLAG={flag}; backup=2 v=1\n{tries}\nrm -r \"$SCRATCH\""
+  printed = exec.output(exec.any_shell(shell, script), timeout: 120s)
+  results = printed.split_text("<end>").map(trace => copy trace)
+  if results.size != lines.size + 1 { fail Disagreement { message: "{shell} lost a line" } }
+  results
+}
+
+// A line that needs review may have a flag that wasn't renamed. Nothing else may differ.
+fn agrees(outcome: Outcome, before: Str, after: Str) -> Bool {
+  match outcome {
+    :ready(_) => after == before
+    :needs_review(..) => after.replace("[-v]", "(flag)") == before.replace("[-v]", "(flag)")
+    :unchanged(..) => true
+  }
+}
+
+// Returns how many lines were ready.
+fn compare(shell: Str, lines: [Text]) -> Int {
+  options = Table.from_json(table_json)
+  outcomes = lines.map(line => options.migrate(line, :long, from: "1"))
+  migrated = outcomes.map(outcome => match outcome {
+    :ready(line) | :needs_review(line, _) | :unchanged(line, _) => line
+  })
+
+  before = traces(shell, "-v", lines)
+  after = traces(shell, "--loud", migrated)
+  for at, outcome in outcomes {
+    if not before[at].starts_with(" backup(flag)") or not agrees(outcome, before[at], after[at]) {
+      fail Disagreement {
+        message: "in {shell}, {lines[at]} gave{before[at]}, but {outcome} gave{after[at]}",
+      }
+    }
+  }
+
+  outcomes.count(outcome => outcome is :ready(_))
+}
+
+// Each line begins with a plain run, so that none is refused for having no run of the program.
+fn check(title: Str, endings: [Text], least_ready: Int) {
+  lines = filled(["backup -v\n@"], endings)
+  for shell in ["bash", "dash"] {
+    batches = lines.chunks(100).map(batch => copy batch)
+    ready = tasks.map(batches, max_tasks: 4, batch => compare(shell, batch)).sum()
+    Console.print("{title} in {shell}: {ready} of {lines.size} lines were ready")
+    if ready < least_ready { fail Disagreement { message: "too few {title} were ready" } }
+  }
+}
+
+fn main() { check("commands", commands(), 200) }
