@@ -150,7 +150,7 @@ fn Table.rewrite_line(
       @spliced(commands[..index], write_items.calls, releases[0].catalog) == rewritten.bytes
     }
 
-    if @program.arguments_start(command.tokens) is some(start) {
+    if @program.arguments_start(command) is some(start) {
       is_found = true
       rewritten.add(source_of(command.tokens[..start]))
       rewritten.add(@rewrite_arguments(command.tokens[start..], form, releases, edit notes))
@@ -232,7 +232,7 @@ fn expansion_note(argument: Item, known: Catalog) -> Note? {
 spec fn Table.has_bad_name(self, command: SimpleCommand, known: Catalog) -> Bool {
   opaque
 
-  start = @program.arguments_start(command.tokens) else return false
+  start = @program.arguments_start(command) else return false
   arguments_in(command.tokens[start..], known, @stops_at_positional).has(:bad_name)
 }
 
@@ -246,7 +246,7 @@ spec fn Table.spliced(
 ) -> [u8]? {
   last = commands.last() else return if written.is_empty() { some([]) } else { none }
   earlier = commands[..commands.size - 1]
-  start = @program.arguments_start(last.tokens)
+  start = @program.arguments_start(last)
     else return (try @spliced(earlier, written, known)) + typed(last.tokens) + last.ending
   arguments = try written.last()?.result
   (try @spliced(earlier, written[..written.size - 1], known))

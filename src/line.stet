@@ -9,8 +9,26 @@ pub type Content = word(Word) | redirection(Text)
 // `gap` is the blank space before it.
 pub data Token { gap: Text, content: Content }
 
-// `ending` has the last blank space, and the comment or operator that follows it.
-pub data SimpleCommand { tokens: List<Token>, ending: Text }
+// `ending` has the last blank space, and the comment or operator that follows it. `may_be_operand`
+// says that it begins inside a [[ … ]] or a (( … )), where && and ( don't start a command.
+pub data SimpleCommand { tokens: List<Token>, ending: Text, may_be_operand: Bool }
+
+// Follows the brackets of a test or of arithmetic from one command to the next. If it's wrong to
+// think that they're open, a run of the program is only left as it is, with a note.
+type Brackets { is_in_test: Bool = false, arithmetic_depth: Int = 0 }
+
+fn Brackets.are_open(self) -> Bool { @is_in_test or @arithmetic_depth > 0 }
+
+fn Brackets.pass(edit self, tokens: [Token], ending: Str, rest: Str) {
+  for token in tokens {
+    source = token.content.source()
+    if source == "[[" or source.starts_with("[[(") { @is_in_test = true }
+    if source == "]]" { @is_in_test = false }
+  }
+
+  if ending == "(" and (@arithmetic_depth > 0 or rest.starts_with("(")) { @arithmetic_depth += 1 }
+  if ending == ")" and @arithmetic_depth > 0 { @arithmetic_depth -= 1 }
+}
 
 const command_separators = ascii_set("\n|&;()")
 
@@ -25,7 +43,7 @@ pub fn split_commands(line: Str) -> List<SimpleCommand> {
     result.flat_map(command => typed(command.tokens) + command.ending) == line
   }
 
-  var commands = List<SimpleCommand>(), tokens = List<Token>(), rest = line
+  var commands = List<SimpleCommand>(), tokens = List<Token>(), brackets = Brackets {}, rest = line
   loop {
     decreases rest.size
     invariant commands.flat_map(command => typed(command.tokens) + command.ending)
@@ -36,8 +54,15 @@ pub fn split_commands(line: Str) -> List<SimpleCommand> {
     gap = gap_at_start(rest)
     rest = rest[gap.size..]
     if ending_at_start(rest) is some(ending) {
-      commands.push(SimpleCommand { tokens: replace(edit tokens, []), ending: gap + ending })
       rest = rest[ending.size..]
+      may_be_operand = brackets.are_open()
+      brackets.pass(tokens, ending, rest)
+      commands.push(SimpleCommand {
+        tokens: replace(edit tokens, []),
+        ending: gap + ending,
+        may_be_operand,
+      })
+
       if rest.is_empty() { return commands }
     } else {
       content = content_at_start(rest)

@@ -1,6 +1,6 @@
 // Tells the commands that run the table's program from the others on a line.
 import ./definition { TableError }
-import ./line { Token, source_of }
+import ./line { SimpleCommand, Token, source_of }
 
 // `name` is the first word, and `subcommand` is any others.
 pub type Program { pub readonly title: Text, name: Text, subcommand: List<Text> }
@@ -12,9 +12,12 @@ pub fn Program.new(title: Str) -> Program fails TableError {
 }
 
 // Returns the position of the first argument, or none if the command runs something else.
-pub fn Program.arguments_start(self, tokens: [Token]) -> Int? {
-  claim if result is some(start) { 0 < start <= tokens.size }
+pub fn Program.arguments_start(self, command: SimpleCommand) -> Int? {
+  claim if result is some(start) { 0 < start <= command.tokens.size }
 
+  if command.may_be_operand { return none }
+
+  tokens = command.tokens
   at = try tokens.find_where(token => not is_prefix(token))
   :word(first) = tokens[at].content else return none
   is_named = not first.has_expansion and first.text == @name
@@ -57,7 +60,13 @@ const keywords: List<Text> = [
 
 fn is_prefix(token: Token) -> Bool {
   :word(word) = token.content else return true
-  name_size = word.source.bytes.skip(0, variable_characters)
-  is_assignment = name_size > 0 and word.source.get(name_size) == '='
-  is_assignment or keywords.has(word.source)
+  is_assignment(word.source) or keywords.has(word.source)
+}
+
+// Besides NAME=a, bash has NAME+=a and NAME[index]=a.
+fn is_assignment(source: Str) -> Bool {
+  name_size = source.bytes.skip(0, variable_characters)
+  rest = source[name_size..]
+  is_element = rest.starts_with("[") and (rest.contains("]=") or rest.contains("]+="))
+  name_size > 0 and (rest.starts_with("=") or rest.starts_with("+=") or is_element)
 }

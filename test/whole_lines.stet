@@ -105,4 +105,4 @@ fn check(title: Str, endings: [Text], least_ready: Int) {
   }
 }
 
-fn main() { check("commands", commands(), 200) }
+fn main() { check("commands", commands(), 144) }
