@@ -60,6 +60,38 @@ test "a substitution whose end can't be found by its brackets is refused" {
   expect first_word("$(ls{each("\t", "\n", ";", "&", "|")}# )\n)") fails :unsupported_shell(_)
 }
 
+test "that's so wherever the case or the comment begins, and whatever follows its first word" {
+  command = each(
+    "case\tx in a) ls;; esac",
+    "case\\\n x in a) ls;; esac",
+    "a &&\\\ncase x in a) ls;; esac",
+    "a $(case x in a) ls;; esac)",
+    "a $(# )\n)",
+    "(a)# )\n",
+    "($(cat <<E\n)\nE\n))",
+  )
+
+  expect first_word("$({command})") fails :unsupported_shell(_)
+}
+
+test "so is a default whose quotes end in one place for bash, and in another for sh" {
+  word = each(`"${A:-it's}" -- "${B:-it's}"`, `"${A:-${B+'"'}}"`, `$(a "${A='}" "'}")`)
+  expect first_word(word) fails :unsupported_shell(_)
+}
+
+test "what only looks like those is read" {
+  word = each(
+    `"${A:-'a b'}"`,
+    `"${A#'}'}"`,
+    `"${A//'"'/b}"`,
+    `${A:-'}'}`,
+    `"${A:-$(a '}')}"`,
+    `$(cases $# $((1 << 16#f)))`,
+  )
+
+  expect first_word("{word} x") == word
+}
+
 test "so is an expansion whose opening is broken by a line continuation" {
   gap = each("\\\n", "\\\n\\\n")
   word = each(`"$_(echo " -v ")"`, `$_{A:-a -v}`, `$_[1]`, `$_'\''`, `"$_@"`, `$(a "$_(b ")")")`)
