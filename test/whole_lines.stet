@@ -48,6 +48,30 @@ fn commands() -> List<Text> {
   filled(places, tests + sums + runs)
 }
 
+// Words that are nested two deep. Each has a -v inside it, which a misplaced end would expose.
+fn nested_words() -> List<Text> {
+  starts: List<Text> = ["$(@)", "$(:;@)", "$(:\n@)", "$( (:)\n@)", "$( (:)#)\n@)", "$(: &&\\\n@)"]
+  bodies: List<Text> = [
+    "echo @",
+    "echo $((1 << 2)) $# @",
+    "case a in a) echo @;; esac",
+    "case\ta in a) echo @;; esac",
+    "# )\necho @",
+    "cat <<E\n)\nE\necho @",
+  ]
+
+  defaults: List<Text> = [`${U:-@}`, `${U:-'}'@}`, `${v#'}'@}`, `${U:-it's}" -v "${U:-it's@}`]
+  inner = filled(filled(starts, bodies) + defaults, [`" -v "`])
+  outer: List<Text> = [
+    `@`,
+    `$(echo @ " -v ")`,
+    `$(echo "@" " -v ")`,
+    `${U:-@" -v "}`,
+    `$(($(: @; echo 1)))`,
+  ]
+  filled([`backup "a@" -v`], filled(outer, inner))
+}
+
 type Disagreement { message: Text }
 
 Disagreement is Shown {
@@ -105,4 +129,7 @@ fn check(title: Str, endings: [Text], least_ready: Int) {
   }
 }
 
-fn main() { check("commands", commands(), 144) }
+fn main() {
+  check("commands", commands(), 144)
+  check("nested words", nested_words(), 50)
+}
