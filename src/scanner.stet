@@ -16,6 +16,19 @@ pub table Quote | mark: Str {
   double        | "\""
 }
 
+// A part of a word that goes on to a closing mark. A quoted default is a ${…} in double quotes,
+// unless it has a pattern. Escapes are a $'…', and brackets are a $[…].
+table Nest       | closing: Char {
+  commands       | ')'
+  arithmetic     | ')'
+  brackets       | ']'
+  parameter      | '}'
+  quoted_default | '}'
+  double_quotes  | '"'
+  backquotes     | '`'
+  escapes        | '\''
+}
+
 pub type Piece =
   | bare(Char)
   | quoted(Char)
@@ -50,7 +63,7 @@ fn Scanner.unquoted_piece(edit self) -> Piece? {
 
   // These are process substitutions, arrays and extended patterns.
   if @skip("<(") or @skip(">(") or @skip("(") {
-    @skip_through(')')
+    @skip_through(parenthesized(@rest))
     return :expansion(may_split: true, may_assign: false)
   }
 
@@ -77,19 +90,9 @@ fn Scanner.double_quoted_piece(edit self) -> Piece {
 
 fn Scanner.expansion(edit self) -> Piece? {
   start = @rest
-  if start.strip_prefix("$") is some(after_dollar) { refuse_broken_opening(after_dollar) }
-
-  if @skip("`") {
-    @skip_through('`')
-  } else if @skip("$(") {
-    @skip_through(')')
-  } else if @skip("$\{") {
-    @skip_through('}')
-  } else if @skip("$[") {
-    @skip_through(']')
-  } else if @quote == :unquoted and @skip("$'") {
-    @skip_through('\'')
-    return :expansion(may_split: false, may_assign: false)
+  if @open_nest(if @quote == :double { :double_quotes } else { none }) is some(nest) {
+    @skip_through(nest)
+    if nest == :escapes { return :expansion(may_split: false, may_assign: false) }
   } else {
     @rest = @rest[try parameter_size(@rest, @quote)..]
   }
@@ -128,56 +131,103 @@ fn parameter_size(text: Str, quote: Quote) -> Int? {
   text.size - rest.size
 }
 
-// Moves past `closing`, over whatever is nested before it. A ' here closes a $'…'.
-fn Scanner.skip_through(edit self, closing: Char) {
-  var awaited: List<Char> = [closing]
+// Moves past the opening of a nested part of a word, if the text begins with one.
+fn Scanner.open_nest(edit self, inside: Nest?) -> Nest? {
+  if @rest.strip_prefix("$") is some(after_dollar) { refuse_broken_opening(after_dollar) }
+
+  if @skip("`") { return :backquotes }
+  if @skip("$(") { return parenthesized(@rest) }
+  if @skip("$[") { return :brackets }
+  if @skip("$\{") {
+    is_quoted = inside is some(:double_quotes | :quoted_default)
+    return if is_quoted and not has_pattern(@rest) { :quoted_default } else { :parameter }
+  }
+
+  if inside != :double_quotes and @skip("$'") { :escapes } else { none }
+}
+
+fn parenthesized(contents: Str) -> Nest {
+  if after_continuations(contents).starts_with("(") { :arithmetic } else { :commands }
+}
+
+// Whether it goes on as in ${name#pattern}.
+fn has_pattern(parameter: Str) -> Bool {
+  parameter.get(parameter.bytes.skip(0, name_characters)) is some('#' | '%' | '/')
+}
+
+// Moves past the end of the nest, over whatever is nested in it.
+fn Scanner.skip_through(edit self, nest: Nest) {
+  var open: List<Nest> = [nest]
   var is_at_word_start = true
-  is_arithmetic = closing == ')' and @rest.starts_with("(")
-  while awaited.last() is some(innermost) {
-    if innermost == ')' and not is_arithmetic and not @skip("<<<") {
-      refuse_unbalanced_syntax(@rest, is_at_word_start)
+  while open.last() is some(innermost) {
+    if @skip(line_continuation) or (innermost == :commands and @skip("<<<")) { continue }
+    if innermost is :commands | :arithmetic {
+      refuse_unbalanced_syntax(@rest, innermost, is_at_word_start)
+    }
+
+    is_opaque = innermost is :backquotes | :escapes
+    if not is_opaque and @open_nest(innermost) is some(inner) {
+      open.push(inner)
+      is_at_word_start = true
+      continue
     }
 
     c = @take_char("an expansion")
-    is_at_word_start = c is ' ' | '\t' | '\n' | ';' | '&' | '|' | '('
-    if c == '$' { refuse_broken_opening(@rest) }
-
+    is_at_word_start = c is ' ' | '\t' | '\n' | ';' | '&' | '|' | '(' | ')'
     if c == '\\' {
       _ = @take_char("an expansion")
-    } else if c == innermost {
-      _ = awaited.pop()
-    } else if innermost is '`' | '\'' {
+    } else if c == innermost.closing {
+      _ = open.pop()
+    } else if is_opaque or innermost == :double_quotes {
       continue
-    } else if c == '`' or c == '"' {
-      awaited.push(c)
-    } else if c == '$' and @skip("(") {
-      awaited.push(')')
-    } else if c == '$' and @skip("\{") {
-      awaited.push('}')
-    } else if innermost == '"' {
-      continue
-    } else if c == '$' and @skip("'") {
-      awaited.push('\'')
+    } else if c == '"' {
+      open.push(:double_quotes)
     } else if c == '\'' {
-      @rest = @rest.cut('\'').1 else fail Refusal.unclosed("a quote")
-    } else if c == '(' and innermost == ')' {
-      awaited.push(')')
-    } else if c == '[' and innermost == ']' {
-      awaited.push(']')
+      @skip_single_quotes(innermost)
+    } else if (c == '(' and innermost.closing == ')') or (c == '[' and innermost == :brackets) {
+      open.push(innermost)
     }
   }
 }
 
+fn Scanner.skip_single_quotes(edit self, inside: Nest) {
+  (quoted, rest) = @rest.cut('\'')
+  @rest = rest else fail Refusal.unclosed("a quote")
+
+  // In "${A:-it's}", the ' opens a quote for bash but not for sh, so they may end the word apart.
+  if inside == :quoted_default and nesting_marks.any(mark => quoted.contains(mark)) {
+    fail Refusal.unsupported_shell("a single quote in a quoted default")
+  }
+}
+
+const nesting_marks: List<Text> = ["}", "\"", "`", "$(", "$\{"]
+
 // Each of these may hold a lone bracket or quote, so a substitution's end would be misplaced, and
 // its words taken for the outer command's options.
-fn refuse_unbalanced_syntax(text: Str, is_at_word_start: Bool) {
-  if text.starts_with("<<") { fail Refusal.unsupported_shell("a here-document") }
+fn refuse_unbalanced_syntax(text: Str, inside: Nest, is_at_word_start: Bool) {
+  if inside == :commands and after_joined(text, "<<") is not none {
+    fail Refusal.unsupported_shell("a here-document")
+  }
+
   if not is_at_word_start { return }
   if text.starts_with("#") {
     fail Refusal.unsupported_shell("a comment in a substitution")
   }
 
-  if text.starts_with("case ") { fail Refusal.unsupported_shell("a case in a substitution") }
+  if after_joined(text, "case")?.get(0) is some(' ' | '\t') {
+    fail Refusal.unsupported_shell("a case in a substitution")
+  }
+}
+
+// The text after a prefix that may have line continuations in it.
+fn after_joined(text: Str, prefix: Str) -> Str? {
+  var rest = text
+  for c in prefix.chars {
+    if rest.next_char() != c { return none }
+    rest = after_continuations(rest)
+  }
+
+  rest
 }
 
 // The shell joins continued lines first, so it would see a $( or a $@ that the scanner wouldn't.
