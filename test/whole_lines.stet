@@ -72,6 +72,22 @@ fn nested_words() -> List<Text> {
   filled([`backup "a@" -v`], filled(outer, inner))
 }
 
+// Runs of the program that a migration can't reach.
+fn indirect_runs() -> List<Text> {
+  names: List<Text> = ["backup @", `./"backup" @`, `back\up @`, "backup>log @", `${U:-./backup} @`]
+  runs = filled(names, ["-v", `"-v"`, `\-v`, "a -v", "$FLAGS", "`echo -v`"])
+  places: List<Text> = [
+    "env @",
+    "sh -c '@'",
+    "A=$(@)",
+    `backup "a$(@)"`,
+    `backup 2>"a$(@)"`,
+    `<"/dev/null$(@)" backup`,
+  ]
+
+  filled(places, runs)
+}
+
 type Disagreement { message: Text }
 
 Disagreement is Shown {
@@ -81,7 +97,8 @@ Disagreement is Shown {
 // What the commands of each line were given.
 fn traces(shell: Str, flag: Str, lines: [Text]) -> List<Text> {
   tries = lines.map(line => "try {shlex.quote(line)}").join("\n")
-  script: Text = "{preamble}\nexport FLAG={flag}; backup=2 v=1\n{tries}\nrm -r \"$SCRATCH\""
+  script: Text =
+    "{preamble}\nexport FLAG={flag} FLAGS=-v; backup=2 v=1\n{tries}\nrm -r \"$SCRATCH\""
   printed = exec.output(exec.any_shell(shell, script), timeout: 120s)
   results = printed.split_text("<end>").map(trace => copy trace)
   if results.size != lines.size + 1 { fail Disagreement { message: "{shell} lost a line" } }
@@ -132,4 +149,5 @@ fn check(title: Str, endings: [Text], least_ready: Int) {
 fn main() {
   check("commands", commands(), 144)
   check("nested words", nested_words(), 50)
+  check("indirect runs", indirect_runs(), 0)
 }
