@@ -155,7 +155,7 @@ fn Table.rewrite_line(
       rewritten.add(source_of(command.tokens[..start]))
       rewritten.add(@rewrite_arguments(command.tokens[start..], form, releases, edit notes))
       for at, token in command.tokens {
-        if token.content is :word(word) and word.has_expansion {
+        if token.content is not :word(word) or word.has_expansion {
           @note_missed_run(command.tokens[at..at + 1], edit notes)
         }
       }

@@ -32,15 +32,30 @@ pub fn Program.arguments_start(self, command: SimpleCommand) -> Int? {
   at + 1 + @subcommand.size
 }
 
-// Whether another command seems to pass the program options, as sudo backup -v does.
+// Whether another command seems to pass the program options, as sudo backup -v does. An expansion
+// only counts right after the program, or a message such as "backup failed on $HOST" would too.
 pub fn Program.may_be_run_by(self, tokens: [Token]) -> Bool {
-  source = source_of(tokens)
-  words = source.words().map(word => word.trim_chars(quote_marks))
-  at = words.find_where(word => word.ends_with(@name)) else return false
+  unquoted = source_of(tokens).replace("\\", "").replace("'", "").replace("\"", "")
+  words = unquoted.words().list()
+  at = words.find_where(word => mentions(word, @name)) else return false
   later = words[at + 1..]
-  @subcommand.all(word => later.has(word)) and later.any(word => word.starts_with("-"))
+  if not @subcommand.all(word => later.has(word)) { return false }
+  if later.any(word => word.starts_with("-")) { return true }
+
+  last_name = @subcommand.last() else @name
+  for index, word in later {
+    if word[0] is '$' | '`' and mentions(words[at + index], last_name) { return true }
+  }
+
+  false
 }
 
+// The name may be in a folder or a default, and may have a redirection after it.
+fn mentions(word: Str, name: Str) -> Bool {
+  word.split_in(redirection_marks).any(part => part.trim_end_chars("}").ends_with(name))
+}
+
+const redirection_marks = ascii_set("<>")
 const quote_marks = ascii_set("'\"")
 const variable_characters = ascii_set_where(c => c.is_letter() or c.is_digit() or c == '_')
 
