@@ -60,6 +60,24 @@ test "nor does an operand of a test or of arithmetic" {
     and line == "{condition} && backup --verbose"
 }
 
+test "a line continuation doesn't hide what a word or an operator is" {
+  (saved, expected) = each(
+    ("./backup_ -v", "./backup_ --verbose"),
+    ("A_=/opt/backup ls -v; backup", "A_=/opt/backup ls -v; backup"),
+    ("[_[ a || ./backup -ot b ]]; backup", "[_[ a || ./backup -ot b ]]; backup"),
+    ("(_( backup -v )); backup", "(_( backup -v )); backup"),
+    (`backup -o "${_!x}" -o b`, `backup --output "${_!x}" --output=b`),
+  )
+
+  (:ready(line) | :needs_review(line, _)) = long(saved.replace("_", "\\\n")) else panic("refused")
+  expect line == expected.replace("_", "\\\n")
+}
+
+test "nor a run of the program, or the rest of its options" {
+  expect long("backup; sudo back\\\nup -v") is :needs_review(..)
+  expect long("backup &\\\n>log -v") is :unchanged(_, :unsupported_shell(_))
+}
+
 test "a table can be for a subcommand" {
   options = table_for("vault backup")
   expect options.rewrite("vault backup -v; vault list -v", :long)
