@@ -88,6 +88,20 @@ fn indirect_runs() -> List<Text> {
   filled(places, runs)
 }
 
+// The shell ignores a line continuation almost anywhere, so each line gets one in every position.
+fn continued_lines() -> List<Text> {
+  lines: List<Text> = [
+    "if A=/opt/backup other -v; then exec ./backup -v -- -v; fi",
+    "[[ a && ./backup -ef backup ]] && (( backup -v )) && backup -v",
+    "backup &>log -v; wait; backup 2>&1 >>log -v <<<-v",
+    `backup "a$(case a in a) echo " -v ";; esac)" -v`,
+    `backup "a${U:-" -v "}$((1 << 2))" -v`,
+    "env backup $FLAGS",
+  ]
+
+  lines.flat_map(line => List.filled_by(line.size, at => "{line[..at]}\\\n{line[at..]}"))
+}
+
 type Disagreement { message: Text }
 
 Disagreement is Shown {
@@ -150,4 +164,5 @@ fn main() {
   check("commands", commands(), 144)
   check("nested words", nested_words(), 50)
   check("indirect runs", indirect_runs(), 0)
+  check("continued lines", continued_lines(), 50)
 }
