@@ -24,7 +24,7 @@
 - `<file>` is a placeholder in documentation, and not two redirections, unless a letter, digit or `_` follows it.
 - A redirection among the options keeps its order with the positional arguments, and gets a space before it.
 - The program may be in any folder, and may follow variable assignments, `exec`, or a keyword such as `if`. Behind `sudo`, in `sh -c`, in a substitution, or inside `[[ … ]]` or `(( … ))`, it isn't rewritten. That gets a note if it seems to be given options, because a later word begins with `-` or the next one is an expansion, and a line with no other run of it is refused.
-- These are refused too: a missing or unwanted value, an option whose name comes from an expansion, a bundle that braces repeat, as in `-vo{a,b}`, an open quote, a here-document, an unquoted carriage return, a comment or `case` inside a substitution, single quotes in a quoted default that bash and sh may read differently, as in `"${A:-'}'}"`, a line continuation in the middle of an opening such as `$(`, and a redirection that has no target or comes between an option and its value.
+- These are refused too: a missing or unwanted value, an option whose name comes from an expansion, a bundle that braces repeat, as in `-vo{a,b}`, an open quote, a here-document, an unquoted carriage return, a comment or `case` inside a substitution, single quotes in a quoted default that bash and sh may read differently, as in `"${A:-'}'}"`, a line continuation in the middle of `&>` or of an opening such as `$(`, and a redirection that has no target or comes between an option and its value.
 - With `stops_at_positional`, an option after an argument such as `$X` or `-o $X` is refused, since `$X` may have ended the options. So is `--tag={a,b}$X`, which is two options with `$X` between them.
 - An abbreviation is completed by the options of the version that the command was written for.
 - Overridden options are dropped before a migration, without a note. One that's overridden only because of a migration gets a note, unless it's a `last_wins` option and what overrides it is the same option with the same value. A value that varies is never taken to be the same.

@@ -1,6 +1,6 @@
 // Splits a shell line into its simple commands, keeping every byte so that it can be put back.
 import ./report { Refusal }
-import ./scanner { line_continuation }
+import ./scanner { after_continuations, joined, line_continuation }
 import ./word { Word }
 
 // A redirection is kept as it was typed, with its target.
@@ -21,12 +21,13 @@ fn Brackets.are_open(self) -> Bool { @is_in_test or @arithmetic_depth > 0 }
 
 fn Brackets.pass(edit self, tokens: [Token], ending: Str, rest: Str) {
   for token in tokens {
-    source = token.content.source()
+    source = joined(token.content.source())
     if source == "[[" or source.starts_with("[[(") { @is_in_test = true }
     if source == "]]" { @is_in_test = false }
   }
 
-  if ending == "(" and (@arithmetic_depth > 0 or rest.starts_with("(")) { @arithmetic_depth += 1 }
+  is_doubled = after_continuations(rest).starts_with("(")
+  if ending == "(" and (@arithmetic_depth > 0 or is_doubled) { @arithmetic_depth += 1 }
   if ending == ")" and @arithmetic_depth > 0 { @arithmetic_depth -= 1 }
 }
 
@@ -55,6 +56,12 @@ pub fn split_commands(line: Str) -> List<SimpleCommand> {
     rest = rest[gap.size..]
     if ending_at_start(rest) is some(ending) {
       rest = rest[ending.size..]
+      if ending == "&"
+          and rest.starts_with(line_continuation)
+          and after_continuations(rest).starts_with(">") {
+        fail Refusal.unsupported_shell("a line break in &>")
+      }
+
       may_be_operand = brackets.are_open()
       brackets.pass(tokens, ending, rest)
       commands.push(SimpleCommand {
@@ -150,6 +157,6 @@ fn content_at_start(text: Str) -> Content {
 
 // Whether it could be the 2 of 2>log, or the {log} of {log}>file.
 fn names_descriptor(word: Word) -> Bool {
-  source = word.source.replace(line_continuation, "")
+  source = joined(word.source)
   source.bytes.all(c => c.is_digit()) or (source.starts_with("\{") and source.ends_with("}"))
 }

@@ -1,6 +1,7 @@
 // Tells the commands that run the table's program from the others on a line.
 import ./definition { TableError }
 import ./line { SimpleCommand, Token, source_of }
+import ./scanner { joined }
 
 // `name` is the first word, and `subcommand` is any others.
 pub type Program { pub readonly title: Text, name: Text, subcommand: List<Text> }
@@ -21,7 +22,7 @@ pub fn Program.arguments_start(self, command: SimpleCommand) -> Int? {
   at = try tokens.find_where(token => not is_prefix(token))
   :word(first) = tokens[at].content else return none
   is_named = not first.has_expansion and first.text == @name
-  is_in_folder = first.source.trim_end_chars(quote_marks).ends_with("/{@name}")
+  is_in_folder = joined(first.source).trim_end_chars(quote_marks).ends_with("/{@name}")
   if not is_named and not is_in_folder { return none }
 
   for offset, expected in @subcommand {
@@ -35,7 +36,7 @@ pub fn Program.arguments_start(self, command: SimpleCommand) -> Int? {
 // Whether another command seems to pass the program options, as sudo backup -v does. An expansion
 // only counts right after the program, or a message such as "backup failed on $HOST" would too.
 pub fn Program.may_be_run_by(self, tokens: [Token]) -> Bool {
-  unquoted = source_of(tokens).replace("\\", "").replace("'", "").replace("\"", "")
+  unquoted = joined(source_of(tokens)).replace("\\", "").replace("'", "").replace("\"", "")
   words = unquoted.words().list()
   at = words.find_where(word => mentions(word, @name)) else return false
   later = words[at + 1..]
@@ -75,7 +76,8 @@ const keywords: List<Text> = [
 
 fn is_prefix(token: Token) -> Bool {
   :word(word) = token.content else return true
-  is_assignment(word.source) or keywords.has(word.source)
+  source = joined(word.source)
+  is_assignment(source) or keywords.has(source)
 }
 
 // Besides NAME=a, bash has NAME+=a and NAME[index]=a.

@@ -99,15 +99,14 @@ fn Scanner.expansion(edit self) -> Piece? {
 
   // "$@" and "${files[@]}" give several arguments, even in quotes, and "${!name}" may stand for
   // either.
-  source = start[..start.size - @rest.size]
+  source = joined(start[..start.size - @rest.size])
   is_list =
     source == "$@" or source.starts_with("$\{!") or (source.starts_with("$\{") and source.has('@'))
   :expansion(may_split: @quote == :unquoted or is_list, may_assign: may_assign(source))
 }
 
 // ${NAME:=a} and $((n += 1)) set a variable. A command can't, since it runs in a shell of its own.
-fn may_assign(expansion: Str) -> Bool {
-  source = expansion.replace(line_continuation, "")
+fn may_assign(source: Str) -> Bool {
   is_command =
     source.starts_with("`") or (source.starts_with("$(") and not source.starts_with("$(("))
   not is_command and (source.has('=') or source.contains("++") or source.contains("--"))
@@ -237,6 +236,9 @@ fn refuse_broken_opening(after_dollar: Str) {
     fail Refusal.unsupported_shell("a line break at the start of an expansion")
   }
 }
+
+// The text without its line continuations, which is how the shell looks for syntax in it.
+pub fn joined(text: Str) -> Text { text.replace(line_continuation, "") }
 
 // The text after any line continuations that it begins with.
 pub fn after_continuations(text: Str) -> Str {

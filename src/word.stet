@@ -1,7 +1,7 @@
 // A shell word: how it was typed, and what can be known of the argument that it stands for.
 import shlex
 
-import ./scanner { Scanner, after_continuations }
+import ./scanner { Scanner, after_continuations, joined }
 
 pub data Word {
   source: Text,
@@ -94,7 +94,7 @@ pub fn Word.runs_command(self) -> Bool { @source.contains("$(") or @source.has('
 pub fn Word.may_vary(self) -> Bool {
   @runs_command()
     or @may_assign
-    or (@has_expansion and varying_parameters.any(name => @source.contains(name)))
+    or (@has_expansion and varying_parameters.any(name => joined(@source).contains(name)))
 }
 
 const varying_parameters: List<Text> = ["RANDOM", "$?", "$\{?"]

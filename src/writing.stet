@@ -4,7 +4,7 @@ import shlex
 import ./catalog { Catalog, Entry, is_long }
 import ./item { Item, Joint, Use }
 import ./report { Refusal }
-import ./scanner { line_continuation }
+import ./scanner { joined }
 
 // Canonical form is long form with the options in a fixed order, and one way to space them.
 pub type Form = long | short | canonical
@@ -51,7 +51,7 @@ fn write_option(use: Use, entry: Entry, form: Form) -> Text {
 
   name = shlex.quote(spelling.name)
   value = use.value else return name
-  is_blank = value.word.source.replace(line_continuation, "").is_empty()
+  is_blank = joined(value.word.source).is_empty()
   source = if is_blank and spelling.joint == :separate { "''" } else { value.word.source }
   "{name}{spelling.joint.mark}{source}"
 }
