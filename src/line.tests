@@ -29,6 +29,11 @@ test "a descriptor may be a name in braces, and input is redirected too" {
   expect outline(`a {fd}>log <in {b>c d}>e`) == [`a,[{fd}>log],[<in],{b,[>c],d},[>e]`]
 }
 
+test "anything else in braces is an argument" {
+  word = each(`{}`, `{a,-v}`, `{{name}}`, `{1..3}`, `{1}`)
+  expect outline("a {word}>log") == ["a,{word},[>log]"]
+}
+
 test "a placeholder or a process substitution isn't a redirection" {
   expect outline("a <file> --to=<dir>/x <(b -v)") == ["a,<file>,--to=<dir>/x,<(b -v)"]
 }
