@@ -88,6 +88,15 @@ fn indirect_runs() -> List<Text> {
   filled(places, runs)
 }
 
+// Words that touch a redirection, which may be its descriptor or an argument.
+fn redirections() -> List<Text> {
+  words: List<Text> = ["3", "a3", `"3"`, "-v", "--", `{fd}`, `{fd[1]}`, `{}`, `{a,-v}`, `{-v,a[1]}`]
+  filled(
+    ["backup @>log -v", "backup @>>log -v", "backup @</dev/null -v", "backup @&>log -v"],
+    words,
+  )
+}
+
 // The shell ignores a line continuation almost anywhere, so each line gets one in every position.
 fn continued_lines() -> List<Text> {
   lines: List<Text> = [
@@ -164,5 +173,6 @@ fn main() {
   check("commands", commands(), 144)
   check("nested words", nested_words(), 50)
   check("indirect runs", indirect_runs(), 0)
+  check("redirections", redirections(), 32)
   check("continued lines", continued_lines(), 50)
 }
