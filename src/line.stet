@@ -1,6 +1,6 @@
 // Splits a shell line into its simple commands, keeping every byte so that it can be put back.
 import ./report { Refusal }
-import ./scanner { after_continuations, joined, line_continuation }
+import ./scanner { after_continuations, joined, line_continuation, name_characters }
 import ./word { Word }
 
 // A redirection is kept as it was typed, with its target.
@@ -158,5 +158,12 @@ fn content_at_start(text: Str) -> Content {
 // Whether it could be the 2 of 2>log, or the {log} of {log}>file.
 fn names_descriptor(word: Word) -> Bool {
   source = joined(word.source)
-  source.bytes.all(c => c.is_digit()) or (source.starts_with("\{") and source.ends_with("}"))
+  if source.bytes.all(c => c.is_digit()) { return true }
+
+  variable = source.strip_prefix("\{")?.strip_suffix("}") else return false
+  name_size = variable.bytes.skip(0, name_characters)
+  index = variable[name_size..]
+  name_size > 0
+    and not variable[0].is_digit()
+    and (index.is_empty() or (index.starts_with("[") and index.ends_with("]")))
 }

@@ -1,7 +1,7 @@
 // Tells the commands that run the table's program from the others on a line.
 import ./definition { TableError }
 import ./line { SimpleCommand, Token, source_of }
-import ./scanner { joined }
+import ./scanner { joined, name_characters }
 
 // `name` is the first word, and `subcommand` is any others.
 pub type Program { pub readonly title: Text, name: Text, subcommand: List<Text> }
@@ -58,7 +58,6 @@ fn mentions(word: Str, name: Str) -> Bool {
 
 const redirection_marks = ascii_set("<>")
 const quote_marks = ascii_set("'\"")
-const variable_characters = ascii_set_where(c => c.is_letter() or c.is_digit() or c == '_')
 
 // These come before a command's name, and leave its arguments alone.
 const keywords: List<Text> = [
@@ -82,7 +81,7 @@ fn is_prefix(token: Token) -> Bool {
 
 // Besides NAME=a, bash has NAME+=a and NAME[index]=a.
 fn is_assignment(source: Str) -> Bool {
-  name_size = source.bytes.skip(0, variable_characters)
+  name_size = source.bytes.skip(0, name_characters)
   rest = source[name_size..]
   is_element = rest.starts_with("[") and (rest.contains("]=") or rest.contains("]+="))
   name_size > 0 and (rest.starts_with("=") or rest.starts_with("+=") or is_element)

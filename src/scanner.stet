@@ -5,7 +5,7 @@ import ./report { Refusal }
 pub const line_continuation = "\\\n"
 
 const word_endings = ascii_set(" \t\n|&;)<>")
-const name_characters = ascii_set_where(c => c.is_letter() or c.is_digit() or c == '_')
+pub const name_characters = ascii_set_where(c => c.is_letter() or c.is_digit() or c == '_')
 
 const placeholder_characters =
   ascii_set_where(c => c.is_letter() or c.is_digit() or "_-.:/|".has(c))
