@@ -196,6 +196,19 @@ test "parts can be chosen by the value, and an option can be one of its own part
   expect migrated("backup -c", changes) == :ready("backup --color")
 }
 
+test "an argument that a split leaves as it was is still typed as it was" {
+  changes: List<Change> = [
+    split("--output", [
+      Part { option: "-z", when: "zip" },
+      Part { option: "--output", value: "tar", when: "tar" },
+      part("--output"),
+    ]),
+  ]
+
+  text = "backup " + each(`"--output=a b"`, "--output  'a'", `--output="tar"`)
+  expect migrated(text, changes) == :ready(text)
+}
+
 test "a split is refused if it would lose a value or lack one" {
   only_fast = split("-o", [Part { option: "-z", when: "fast" }])
   expect migrated("backup -o slow", [each(only_fast, split("-o", [part("-z")]))])
