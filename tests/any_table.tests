@@ -1,7 +1,7 @@
 // Rewrites and migrates random commands by random tables, and compares each outcome with the plain
 // model's.
 import random { Rng }
-import reopt { Definition, Form, Note, Outcome, Refusal, Table, Version }
+import reopt { Change, Definition, Form, Note, Outcome, Part, Refusal, Split, Table, Version }
 import shlex
 
 import ./drawing { draw_arguments, draw_change, draw_option }
@@ -178,6 +178,22 @@ fn check_table(edit rng: Rng) -> List<Outcome> {
 test "any table gives the model's outcomes" (seed: u64) {
   var rng = random.new(seed)
   _ = check_table(edit rng)
+}
+
+test "splitting each option into itself leaves a line as a rewrite does, byte for byte" (
+  seed: u64,
+  form: Form,
+) {
+  var rng = random.new(seed)
+  sample = draw_sample(edit rng)
+  changes = sample.definition.options.map(option => {
+    Change.split(Split { option: option.names[0], into: [Part { option: option.names[0] }] })
+  })
+
+  options =
+    Table(Definition { ..sample.definition, later_versions: [Version { name: "1", changes }] })
+  text = "run" + line_of(draw_arguments(sample.stages[0], edit rng))
+  expect options.migrate(text, form, from: "0") == options.rewrite(text, form, version: "0")
 }
 
 test "the random commands reach each kind of outcome" {
