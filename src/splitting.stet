@@ -76,7 +76,14 @@ pub fn SplitRule.apply(self, use: Use, catalog: Catalog, version: Str) -> List<U
     fail :unknown_value(use.description(), version)
   }
 
-  parts
+  // A part that's just the old argument again is written as it was typed.
+  parts.map(part => if is_unchanged(part, use) { use } else { part })
+}
+
+fn is_unchanged(part: Use, use: Use) -> Bool {
+  part.id == use.id
+    and (part.value == use.value
+      or (use.value is some(value) and value.word.is_literal() and part.is_same_as(use)))
 }
 
 // Whether the split comes out right however the shell expands the value.

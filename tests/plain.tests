@@ -179,8 +179,10 @@ pub fn migrate(edit options: Options, edit given: List<Given>, version: Version)
       match change {
         :retire(retire) if names.has(retire.option) =>
           losses.push(Loss { given: each, version: version.name, fate: :retired })
-        :split(split) if names.has(split.option) =>
-          changed.append(parts_of(each.value, split, options) else fail :unsplittable(version.name))
+        :split(split) if names.has(split.option) => {
+          parts = parts_of(each.value, split, options) else fail :unsplittable(version.name)
+          changed.append(parts.map(part => if part.is_same_as(each) { each } else { part }))
+        }
         else => changed.push(each)
       }
 
