@@ -250,6 +250,9 @@ test "a repeat has to have the same value, and not just the same text" {
       :overridden_later(`-o "$(mktemp)"`, "2"),
     ])
 
+  expect migrated(`backup -t "$N" -x "$((N += 1))" -o "$N"`, changes)
+    is :needs_review(_, [:overridden_later(`-o "$N"`, "2")])
+
   expect migrated(`backup -t 'a' -o a`, changes) == :ready("backup --output=a")
   expect migrated(`backup -t "$A" -o "$A"`, changes) == :ready(`backup --output="$A"`)
 }
