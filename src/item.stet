@@ -71,6 +71,9 @@ pub fn Use.is_same_as(self, other: Use) -> Bool {
     other.value?.word == word
   }
 
+  // A value that another word may change is never known to be the same.
+  claim if @is_pinned() { not result }
+
   if @id != other.id { return false }
   mine = @value else return other.value is none
   theirs = other.value else return false
