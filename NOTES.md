@@ -27,7 +27,7 @@
 - These are refused too: a missing or unwanted value, an option whose name comes from an expansion, a bundle that braces repeat, as in `-vo{a,b}`, an open quote, a here-document, an unquoted carriage return, a comment or `case` inside a substitution, single quotes in a quoted default that bash and sh may read differently, as in `"${A:-'}'}"`, a line continuation in the middle of `&>` or of an opening such as `$(`, and a redirection that has no target or comes between an option and its value.
 - With `stops_at_positional`, an option after an argument such as `$X` or `-o $X` is refused, since `$X` may have ended the options. So is `--tag={a,b}$X`, which is two options with `$X` between them.
 - An abbreviation is completed by the options of the version that the command was written for.
-- Overridden options are dropped before a migration, without a note. One that's overridden only because of a migration gets a note, unless it's a `last_wins` option and what overrides it is the same option with the same value. A value that varies is never taken to be the same.
+- Overridden options are dropped before a migration, without a note. One that's overridden only because of a migration gets a note, unless it's a `last_wins` option and what overrides it is the same option with the same value. A value that varies, or that another argument may change, is never taken to be the same.
 - Nothing is dropped across a barrier, but the program is taken to override across one. So an option that a migration leaves overridden from beyond a barrier stays and gets a note, as does one that it stops being overridden.
 - A split is refused if it would lose the value, leave a part without one, cut it into the wrong number of pieces, or have to look inside a value that the shell expands. It won't copy a value that varies.
 - Migrating to an earlier version, or from or to an unknown one, is refused.

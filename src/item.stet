@@ -81,7 +81,8 @@ pub fn Use.is_same_as(self, other: Use) -> Bool {
     return mine.word.text == theirs.word.text
   }
 
-  mine.word == theirs.word and mine.can_follow(theirs.joint) and not mine.word.may_vary()
+  if mine.word.may_vary() or @is_pinned() { return false }
+  mine.word == theirs.word and mine.can_follow(theirs.joint)
 }
 
 // How a note or a refusal refers to it.
