@@ -1,10 +1,13 @@
 # Notes
 
 ## Open questions
-- **What is a stored command line?** SPEC.md doesn't say. It's taken to be text for a POSIX shell or bash, whose options are read as GNU `getopt_long` reads them. Windows quoting and single-dash long options, such as `-name`, aren't supported.
-- **What about `$FLAGS` among the arguments?** Its text can't be known, so rule 1 can't be promised for it. Refusing would shut out most saved jobs. So the command is rewritten on the assumption that `$FLAGS` holds whole arguments and no `--`, nothing is moved or overridden across it, no option inside it is migrated, and the result is marked for review.
+- **What is a stored command line?** SPEC.md doesn't say. It's taken to be text for a POSIX shell or bash, whose options are read as GNU `getopt_long` reads them. Where bash and sh differ, as on `&>`, `10>` and `$'…'`, it's read as bash reads it. Windows quoting and single-dash long options, such as `-name`, aren't supported.
+- **What about `$FLAGS` among the arguments?** Its text can't be known, so rule 1 can't be promised for it. Refusing would shut out most saved jobs. So the command is rewritten on the assumption that `$FLAGS` holds whole arguments and no `--`, nothing is moved or dropped across it, no option inside it is migrated, and the result is marked for review.
 - **How far does "after the end-of-options marker" reach?** It's taken to mean the rest of that command. In `backup -- a; backup -v`, the second command is rewritten.
 - **Does a retired option stay in the command?** The new version would reject it, so it's removed, and the result is marked for review.
+- **Is `<in>` a placeholder or two redirections?** It's taken to be a placeholder, even before a `/`, since documentation has `<dir>/x`. In a real job that's wrong, and there's no note: `-o a<in>/dev/null -o b` loses its redirections, and in `backup <in|gzip>/tmp/a -v` the `-v` is taken for backup's. The alternative is for the caller to say whether a line is a job or documentation.
+- **Should a synopsis be migrated?** In `backup [-o file]`, the shell would see two positional arguments, so they're left alone, with no note. The alternative is a note on each argument that begins with `[-`, which a wildcard can too.
+- **How hard should a missed run be looked for?** Beside a plain run, `sudo backup /srv $FLAGS` and `$BACKUP -v` are left in the old version with no note. Noting them would also flag `echo "backup failed on $HOST"`, and any command whose name is a variable.
 
 ## Rules that must always hold
 1. Changing a command's form never changes the settings that it selects.

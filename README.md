@@ -85,7 +85,7 @@ A split's parts have to be in the table already. The old option is removed, unle
 
 ## What a line can hold
 
-A line is text for a POSIX shell or bash, and options are read as GNU `getopt_long` reads them. Each command on it that begins with the program is rewritten. Other commands, variable assignments, redirections and comments are kept. An argument such as `$FLAGS` can't be seen into, so nothing is moved across it, and the line needs review. [NOTES.md](NOTES.md) has the finer rules.
+A line is text for a POSIX shell or bash, and options are read as GNU `getopt_long` reads them. Each command on it that begins with the program is rewritten. Other commands, variable assignments, redirections and comments are kept. An argument such as `$FLAGS` can't be seen into, so nothing is moved across it, and the line needs review. Values also stay where they are if expanding one may change another, as in `-t "${D:=a}" -o "$D"`. [NOTES.md](NOTES.md) has the finer rules.
 
 ## What's proved, and what's tested
 
@@ -113,10 +113,10 @@ The proofs start from a table that's been built and a line that's been cut into 
 - Reading shell text: where a word ends, what it is without its quotes, and whether it may expand, be several words or affect another word. The same goes for telling which commands run the program, and which expansions are barriers.
 - Finding an option's value, and writing an option with its name, value and quotes. So it's only tested that the new line reads back as the arguments that were written.
 - Building the table, which includes adding and renaming options, and turning changes into splits and retirements.
-- Which parts and literal values a split gives, and that a value such as `~/a` may differ from one that's typed the same.
+- Which parts and literal values a split gives, and that a value such as `~/a` or `"$RANDOM"` may differ from one that's typed the same.
 - The notes on an option that a migration overrides or brings back from beyond a barrier.
 - That a good line is accepted, that overridden options are gone from it and that canonical form is sorted. The notes on expansions and on missed runs are only tested too.
 
-Besides examples, random tables with random versions are compared with a plain model of rewriting and migration. Random lines are run before and after both, in bash and dash with `getopt`. That test lets a line differ if it's marked for review because a value may be empty, or may hold an option that wasn't migrated. One script rewrites lines of 200,000 arguments by a table of 1,000 options and 100 versions.
+Besides examples, random tables with random versions are compared with a plain model of rewriting and migration. Random lines are run before and after both, in bash and dash with `getopt`. That test lets a line differ if it's marked for review because a value may be empty, or may hold an option that wasn't migrated. Whole lines, with assignments, tests, nested substitutions, indirect runs and line continuations, are run in both shells too, to see that each command gets the same arguments. One script rewrites lines of 200,000 arguments by a table of 1,000 options and 100 versions.
 
 Indexes and a few internal assumptions are checked at run time, so a bug there would panic.

@@ -29,10 +29,10 @@ pub data Option {
 pub type Takes = no_value | value | optional_value
 
 pub type Repeat =
-  | last_wins  // It overrides every earlier use of its setting.
+  | last_wins    // It overrides every earlier use of its setting.
   | accumulates  // Each use counts, as in -v -v.
-  | ordered  // Its place among positional arguments and other ordered options matters.
-  | barrier  // Its place among all options matters, so nothing is moved or overridden across it.
+  | ordered      // Its place among positional arguments and other ordered options matters.
+  | barrier      // Its place among all options matters, so nothing is moved or dropped across it.
 
 // The changes are made in order, so each one calls an option by the names that it has by then.
 pub data Version { name: Text, changes: List<Change> }
