@@ -1,0 +1,42 @@
+// Lines whose text can be read in more than one way, migrated by the table in README.md.
+import json
+import reopt { Definition, Form, Outcome, Table }
+
+const table_json = `
+  {"program": "backup", "version": "1", "options": [
+    {"names": ["-v", "--verbose"], "repeat": "accumulates"},
+    {"names": ["-o", "--output"], "repeat": "last_wins", "takes": "value"}
+  ], "later_versions": [
+    {"name": "2", "changes": [{"rename": {"option": "--output", "to": ["-a", "--archive"]}}]}
+  ]}
+  `
+
+fn table_for(program: Str = "backup", stops_at_positional: Bool = false) -> Table {
+  Table(Definition { ..json.decode_strict<Definition>(table_json), program, stops_at_positional })
+}
+
+fn migrated(text: Str, form: Form = :long) -> Outcome { table_for().migrate(text, form, from: "1") }
+
+fn expect_synopsis(outcome: Outcome, text: Str, argument: Str) {
+  expect outcome is :unchanged(same, reason)
+    and same == text
+    and "{reason}" == "{argument} looks like part of a synopsis"
+}
+
+test "a synopsis is refused" {
+  (text, argument) = each(
+    ("backup [-v -o file] SRC", "[-v"),
+    ("backup [-o file]", "[-o"),
+    ("backup [[-o] file]", "[[-o]"),
+    ("backup -v; backup [ -o file ] SRC", "["),
+  )
+
+  form = each(Form.all)
+  expect_synopsis(migrated(text, form), text, argument)
+  expect_synopsis(table_for().rewrite(text, form, version: "1"), text, argument)
+}
+
+test "other arguments in brackets aren't" {
+  expect migrated("backup -v [OPTIONS] [a-z]*.txt '[-o' -- [-o file]")
+    == :ready("backup --verbose [OPTIONS] [a-z]*.txt '[-o' -- [-o file]")
+}
