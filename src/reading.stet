@@ -4,7 +4,8 @@ import ./item { Item, Use, Value }
 import ./line { Token, source_of, typed }
 import ./report { Refusal }
 import ./syntax {
-  argument_of, arguments_in, awaits_value, bundle, bundle_awaits_value, options_in, tail_of,
+  argument_of, arguments_in, awaits_value, bundle, bundle_awaits_value, options_in, synopsis_in,
+  tail_of,
 }
 import ./word { Word }
 
@@ -30,6 +31,9 @@ pub fn read_arguments(tokens: [Token], catalog: Catalog, stops_at_positional: Bo
   claim if fails :unknown_option(_) | :ambiguous(..) {
     arguments_in(tokens, catalog, stops_at_positional).has(:bad_name)
   }
+
+  // So is a synopsis.
+  claim if synopsis_in(tokens, catalog, stops_at_positional) is not none { fails }
 
   claim every Catalog.resolve(_, _) failed reason { fails given and given == reason }
 

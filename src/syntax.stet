@@ -38,6 +38,17 @@ pub spec fn tail_of(tokens: [Token], catalog: Catalog, stops: Bool) -> [Token] {
   tail_of(tokens[width(tokens, catalog)..], catalog, stops)
 }
 
+// The first positional argument that opens a synopsis. It may be the one that ends the options.
+pub spec fn synopsis_in(tokens: [Token], catalog: Catalog, stops: Bool) -> [u8]? {
+  first = tokens.first() else return none
+  if first.content is :word(word) and not holds_options(word) and word.opens_synopsis() {
+    return word.source
+  }
+
+  if ends_options(first, stops) { return none }
+  synopsis_in(tokens[width(tokens, catalog)..], catalog, stops)
+}
+
 // `stops` says that a positional argument ends them too. A word such as $X may not be one.
 spec fn ends_options(token: Token, stops: Bool) -> Bool {
   :word(word) = token.content else return false

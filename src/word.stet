@@ -88,6 +88,13 @@ pub fn Word.is_literal(self) -> Bool {
   not (@has_expansion or @has_wildcard or @has_placeholder or @has_tilde)
 }
 
+// Whether it begins as the [-v or the [ of a synopsis does, with its brackets unquoted.
+pub fn Word.opens_synopsis(self) -> Bool {
+  if not @has_wildcard { return false }
+  brackets = joined(@source).bytes.skip(0, "[")
+  brackets > 0 and if @text.get(brackets) is some(next) { next == '-' } else { not @has_expansion }
+}
+
 pub fn Word.runs_command(self) -> Bool { @source.contains("$(") or @source.has('`') }
 
 // Whether it may stand for something else each time. In bash, $? changes with each substitution.

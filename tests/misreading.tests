@@ -40,3 +40,28 @@ test "other arguments in brackets aren't" {
   expect migrated("backup -v [OPTIONS] [a-z]*.txt '[-o' -- [-o file]")
     == :ready("backup --verbose [OPTIONS] [a-z]*.txt '[-o' -- [-o file]")
 }
+
+// Draws the synopses that a manual might have, with one option or more in brackets.
+test "however a synopsis is laid out, it's refused" (
+  first: u8,
+  picks: List<u8>,
+  form: Form,
+  stops: Bool,
+) {
+  usages: List<Text> = ["-v", "-o file", "--output=<file>", "-vo FILE", "-v|-o a", "--gone"]
+  var text = "backup"
+  for pick in picks.first_items(3) {
+    text.add(if pick % 2 == 0 { " -v" } else { " -o [a]" })
+  }
+
+  for pick in [first] + picks {
+    space = if pick % 2 == 0 { "" } else { " " }
+    depth = 1 + Int(pick) / 100
+    usage = usages[Int(pick) / 2 % usages.size]
+    text.add(" {"[".repeat(depth)}{space}{usage}{space}{"]".repeat(depth)}")
+  }
+
+  expect table_for("backup", stops).migrate(text, form, from: "1") is :unchanged(same, reason)
+    and same == text
+    and "{reason}".contains("synopsis")
+}
