@@ -6,7 +6,6 @@
 - **How far does "after the end-of-options marker" reach?** It's taken to mean the rest of that command. In `backup -- a; backup -v`, the second command is rewritten.
 - **Does a retired option stay in the command?** The new version would reject it, so it's removed, and the result is marked for review.
 - **Is `<in>` a placeholder or two redirections?** It's taken to be a placeholder, even before a `/`, since documentation has `<dir>/x`. In a real job that's wrong, and there's no note: `-o a<in>/dev/null -o b` loses its redirections, and in `backup <in|gzip>/tmp/a -v` the `-v` is taken for backup's. The alternative is for the caller to say whether a line is a job or documentation.
-- **Should a synopsis be migrated?** In `backup [-o file]`, the shell would see two positional arguments, so they're left alone, with no note. The alternative is a note on each argument that begins with `[-`, which a wildcard can too.
 - **How hard should a missed run be looked for?** Beside a plain run, `sudo backup /srv $FLAGS` and `$BACKUP -v` are left in the old version with no note. Noting them would also flag `echo "backup failed on $HOST"`, and any command whose name is a variable.
 
 ## Rules that must always hold
@@ -23,6 +22,7 @@
 - A value stays attached or separate if the shell would treat it differently the other way, so `-o ~/a` becomes `--output ~/a`. One that may be empty can keep its option out of the form, as `--color=` has no short spelling.
 - An option whose value may expand to several words or to none, as in `-o $OUT` or `-o *.tar`, is treated as a barrier, and needs review. Retiring it or copying its value is refused, and so is giving the value of `-o"$OUT"` to an option whose value is optional.
 - If an argument may set a variable, as `${A:=a}` and `$((n += 1))` do, or two arguments vary, then each option of that command whose value the shell expands is a barrier, and retiring one whose value varies is refused. An argument varies if it sets a variable, or has a `$(`, a backquote, `$RANDOM` or `$?`. Otherwise an overridden value is dropped even if it runs a command or is a check such as `${A:?}`.
+- In a synopsis only the brackets have to be unquoted, so `['-o']` is refused too. If a line has several problems, the reason is the first that's found.
 - A wildcard is assumed to match no file whose name begins with `-`.
 - `<file>` is a placeholder in documentation, and not two redirections, unless a letter, digit or `_` follows it.
 - A redirection among the options keeps its order with the positional arguments, and gets a space before it.

@@ -87,6 +87,10 @@ A split's parts have to be in the table already. The old option is removed, unle
 
 A line is text for a POSIX shell or bash, and options are read as GNU `getopt_long` reads them. Each command on it that begins with the program is rewritten. Other commands, variable assignments, redirections and comments are kept. An argument such as `$FLAGS` can't be seen into, so nothing is moved across it, and the line needs review. Values also stay where they are if expanding one may change another, as in `-t "${D:=a}" -o "$D"`. [NOTES.md](NOTES.md) has the finer rules.
 
+The text can't always settle what was meant, so these rules are simple, and each has a limit.
+
+**A synopsis,** such as `backup [-o file]`, is refused. That's any line where a positional argument of the program begins with one or more unquoted `[`, followed by `-` or by nothing. It includes the argument that ends the options under `stops_at_positional`, but nothing after that or after `--`, and no option's value. So the wildcard `[-_]*` is refused too, and a synopsis that's written another way, as in `backup [SRC -o file]` or `backup {-v|-o file}`, isn't recognized.
+
 ## What's proved, and what's tested
 
 The proofs start from a table that's been built and a line that's been cut into words, and they're about calls that return.
@@ -94,6 +98,7 @@ The proofs start from a table that's been built and a line that's been cut into 
 **Proved of every call to `rewrite` and `migrate`:**
 - A line that's reported as unchanged is exactly the line that you passed.
 - A whole name finds its own option, and an abbreviation is completed only if it fits exactly one. Any other name before the end of the options leaves the whole line unchanged. The reason gives that name, unless another problem was found first.
+- A positional argument that opens a synopsis, up to the end of the options, leaves the whole line unchanged.
 - Only the arguments between the program's name and the end of its options are replaced. The `--` and all that follows it, other commands and comments are copied byte for byte. A `--` that's an option's value isn't the end, and with `stops_at_positional` a positional argument is.
 - Options are read once each and in order, as [src/syntax.stet](src/syntax.stet) says that `getopt_long` reads them, and get the repeat behavior of their table entries. One whose value may be several words is a barrier, and one whose value the shell expands in any other way may be.
 - Positional arguments and redirections are written as they were typed.
@@ -110,7 +115,7 @@ The proofs start from a table that's been built and a line that's been cut into 
 - An option that a change leaves overridden before the next barrier gets a note, unless it's `last_wins` and is overridden by the same option with the same value. No note of a migration is dropped.
 
 **Only tested:**
-- Reading shell text: where a word ends, what it is without its quotes, and whether it may expand, be several words or affect another word. The same goes for telling which commands run the program, and which expansions are barriers.
+- Reading shell text: where a word ends, what it is without its quotes, and whether it may expand, be several words, affect another word or open a synopsis. The same goes for telling which commands run the program, and which expansions are barriers.
 - Finding an option's value, and writing an option with its name, value and quotes. So it's only tested that the new line reads back as the arguments that were written.
 - Building the table, which includes adding and renaming options, and turning changes into splits and retirements.
 - Which parts and literal values a split gives, and that a value such as `~/a` or `"$RANDOM"` may differ from one that's typed the same.

@@ -17,7 +17,7 @@ import ./src/migration { migrate_through }
 import ./src/program { Program }
 import ./src/reading { read_arguments }
 import ./src/report
-import ./src/syntax { argument_of, arguments_in, tail_of }
+import ./src/syntax { argument_of, arguments_in, synopsis_in, tail_of }
 import ./src/tidying { drop_overridden, in_canonical_order }
 import ./src/writing { write_items }
 
@@ -75,9 +75,10 @@ pub fn Table.rewrite(self, text: Str, form: Form, version: Str? = none) -> Outco
 pub fn Table.migrate(self, text: Str, form: Form, from: Str, to: Str? = none) -> Outcome {
   claim if result is :unchanged(same, _) { same == text }
 
-  // A bad name in any of the program's commands leaves the line unchanged, and is the reason given.
+  // A bad name or a synopsis in any of the program's commands leaves the line unchanged. A bad name
+  // is the reason given.
   claim if split_commands(text) returns commands and @history.catalog_of(from) is some(known) {
-    if any command in commands { @has_bad_name(command, known) } { result is :unchanged(..) }
+    if any command in commands { @must_refuse(command, known) } { result is :unchanged(..) }
   }
 
   claim every Catalog.resolve(_, _) failed reason {
@@ -131,7 +132,7 @@ fn Table.rewrite_line(
   edit notes: List<Note>,
 ) -> Text {
   claim if succeeds and releases.size > 0 {
-    every command in commands { not @has_bad_name(command, releases[0].catalog) }
+    every command in commands { not @must_refuse(command, releases[0].catalog) }
   }
 
   claim every Catalog.resolve(_, _) failed reason { fails given and given == reason }
@@ -185,6 +186,7 @@ fn Table.rewrite_arguments(
 ) -> Text {
   claim if succeeds {
     not arguments_in(tokens, releases[0].catalog, @stops_at_positional).has(:bad_name)
+      and synopsis_in(tokens, releases[0].catalog, @stops_at_positional) is none
   }
 
   claim every Catalog.resolve(_, _) failed reason { fails given and given == reason }
@@ -229,11 +231,12 @@ fn expansion_note(argument: Item, known: Catalog) -> Note? {
   }
 }
 
-spec fn Table.has_bad_name(self, command: SimpleCommand, known: Catalog) -> Bool {
+spec fn Table.must_refuse(self, command: SimpleCommand, known: Catalog) -> Bool {
   opaque
 
   start = @program.arguments_start(command) else return false
   arguments_in(command.tokens[start..], known, @stops_at_positional).has(:bad_name)
+    or synopsis_in(command.tokens[start..], known, @stops_at_positional) is not none
 }
 
 // The commands as they were typed, except that each of the program's has the next of the `written`

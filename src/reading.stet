@@ -32,8 +32,11 @@ pub fn read_arguments(tokens: [Token], catalog: Catalog, stops_at_positional: Bo
     arguments_in(tokens, catalog, stops_at_positional).has(:bad_name)
   }
 
-  // So is a synopsis.
+  // So is a synopsis, and nothing else is called one.
   claim if synopsis_in(tokens, catalog, stops_at_positional) is not none { fails }
+  claim if fails :synopsis(argument) {
+    synopsis_in(tokens, catalog, stops_at_positional) == argument.bytes
+  }
 
   claim every Catalog.resolve(_, _) failed reason { fails given and given == reason }
 
@@ -50,6 +53,8 @@ pub fn read_arguments(tokens: [Token], catalog: Catalog, stops_at_positional: Bo
       == arguments_in(tokens, catalog, stops_at_positional)
     invariant tail_of(tokens[at..], catalog, stops_at_positional)
       == tail_of(tokens, catalog, stops_at_positional)
+    invariant synopsis_in(tokens[at..], catalog, stops_at_positional)
+      == synopsis_in(tokens, catalog, stops_at_positional)
 
     token = tokens[at]
     :word(word) = token.content else {
@@ -69,6 +74,7 @@ pub fn read_arguments(tokens: [Token], catalog: Catalog, stops_at_positional: Bo
         possible_end = use.description()
       }
     } else {
+      if word.opens_synopsis() { fail Refusal.synopsis(word.source) }
       if stops_at_positional {
         if not may_begin_with_dash(word) { break }
         possible_end = word.source
@@ -128,6 +134,7 @@ fn read_options(
   }
 
   claim if fails :unknown_option(_) | :ambiguous(..) { options_in(word, catalog).has(:bad_name) }
+  claim if fails reason { reason is not :synopsis(_) }
   claim every Catalog.resolve(_, _) failed reason { fails given and given == reason }
 
   var uses = if is_long(word.text) { [long_option(word, catalog)] } else { letters(word, catalog) }
@@ -188,6 +195,7 @@ fn letters(word: Word, catalog: Catalog) -> List<Use> {
     bundle(word.text.bytes[1..], catalog).has(:bad_name)
   }
 
+  claim if fails reason { reason is not :synopsis(_) }
   claim every Catalog.resolve(_, _) failed reason { fails given and given == reason }
 
   var uses = List<Use>(), size = 1, has_value = false

@@ -43,6 +43,7 @@ pub type Refusal =
   | missing_value(name: Text)
   | unexpected_value(name: Text)
   | hidden_option(argument: Text)
+  | synopsis(argument: Text)
   | unknown_value(argument: Text, version: Text)
   | cannot_split(argument: Text, version: Text)
   | cannot_write(argument: Text, name: Text)
@@ -60,6 +61,7 @@ pub Refusal is Shown {
       :missing_value(name) => "{name} needs a value"
       :unexpected_value(name) => "{name} doesn't take a value"
       :hidden_option(argument) => "which options are given depends on how {argument} expands"
+      :synopsis(argument) => "{argument} looks like part of a synopsis"
       :unknown_value(argument, version) =>
         "migrating {argument} to version {version} depends on how it expands"
       :cannot_split(argument, version) =>

@@ -41,6 +41,27 @@ test "other arguments in brackets aren't" {
     == :ready("backup --verbose [OPTIONS] [a-z]*.txt '[-o' -- [-o file]")
 }
 
+test "only an unquoted bracket before a dash or before nothing opens one" {
+  opening = each("[[", "[-_]*", "[-$X]", "['-o']", "[\\\n[\\\n-o", "[\\\n")
+  expect_synopsis(migrated("backup a {opening} b"), "backup a {opening} b", opening)
+
+  other = each(`\[-o`, `"["`, `['['-o`, "[]", "a[-_]", `["$X"`, "[<file>]", ">[-o")
+  expect migrated("backup {other} -v") == :ready("backup {other} --verbose")
+}
+
+test "an option's value or another command doesn't open one" {
+  expect migrated("[ -d a ] && backup -o [-x; ls [-l]")
+    == :needs_review("[ -d a ] && backup --archive [-x; ls [-l]", [:uncertain_value("-o [-x")])
+  expect migrated("backup -o[") == :ready("backup --archive=[")
+}
+
+test "the argument that ends the options may open one, but none after it" {
+  options = table_for("run", stops_at_positional: true)
+  text = "run -v [-o file] ls"
+  expect_synopsis(options.migrate(text, :long, from: "1"), text, "[-o")
+  expect options.migrate("run -v ls [-o", :long, from: "1") == :ready("run --verbose ls [-o")
+}
+
 // Draws the synopses that a manual might have, with one option or more in brackets.
 test "however a synopsis is laid out, it's refused" (
   first: u8,
@@ -51,7 +72,7 @@ test "however a synopsis is laid out, it's refused" (
   usages: List<Text> = ["-v", "-o file", "--output=<file>", "-vo FILE", "-v|-o a", "--gone"]
   var text = "backup"
   for pick in picks.first_items(3) {
-    text.add(if pick % 2 == 0 { " -v" } else { " -o [a]" })
+    text.add(if pick % 2 == 0 { " -v" } else { " -o '[a]'" })
   }
 
   for pick in [first] + picks {
