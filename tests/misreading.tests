@@ -86,3 +86,16 @@ test "however a synopsis is laid out, it's refused" (
     and same == text
     and "{reason}".contains("synopsis")
 }
+
+test "a run that's hidden by an expansion needs review" {
+  other =
+    each("$BACKUP -o a", "$(which backup) -o a", `"$BACKUP" $FLAGS`, "sudo backup /srv $FLAGS")
+  expect migrated("backup -v; {other}")
+    == :needs_review("backup --verbose; {other}", [:not_rewritten(other)])
+  expect migrated(other) == :unchanged(other, :program_not_found("backup"))
+}
+
+test "other commands with expansions don't" {
+  others = `|| echo "backup failed on $HOST"; $BIN/cc -o a; $EDITOR notes`
+  expect migrated("backup -v {others}") == :ready("backup --verbose {others}")
+}
