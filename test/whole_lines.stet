@@ -88,6 +88,45 @@ fn indirect_runs() -> List<Text> {
   filled(places, runs)
 }
 
+// Runs whose name or options are in an expansion, wherever a command can begin.
+fn hidden_runs() -> List<Text> {
+  names: List<Text> = ["$RUN @", `"./$RUN" @`, "$(command -v ./backup) @", `${U:-./}back${U:-up} @`]
+  runs = filled(names, ["-v", "a '-v'", "$FLAGS", `a "$FLAGS"`]) + filled(
+    ["backup a @", `env ./"back"up a @`, `env "$(dirname ./a)/backup" >log a @`],
+    [
+      "$FLAGS",
+      "b \"`echo -v`\"",
+    ],
+  )
+  places: List<Text> = [
+    "@",
+    "A=$U 2>log @",
+    "if ! @; then :; fi",
+    "time @",
+    "f() \{ @; }; f",
+    "function f \{ @; }; f",
+    "case a in a) @;; esac",
+    "[[ a && $v -eq 1 ]] && (( $v -1 )) || @",
+    "((:; @) | cat)",
+    "echo [[; @",
+  ]
+
+  filled(places, runs)
+}
+
+// Lines that only look like those, so they have to be ready.
+fn lookalikes() -> List<Text> {
+  [
+    "$SCRATCH/other -v",
+    "A=$U other -v",
+    `other "can't write to /srv/backup" a $FLAGS`,
+    "f() \{ other -v; }; f",
+    "if [[ a && $v -eq 1 ]]; then other -v; fi",
+    "(( $v -1 )) || (( (1) + ($v -1) )) && other -v",
+    "for ((; $v -1; )); do :; done",
+  ]
+}
+
 // Words that touch a redirection, which may be its descriptor or an argument.
 fn redirections() -> List<Text> {
   words: List<Text> = ["3", "a3", `"3"`, "-v", "--", `{fd}`, `{fd[1]}`, `{}`, `{a,-v}`, `{-v,a[1]}`]
@@ -121,7 +160,7 @@ Disagreement is Shown {
 fn traces(shell: Str, flag: Str, lines: [Text]) -> List<Text> {
   tries = lines.map(line => "try {shlex.quote(line)}").join("\n")
   script: Text =
-    "{preamble}\nexport FLAG={flag} FLAGS=-v; backup=2 v=1\n{tries}\nrm -r \"$SCRATCH\""
+    "{preamble}\nexport FLAG={flag} FLAGS=-v RUN=backup; backup=2 v=1\n{tries}\nrm -r \"$SCRATCH\""
   printed = exec.output(exec.any_shell(shell, script), timeout: 120s)
   results = printed.split_text("<end>").map(trace => copy trace)
   if results.size != lines.size + 1 { fail Disagreement { message: "{shell} lost a line" } }
@@ -173,6 +212,8 @@ fn main() {
   check("commands", commands(), 144)
   check("nested words", nested_words(), 50)
   check("indirect runs", indirect_runs(), 0)
+  check("hidden runs", hidden_runs(), 0)
+  check("lookalikes", lookalikes(), lookalikes().size)
   check("redirections", redirections(), 32)
   check("continued lines", continued_lines(), 50)
 }
