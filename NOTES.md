@@ -6,7 +6,7 @@
 - **How far does "after the end-of-options marker" reach?** It's taken to mean the rest of that command. In `backup -- a; backup -v`, the second command is rewritten.
 - **Does a retired option stay in the command?** The new version would reject it, so it's removed, and the result is marked for review.
 - **Is `<in>` a placeholder or two redirections?** It's taken to be a placeholder, even before a `/`, since documentation has `<dir>/x`. In a real job that's wrong, and there's no note: `-o a<in>/dev/null -o b` loses its redirections, and in `backup <in|gzip>/tmp/a -v` the `-v` is taken for backup's. The alternative is for the caller to say whether a line is a job or documentation.
-- **How hard should a missed run be looked for?** Beside a plain run, `sudo backup /srv $FLAGS` and `$BACKUP -v` are left in the old version with no note. Noting them would also flag `echo "backup failed on $HOST"`, and any command whose name is a variable.
+- **Should a command inside a substitution be checked for a hidden run?** The two rules in README.md are taken to be about the line's own commands, so `A=$($BACKUP -o a)` is ready beside a plain run.
 
 ## Rules that must always hold
 1. Changing a command's form never changes the settings that it selects.
@@ -26,7 +26,9 @@
 - A wildcard is assumed to match no file whose name begins with `-`.
 - `<file>` is a placeholder in documentation, and not two redirections, unless a letter, digit or `_` follows it.
 - A redirection among the options keeps its order with the positional arguments, and gets a space before it.
-- The program may be in any folder, and may follow variable assignments, `exec`, or a keyword such as `if`. Behind `sudo`, in `sh -c`, in a substitution, or inside `[[ … ]]` or `(( … ))`, it isn't rewritten. That gets a note if it seems to be given options, because a later word begins with `-` or the next one is an expansion, and a line with no other run of it is refused.
+- The program may be in any folder, and may follow variable assignments, `exec`, or a keyword such as `if`. Behind `sudo`, in `sh -c`, in a substitution, or inside `[[ … ]]` or `(( … ))`, it isn't rewritten. README.md says when that gets a note.
+- For that note, a command's name also comes after `time`, `function f` or `f()`, and what follows `&&` or `(` in `[[ … ]]` or `(( … ))` isn't a name. `{a,b}` counts as an expansion, and `~` and wildcards don't.
+- An argument that ends with `/backup` is the program in a folder, unless it begins with `-`, is an assignment, or is a message. It's a message if a blank in it is followed by `/`, `.`, `~` or an expansion, so `"see /var/log/backup"` is one and `"my tools/backup"` isn't.
 - These are refused too: a missing or unwanted value, an option whose name comes from an expansion, a bundle that braces repeat, as in `-vo{a,b}`, an open quote, a here-document, an unquoted carriage return, a comment or `case` inside a substitution, single quotes in a quoted default that bash and sh may read differently, as in `"${A:-'}'}"`, a line continuation in the middle of `&>` or of an opening such as `$(`, and a redirection that has no target or comes between an option and its value.
 - With `stops_at_positional`, an option after an argument such as `$X` or `-o $X` is refused, since `$X` may have ended the options. So is `--tag={a,b}$X`, which is two options with `$X` between them.
 - An abbreviation is completed by the options of the version that the command was written for.

@@ -91,6 +91,13 @@ The text can't always settle what was meant, so these rules are simple, and each
 
 **A synopsis,** such as `backup [-o file]`, is refused. That's any line where a positional argument of the program begins with one or more unquoted `[`, followed by `-` or by nothing. It includes the argument that ends the options under `stops_at_positional`, but nothing after that or after `--`, and no option's value. So the wildcard `[-_]*` is refused too, and a synopsis that's written another way, as in `backup [SRC -o file]` or `backup {-v|-o file}`, isn't recognized.
 
+**A run that can't be rewritten** is left as it is, and a line with no other run is refused. Otherwise, a command gets a note in these cases:
+- It mentions the program, and a later word begins with `-` or the next one is an expansion, as in `sudo backup -v` or `sh -c 'backup $FLAGS'`.
+- Its name has an expansion after any folder, and an argument begins with `-` or with an expansion, quoted or not. That's `$BACKUP -o a`, and also `$CC -o a`, but not `$BIN/cc -o a` or `$EDITOR notes`.
+- One of its arguments is the program's name, alone or in a folder, followed by any subcommand, and any later argument begins with an expansion, quoted or not. That's `sudo backup /srv $FLAGS`, but not `echo "backup failed on $HOST"`.
+
+The last two don't look inside a substitution or a quoted script. So there's no note on `A=$($BACKUP -o a)` or `sh -c 'backup /srv $FLAGS'`. Nor is there on `sudo $BACKUP -o a`, or on a `$JOB` that holds a whole command.
+
 ## What's proved, and what's tested
 
 The proofs start from a table that's been built and a line that's been cut into words, and they're about calls that return.

@@ -157,12 +157,15 @@ fn Table.rewrite_line(
       rewritten.add(@rewrite_arguments(command.tokens[start..], form, releases, edit notes))
       for at, token in command.tokens {
         if token.content is not :word(word) or word.has_expansion {
-          @note_missed_run(command.tokens[at..at + 1], edit notes)
+          alone = command.tokens[at..at + 1]
+          if @program.may_be_run_by(alone) { notes.push(missed_run(alone)) }
         }
       }
     } else {
       rewritten.add(source_of(command.tokens))
-      @note_missed_run(command.tokens, edit notes)
+      if @program.may_be_run_by(command.tokens) or @program.may_be_hidden_in(command) {
+        notes.push(missed_run(command.tokens))
+      }
     }
 
     rewritten.add(command.ending)
@@ -172,9 +175,7 @@ fn Table.rewrite_line(
   rewritten
 }
 
-fn Table.note_missed_run(self, tokens: [Token], edit notes: List<Note>) {
-  if @program.may_be_run_by(tokens) { notes.push(:not_rewritten(source_of(tokens).trim())) }
-}
+fn missed_run(tokens: [Token]) -> Note { :not_rewritten(source_of(tokens).trim()) }
 
 // The arguments are read by the first release's options, and written by the last one's.
 fn Table.rewrite_arguments(

@@ -1,4 +1,5 @@
 // Splits a shell line into its simple commands, keeping every byte so that it can be put back.
+import ./prefix { may_precede_name }
 import ./report { Refusal }
 import ./scanner { after_continuations, joined, line_continuation, name_characters }
 import ./word { Word }
@@ -11,24 +12,37 @@ pub data Token { gap: Text, content: Content }
 
 // `ending` has the last blank space, and the comment or operator that follows it. `may_be_operand`
 // says that it begins inside a [[ … ]] or a (( … )), where && and ( don't start a command.
-pub data SimpleCommand { tokens: List<Token>, ending: Text, may_be_operand: Bool }
+// `is_operand` says that those brackets are sure to be what they look like.
+pub data SimpleCommand { tokens: List<Token>, ending: Text, may_be_operand: Bool, is_operand: Bool }
 
 // Follows the brackets of a test or of arithmetic from one command to the next. If it's wrong to
-// think that they're open, a run of the program is only left as it is, with a note.
-type Brackets { is_in_test: Bool = false, arithmetic_depth: Int = 0 }
+// think that they're open, a run of the program is only left as it is, with a note. They
+// aren't sure in `echo [[` or in `((a) | b)`, which has two subshells.
+type Brackets { is_in_test: Bool = false, arithmetic_depth: Int = 0, are_sure: Bool = false }
 
 fn Brackets.are_open(self) -> Bool { @is_in_test or @arithmetic_depth > 0 }
 
 fn Brackets.pass(edit self, tokens: [Token], ending: Str, rest: Str) {
-  for token in tokens {
+  for at, token in tokens {
     source = joined(token.content.source())
-    if source == "[[" or source.starts_with("[[(") { @is_in_test = true }
+    if source == "[[" or source.starts_with("[[(") {
+      if not @are_open() { @are_sure = at == 0 or may_precede_name(tokens, at - 1) }
+      @is_in_test = true
+    }
+
     if source == "]]" { @is_in_test = false }
   }
 
   is_doubled = after_continuations(rest).starts_with("(")
+  if ending == "(" and is_doubled and not @are_open() { @are_sure = closes_twice(rest) }
   if ending == "(" and (@arithmetic_depth > 0 or is_doubled) { @arithmetic_depth += 1 }
   if ending == ")" and @arithmetic_depth > 0 { @arithmetic_depth -= 1 }
+}
+
+// Whether the ( that the text begins with is closed by the first half of a )).
+fn closes_twice(text: Str) -> Bool {
+  inner = Word.at_start(text) catch _ { return false }
+  text[inner.source.size..].starts_with(")")
 }
 
 const command_separators = ascii_set("\n|&;()")
@@ -63,11 +77,13 @@ pub fn split_commands(line: Str) -> List<SimpleCommand> {
       }
 
       may_be_operand = brackets.are_open()
+      is_operand = may_be_operand and brackets.are_sure
       brackets.pass(tokens, ending, rest)
       commands.push(SimpleCommand {
         tokens: replace(edit tokens, []),
         ending: gap + ending,
         may_be_operand,
+        is_operand,
       })
 
       if rest.is_empty() { return commands }

@@ -1,7 +1,9 @@
 // Tells the commands that run the table's program from the others on a line.
 import ./definition { TableError }
 import ./line { SimpleCommand, Token, source_of }
-import ./scanner { joined, name_characters }
+import ./prefix { is_assignment, is_prefix, may_precede_name }
+import ./scanner { joined }
+import ./word { Word, expansion_mark }
 
 // `name` is the first word, and `subcommand` is any others.
 pub type Program { pub readonly title: Text, name: Text, subcommand: List<Text> }
@@ -51,6 +53,63 @@ pub fn Program.may_be_run_by(self, tokens: [Token]) -> Bool {
   false
 }
 
+// Whether an expansion may hide a run, as in $BACKUP -v or sudo backup /srv $FLAGS.
+pub fn Program.may_be_hidden_in(self, command: SimpleCommand) -> Bool {
+  tokens = command.tokens
+  has_expansion = tokens.any(token => token.content is :word(word) and word.has_expansion)
+  if command.is_operand or not has_expansion { return false }
+
+  var words = List<Word>()
+  for at, token in tokens {
+    if words.is_empty() and may_precede_name(tokens, at) { continue }
+    if token.content is :word(word) { words.push(word) }
+  }
+
+  name = words.first() else return false
+  if words[1..].any(word => word.text.starts_with("-") or word.begins_with_expansion())
+      and has_unknown_file_name(name) {
+    return true
+  }
+
+  end = words.find_last_where(word => word.begins_with_expansion()) else return false
+  for at in 0..end {
+    if @is_named_by(words[at..end]) { return true }
+  }
+
+  false
+}
+
+// Whether it has an expansion after any folder.
+fn has_unknown_file_name(word: Word) -> Bool {
+  if not word.has_expansion { return false }
+  outline = word.outline()
+  file_name = outline.cut_last('/').1 else outline[..]
+  file_name.has(expansion_mark) or (word.has_alternatives and file_name.has('}'))
+}
+
+// Whether the words begin with the name, alone or in a folder, and then any subcommand.
+fn Program.is_named_by(self, words: [Word]) -> Bool {
+  for offset, expected in @subcommand {
+    word = words.get(1 + offset) else return false
+    if word.has_expansion or word.text != expected { return false }
+  }
+
+  outline = words[0].outline()
+  outline == @name or (outline.ends_with("/{@name}") and is_path(outline))
+}
+
+// An option, an assignment or a message such as "see /var/log/backup" only ends with a path.
+fn is_path(outline: Str) -> Bool {
+  not outline.starts_with("-")
+    and not is_assignment(outline)
+    and not outline.split_in(blanks)
+      .list()[1..]
+      .any(part => part.get(0) is some(c) and path_openings.has(c))
+}
+
+const blanks = ascii_set(" \t\n")
+const path_openings = ascii_set_where(c => "/.~".has(c) or c == expansion_mark)
+
 // The name may be in a folder or a default, and may have a redirection after it.
 fn mentions(word: Str, name: Str) -> Bool {
   word.split_in(redirection_marks).any(part => part.trim_end_chars("}").ends_with(name))
@@ -58,31 +117,3 @@ fn mentions(word: Str, name: Str) -> Bool {
 
 const redirection_marks = ascii_set("<>")
 const quote_marks = ascii_set("'\"")
-
-// These come before a command's name, and leave its arguments alone.
-const keywords: List<Text> = [
-  "!",
-  "\{",
-  "if",
-  "then",
-  "elif",
-  "else",
-  "while",
-  "until",
-  "do",
-  "exec",
-]
-
-fn is_prefix(token: Token) -> Bool {
-  :word(word) = token.content else return true
-  source = joined(word.source)
-  is_assignment(source) or keywords.has(source)
-}
-
-// Besides NAME=a, bash has NAME+=a and NAME[index]=a.
-fn is_assignment(source: Str) -> Bool {
-  name_size = source.bytes.skip(0, name_characters)
-  rest = source[name_size..]
-  is_element = rest.starts_with("[") and (rest.contains("]=") or rest.contains("]+="))
-  name_size > 0 and (rest.starts_with("=") or rest.starts_with("+=") or is_element)
-}

@@ -76,13 +76,13 @@ pub fn read_arguments(tokens: [Token], catalog: Catalog, stops_at_positional: Bo
     } else {
       if word.opens_synopsis() { fail Refusal.synopsis(word.source) }
       if stops_at_positional {
-        if not may_begin_with_dash(word) { break }
+        if not word.begins_with_expansion() { break }
         possible_end = word.source
       }
 
       items.push(Item {
         gap: token.gap,
-        role: if word.may_split or may_begin_with_dash(word) { :barrier } else { :in_order },
+        role: if word.may_split or word.begins_with_expansion() { :barrier } else { :in_order },
         kind: :verbatim(word.source),
       })
     }
@@ -103,8 +103,6 @@ fn has_entangled_words(tokens: [Token]) -> Bool {
 fn is_option(word: Word) -> Bool {
   word.text.starts_with("-") and (word.text.size > 1 or word.has_expansion)
 }
-
-fn may_begin_with_dash(word: Word) -> Bool { word.text.is_empty() and word.has_expansion }
 
 // --tag={a,b}$X is two options, and a word from $X may come between them.
 fn may_follow_itself(word: Word) -> Bool {

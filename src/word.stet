@@ -88,6 +88,28 @@ pub fn Word.is_literal(self) -> Bool {
   not (@has_expansion or @has_wildcard or @has_placeholder or @has_tilde)
 }
 
+pub fn Word.begins_with_expansion(self) -> Bool { @text.is_empty() and @has_expansion }
+
+// No argument can hold this.
+pub const expansion_mark: Ascii = '\0'
+
+// The whole word without its quotes, with `expansion_mark` for each variable or substitution.
+pub fn Word.outline(self) -> Text {
+  if not @has_expansion { return @text }
+
+  var scanner = Scanner(@source), outline = ""
+  while (scanner.next_piece() catch _ { panic("a word was read before") }) is some(piece) {
+    match piece {
+      :bare(c) | :quoted(c) => outline.push_char(c)
+      :placeholder(name) => outline.add(name)
+      :expansion(..) => outline.push(expansion_mark)
+      :punctuation => {}
+    }
+  }
+
+  outline
+}
+
 // Whether it begins as the [-v or the [ of a synopsis does, with its brackets unquoted.
 pub fn Word.opens_synopsis(self) -> Bool {
   if not @has_wildcard { return false }

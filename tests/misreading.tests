@@ -99,3 +99,47 @@ test "other commands with expansions don't" {
   others = `|| echo "backup failed on $HOST"; $BIN/cc -o a; $EDITOR notes`
   expect migrated("backup -v {others}") == :ready("backup --verbose {others}")
 }
+
+test "an unknown name needs review if it may be given an option" {
+  name = each("$CC", `"${A:-/bin/cc}"`, "$BIN/$CC", "/bin/cc$N", "`which cc`", `/bin/{a,b}`)
+  other = "{name} {each("-o", `a "-o"`, "$A", `a "$A/b"`, ">log $(ls)")}"
+  expect migrated("backup; {other}") == :needs_review("backup; {other}", [:not_rewritten(other)])
+}
+
+test "so does the program's name, with an expansion anywhere after it" {
+  name = each("'backup'", "./backup", `"$HOME/my tools/backup"`, "$(dirname $0)/backup")
+  other = "sudo {name} /srv {each("$A", `a "$A/b" c`)}"
+  expect migrated("backup; {other}") == :needs_review("backup; {other}", [:not_rewritten(other)])
+}
+
+test "a command that fits neither is ready" {
+  text = "backup; " + each(
+    `"$(dirname $0)"/cc -o a`,
+    `{a,b}/cc -o a`,
+    `'$CC' -o "$A"`,
+    `$EDITOR a$A '$B' >$LOG`,
+    "A=$B cc -o a",
+    "A=$B C=$D",
+    "sudo $A backup /srv",
+    "sudo backup /srv a$A '$B' >$LOG",
+    "sudo my-backup /srv $A",
+    `echo "no backup" on $HOST`,
+    `echo "saved to $DIR/backup" on $HOST`,
+    "cc --log=/srv/backup a $A",
+    "env A=/srv/backup cc $A",
+    "[[ a && $N -eq 1 ]] && (( $N - 1 ))",
+    "f() \{ ls -l; }",
+  )
+
+  expect migrated(text) == :ready(text)
+}
+
+test "the name counts only if any subcommand follows it" {
+  options = table_for("vault backup")
+  other = "sudo vault backup /srv $A"
+  expect options.rewrite("vault backup; {other}", :long)
+    == :needs_review("vault backup; {other}", [:not_rewritten(other)])
+
+  text = "vault backup; sudo {each("vault list a $A", "backup /srv $A", "vault a $A backup")}"
+  expect options.rewrite(text, :long) == :ready(text)
+}
