@@ -143,3 +143,34 @@ test "the name counts only if any subcommand follows it" {
   text = "vault backup; sudo {each("vault list a $A", "backup /srv $A", "vault a $A backup")}"
   expect options.rewrite(text, :long) == :ready(text)
 }
+
+test "redirections that look like a placeholder are kept" {
+  (saved, expected) = each(
+    ("backup -o a <in>>log -v", "backup --archive=a <in >>log --verbose"),
+    ("backup -o a <in>&2 -v", "backup --archive=a <in >&2 --verbose"),
+    (`backup -o a<in>"$LOG" -o b`, `backup <in >"$LOG" --archive=b`),
+  )
+
+  expect migrated(saved) == :ready(expected)
+}
+
+fn expect_doubt(outcome: Outcome, expected: Str, words: [Text]) {
+  expect outcome is :needs_review(line, notes)
+    and line == expected
+    and notes.map(note => "{note}")
+      == words.map(word => "check that {word} has a placeholder, and not redirections")
+}
+
+test "a placeholder before a slash needs review" {
+  (saved, expected, word) = each(
+    ("backup -o a<in>/dev/null -o b", "backup --archive=b", "a<in>/dev/null"),
+    ("backup <in|gzip>/tmp/a -v", "backup <in|gzip>/tmp/a --verbose", "<in|gzip>/tmp/a"),
+  )
+
+  expect_doubt(migrated(saved), expected, [word])
+}
+
+test "other placeholders don't" {
+  expect migrated("backup -o <file> -v <user>@<host>:<path> <src>... -- <dir>/x")
+    == :ready("backup --archive=<file> --verbose <user>@<host>:<path> <src>... -- <dir>/x")
+}
