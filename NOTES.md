@@ -5,7 +5,7 @@
 - **What about `$FLAGS` among the arguments?** Its text can't be known, so rule 1 can't be promised for it. Refusing would shut out most saved jobs. So the command is rewritten on the assumption that `$FLAGS` holds whole arguments and no `--`, nothing is moved or dropped across it, no option inside it is migrated, and the result is marked for review.
 - **How far does "after the end-of-options marker" reach?** It's taken to mean the rest of that command. In `backup -- a; backup -v`, the second command is rewritten.
 - **Does a retired option stay in the command?** The new version would reject it, so it's removed, and the result is marked for review.
-- **Is `<in>` a placeholder or two redirections?** It's taken to be a placeholder, even before a `/`, since documentation has `<dir>/x`. In a real job that's wrong, and there's no note: `-o a<in>/dev/null -o b` loses its redirections, and in `backup <in|gzip>/tmp/a -v` the `-v` is taken for backup's. The alternative is for the caller to say whether a line is a job or documentation.
+- **Is the argument that ends the options before their end?** Under `stops_at_positional` it's taken not to be, so `run <in>/dev/null -v` gets no note. It keeps its redirections, but its `-v` isn't migrated.
 - **Should a command inside a substitution be checked for a hidden run?** The two rules in README.md are taken to be about the line's own commands, so `A=$($BACKUP -o a)` is ready beside a plain run.
 
 ## Rules that must always hold
@@ -15,6 +15,8 @@
 4. If an abbreviation is ambiguous or an option is unknown, I get my whole line back unchanged, with the reason.
 5. An argument that didn't need to change is quoted as I quoted it, and the shell expands it as it did before.
 6. Migrations are applied in order, and none loses a setting without telling me.
+7. A line that's refused as a synopsis comes back byte for byte, with the reason.
+8. In a ready line, no redirection that's written against a `<name>`, in the ways that README.md lists, is lost or broken.
 
 ## Other rules
 - An option with no name of the form's kind keeps the kind that it has. Short form doesn't bundle letters.
@@ -24,7 +26,7 @@
 - If an argument may set a variable, as `${A:=a}` and `$((n += 1))` do, or two arguments vary, then each option of that command whose value the shell expands is a barrier, and retiring one whose value varies is refused. An argument varies if it sets a variable, or has a `$(`, a backquote, `$RANDOM` or `$?`. Otherwise an overridden value is dropped even if it runs a command or is a check such as `${A:?}`.
 - In a synopsis only the brackets have to be unquoted, so `['-o']` is refused too. If a line has several problems, the reason is the first that's found.
 - A wildcard is assumed to match no file whose name begins with `-`.
-- `<file>` is a placeholder in documentation, and not two redirections, unless a letter, digit or `_` follows it.
+- After `<file>`, a backquote counts as a quote, and a line continuation is skipped. The note on `<dir>/x` isn't given for a redirection's target, as in `>logs/<day>/x`.
 - A redirection among the options keeps its order with the positional arguments, and gets a space before it.
 - The program may be in any folder, and may follow variable assignments, `exec`, or a keyword such as `if`. Behind `sudo`, in `sh -c`, in a substitution, or inside `[[ … ]]` or `(( … ))`, it isn't rewritten. README.md says when that gets a note.
 - For that note, a command's name also comes after `time`, `function f` or `f()`, and what follows `&&` or `(` in `[[ … ]]` or `(( … ))` isn't a name. `{a,b}` counts as an expansion, and `~` and wildcards don't.

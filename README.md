@@ -98,6 +98,11 @@ The text can't always settle what was meant, so these rules are simple, and each
 
 The last two don't look inside a substitution or a quoted script. So there's no note on `A=$($BACKUP -o a)` or `sh -c 'backup /srv $FLAGS'`. Nor is there on `sudo $BACKUP -o a`, or on a `$JOB` that holds a whole command.
 
+**`<name>`** is a placeholder in documentation, and a shell would read it as two redirections. What directly follows it decides:
+- Before a letter, a digit, `_`, `>`, `&`, `$`, `~` or a quote, it's redirections, as in `<in>>log`. So `<dir>$X` is too, and `<file>&& ls` is refused.
+- Before `/`, it could be either. It's read as a placeholder, and the word gets a note if it's one of the program's arguments before the end of the options, even if it's then dropped.
+- Before anything else, it's a placeholder, with no note. So real redirections such as `<in> out`, `<in>./out` and `<in>|out` are misread, and may be moved or dropped. Write `<in >./out` instead.
+
 ## What's proved, and what's tested
 
 The proofs start from a table that's been built and a line that's been cut into words, and they're about calls that return.
@@ -106,6 +111,7 @@ The proofs start from a table that's been built and a line that's been cut into 
 - A line that's reported as unchanged is exactly the line that you passed.
 - A whole name finds its own option, and an abbreviation is completed only if it fits exactly one. Any other name before the end of the options leaves the whole line unchanged. The reason gives that name, unless another problem was found first.
 - A positional argument that opens a synopsis, up to the end of the options, leaves the whole line unchanged.
+- A line isn't ready if one of the program's arguments before the end of the options has a placeholder with a `/` after it.
 - Only the arguments between the program's name and the end of its options are replaced. The `--` and all that follows it, other commands and comments are copied byte for byte. A `--` that's an option's value isn't the end, and with `stops_at_positional` a positional argument is.
 - Options are read once each and in order, as [src/syntax.stet](src/syntax.stet) says that `getopt_long` reads them, and get the repeat behavior of their table entries. One whose value may be several words is a barrier, and one whose value the shell expands in any other way may be.
 - Positional arguments and redirections are written as they were typed.
@@ -122,13 +128,13 @@ The proofs start from a table that's been built and a line that's been cut into 
 - An option that a change leaves overridden before the next barrier gets a note, unless it's `last_wins` and is overridden by the same option with the same value. No note of a migration is dropped.
 
 **Only tested:**
-- Reading shell text: where a word ends, what it is without its quotes, and whether it may expand, be several words, affect another word or open a synopsis. The same goes for telling which commands run the program, and which expansions are barriers.
+- Reading shell text: where a word ends, what it is without its quotes, and whether it may expand, be several words, affect another word or open a synopsis. The same goes for telling placeholders from redirections and seeing what follows one, which commands run the program, and which expansions are barriers.
 - Finding an option's value, and writing an option with its name, value and quotes. So it's only tested that the new line reads back as the arguments that were written.
 - Building the table, which includes adding and renaming options, and turning changes into splits and retirements.
 - Which parts and literal values a split gives, and that a value such as `~/a` or `"$RANDOM"` may differ from one that's typed the same.
 - The notes on an option that a migration overrides or brings back from beyond a barrier.
-- That a good line is accepted, that overridden options are gone from it and that canonical form is sorted. The notes on expansions and on missed runs are only tested too.
+- That a good line is accepted, that overridden options are gone from it and that canonical form is sorted. The notes on expansions and on missed runs are only tested too, as is the word that the note on a placeholder names.
 
-Besides examples, random tables with random versions are compared with a plain model of rewriting and migration. Random lines are run before and after both, in bash and dash with `getopt`. That test lets a line differ if it's marked for review because a value may be empty, or may hold an option that wasn't migrated. Whole lines, with assignments, tests, nested substitutions, indirect runs and line continuations, are run in both shells too, to see that each command gets the same arguments. One script rewrites lines of 200,000 arguments by a table of 1,000 options and 100 versions.
+Besides examples, random tables with random versions are compared with a plain model of rewriting and migration. Random lines are run before and after both, in bash and dash with `getopt`. That test lets a line differ if it's marked for review because a value may be empty, or may hold an option that wasn't migrated. Whole lines, with assignments, tests, nested substitutions, indirect runs and line continuations, are run in both shells too, to see that each command gets the same arguments. So are redirections that look like placeholders, to see that a ready line reads and writes what it did. One script rewrites lines of 200,000 arguments by a table of 1,000 options and 100 versions.
 
 Indexes and a few internal assumptions are checked at run time, so a bug there would panic.

@@ -17,7 +17,7 @@ import ./src/migration { migrate_through }
 import ./src/program { Program }
 import ./src/reading { read_arguments }
 import ./src/report
-import ./src/syntax { argument_of, arguments_in, synopsis_in, tail_of }
+import ./src/syntax { argument_of, arguments_in, may_redirect, synopsis_in, tail_of }
 import ./src/tidying { drop_overridden, in_canonical_order }
 import ./src/writing { write_items }
 
@@ -106,6 +106,13 @@ pub fn Table.migrate(self, text: Str, form: Form, from: Str, to: Str? = none) ->
     }
   }
 
+  // A line isn't ready if one of the program's placeholders may be redirections.
+  claim if result is :ready(_)
+      and split_commands(text) returns commands
+      and @history.catalog_of(from) is some(known) {
+    every command in commands { not @is_in_doubt(command, known) }
+  }
+
   // A rewrite replaces only the arguments between the program's name and the end of its options.
   claim if result is :ready(line) | :needs_review(line, _)
       and split_commands(text) returns commands
@@ -142,6 +149,10 @@ fn Table.rewrite_line(
 
   claim if succeeds {
     every migrate_through(_, _, left) returned _ { left.is_prefix_of(notes) }
+  }
+
+  claim if succeeds and releases.size > 0 and notes.is_empty() {
+    every command in commands { not @is_in_doubt(command, releases[0].catalog) }
   }
 
   var rewritten = "", is_found = false
@@ -211,8 +222,18 @@ fn Table.rewrite_arguments(
   }
 
   claim (old notes).is_prefix_of(notes)
+  claim if succeeds and may_redirect(tokens, releases[0].catalog, @stops_at_positional) {
+    not notes.is_empty()
+  }
 
   arguments = read_arguments(tokens, releases[0].catalog, @stops_at_positional)
+  for at, token in tokens[..arguments.end] {
+    invariant if notes.is_empty() {
+      every done in tokens[..at] { not (done.content is :word(word) and word.may_redirect) }
+    }
+
+    if token.content is :word(word) and word.may_redirect { notes.push(:may_redirect(word.source)) }
+  }
 
   // This comes first, or retiring an option would revive the ones that it overrode.
   var items = drop_overridden(arguments.items).kept
@@ -238,6 +259,13 @@ spec fn Table.must_refuse(self, command: SimpleCommand, known: Catalog) -> Bool 
   start = @program.arguments_start(command) else return false
   arguments_in(command.tokens[start..], known, @stops_at_positional).has(:bad_name)
     or synopsis_in(command.tokens[start..], known, @stops_at_positional) is not none
+}
+
+spec fn Table.is_in_doubt(self, command: SimpleCommand, known: Catalog) -> Bool {
+  opaque
+
+  start = @program.arguments_start(command) else return false
+  may_redirect(command.tokens[start..], known, @stops_at_positional)
 }
 
 // The commands as they were typed, except that each of the program's has the next of the `written`

@@ -9,8 +9,9 @@ import ./syntax {
 }
 import ./word { Word }
 
-// `tail` is the text from the end of the options onward, which is never looked into.
-pub data Arguments { items: List<Item>, tail: Text }
+// `tail` is the text from the end of the options onward, which is never looked into. `end` is how
+// many tokens come before it.
+pub data Arguments { items: List<Item>, end: Size, tail: Text }
 
 pub fn read_arguments(tokens: [Token], catalog: Catalog, stops_at_positional: Bool) -> Arguments {
   // Each argument is read once and in order, up to the end of the options and no further.
@@ -20,6 +21,7 @@ pub fn read_arguments(tokens: [Token], catalog: Catalog, stops_at_positional: Bo
 
   claim if succeeds {
     result.tail == typed(tail_of(tokens, catalog, stops_at_positional))
+      and result.end == tokens.size - tail_of(tokens, catalog, stops_at_positional).size
   }
 
   claim if succeeds {
@@ -90,7 +92,7 @@ pub fn read_arguments(tokens: [Token], catalog: Catalog, stops_at_positional: Bo
     at += 1
   }
 
-  Arguments { items, tail: source_of(tokens[at..]) }
+  Arguments { items, end: at, tail: source_of(tokens[at..]) }
 }
 
 // The shell expands words from left to right. That order matters if one sets a variable, or if two

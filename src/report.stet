@@ -14,6 +14,7 @@ pub type Note =
   | revived(argument: Text, version: Text)
   | may_hide_arguments(argument: Text)
   | uncertain_value(argument: Text)
+  | may_redirect(argument: Text)
   | not_rewritten(command: Text)
 
 pub Note is Shown {
@@ -31,6 +32,7 @@ pub Note is Shown {
         "{argument} was overridden by a later option, and isn't in version {version}"
       :may_hide_arguments(argument) => "check that {argument} doesn't expand to options or to --"
       :uncertain_value(argument) => "check that the value in {argument} expands to exactly one word"
+      :may_redirect(argument) => "check that {argument} has a placeholder, and not redirections"
       :not_rewritten(command) => "this may run the program too, but wasn't rewritten: {command}"
     }
   }

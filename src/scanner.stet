@@ -10,6 +10,9 @@ pub const name_characters = ascii_set_where(c => c.is_letter() or c.is_digit() o
 const placeholder_characters =
   ascii_set_where(c => c.is_letter() or c.is_digit() or "_-.:/|".has(c))
 
+// After <in>, each of these is taken to begin a target or to go on with the >.
+const redirection_characters = ascii_set_where(c => name_characters.has(c) or ">&$~'\"`".has(c))
+
 pub table Quote | mark: Str {
   unquoted      | ""
   single        | "'"
@@ -250,12 +253,13 @@ pub fn after_continuations(text: Str) -> Str {
   }
 }
 
-// A shell would read <file> as two redirections, but nobody who writes it means that.
+// A shell would read <file> as two redirections, but that's seldom meant unless a target follows.
 fn placeholder_at_start(text: Str) -> Str? {
   if not text.starts_with("<") or not (try text.get(1)).is_letter() { return none }
   end = text.bytes.skip(1, placeholder_characters)
   if text.get(end) != '>' { return none }
-  if text.get(end + 1) is some(next) and name_characters.has(next) { return none }
+  rest = after_continuations(text[end + 1..])
+  if rest.get(0) is some(next) and redirection_characters.has(next) { return none }
   text[..end + 1]
 }
 

@@ -17,14 +17,17 @@ test "a word runs through its quotes and expansions" {
     `<(sort -u a)`,
     `files=(a b)`,
     `$(wc <<< "a b")`,
-    `<file>`,
-    `<my_file-2.tar>`,
-    `<host:port|path/to/socket>`,
     "`date -u`",
     "a\\\nb",
   )
 
   expect first_word("{word}{each("", " x", "\tx", "|x", ";x", ">x", "\nx", ")")}") == word
+}
+
+test "it runs through a placeholder too" {
+  word = each(`<file>`, `<my_file-2.tar>`, `<host:port|path/to/socket>`)
+  expect first_word("{word}{each("", " x", "\tx", "|x", ";x", "\nx", ")")}") == word
+  expect first_word("{word}>x") == ""
 }
 
 test "an expansion ends at its own closing mark, whatever it holds" {
@@ -47,7 +50,8 @@ test "an expansion ends at its own closing mark, whatever it holds" {
 }
 
 test "two redirections aren't taken for a placeholder" {
-  expect first_word("sort<in>out") == "sort"
+  target = each("out", ">out", "&2", "$OUT", "~/out", "'out'", `"out"`, "`ls`")
+  expect first_word("sort<in>{each("", "\\\n")}{target}") == "sort"
 }
 
 test "a word that never ends is refused" {

@@ -49,6 +49,13 @@ pub spec fn synopsis_in(tokens: [Token], catalog: Catalog, stops: Bool) -> [u8]?
   synopsis_in(tokens[width(tokens, catalog)..], catalog, stops)
 }
 
+// Whether a word before the end of the options may really be redirections.
+pub spec fn may_redirect(tokens: [Token], catalog: Catalog, stops: Bool) -> Bool {
+  any token in tokens[..max(0, tokens.size - tail_of(tokens, catalog, stops).size)] {
+    token.content is :word(word) and word.may_redirect
+  }
+}
+
 // `stops` says that a positional argument ends them too. A word such as $X may not be one.
 spec fn ends_options(token: Token, stops: Bool) -> Bool {
   :word(word) = token.content else return false

@@ -18,6 +18,8 @@ pub data Word {
   may_be_empty: Bool = true,
   has_wildcard: Bool = false,
   has_placeholder: Bool = false,
+  // Whether a / follows a placeholder. That's one in <dir>/x, but <in>/dev/null is redirections.
+  may_redirect: Bool = false,
   has_tilde: Bool = false,
   // Whether it begins with a #, which would start a comment after a space.
   has_leading_hash: Bool = false,
@@ -51,6 +53,7 @@ pub fn Word.at_start(text: Str) -> Word {
       :quoted(c) => word.add_text("{c}")
       :placeholder(name) => {
         word.has_placeholder = true
+        if after_continuations(scanner.rest).starts_with("/") { word.may_redirect = true }
         word.add_text(name)
       }
       :expansion(may_split, may_assign) => {

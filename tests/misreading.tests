@@ -170,7 +170,27 @@ test "a placeholder before a slash needs review" {
   expect_doubt(migrated(saved), expected, [word])
 }
 
-test "other placeholders don't" {
+test "each such word gets one note, which gives all of it" {
+  expect_doubt(
+    migrated("backup -vo<a>/<b>/c --out=<d>/e <f>\\\n/g"),
+    "backup --verbose --archive=<d>/e <f>\\\n/g",
+    ["-vo<a>/<b>/c", "--out=<d>/e", "<f>\\\n/g"],
+  )
+}
+
+test "that's only so for the program's arguments, before the end of its options" {
+  text = each("backup '<dir>/x' >logs/<day>/x; ls <dir>/x", "backup <a>.<b> <c>\\/x")
+  expect migrated(text) == :ready(text)
+
+  options = table_for("run", stops_at_positional: true)
+  expect_doubt(
+    options.migrate("run -o <a>/x <b>/y <c>/z", :long, from: "1"),
+    "run --archive=<a>/x <b>/y <c>/z",
+    ["<a>/x"],
+  )
+}
+
+test "other placeholders need no review" {
   expect migrated("backup -o <file> -v <user>@<host>:<path> <src>... -- <dir>/x")
     == :ready("backup --archive=<file> --verbose <user>@<host>:<path> <src>... -- <dir>/x")
 }
