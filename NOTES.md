@@ -27,6 +27,7 @@
 - In a synopsis only the brackets have to be unquoted, so `['-o']` is refused too. If a line has several problems, the reason is the first that's found.
 - A wildcard is assumed to match no file whose name begins with `-`.
 - After `<file>`, a backquote counts as a quote, and a line continuation is skipped. The note on `<dir>/x` isn't given for a redirection's target, as in `>logs/<day>/x`.
+- A placeholder that's moved to the end of its command gets a space between it and a following `&`.
 - A redirection among the options keeps its order with the positional arguments, and gets a space before it.
 - The program may be in any folder, and may follow variable assignments, `exec`, or a keyword such as `if`. Behind `sudo`, in `sh -c`, in a substitution, or inside `[[ … ]]` or `(( … ))`, it isn't rewritten. README.md says when that gets a note.
 - For that note, a command's name also comes after `time`, `function f` or `f()`, and what follows `&&` or `(` in `[[ … ]]` or `(( … ))` isn't a name. `{a,b}` counts as an expansion, and `~` and wildcards don't.

@@ -17,6 +17,7 @@ import ./src/migration { migrate_through }
 import ./src/program { Program }
 import ./src/reading { read_arguments }
 import ./src/report
+import ./src/scanner { line_continuation }
 import ./src/syntax { argument_of, arguments_in, may_redirect, synopsis_in, tail_of }
 import ./src/tidying { drop_overridden, in_canonical_order }
 import ./src/writing { write_items }
@@ -165,7 +166,8 @@ fn Table.rewrite_line(
     if @program.arguments_start(command) is some(start) {
       is_found = true
       rewritten.add(source_of(command.tokens[..start]))
-      rewritten.add(@rewrite_arguments(command.tokens[start..], form, releases, edit notes))
+      arguments = command.tokens[start..]
+      rewritten.add(@rewrite_arguments(arguments, command.ending, form, releases, edit notes))
       for at, token in command.tokens {
         if token.content is not :word(word) or word.has_expansion {
           alone = command.tokens[at..at + 1]
@@ -192,6 +194,7 @@ fn missed_run(tokens: [Token]) -> Note { :not_rewritten(source_of(tokens).trim()
 fn Table.rewrite_arguments(
   self,
   tokens: [Token],
+  ending: Str,
   form: Form,
   releases: [Release],
   edit notes: List<Note>,
@@ -214,7 +217,11 @@ fn Table.rewrite_arguments(
   claim if succeeds {
     write_items.calls.size == 1
       and write_items.calls[0].result is some(written)
-      and result == written + typed(tail_of(tokens, releases[0].catalog, @stops_at_positional))
+      and result == with_tail(
+        written,
+        typed(tail_of(tokens, releases[0].catalog, @stops_at_positional)),
+        ending,
+      )
   }
 
   claim if succeeds {
@@ -242,7 +249,24 @@ fn Table.rewrite_arguments(
   last = releases[releases.size - 1].catalog
   notes.append(items.filter_map(item => expansion_note(item, last)))
   if form == :canonical { items = in_canonical_order(items) }
-  write_items(items, last, form) + arguments.tail
+  written = write_items(items, last, form)
+  if arguments.tail.is_empty() { return written + gap_before_ending(written, ending) }
+  written + arguments.tail
+}
+
+// A placeholder that has been moved to the end needs a space, since <file>& is redirections.
+fn gap_before_ending(arguments: Str, ending: Str) -> Str {
+  claim result == "" or (result == " " and ending.starts_with("&"))
+
+  if not ending.starts_with("&") { return "" }
+  var rest = arguments
+  while rest.strip_suffix(line_continuation) is some(earlier) {
+    decreases rest.size
+
+    rest = earlier
+  }
+
+  if rest.ends_with(">") and not rest.ends_with("\\>") { " " } else { "" }
 }
 
 fn expansion_note(argument: Item, known: Catalog) -> Note? {
@@ -283,7 +307,14 @@ spec fn Table.spliced(
   arguments = try written.last()?.result
   (try @spliced(earlier, written[..written.size - 1], known))
     + typed(last.tokens[..start])
-    + arguments
-    + typed(tail_of(last.tokens[start..], known, @stops_at_positional))
+    + with_tail(
+      arguments,
+      typed(tail_of(last.tokens[start..], known, @stops_at_positional)),
+      last.ending,
+    )
     + last.ending
+}
+
+spec fn with_tail(arguments: Str, tail: [u8], ending: Str) -> [u8] {
+  arguments + if tail.is_empty() { gap_before_ending(arguments, ending).bytes } else { tail }
 }

@@ -194,3 +194,17 @@ test "other placeholders need no review" {
   expect migrated("backup -o <file> -v <user>@<host>:<path> <src>... -- <dir>/x")
     == :ready("backup --archive=<file> --verbose <user>@<host>:<path> <src>... -- <dir>/x")
 }
+
+test "a placeholder that ends up last isn't run into a following &" {
+  file = each("<file>", "<file>\\\n")
+  ending = each("&", "&& ls", "&ls")
+  line = "backup --verbose --archive={file} {ending}"
+  expect migrated("backup -o {file} -v{ending}", :canonical) == :ready(line)
+  expect table_for().rewrite(line, :canonical) == :ready(line)
+}
+
+test "no other line gets that space" {
+  (last, ending) = each((`a\>`, "&"), ("'a>'", "&"), ("<file>", ";"), ("<file>", " &"))
+  expect migrated("backup {last} -v{ending}", :canonical)
+    == :ready("backup --verbose {last}{ending}")
+}
