@@ -1,5 +1,5 @@
 // Rewrites very long lines and very many lines with a large table, to catch quadratic work.
-import reopt { Change, Definition, Option, Outcome, Part, Rename, Split, Table, Version }
+import reopt { Change, Definition, Option, Part, Rename, Split, Table, Version }
 
 // 1,000 options. Each of 100 later versions renames one and splits another.
 fn large_table() -> Table {
@@ -23,11 +23,15 @@ fn large_table() -> Table {
   Table(Definition { program: "run", options, later_versions })
 }
 
-fn expect_line(title: Str, options: Table, saved: Str, expected: Str) {
+fn expect_line(title: Str, options: Table, saved: Str, expected: Str, notes: Int = 0) {
   start = Clock.monotonic()
-  if options.migrate(saved, :canonical, from: "1") != Outcome.ready(expected) {
-    panic("wrong result for {title}")
+  is_right = match options.migrate(saved, :canonical, from: "1") {
+    :ready(line) => line == expected and notes == 0
+    :needs_review(line, given) => line == expected and given.size == notes and notes > 0
+    :unchanged(..) => false
   }
+
+  if not is_right { panic("wrong result for {title}") }
 
   Console.print("{title}: {Clock.monotonic() - start}")
 }
@@ -72,4 +76,18 @@ fn main() {
     "run --option-0-name {nested}",
     "run --renamed-0={nested}",
   )
+
+  expect_line(
+    "many placeholders and redirections",
+    options,
+    "run" + " [a] <dir>/x <in>>log".repeat(count),
+    "run" + " [a] <dir>/x <in >>log".repeat(count),
+    notes: count,
+  )
+
+  hidden = "run\n" + "(( $N - 1 )) && $RUN -v\n".repeat(count)
+  expect_line("many hidden runs", options, hidden, hidden, notes: count)
+
+  late = "run; sudo" + ` "$A/b" a`.repeat(count) + " run a $FLAGS"
+  expect_line("a run after many arguments", options, late, late, notes: 1)
 }
