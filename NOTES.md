@@ -1,10 +1,6 @@
 # Notes
 
 ## Open questions
-- **What is a stored command line?** SPEC.md doesn't say. It's taken to be text for a POSIX shell or bash, whose options are read as GNU `getopt_long` reads them. Where bash and sh differ, as on `&>`, `10>` and `$'…'`, it's read as bash reads it. Windows quoting and single-dash long options, such as `-name`, aren't supported.
-- **What about `$FLAGS` among the arguments?** Its text can't be known, so rule 1 can't be promised for it. Refusing would shut out most saved jobs. So the command is rewritten on the assumption that `$FLAGS` holds whole arguments and no `--`, nothing is moved or dropped across it, no option inside it is migrated, and the result is marked for review.
-- **How far does "after the end-of-options marker" reach?** It's taken to mean the rest of that command. In `backup -- a; backup -v`, the second command is rewritten.
-- **Does a retired option stay in the command?** The new version would reject it, so it's removed, and the result is marked for review.
 - **Is the argument that ends the options before their end?** Under `stops_at_positional` it's taken not to be, so `run <in>/dev/null -v` gets no note. It keeps its redirections, but its `-v` isn't migrated.
 - **Should a command inside a substitution be checked for a hidden run?** The two rules in README.md are taken to be about the line's own commands, so `A=$($BACKUP -o a)` is ready beside a plain run.
 
@@ -19,6 +15,10 @@
 8. In a ready line, no redirection that's written against a `<name>`, in the ways that README.md lists, is lost or broken.
 
 ## Other rules
+- A line is text for a POSIX shell or bash, whose options are read as GNU `getopt_long` reads them. Where bash and sh differ, as on `&>`, `10>` and `$'…'`, it's read as bash reads it. Windows quoting and single-dash long options, such as `-name`, aren't supported.
+- A command with `$FLAGS` among its arguments is rewritten on the assumption that it holds whole arguments and no `--`, so rule 1 can't be promised for it. Nothing is moved or dropped across it, no option inside it is migrated, and the result is marked for review.
+- A `--` reaches to the end of its own command. In `backup -- a; backup -v`, the second command is rewritten.
+- A retired option is removed, and the result is marked for review.
 - An option with no name of the form's kind keeps the kind that it has. Short form doesn't bundle letters.
 - Long and short form leave an option as it was typed if its name is already right. Canonical form also attaches its value with `=`, and puts one space before each argument up to the `--`.
 - A value stays attached or separate if the shell would treat it differently the other way, so `-o ~/a` becomes `--output ~/a`. One that may be empty can keep its option out of the form, as `--color=` has no short spelling.
