@@ -1,23 +1,27 @@
 # Notes
 
 ## Open questions
-- **Is the argument that ends the options before their end?** Under `stops_at_positional` it's taken not to be, so `run <in>/dev/null -v` gets no note. It keeps its redirections, but its `-v` isn't migrated.
-- **Should a command inside a substitution be checked for a hidden run?** The two rules in README.md are taken to be about the line's own commands, so `A=$($BACKUP -o a)` is ready beside a plain run.
+- **Does a table's own `flock` still take a script after `-c`?** It's taken to, since a table has no way to say so. But a table's wrapper named `sh`, `bash` or `dash` replaces that shell, and then no script is followed.
+- **Should a mere mention behind a wrapper still get a note?** A command in which no run is reached is taken to keep the note that it had, so `sudo -u backup ls -l` and `sh -c 'cd /srv/backup && ls -l'` need review beside a plain run.
 
 ## Rules that must always hold
 1. Changing a command's form never changes the settings that it selects.
 2. My positional arguments and order-sensitive options all stay, in the order that I wrote them.
-3. Nothing after a command's `--` is altered.
+3. Nothing after the program's own `--` is altered.
 4. If an abbreviation is ambiguous or an option is unknown, I get my whole line back unchanged, with the reason.
 5. An argument that didn't need to change is quoted as I quoted it, and the shell expands it as it did before.
 6. Migrations are applied in order, and none loses a setting without telling me.
 7. A line that's refused as a synopsis comes back byte for byte, with the reason.
 8. In a ready line, no redirection that's written against a `<name>`, in the ways that README.md lists, is lost or broken.
+9. Behind any wrappers and quotes, the program gets the same arguments as if its run had been rewritten alone, and every other rule holds for that run.
+10. A wrapper's own words, and those after a script, come back byte for byte, even where they look like the program or its options.
+11. Wrappers and scripts make no difference to the answer for a line that has neither.
 
 ## Other rules
 - A line is text for a POSIX shell or bash, whose options are read as GNU `getopt_long` reads them. Where bash and sh differ, as on `&>`, `10>` and `$'…'`, it's read as bash reads it. Windows quoting and single-dash long options, such as `-name`, aren't supported.
 - A command with `$FLAGS` among its arguments is rewritten on the assumption that it holds whole arguments and no `--`, so rule 1 can't be promised for it. Nothing is moved or dropped across it, no option inside it is migrated, and the result is marked for review.
-- A `--` reaches to the end of its own command. In `backup -- a; backup -v`, the second command is rewritten.
+- The program's `--` reaches to the end of its own command. In `backup -- a; backup -v`, the second command is rewritten. A wrapper's or a shell's `--` ends only its own options.
+- Under `stops_at_positional`, the argument that ends the options isn't before their end. So `run <in>/dev/null -v` gets no note. It keeps its redirections, but its `-v` isn't migrated.
 - A retired option is removed, and the result is marked for review.
 - An option with no name of the form's kind keeps the kind that it has. Short form doesn't bundle letters.
 - Long and short form leave an option as it was typed if its name is already right. Canonical form also attaches its value with `=`, and puts one space before each argument up to the `--`.
@@ -29,9 +33,16 @@
 - After `<file>`, a backquote counts as a quote, and a line continuation is skipped. The note on `<dir>/x` isn't given for a redirection's target, as in `>logs/<day>/x`.
 - A placeholder that's moved to the end of its command gets a space between it and a following `&`.
 - A redirection among the options keeps its order with the positional arguments, and gets a space before it.
-- The program may be in any folder, and may follow variable assignments, `exec`, or a keyword such as `if`. Behind `sudo`, in `sh -c`, in a substitution, or inside `[[ … ]]` or `(( … ))`, it isn't rewritten. README.md says when that gets a note.
+- The program may be in any folder, and may follow variable assignments, `exec`, or a keyword such as `if`. So may a wrapper or a shell. In a substitution, or inside `[[ … ]]` or `(( … ))`, a run isn't rewritten. README.md says when that gets a note.
+- The two rules on a run that an expansion hides don't look inside a substitution, so `A=$($BACKUP -o a)` is ready beside a plain run.
 - For that note, a command's name also comes after `time`, `function f` or `f()`, and what follows `&&` or `(` in `[[ … ]]` or `(( … ))` isn't a name. `{a,b}` counts as an expansion, and `~` and wildcards don't.
 - An argument that ends with `/backup` is the program in a folder, unless it begins with `-`, is an assignment, or is a message. It's a message if a blank in it is followed by `/`, `.`, `~` or an expansion, so `"see /var/log/backup"` is one and `"my tools/backup"` isn't.
+- Redirections may come anywhere among a wrapper's words. If the names of several wrappers fit, as `docker` and `docker exec` do, the longest is taken.
+- Behind a wrapper, a word that begins with `-` or is an assignment isn't a command's name, even if it ends with `/backup`. Nor is any word with an `=`, if the wrapper takes assignments. The `NAME` of an assignment is letters, digits and `_`, and may be quoted.
+- A wrapper's value, operand or assignment may be several words or none if it has an unquoted expansion, a `"$@"` or a `{a,b}`, or is a word by itself with a wildcard. So may the value in `-u"$U"`, since `-u` takes the next word if it's empty.
+- A shell's `-o` takes the next word even from the middle of a bundle, as in `-oe pipefail`, so it has no attached value.
+- A script counts as one that the outer shell expands if it has an unquoted wildcard, `~` or placeholder, or a `$'…'`.
+- In a script in double quotes, what's new gets a `\` before each `$`, backquote, `"` and `\`. A line continuation among the program's arguments may be dropped or moved.
 - These are refused too: a missing or unwanted value, an option whose name comes from an expansion, a bundle that braces repeat, as in `-vo{a,b}`, an open quote, a here-document, an unquoted carriage return, a comment or `case` inside a substitution, single quotes in a quoted default that bash and sh may read differently, as in `"${A:-'}'}"`, a line continuation in the middle of `&>` or of an opening such as `$(`, and a redirection that has no target or comes between an option and its value.
 - With `stops_at_positional`, an option after an argument such as `$X` or `-o $X` is refused, since `$X` may have ended the options. So is `--tag={a,b}$X`, which is two options with `$X` between them.
 - An abbreviation is completed by the options of the version that the command was written for.
