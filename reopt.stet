@@ -9,12 +9,12 @@ import json
 
 import ./src/catalog { Catalog }
 import ./src/definition
+import ./src/finder { Command, Finder }
 import ./src/history { History, Release }
 import ./src/item { Item }
-import ./src/line { SimpleCommand, Token, source_of, split_commands, typed }
+import ./src/line { Token, source_of, typed }
 import ./src/meaning { means_the_same }
 import ./src/migration { migrate_through }
-import ./src/program { Program }
 import ./src/reading { read_arguments }
 import ./src/report
 import ./src/scanner { line_continuation }
@@ -40,11 +40,11 @@ pub type Note = report.Note
 pub type Refusal = report.Refusal
 
 // A checked table of options. Make one, and use it for any number of lines.
-pub type Table { program: Program, stops_at_positional: Bool, history: History }
+pub type Table { finder: Finder, stops_at_positional: Bool, history: History }
 
 pub fn Table.new(given: Definition) -> Table fails TableError {
   Table {
-    program: Program(given.program),
+    finder: Finder(given),
     stops_at_positional: given.stops_at_positional,
     history: History(given),
   }
@@ -78,7 +78,7 @@ pub fn Table.migrate(self, text: Str, form: Form, from: Str, to: Str? = none) ->
 
   // A bad name or a synopsis in any of the program's commands leaves the line unchanged. A bad name
   // is the reason given.
-  claim if split_commands(text) returns commands and @history.catalog_of(from) is some(known) {
+  claim if @finder.commands_of(text) returns commands and @history.catalog_of(from) is some(known) {
     if any command in commands { @must_refuse(command, known) } { result is :unchanged(..) }
   }
 
@@ -109,14 +109,14 @@ pub fn Table.migrate(self, text: Str, form: Form, from: Str, to: Str? = none) ->
 
   // A line isn't ready if one of the program's placeholders may be redirections.
   claim if result is :ready(_)
-      and split_commands(text) returns commands
+      and @finder.commands_of(text) returns commands
       and @history.catalog_of(from) is some(known) {
     every command in commands { not @is_in_doubt(command, known) }
   }
 
   // A rewrite replaces only the arguments between the program's name and the end of its options.
   claim if result is :ready(line) | :needs_review(line, _)
-      and split_commands(text) returns commands
+      and @finder.commands_of(text) returns commands
       and @history.catalog_of(from) is some(known) {
     @spliced(commands, write_items.calls, known) == line.bytes
   }
@@ -124,7 +124,7 @@ pub fn Table.migrate(self, text: Str, form: Form, from: Str, to: Str? = none) ->
   var notes = List<Note>()
   rewritten = {
     releases = @history.between(from, to else @history.latest_version())
-    @rewrite_line(split_commands(text), form, releases, edit notes)
+    @rewrite_line(@finder.commands_of(text), form, releases, edit notes)
   } catch reason {
     return :unchanged(text, reason)
   }
@@ -134,7 +134,7 @@ pub fn Table.migrate(self, text: Str, form: Form, from: Str, to: Str? = none) ->
 
 fn Table.rewrite_line(
   self,
-  commands: [SimpleCommand],
+  commands: [Command],
   form: Form,
   releases: [Release],
   edit notes: List<Note>,
@@ -163,32 +163,22 @@ fn Table.rewrite_line(
       @spliced(commands[..index], write_items.calls, releases[0].catalog) == rewritten.bytes
     }
 
-    if @program.arguments_start(command) is some(start) {
+    if command.target is :program(start) {
       is_found = true
       rewritten.add(source_of(command.tokens[..start]))
       arguments = command.tokens[start..]
       rewritten.add(@rewrite_arguments(arguments, command.ending, form, releases, edit notes))
-      for at, token in command.tokens {
-        if token.content is not :word(word) or word.has_expansion {
-          alone = command.tokens[at..at + 1]
-          if @program.may_be_run_by(alone) { notes.push(missed_run(alone)) }
-        }
-      }
     } else {
       rewritten.add(source_of(command.tokens))
-      if @program.may_be_run_by(command.tokens) or @program.may_be_hidden_in(command) {
-        notes.push(missed_run(command.tokens))
-      }
     }
 
+    notes.extend(command.notes)
     rewritten.add(command.ending)
   }
 
-  if not is_found { fail Refusal.program_not_found(@program.title) }
+  if not is_found { fail Refusal.program_not_found(@finder.program.title) }
   rewritten
 }
-
-fn missed_run(tokens: [Token]) -> Note { :not_rewritten(source_of(tokens).trim()) }
 
 // The arguments are read by the first release's options, and written by the last one's.
 fn Table.rewrite_arguments(
@@ -277,18 +267,18 @@ fn expansion_note(argument: Item, known: Catalog) -> Note? {
   }
 }
 
-spec fn Table.must_refuse(self, command: SimpleCommand, known: Catalog) -> Bool {
+spec fn Table.must_refuse(self, command: Command, known: Catalog) -> Bool {
   opaque
 
-  start = @program.arguments_start(command) else return false
+  :program(start) = command.target else return false
   arguments_in(command.tokens[start..], known, @stops_at_positional).has(:bad_name)
     or synopsis_in(command.tokens[start..], known, @stops_at_positional) is not none
 }
 
-spec fn Table.is_in_doubt(self, command: SimpleCommand, known: Catalog) -> Bool {
+spec fn Table.is_in_doubt(self, command: Command, known: Catalog) -> Bool {
   opaque
 
-  start = @program.arguments_start(command) else return false
+  :program(start) = command.target else return false
   may_redirect(command.tokens[start..], known, @stops_at_positional)
 }
 
@@ -296,13 +286,13 @@ spec fn Table.is_in_doubt(self, command: SimpleCommand, known: Catalog) -> Bool 
 // texts in place of the arguments before its tail. It's none unless there's one text for each.
 spec fn Table.spliced(
   self,
-  commands: [SimpleCommand],
+  commands: [Command],
   written: [CallOf<write_items>],
   known: Catalog,
 ) -> [u8]? {
   last = commands.last() else return if written.is_empty() { some([]) } else { none }
   earlier = commands[..commands.size - 1]
-  start = @program.arguments_start(last)
+  :program(start) = last.target
     else return (try @spliced(earlier, written, known)) + typed(last.tokens) + last.ending
   arguments = try written.last()?.result
   (try @spliced(earlier, written[..written.size - 1], known))

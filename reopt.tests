@@ -74,7 +74,7 @@ test "a line continuation doesn't hide what a word or an operator is" {
 }
 
 test "nor a run of the program, or the rest of its options" {
-  expect long("backup; sudo back\\\nup -v") is :needs_review(..)
+  expect long("backup; sudo -i back\\\nup -v") is :needs_review(..)
   expect long("backup &\\\n>log -v") is :unchanged(_, :unsupported_shell(_))
 }
 
@@ -105,7 +105,7 @@ test "an expansion that may hold options needs review" {
 }
 
 test "so does a command that may run the program some other way" {
-  other = each("sudo backup -q", "sh -c 'backup -q'", "A=$(backup -q)")
+  other = each("sudo -i backup -q", "sh -c 'backup -q'", "A=$(backup -q)")
   expect long("backup -v; {other}")
     == :needs_review("backup --verbose; {other}", [:not_rewritten(other)])
 }
@@ -123,8 +123,8 @@ test "and one in a redirection" {
 
 test "such a run is noticed however it's quoted, and if its options are in a variable" {
   other = each(
-    "sudo backup $FLAGS",
-    "sudo backup>log -q",
+    "sudo -i backup $FLAGS",
+    "sudo -i backup>log -q",
     `ssh host backup\ -q`,
     `sh -c "backup \"-q\""`,
     `${BACKUP:-/bin/backup} -q`,

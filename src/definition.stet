@@ -62,6 +62,18 @@ pub data Part {
 // The option is taken out of a command, and a note passes on the advice.
 pub data Retire { option: Text, advice: Text = "" }
 
+// A program that runs another. Its options come first, then its operands, then any NAME=value
+// assignments, and then the command.
+pub data Wrapper {
+  // The words that it begins with, such as "sudo" or "docker exec".
+  program: Text,
+  // The names of its options that take no value, and of those that take one.
+  flags: List<Text> = [],
+  values: List<Text> = [],
+  operands: Int = 0,
+  assignments: Bool = false,
+}
+
 // A mistake in a table.
 pub type TableError =
   | unnamed_program

@@ -30,7 +30,7 @@ pub fn is_assignment(source: Str) -> Bool {
   name_size > 0 and (rest.starts_with("=") or rest.starts_with("+=") or is_element)
 }
 
-// The name comes after these too, though a run that follows one isn't rewritten.
+// The name comes after these too, though only `time` is followed to a run, as a wrapper.
 const headings: List<Text> = ["function", "time", "-p"]
 
 // Whether the token at `at` is a prefix, a heading, or the f of `function f` or `f()`.

@@ -1,7 +1,7 @@
 // Tells the commands that run the table's program from the others on a line.
 import ./definition { TableError }
 import ./line { SimpleCommand, Token, source_of }
-import ./prefix { is_assignment, is_prefix, may_precede_name }
+import ./prefix { is_assignment, may_precede_name }
 import ./scanner { joined }
 import ./word { Word, expansion_mark }
 
@@ -14,29 +14,28 @@ pub fn Program.new(title: Str) -> Program fails TableError {
   Program { title, name, subcommand: words[1..] }
 }
 
-// Returns the position of the first argument, or none if the command runs something else.
-pub fn Program.arguments_start(self, command: SimpleCommand) -> Int? {
-  claim if result is some(start) { 0 < start <= command.tokens.size }
+pub fn Program.word_count(self) -> Int { 1 + @subcommand.size }
 
-  if command.may_be_operand { return none }
+// Returns the position of the first argument, or none if it's something else that's named at `at`.
+pub fn Program.end_of_name(self, tokens: [Token], at: Size) -> Size? {
+  claim if result is some(start) { at < start <= tokens.size }
 
-  tokens = command.tokens
-  at = try tokens.find_where(token => not is_prefix(token))
   :word(first) = tokens[at].content else return none
-  is_named = not first.has_expansion and first.text == @name
-  is_in_folder = joined(first.source).trim_end_chars(quote_marks).ends_with("/{@name}")
-  if not is_named and not is_in_folder { return none }
+  is_in_folder =
+    first.source.has('/') and joined(first.source).trim_end_chars(quote_marks).ends_with("/{@name}")
+  if not first.is_exactly(@name) and not is_in_folder { return none }
 
   for offset, expected in @subcommand {
     :word(word) = (try tokens.get(at + 1 + offset)).content else return none
     if word.has_expansion or word.text != expected { return none }
   }
 
-  at + 1 + @subcommand.size
+  at + @word_count()
 }
 
-// Whether another command seems to pass the program options, as sudo backup -v does. An expansion
-// only counts right after the program, or a message such as "backup failed on $HOST" would too.
+// Whether another command seems to pass the program options, as ssh host backup -v does. An
+// expansion only counts right after the program, or a message such as "backup failed on $HOST"
+// would too.
 pub fn Program.may_be_run_by(self, tokens: [Token]) -> Bool {
   unquoted = joined(source_of(tokens)).replace("\\", "").replace("'", "").replace("\"", "")
   words = unquoted.words().list()
@@ -53,7 +52,7 @@ pub fn Program.may_be_run_by(self, tokens: [Token]) -> Bool {
   false
 }
 
-// Whether an expansion may hide a run, as in $BACKUP -v or sudo backup /srv $FLAGS.
+// Whether an expansion may hide a run, as in $BACKUP -v or sudo -i backup /srv $FLAGS.
 pub fn Program.may_be_hidden_in(self, command: SimpleCommand) -> Bool {
   tokens = command.tokens
   has_expansion = tokens.any(token => token.content is :word(word) and word.has_expansion)

@@ -65,8 +65,8 @@ pub fn read_arguments(tokens: [Token], catalog: Catalog, stops_at_positional: Bo
       continue
     }
 
-    if word.text == "--" and not word.has_expansion { break }
-    if is_option(word) {
+    if word.is_exactly("--") { break }
+    if word.is_option() {
       if possible_end is some(argument) { fail Refusal.hidden_option(argument) }
       if stops_at_positional and may_follow_itself(word) { fail Refusal.hidden_option(word.source) }
       at += read_options(word, token.gap, tokens[at + 1..], catalog, is_entangled, edit items)
@@ -100,10 +100,6 @@ pub fn read_arguments(tokens: [Token], catalog: Catalog, stops_at_positional: Bo
 fn has_entangled_words(tokens: [Token]) -> Bool {
   tokens.any(token => token.content is :word(word) and word.may_assign)
     or tokens.count(token => token.content is :word(word) and word.may_vary()) > 1
-}
-
-fn is_option(word: Word) -> Bool {
-  word.text.starts_with("-") and (word.text.size > 1 or word.has_expansion)
 }
 
 // --tag={a,b}$X is two options, and a word from $X may come between them.

@@ -91,6 +91,12 @@ pub fn Word.is_literal(self) -> Bool {
   not (@has_expansion or @has_wildcard or @has_placeholder or @has_tilde)
 }
 
+pub fn Word.is_exactly(self, text: Str) -> Bool { @text == text and not @has_expansion }
+
+pub fn Word.is_option(self) -> Bool {
+  @text.starts_with("-") and (@text.size > 1 or @has_expansion)
+}
+
 pub fn Word.begins_with_expansion(self) -> Bool { @text.is_empty() and @has_expansion }
 
 // No argument can hold this.

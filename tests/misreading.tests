@@ -1,21 +1,7 @@
 // Lines whose text can be read in more than one way, migrated by the table in README.md.
-import json
-import reopt { Definition, Form, Outcome, Table }
+import reopt { Form, Outcome }
 
-const table_json = `
-  {"program": "backup", "version": "1", "options": [
-    {"names": ["-v", "--verbose"], "repeat": "accumulates"},
-    {"names": ["-o", "--output"], "repeat": "last_wins", "takes": "value"}
-  ], "later_versions": [
-    {"name": "2", "changes": [{"rename": {"option": "--output", "to": ["-a", "--archive"]}}]}
-  ]}
-  `
-
-fn table_for(program: Str = "backup", stops_at_positional: Bool = false) -> Table {
-  Table(Definition { ..json.decode_strict<Definition>(table_json), program, stops_at_positional })
-}
-
-fn migrated(text: Str, form: Form = :long) -> Outcome { table_for().migrate(text, form, from: "1") }
+import ./readme { migrated, table_for }
 
 fn expect_synopsis(outcome: Outcome, text: Str, argument: Str) {
   expect outcome is :unchanged(same, reason)
@@ -89,7 +75,7 @@ test "however a synopsis is laid out, it's refused" (
 
 test "a run that's hidden by an expansion needs review" {
   other =
-    each("$BACKUP -o a", "$(which backup) -o a", `"$BACKUP" $FLAGS`, "sudo backup /srv $FLAGS")
+    each("$BACKUP -o a", "$(which backup) -o a", `"$BACKUP" $FLAGS`, "sudo -i backup /srv $FLAGS")
   expect migrated("backup -v; {other}")
     == :needs_review("backup --verbose; {other}", [:not_rewritten(other)])
   expect migrated(other) == :unchanged(other, :program_not_found("backup"))
@@ -108,7 +94,7 @@ test "an unknown name needs review if it may be given an option" {
 
 test "so does the program's name, with an expansion anywhere after it" {
   name = each("'backup'", "./backup", `"$HOME/my tools/backup"`, "$(dirname $0)/backup")
-  other = "sudo {name} /srv {each("$A", `a "$A/b" c`)}"
+  other = "sudo -i {name} /srv {each("$A", `a "$A/b" c`)}"
   expect migrated("backup; {other}") == :needs_review("backup; {other}", [:not_rewritten(other)])
 }
 
@@ -121,7 +107,7 @@ test "a command that fits neither is ready" {
     "A=$B cc -o a",
     "A=$B C=$D",
     "sudo $A backup /srv",
-    "sudo backup /srv a$A '$B' >$LOG",
+    "sudo -i backup /srv a$A '$B' >$LOG",
     "sudo my-backup /srv $A",
     `echo "no backup" on $HOST`,
     `echo "saved to $DIR/backup" on $HOST`,
@@ -136,11 +122,11 @@ test "a command that fits neither is ready" {
 
 test "the name counts only if any subcommand follows it" {
   options = table_for("vault backup")
-  other = "sudo vault backup /srv $A"
+  other = "sudo -i vault backup /srv $A"
   expect options.rewrite("vault backup; {other}", :long)
     == :needs_review("vault backup; {other}", [:not_rewritten(other)])
 
-  text = "vault backup; sudo {each("vault list a $A", "backup /srv $A", "vault a $A backup")}"
+  text = "vault backup; sudo -i {each("vault list a $A", "backup /srv $A", "vault a $A backup")}"
   expect options.rewrite(text, :long) == :ready(text)
 }
 

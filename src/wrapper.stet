@@ -1,0 +1,119 @@
+// Steps over a program that runs another, as sudo does, to where that one's name is due.
+import ./catalog { is_long }
+import ./definition { TableError }
+import ./line { Token }
+import ./program { Program }
+import ./scanner { name_characters }
+import ./word { Word }
+
+pub type Wrapper {
+  pub readonly program: Program,
+  // For each option's name, whether it takes a value.
+  options: Map<Text, Bool>,
+  operands: Size,
+  pub readonly takes_assignments: Bool,
+}
+
+const built_in: List<definition.Wrapper> = [
+  definition.Wrapper {
+    program: "sudo",
+    flags: ["-E", "-H", "-n"],
+    values: ["-u", "--user", "-g"],
+    assignments: true,
+  },
+  definition.Wrapper { program: "env", flags: ["-i"], values: ["-u", "-C"], assignments: true },
+  definition.Wrapper {
+    program: "nice",
+    flags: List.filled_by(10, digit => "-{digit}"),
+    values: ["-n", "--adjustment"],
+  },
+  definition.Wrapper { program: "ionice", flags: ["-t"], values: ["-c", "-n"] },
+  definition.Wrapper {
+    program: "timeout",
+    flags: ["--foreground", "--preserve-status"],
+    values: ["-k", "-s", "--signal"],
+    operands: 1,
+  },
+  definition.Wrapper {
+    program: "flock",
+    flags: ["-n", "--nonblock", "-s", "-x"],
+    values: ["-w", "-E"],
+    operands: 1,
+  },
+  definition.Wrapper { program: "time", flags: ["-p"] },
+  definition.Wrapper { program: "nohup" },
+  definition.Wrapper { program: "command" },
+]
+
+pub fn known_wrappers() -> List<Wrapper> fails TableError { built_in.map(each => Wrapper(each)) }
+
+fn Wrapper.new(given: definition.Wrapper) -> Wrapper fails TableError {
+  var options = Map<Text, Bool>()
+  for at, name in given.flags + given.values { options[name] = at >= given.flags.size }
+
+  Wrapper {
+    program: Program(given.program),
+    options,
+    operands: given.operands,
+    takes_assignments: given.assignments,
+  }
+}
+
+// Returns the position of the word after the wrapper's own, which begin at `start`. It's none if
+// there's no such word, or if an option isn't listed.
+pub fn Wrapper.command_start(self, tokens: [Token], start: Size) -> Size? {
+  claim if result is some(at) { start <= at < tokens.size }
+
+  var is_in_options = true, is_value_due = false, operands_due = @operands
+  for at in start..tokens.size {
+    :word(word) = tokens[at].content else continue
+    if is_value_due {
+      is_value_due = false
+    } else if is_in_options and word.is_exactly("--") {
+      is_in_options = false
+    } else if is_in_options and word.is_option() {
+      is_value_due = (try @read_options(word)) == :separate
+    } else {
+      is_in_options = false
+      if operands_due > 0 {
+        operands_due -= 1
+      } else if not (@takes_assignments and is_plain_assignment(word)) {
+        return at
+      }
+    }
+  }
+
+  none
+}
+
+// Where the value of a word's last option is.
+type ValuePlace = nowhere | attached | separate
+
+// Returns none unless each of the word's options is listed, and is given in full.
+fn Wrapper.read_options(self, word: Word) -> ValuePlace? {
+  if is_long(word.text) {
+    (name, attached) = word.text.cut('=')
+    takes_value = try @options.get(name)
+    if attached is not none {
+      return if takes_value { :attached } else { none }
+    }
+
+    if word.has_expansion { return none }
+    return if takes_value { :separate } else { :nowhere }
+  }
+
+  var rest = word.text[1..]
+  while rest.next_char() is some(letter) {
+    if try @options.get("-{letter}") {
+      return if rest.is_empty() and not word.has_expansion { :separate } else { :attached }
+    }
+  }
+
+  if word.has_expansion { none } else { :nowhere }
+}
+
+// The wrapper reads it and not the shell, so it may be in quotes.
+fn is_plain_assignment(word: Word) -> Bool {
+  name_size = word.text.bytes.skip(0, name_characters)
+  name_size > 0 and word.text.get(name_size) == '='
+}

@@ -1,0 +1,20 @@
+// The table in README.md, which several test files share.
+import json
+import reopt { Definition, Form, Outcome, Table }
+
+const table_json = `
+  {"program": "backup", "version": "1", "options": [
+    {"names": ["-v", "--verbose"], "repeat": "accumulates"},
+    {"names": ["-o", "--output"], "repeat": "last_wins", "takes": "value"}
+  ], "later_versions": [
+    {"name": "2", "changes": [{"rename": {"option": "--output", "to": ["-a", "--archive"]}}]}
+  ]}
+  `
+
+pub fn table_for(program: Str = "backup", stops_at_positional: Bool = false) -> Table {
+  Table(Definition { ..json.decode_strict<Definition>(table_json), program, stops_at_positional })
+}
+
+pub fn migrated(text: Str, form: Form = :long) -> Outcome {
+  table_for().migrate(text, form, from: "1")
+}

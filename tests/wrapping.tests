@@ -1,0 +1,102 @@
+// Runs behind wrappers, migrated by the table in README.md.
+import reopt { Form, Outcome }
+
+import ./readme { migrated, table_for }
+
+test "a run is rewritten behind any number of wrappers" {
+  expect migrated("sudo -nu backup nice -19 ionice -c3 /usr/bin/backup -vo a /srv")
+    == :ready("sudo -nu backup nice -19 ionice -c3 /usr/bin/backup --verbose --archive=a /srv")
+  expect migrated("time /usr/bin/env -i TZ=UTC nohup backup -o a &")
+    == :ready("time /usr/bin/env -i TZ=UTC nohup backup --archive=a &")
+}
+
+test "a wrapper's -- ends only its own options" {
+  wrappers = "flock -n /run/backup timeout -s KILL -- 1h"
+  expect migrated("{wrappers} backup /srv -o a -v -- -o", :canonical)
+    == :ready("{wrappers} backup --verbose --archive=a /srv -- -o")
+}
+
+test "each listed option is passed, and a wrapper's own words stay as they were typed" {
+  wrapper = each(
+    "sudo -E -H  -n -u backup --user backup --user= -g -- -EHnubackup A=1 'B=/bin/backup'",
+    `env -i -u -v -C/srv/backup -- A= "B=$B"`,
+    "nice -0123456789 -n -5 -n5 --adjustment 5 --adjustment=-5",
+    "ionice -t -c 2 -tn7",
+    "timeout --foreground --preserve-status -k 1 -s9 --signal=INT backup",
+    "flock -nsx --nonblock -w 1 -E2 -- -v",
+    "flock -",
+    "time -p",
+    "nohup --",
+    "command",
+    `"$BIN"/sudo '-u' <user>`,
+    `\time`,
+    "su\\\ndo \\\n -n",
+    "sudo 2>log -u >log backup <in",
+  )
+
+  expect migrated("{wrapper} backup -v", each(Form.long, :canonical))
+    == :ready("{wrapper} backup --verbose")
+}
+
+test "a wrapper stands wherever the program may" {
+  place = each("A=1 @", "exec @", "if ! @; then :; fi", ">log @", "(cd /; @ | cat)")
+  expect migrated(place.replace("@", "sudo backup -v"))
+    == :ready(place.replace("@", "sudo backup --verbose"))
+}
+
+test "a line in which no run is reached is refused" {
+  text = each(
+    "sudo -i backup -o a",
+    "command -v backup",
+    "sudo -u backup ls -l",
+    "ssh host backup -o a",
+    "sudo -u",
+    "timeout backup -v",
+    "my-sudo backup -v",
+    "sudo$N backup -v",
+    "[[ a || nice backup -v ]]",
+    "sudo --us=root backup -v",
+    "timeout --foreground=1 5 backup -v",
+    "sudo -ni backup -v",
+    "sudo -n$X backup -v",
+    "sudo --user$X root backup -v",
+    "sudo $OPTIONS backup -v",
+    "env - backup -v",
+    "timeout 5 -s KILL backup -v",
+    "env A=1 -i backup -v",
+    "nice A=1 backup -v",
+  )
+
+  expect migrated(text) == :unchanged(text, :program_not_found("backup"))
+}
+
+test "an option or an assignment isn't the program in a folder" {
+  text = each(
+    "sudo --chdir=/srv/backup ls -v",
+    "timeout 5 -k/backup ls -v",
+    "time A=/srv/backup ls -v",
+    "env a.b=/srv/backup ls -v",
+    `env "$NAME=/srv/backup" ls -v`,
+  )
+
+  expect migrated(text) == :unchanged(text, :program_not_found("backup"))
+  expect migrated("nice /a=b/backup -v") == :ready("nice /a=b/backup --verbose")
+}
+
+test "a wrapped run is refused or noted as it would be alone" {
+  text = "backup -v; sudo backup --nope"
+  expect migrated(text) == :unchanged(text, :unknown_option("--nope"))
+  expect migrated("sudo backup [-v]") == :unchanged("sudo backup [-v]", :synopsis("[-v]"))
+  expect migrated("sudo backup -v $A")
+    == :needs_review("sudo backup --verbose $A", [:may_hide_arguments("$A")])
+}
+
+test "a run in a substitution among a wrapper's words is still noted" {
+  expect migrated(`sudo -u "$(backup -v)" backup -v`)
+    == :needs_review(`sudo -u "$(backup -v)" backup --verbose`, [:not_rewritten(`"$(backup -v)"`)])
+}
+
+test "the table's own program is never taken for a wrapper" {
+  expect table_for("nice").migrate("sudo nice -o a nice -v", :long, from: "1")
+    == :ready("sudo nice --archive=a nice --verbose")
+}
