@@ -1,8 +1,8 @@
 // Follows each command of a line through its wrappers, to see whether it runs the table's program.
 import ./definition { Definition, TableError }
 import ./line { SimpleCommand, Token, source_of, split_commands }
-import ./prefix { is_assignment, is_prefix }
-import ./program { Program }
+import ./prefix { is_assignment, is_prefix, name_position }
+import ./program { Program, has_unknown_name }
 import ./report { Note }
 import ./word { Word }
 import ./wrapper { Wrapper, known_wrappers }
@@ -26,28 +26,37 @@ pub fn Finder.commands_of(self, line: Str) -> List<Command> {
 }
 
 fn Finder.follow(self, take command: SimpleCommand) -> Command {
-  var target = Target.other
+  var destination = Destination.unknown, doubts = List<Note>()
   if not command.may_be_operand
       and command.tokens.find_where(token => not is_prefix(token)) is some(name_at) {
-    target = @target_from(command.tokens, name_at)
+    destination = @destination_from(command.tokens, name_at, edit doubts)
   }
 
-  notes = match target {
-    :program(_) => @missed_in_substitutions(command.tokens)
-    :other => @missed_in(command)
+  (target, notes): (Target, List<Note>) = match destination {
+    :program(start) => (:program(start), doubts + @missed_in_substitutions(command.tokens))
+    :other(_) | :unknown => (:other, @missed_in(command, destination))
   }
 
   Command { tokens: take command.tokens, ending: take command.ending, target, notes }
 }
 
-fn Finder.target_from(self, tokens: [Token], name_at: Size) -> Target {
+// Where a command's wrappers lead, if it has any.
+type Destination = program(start: Size) | other(name_at: Size) | unknown
+
+fn Finder.destination_from(
+  self,
+  tokens: [Token],
+  name_at: Size,
+  edit doubts: List<Note>,
+) -> Destination {
   var at = name_at
   loop {
     if @program.end_of_name(tokens, at) is some(start) { return :program(start) }
     wrapper = @wrappers.first_where(each => each.program.end_of_name(tokens, at) is not none)
-      else return :other
-    at = wrapper.command_start(tokens, at + wrapper.program.word_count()) else return :other
-    if tokens[at].content is :word(word) and not may_be_name(word, wrapper) { return :other }
+      else return :other(at)
+    at = wrapper.command_start(tokens, at + wrapper.program.word_count(), edit doubts)
+      else return :unknown
+    if tokens[at].content is :word(word) and not may_be_name(word, wrapper) { return :other(at) }
   }
 }
 
@@ -59,9 +68,21 @@ fn may_be_name(word: Word, behind: Wrapper) -> Bool {
     and not (behind.takes_assignments and outline.has('='))
 }
 
-fn Finder.missed_in(self, command: SimpleCommand) -> List<Note> {
-  is_missed = @program.may_be_run_by(command.tokens) or @program.may_be_hidden_in(command)
+fn Finder.missed_in(self, command: SimpleCommand, destination: Destination) -> List<Note> {
+  is_missed = @program.may_be_run_by(command.tokens) or @may_be_hidden_in(command, destination)
   if is_missed { [missed_run(command.tokens)] } else { [] }
+}
+
+fn Finder.may_be_hidden_in(self, command: SimpleCommand, destination: Destination) -> Bool {
+  tokens = command.tokens
+  has_expansion = tokens.any(token => token.content is :word(word) and word.has_expansion)
+  if command.is_operand or not has_expansion { return false }
+  if has_unknown_name(tokens) or @program.precedes_expansion(tokens) { return true }
+
+  // Wrappers are also passed where no run would be rewritten, as in f() { sudo $BACKUP -v; }.
+  var doubts = List<Note>()
+  named = @destination_from(tokens, name_position(tokens) else return false, edit doubts)
+  [destination, named].any(each => each is :other(at) and has_unknown_name(tokens[at..]))
 }
 
 fn Finder.missed_in_substitutions(self, tokens: [Token]) -> List<Note> {

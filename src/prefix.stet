@@ -42,3 +42,11 @@ pub fn may_precede_name(tokens: [Token], at: Int) -> Bool {
     or (word.has_expansion and source.starts_with("{word.text}("))
     or (at > 0 and joined(tokens[at - 1].content.source()) == "function")
 }
+
+pub fn name_position(tokens: [Token]) -> Size? {
+  for at in 0..tokens.size {
+    if not may_precede_name(tokens, at) { return at }
+  }
+
+  none
+}

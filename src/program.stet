@@ -1,7 +1,7 @@
 // Tells the commands that run the table's program from the others on a line.
 import ./definition { TableError }
-import ./line { SimpleCommand, Token, source_of }
-import ./prefix { is_assignment, may_precede_name }
+import ./line { Token, source_of }
+import ./prefix { is_assignment, name_position }
 import ./scanner { joined }
 import ./word { Word, expansion_mark }
 
@@ -52,22 +52,20 @@ pub fn Program.may_be_run_by(self, tokens: [Token]) -> Bool {
   false
 }
 
-// Whether an expansion may hide a run, as in $BACKUP -v or sudo -i backup /srv $FLAGS.
-pub fn Program.may_be_hidden_in(self, command: SimpleCommand) -> Bool {
-  tokens = command.tokens
-  has_expansion = tokens.any(token => token.content is :word(word) and word.has_expansion)
-  if command.is_operand or not has_expansion { return false }
+// Whether an expansion may hide the program's name, as in $BACKUP -v.
+pub fn has_unknown_name(tokens: [Token]) -> Bool {
+  at = name_position(tokens) else return false
+  :word(name) = tokens[at].content else return false
+  has_unknown_file_name(name) and tokens[at + 1..].any(token => {
+    token.content is :word(word) and (word.text.starts_with("-") or word.begins_with_expansion())
+  })
+}
 
+// Whether an expansion may hide the program's options, as in sudo -i backup /srv $FLAGS.
+pub fn Program.precedes_expansion(self, tokens: [Token]) -> Bool {
   var words = List<Word>()
-  for at, token in tokens {
-    if words.is_empty() and may_precede_name(tokens, at) { continue }
+  for token in tokens[(name_position(tokens) else return false)..] {
     if token.content is :word(word) { words.push(word) }
-  }
-
-  name = words.first() else return false
-  if words[1..].any(word => word.text.starts_with("-") or word.begins_with_expansion())
-      and has_unknown_file_name(name) {
-    return true
   }
 
   end = words.find_last_where(word => word.begins_with_expansion()) else return false

@@ -3,8 +3,9 @@ import ./catalog { is_long }
 import ./definition { TableError }
 import ./line { Token }
 import ./program { Program }
+import ./report { Note }
 import ./scanner { name_characters }
-import ./word { Word }
+import ./word { Word, expansion_mark }
 
 pub type Wrapper {
   pub readonly program: Program,
@@ -60,8 +61,9 @@ fn Wrapper.new(given: definition.Wrapper) -> Wrapper fails TableError {
 }
 
 // Returns the position of the word after the wrapper's own, which begin at `start`. It's none if
-// there's no such word, or if an option isn't listed.
-pub fn Wrapper.command_start(self, tokens: [Token], start: Size) -> Size? {
+// there's no such word, or if an option isn't listed. Each value, operand and assignment counts as
+// one word, and is added to `doubts` if it may not be.
+pub fn Wrapper.command_start(self, tokens: [Token], start: Size, edit doubts: List<Note>) -> Size? {
   claim if result is some(at) { start <= at < tokens.size }
 
   var is_in_options = true, is_value_due = false, operands_due = @operands
@@ -69,10 +71,13 @@ pub fn Wrapper.command_start(self, tokens: [Token], start: Size) -> Size? {
     :word(word) = tokens[at].content else continue
     if is_value_due {
       is_value_due = false
+      count_as_one(word, edit doubts)
     } else if is_in_options and word.is_exactly("--") {
       is_in_options = false
     } else if is_in_options and word.is_option() {
-      is_value_due = (try @read_options(word)) == :separate
+      place = try @read_options(word)
+      is_value_due = place == :separate
+      if word.may_split or place == :attached_or_separate { doubts.push(doubt_about(word)) }
     } else {
       is_in_options = false
       if operands_due > 0 {
@@ -80,14 +85,22 @@ pub fn Wrapper.command_start(self, tokens: [Token], start: Size) -> Size? {
       } else if not (@takes_assignments and is_plain_assignment(word)) {
         return at
       }
+
+      count_as_one(word, edit doubts)
     }
   }
 
   none
 }
 
-// Where the value of a word's last option is.
-type ValuePlace = nowhere | attached | separate
+fn count_as_one(word: Word, edit doubts: List<Note>) {
+  if word.may_split or word.has_wildcard { doubts.push(doubt_about(word)) }
+}
+
+fn doubt_about(word: Word) -> Note { :uncertain_value(word.source) }
+
+// Where the value of a word's last option is. In -u"$U", it's the next word if $U is empty.
+type ValuePlace = nowhere | attached | separate | attached_or_separate
 
 // Returns none unless each of the word's options is listed, and is given in full.
 fn Wrapper.read_options(self, word: Word) -> ValuePlace? {
@@ -104,9 +117,12 @@ fn Wrapper.read_options(self, word: Word) -> ValuePlace? {
 
   var rest = word.text[1..]
   while rest.next_char() is some(letter) {
-    if try @options.get("-{letter}") {
-      return if rest.is_empty() and not word.has_expansion { :separate } else { :attached }
-    }
+    takes_value = try @options.get("-{letter}")
+    if not takes_value { continue }
+    if not rest.is_empty() { return :attached }
+    if not word.has_expansion { return :separate }
+    may_be_empty = word.outline()[word.text.size..].bytes.all(c => c == expansion_mark)
+    return if may_be_empty { :attached_or_separate } else { :attached }
   }
 
   if word.has_expansion { none } else { :nowhere }

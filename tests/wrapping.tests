@@ -100,3 +100,65 @@ test "the table's own program is never taken for a wrapper" {
   expect table_for("nice").migrate("sudo nice -o a nice -v", :long, from: "1")
     == :ready("sudo nice --archive=a nice --verbose")
 }
+
+test "an expansion among a wrapper's words counts as one word" {
+  wrapper = each(
+    `timeout "$T"`,
+    `flock ~/"$(date)"`,
+    `sudo -u "$U" --user="$U" -gx"$G" -g"$G"x`,
+    `env A="$A" "B=$B"`,
+  )
+
+  expect migrated("{wrapper} backup -o a") == :ready("{wrapper} backup --archive=a")
+}
+
+test "one that may be several words or none needs review" {
+  (place, word) = each(
+    ("flock @", "$LOCK"),
+    ("flock @", `"$@"`),
+    ("flock @", "/run/*.lock"),
+    ("sudo -u @ nice", "$(whoami)"),
+    ("sudo @", "--user=$U"),
+    ("sudo @", "-nux$U"),
+    ("sudo @", `-u"$U"`),
+    ("nice env @", "A=$A"),
+    ("env @", `A={a,b}`),
+  )
+
+  wrapper = place.replace("@", word)
+  expect migrated("{wrapper} backup -o a")
+    == :needs_review("{wrapper} backup --archive=a", [:uncertain_value(word)])
+}
+
+test "but only if a run is behind it" {
+  expect migrated("backup -v; flock $LOCK sync") == :ready("backup --verbose; flock $LOCK sync")
+}
+
+test "a run that isn't reached is noted, also from where a wrapped command's name is due" {
+  other = each(
+    "sudo $BACKUP -o a",
+    "sudo -i backup -o a",
+    "sudo $OPTIONS backup -o a",
+    `flock $LOCK /usr/bin/time "$BACKUP" $FLAGS`,
+    "time -- $BACKUP -o a",
+    "time A=1 nice $BACKUP -o a",
+    "time A=1 backup -o a",
+  )
+
+  expect migrated("backup -v; {other}")
+    == :needs_review("backup --verbose; {other}", [:not_rewritten(other)])
+  expect migrated("backup; f() \{ sudo $BACKUP -o a; }") is :needs_review(_, [:not_rewritten(_)])
+}
+
+test "a wrapper's own expansions aren't taken for a command's name" {
+  text = "backup; " + each(
+    `timeout "$T" ls -l`,
+    "sudo -u $U -n A=$A ls -l",
+    "sudo $BIN/cc -o a",
+    "sudo $EDITOR notes",
+    "time A=$A cc -o a",
+    "[[ a && time $N -eq 1 ]]",
+  )
+
+  expect migrated(text) == :ready(text)
+}
