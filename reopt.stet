@@ -32,6 +32,7 @@ pub type Rename = definition.Rename
 pub type Split = definition.Split
 pub type Part = definition.Part
 pub type Retire = definition.Retire
+pub type Wrapper = definition.Wrapper
 pub type TableError = definition.TableError
 
 pub type Form = writing.Form

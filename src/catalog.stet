@@ -159,7 +159,7 @@ pub fn Role.setting(self) -> Setting? {
 }
 
 // An = would begin the value, and a < might begin a placeholder.
-fn is_option_name(name: Str) -> Bool {
+pub fn is_option_name(name: Str) -> Bool {
   if name.has_controls() or name.has(' ') or name.has('=') or name.has('<') { return false }
   if is_long(name) { name.size > 2 } else { name.starts_with("-") and name.char_count() == 2 }
 }

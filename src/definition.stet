@@ -11,6 +11,8 @@ pub data Definition {
   later_versions: List<Version> = [],
   // Whether the first positional argument ends the options, as it does for env and xargs.
   stops_at_positional: Bool = false,
+  // These are besides the built-in ones, and replace any that have the same name.
+  wrappers: List<Wrapper> = [],
 }
 
 pub Definition is Json
@@ -84,6 +86,9 @@ pub type TableError =
   | no_such_option(name: Text)
   | has_no_setting(name: Text)
   | bad_split(name: Text, problem: Text)
+  | unnamed_wrapper
+  | duplicate_wrapper(name: Text)
+  | negative_operands(wrapper: Text)
 
 pub TableError is Shown {
   fn text(self) -> Text {
@@ -96,6 +101,9 @@ pub TableError is Shown {
       :no_such_option(name) => "{name} is used where the table has no such option"
       :bad_split(name, problem) => "can't split {name}: {problem}"
       :has_no_setting(name) => "{name} is ordered or a barrier, so it can't share a setting"
+      :unnamed_wrapper => "a wrapper has no name"
+      :duplicate_wrapper(name) => "wrapper {name} is declared twice"
+      :negative_operands(wrapper) => "wrapper {wrapper} has a negative count of operands"
     }
   }
 }

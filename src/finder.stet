@@ -16,7 +16,7 @@ pub type Target = program(start: Size) | other
 pub type Finder { pub readonly program: Program, wrappers: List<Wrapper> }
 
 pub fn Finder.new(given: Definition) -> Finder fails TableError {
-  Finder { program: Program(given.program), wrappers: known_wrappers() }
+  Finder { program: Program(given.program), wrappers: known_wrappers(given.wrappers) }
 }
 
 pub fn Finder.commands_of(self, line: Str) -> List<Command> {
@@ -27,8 +27,7 @@ pub fn Finder.commands_of(self, line: Str) -> List<Command> {
 
 fn Finder.follow(self, take command: SimpleCommand) -> Command {
   var destination = Destination.unknown, doubts = List<Note>()
-  if not command.may_be_operand
-      and command.tokens.find_where(token => not is_prefix(token)) is some(name_at) {
+  if not command.may_be_operand and @first_name(command.tokens) is some(name_at) {
     destination = @destination_from(command.tokens, name_at, edit doubts)
   }
 
@@ -38,6 +37,13 @@ fn Finder.follow(self, take command: SimpleCommand) -> Command {
   }
 
   Command { tokens: take command.tokens, ending: take command.ending, target, notes }
+}
+
+// exec is passed as a keyword is, unless the table lists it as a wrapper to give it options.
+fn Finder.first_name(self, tokens: [Token]) -> Size? {
+  tokens.find_where(token => {
+    not is_prefix(token) or @wrappers.any(each => each.program.title == token.content.source())
+  })
 }
 
 // Where a command's wrappers lead, if it has any.

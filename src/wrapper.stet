@@ -1,5 +1,5 @@
 // Steps over a program that runs another, as sudo does, to where that one's name is due.
-import ./catalog { is_long }
+import ./catalog { is_long, is_option_name }
 import ./definition { TableError }
 import ./line { Token }
 import ./program { Program }
@@ -11,7 +11,7 @@ pub type Wrapper {
   pub readonly program: Program,
   // For each option's name, whether it takes a value.
   options: Map<Text, Bool>,
-  operands: Size,
+  operands: Int,
   pub readonly takes_assignments: Bool,
 }
 
@@ -46,18 +46,30 @@ const built_in: List<definition.Wrapper> = [
   definition.Wrapper { program: "command" },
 ]
 
-pub fn known_wrappers() -> List<Wrapper> fails TableError { built_in.map(each => Wrapper(each)) }
+// Longer names come first, and then the table's own, since the first that fits is taken.
+pub fn known_wrappers(listed: [definition.Wrapper]) -> List<Wrapper> fails TableError {
+  var names = Set<Text>()
+  for each in listed {
+    name = each.program.words().list().join(" ")
+    if names.has(name) { fail :duplicate_wrapper(name) }
+    names.add(name)
+  }
+
+  (listed + built_in).map(each => Wrapper(each)).sorted_by(each => -each.program.word_count())
+}
 
 fn Wrapper.new(given: definition.Wrapper) -> Wrapper fails TableError {
-  var options = Map<Text, Bool>()
-  for at, name in given.flags + given.values { options[name] = at >= given.flags.size }
+  program = Program(given.program) catch _ { fail :unnamed_wrapper }
+  if given.operands < 0 { fail :negative_operands(given.program) }
 
-  Wrapper {
-    program: Program(given.program),
-    options,
-    operands: given.operands,
-    takes_assignments: given.assignments,
+  var options = Map<Text, Bool>()
+  for at, name in given.flags + given.values {
+    if not is_option_name(name) { fail :bad_name(name) }
+    if options.has(name) { fail :duplicate_name(name) }
+    options[name] = at >= given.flags.size
   }
+
+  Wrapper { program, options, operands: given.operands, takes_assignments: given.assignments }
 }
 
 // Returns the position of the word after the wrapper's own, which begin at `start`. It's none if

@@ -18,3 +18,8 @@ pub fn table_for(program: Str = "backup", stops_at_positional: Bool = false) -> 
 pub fn migrated(text: Str, form: Form = :long) -> Outcome {
   table_for().migrate(text, form, from: "1")
 }
+
+// `wrappers` is the JSON of the list's items.
+pub fn table_with(wrappers: Str) -> Table {
+  Table.from_json(table_json.replace(`"options"`, "\"wrappers\": [{wrappers}], \"options\""))
+}

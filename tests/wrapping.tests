@@ -1,7 +1,7 @@
 // Runs behind wrappers, migrated by the table in README.md.
-import reopt { Form, Outcome }
+import reopt { Form, Table, TableError }
 
-import ./readme { migrated, table_for }
+import ./readme { migrated, table_for, table_with }
 
 test "a run is rewritten behind any number of wrappers" {
   expect migrated("sudo -nu backup nice -19 ionice -c3 /usr/bin/backup -vo a /srv")
@@ -99,6 +99,13 @@ test "a run in a substitution among a wrapper's words is still noted" {
 test "the table's own program is never taken for a wrapper" {
   expect table_for("nice").migrate("sudo nice -o a nice -v", :long, from: "1")
     == :ready("sudo nice --archive=a nice --verbose")
+
+  options = Table.from_json(`
+    {"program": "timeout", "stops_at_positional": true,
+     "options": [{"names": ["-s", "--signal"], "repeat": "last_wins", "takes": "value"}]}
+    `)
+  expect options.rewrite("sudo timeout -s KILL 5 timeout -s INT 1 ls", :long)
+    == :ready("sudo timeout --signal=KILL 5 timeout -s INT 1 ls")
 }
 
 test "an expansion among a wrapper's words counts as one word" {
@@ -161,4 +168,47 @@ test "a wrapper's own expansions aren't taken for a command's name" {
   )
 
   expect migrated(text) == :ready(text)
+}
+
+const docker_exec =
+  `{"program": "docker exec", "flags": ["-i", "-t"], "values": ["-u"], "operands": 1}`
+
+test "a table may list more wrappers" {
+  options = table_with(docker_exec)
+  expect options.migrate("sudo docker exec -it -u backup db backup -o a", :long, from: "1")
+    == :ready("sudo docker exec -it -u backup db backup --archive=a")
+  expect options.rewrite("docker run db backup -v", :long) is :unchanged(_, :program_not_found(_))
+}
+
+test "one replaces the built-in of the same name" {
+  options = table_with(`{"program": "sudo", "flags": ["-i"], "operands": 2, "assignments": true}`)
+  expect options.rewrite("sudo -i a b A=1 backup -v", :long)
+    == :ready("sudo -i a b A=1 backup --verbose")
+  expect options.rewrite("sudo -n a b backup -v", :long) is :unchanged(_, :program_not_found(_))
+}
+
+test "exec may be listed too" {
+  expect table_with(`{"program": "exec", "values": ["-a"]}`).rewrite("exec -a job backup -v", :long)
+    == :ready("exec -a job backup --verbose")
+}
+
+test "the longest name that fits is taken" {
+  options = table_with(`{"program": "docker"}, ` + docker_exec + `, {"program": "env run"}`)
+  wrapper = each("docker", "docker exec db", "env", "env run")
+  expect options.rewrite("{wrapper} backup -v", :long) == :ready("{wrapper} backup --verbose")
+}
+
+test "a table's wrappers are checked" {
+  (wrappers, mistake) = each(
+    ("{docker_exec}, {docker_exec}", TableError.duplicate_wrapper("docker exec")),
+    (docker_exec + `, {"program": " docker  exec"}`, TableError.duplicate_wrapper("docker exec")),
+    (docker_exec.replace("1", "-1"), TableError.negative_operands("docker exec")),
+    (docker_exec.replace("docker exec", " "), TableError.unnamed_wrapper),
+    (docker_exec.replace("-u", "-user"), TableError.bad_name("-user")),
+    (docker_exec.replace("-t", "--"), TableError.bad_name("--")),
+    (docker_exec.replace("-t", "-i"), TableError.duplicate_name("-i")),
+    (docker_exec.replace("-u", "-i"), TableError.duplicate_name("-i")),
+  )
+
+  expect table_with(wrappers) fails TableError(given) and given == mistake
 }
