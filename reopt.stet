@@ -9,12 +9,14 @@ import json
 
 import ./src/catalog { Catalog }
 import ./src/definition
-import ./src/finder { Command, Finder }
+import ./src/draft { Draft }
+import ./src/finder { Command, Finder, has_run }
 import ./src/history { History, Release }
 import ./src/item { Item }
 import ./src/line { Token, source_of, typed }
 import ./src/meaning { means_the_same }
 import ./src/migration { migrate_through }
+import ./src/quoting { requote }
 import ./src/reading { read_arguments }
 import ./src/report
 import ./src/scanner { line_continuation }
@@ -125,7 +127,9 @@ pub fn Table.migrate(self, text: Str, form: Form, from: Str, to: Str? = none) ->
   var notes = List<Note>()
   rewritten = {
     releases = @history.between(from, to else @history.latest_version())
-    @rewrite_line(@finder.commands_of(text), form, releases, edit notes)
+    commands = @finder.commands_of(text)
+    if not has_run(commands) { fail Refusal.program_not_found(@finder.program.title) }
+    @rewrite_line(commands, form, releases, edit notes).text
   } catch reason {
     return :unchanged(text, reason)
   }
@@ -139,14 +143,14 @@ fn Table.rewrite_line(
   form: Form,
   releases: [Release],
   edit notes: List<Note>,
-) -> Text {
+) -> Draft {
   claim if succeeds and releases.size > 0 {
     every command in commands { not @must_refuse(command, releases[0].catalog) }
   }
 
   claim every Catalog.resolve(_, _) failed reason { fails given and given == reason }
   claim if succeeds and releases.size > 0 {
-    @spliced(commands, write_items.calls, releases[0].catalog) == result.bytes
+    @spliced(commands, write_items.calls, releases[0].catalog) == result.text.bytes
   }
 
   claim if succeeds {
@@ -157,27 +161,34 @@ fn Table.rewrite_line(
     every command in commands { not @is_in_doubt(command, releases[0].catalog) }
   }
 
-  var rewritten = "", is_found = false
+  var rewritten = Draft()
   for index, command in commands {
     invariant Catalog.resolve never failed
     invariant if releases.size > 0 {
-      @spliced(commands[..index], write_items.calls, releases[0].catalog) == rewritten.bytes
+      @spliced(commands[..index], write_items.calls, releases[0].catalog) == rewritten.text.bytes
     }
 
-    if command.target is :program(start) {
-      is_found = true
-      rewritten.add(source_of(command.tokens[..start]))
-      arguments = command.tokens[start..]
-      rewritten.add(@rewrite_arguments(arguments, command.ending, form, releases, edit notes))
-    } else {
-      rewritten.add(source_of(command.tokens))
+    tokens = command.tokens
+    match command.target {
+      :program(start) => {
+        rewritten.keep(source_of(tokens[..start]))
+        rewritten.append(
+          @rewrite_arguments(tokens[start..], command.ending, form, releases, edit notes)
+        )
+      }
+      :script(at, script) => {
+        :word(word) = tokens[at].content else panic("a script isn't a word")
+        rewritten.keep(source_of(tokens[..at]) + tokens[at].gap)
+        rewritten.append(requote(word, @rewrite_line(script, form, releases, edit notes)))
+        rewritten.keep(source_of(tokens[at + 1..]))
+      }
+      :other => rewritten.keep(source_of(tokens))
     }
 
     notes.extend(command.notes)
-    rewritten.add(command.ending)
+    rewritten.keep(command.ending)
   }
 
-  if not is_found { fail Refusal.program_not_found(@finder.program.title) }
   rewritten
 }
 
@@ -189,7 +200,7 @@ fn Table.rewrite_arguments(
   form: Form,
   releases: [Release],
   edit notes: List<Note>,
-) -> Text {
+) -> Draft {
   claim if succeeds {
     not arguments_in(tokens, releases[0].catalog, @stops_at_positional).has(:bad_name)
       and synopsis_in(tokens, releases[0].catalog, @stops_at_positional) is none
@@ -208,7 +219,7 @@ fn Table.rewrite_arguments(
   claim if succeeds {
     write_items.calls.size == 1
       and write_items.calls[0].result is some(written)
-      and result == with_tail(
+      and result.text == with_tail(
         written,
         typed(tail_of(tokens, releases[0].catalog, @stops_at_positional)),
         ending,
@@ -241,8 +252,12 @@ fn Table.rewrite_arguments(
   notes.append(items.filter_map(item => expansion_note(item, last)))
   if form == :canonical { items = in_canonical_order(items) }
   written = write_items(items, last, form)
-  if arguments.tail.is_empty() { return written + gap_before_ending(written, ending) }
-  written + arguments.tail
+  gap: Str = if arguments.tail.is_empty() { gap_before_ending(written, ending) } else { "" }
+
+  var draft = Draft()
+  draft.replace(source_of(tokens[..arguments.end]), written + gap)
+  draft.keep(arguments.tail)
+  draft
 }
 
 // A placeholder that has been moved to the end needs a space, since <file>& is redirections.

@@ -105,7 +105,7 @@ test "an expansion that may hold options needs review" {
 }
 
 test "so does a command that may run the program some other way" {
-  other = each("sudo -i backup -q", "sh -c 'backup -q'", "A=$(backup -q)")
+  other = each("sudo -i backup -q", "zsh -c 'backup -q'", "A=$(backup -q)")
   expect long("backup -v; {other}")
     == :needs_review("backup --verbose; {other}", [:not_rewritten(other)])
 }
@@ -126,7 +126,7 @@ test "such a run is noticed however it's quoted, and if its options are in a var
     "sudo -i backup $FLAGS",
     "sudo -i backup>log -q",
     `ssh host backup\ -q`,
-    `sh -c "backup \"-q\""`,
+    `zsh -c "backup \"-q\""`,
     `${BACKUP:-/bin/backup} -q`,
   )
 

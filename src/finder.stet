@@ -1,22 +1,42 @@
-// Follows each command of a line through its wrappers, to see whether it runs the table's program.
+// Follows each command of a line through wrappers and scripts, to the runs of the table's program.
 import ./definition { Definition, TableError }
 import ./line { SimpleCommand, Token, source_of, split_commands }
 import ./prefix { is_assignment, is_prefix, name_position }
 import ./program { Program, has_unknown_name }
 import ./report { Note }
+import ./shell { known_shells, script_position }
 import ./word { Word }
 import ./wrapper { Wrapper, known_wrappers }
 
 // `notes` are about all of it but the program's own arguments.
 pub data Command { tokens: List<Token>, ending: Text, target: Target, notes: List<Note> }
 
-// What a command runs. `start` is the position of the program's first argument.
-pub type Target = program(start: Size) | other
+// What a command runs. `start` is the position of the program's first argument, and `at` is that of
+// the word that holds a script.
+pub type Target = program(start: Size) | script(at: Size, commands: List<Command>) | other
 
-pub type Finder { pub readonly program: Program, wrappers: List<Wrapper> }
+pub fn has_run(commands: [Command]) -> Bool {
+  commands.any(command => match command.target {
+    :program(_) => true
+    :script(_, script) => has_run(script)
+    :other => false
+  })
+}
+
+fn has_note(commands: [Command]) -> Bool {
+  commands.any(command => {
+    not command.notes.is_empty() or (command.target is :script(_, script) and has_note(script))
+  })
+}
+
+pub type Finder { pub readonly program: Program, wrappers: List<Wrapper>, shells: List<Program> }
 
 pub fn Finder.new(given: Definition) -> Finder fails TableError {
-  Finder { program: Program(given.program), wrappers: known_wrappers(given.wrappers) }
+  Finder {
+    program: Program(given.program),
+    wrappers: known_wrappers(given.wrappers),
+    shells: known_shells(),
+  }
 }
 
 pub fn Finder.commands_of(self, line: Str) -> List<Command> {
@@ -31,12 +51,29 @@ fn Finder.follow(self, take command: SimpleCommand) -> Command {
     destination = @destination_from(command.tokens, name_at, edit doubts)
   }
 
-  (target, notes): (Target, List<Note>) = match destination {
-    :program(start) => (:program(start), doubts + @missed_in_substitutions(command.tokens))
-    :other(_) | :unknown => (:other, @missed_in(command, destination))
+  target: Target = match destination {
+    :program(start) => :program(start)
+    :script(at) => @script_in(command.tokens, at)
+    :other(_) | :unknown => :other
+  }
+
+  notes: List<Note> = match target {
+    :program(_) => doubts + @missed_in_substitutions(command.tokens)
+    :script(_, script) if has_run(script) => doubts + @missed_in_substitutions(command.tokens)
+    :script(_, script) if has_note(script) => @missed_in_substitutions(command.tokens)
+    :script(..) | :other => @missed_in(command, destination)
   }
 
   Command { tokens: take command.tokens, ending: take command.ending, target, notes }
+}
+
+// Each level of scripts needs its own quotes to be quoted, so only a huge line can nest them
+// deeply.
+fn Finder.script_in(self, tokens: [Token], at: Size) -> Target {
+  :word(word) = tokens[at].content else return :other
+  if not word.is_literal() { return :other }
+  commands = @commands_of(word.text) catch _ { return :other }
+  :script(at, commands)
 }
 
 // exec is passed as a keyword is, unless the table lists it as a wrapper to give it options.
@@ -47,7 +84,7 @@ fn Finder.first_name(self, tokens: [Token]) -> Size? {
 }
 
 // Where a command's wrappers lead, if it has any.
-type Destination = program(start: Size) | other(name_at: Size) | unknown
+type Destination = program(start: Size) | script(at: Size) | other(name_at: Size) | unknown
 
 fn Finder.destination_from(
   self,
@@ -58,12 +95,15 @@ fn Finder.destination_from(
   var at = name_at
   loop {
     if @program.end_of_name(tokens, at) is some(start) { return :program(start) }
-    wrapper = @wrappers.first_where(each => each.program.end_of_name(tokens, at) is not none)
-      else return :other(at)
+    wrapper = @wrappers.first_where(each => each.program.is_named_at(tokens, at)) else break
     at = wrapper.command_start(tokens, at + wrapper.program.word_count(), edit doubts)
       else return :unknown
+    if wrapper.script_position(tokens, at) is some(script_at) { return :script(script_at) }
     if tokens[at].content is :word(word) and not may_be_name(word, wrapper) { return :other(at) }
   }
+
+  if not @shells.any(shell => shell.is_named_at(tokens, at)) { return :other(at) }
+  :script(script_position(tokens, at + 1, edit doubts) else return :unknown)
 }
 
 // An option or an assignment may end with /backup too. To env, any word with an = is an assignment.

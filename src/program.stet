@@ -33,6 +33,10 @@ pub fn Program.end_of_name(self, tokens: [Token], at: Size) -> Size? {
   at + @word_count()
 }
 
+pub fn Program.is_named_at(self, tokens: [Token], at: Size) -> Bool {
+  @end_of_name(tokens, at) is not none
+}
+
 // Whether another command seems to pass the program options, as ssh host backup -v does. An
 // expansion only counts right after the program, or a message such as "backup failed on $HOST"
 // would too.

@@ -52,6 +52,18 @@ pub fn Scanner.next_piece(edit self) -> Piece? {
   }
 }
 
+// Moves past the next `size` bytes of the word's text.
+pub fn Scanner.skip_text(edit self, size: Int) {
+  var passed = 0
+  while passed < size {
+    match @next_piece() else panic("a word's source is shorter than its text") {
+      :bare(c) | :quoted(c) => passed += c.utf8_size()
+      :placeholder(name) => passed += name.size
+      :expansion(..) | :punctuation => {}
+    }
+  }
+}
+
 fn Scanner.unquoted_piece(edit self) -> Piece? {
   // To a shell, CR LF isn't a line ending, so the options on a continued line would be missed.
   if @rest.starts_with("\r") or @rest.starts_with("\\\r") {

@@ -142,14 +142,8 @@ pub fn Word.after(self, size: Int) -> Word {
   require 0 <= size <= @text.size
   claim if fails reason { reason is :unclosed(_) | :unsupported_shell(_) }
 
-  var scanner = Scanner(@source), passed = 0
-  while passed < size {
-    match scanner.next_piece() else panic("a word's source is shorter than its text") {
-      :bare(c) | :quoted(c) => passed += c.utf8_size()
-      :placeholder(name) => passed += name.size
-      :expansion(..) | :punctuation => {}
-    }
-  }
+  var scanner = Scanner(@source)
+  scanner.skip_text(size)
 
   // A quote that's open at the cut is opened again, unless it's about to close.
   mark = scanner.quote.mark

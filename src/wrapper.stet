@@ -105,7 +105,14 @@ pub fn Wrapper.command_start(self, tokens: [Token], start: Size, edit doubts: Li
   none
 }
 
-fn count_as_one(word: Word, edit doubts: List<Note>) {
+// flock takes -c and a script in place of the command that's due at `at`.
+pub fn Wrapper.script_position(self, tokens: [Token], at: Size) -> Size? {
+  :word(word) = tokens[at].content else return none
+  if @program.title.trim() != "flock" or not word.is_exactly("-c") { return none }
+  at + 1 + try tokens[at + 1..].find_where(token => token.content is :word(_))
+}
+
+pub fn count_as_one(word: Word, edit doubts: List<Note>) {
   if word.may_split or word.has_wildcard { doubts.push(doubt_about(word)) }
 }
 

@@ -1,0 +1,143 @@
+// Runs in quoted scripts, migrated by the table in README.md.
+import reopt { Table }
+import shlex
+
+import ./readme { migrated, table_for, table_with }
+
+test "a script is rewritten as a line of its own, and the words after it aren't" {
+  (saved, expected) = each(
+    (
+      `sudo bash -euo pipefail -c 'cd /srv && nice backup -vo "my file" . | logger' sh -o a`,
+      `sudo bash -euo pipefail -c 'cd /srv && nice backup --verbose --archive="my file" . | logger' sh -o a`,
+    ),
+    (
+      `flock /l -c "sh -c 'backup -o \"\$OUT\"'"`,
+      `flock /l -c "sh -c 'backup --archive=\"\$OUT\"'"`,
+    ),
+    (
+      `sh -c 'backup -v -- -v; backup -v' -v`,
+      `sh -c 'backup --verbose -- -v; backup --verbose' -v`,
+    ),
+  )
+
+  expect migrated(saved) == :ready(expected)
+}
+
+test "a script is the first operand of a shell with -c, or follows flock's operand and -c" {
+  opening = each(
+    "/bin/sh -c",
+    "dash -ec",
+    "bash -c -l -u -x",
+    `bash -oco errexit "$NAME"`,
+    "sh -c --",
+    "sh 2>log -c <in",
+    "flock -w 1 /l >log -c 2>&1",
+  )
+
+  expect migrated("{opening} 'backup -v'") == :ready("{opening} 'backup --verbose'")
+}
+
+test "nothing else is followed" {
+  text = each(
+    `sh -c "backup -o $OUT"`,
+    `sh -c backup\ -v\ *`,
+    `sh -c $'backup -v'`,
+    `sh -c 'backup -v "a'`,
+    "sh 'backup -v'",
+    "sh job -c 'backup -v'",
+    "sh -- -c 'backup -v'",
+    "sh -o -c 'backup -v'",
+    "sh -c ls 'backup -v'",
+    "bash -ic 'backup -v'",
+    "bash --login -c 'backup -v'",
+    "bash -opipefail -c 'backup -v'",
+    "sh -c$X 'backup -v'",
+    "zsh -c 'backup -v'",
+    "flock -c 'backup -v' /l",
+    "flock /l -c",
+    "timeout 5 -c 'backup -v'",
+  )
+
+  expect migrated(text) == :unchanged(text, :program_not_found("backup"))
+}
+
+test "a script that needs no change stays as it was typed" {
+  text = "sh -c " + each(`backup\ --verbose`, `"backup "'--verbose'`, `"backup 'a\b'"`, "backup")
+  expect migrated(text) == :ready(text)
+}
+
+test "one that changes is written in single quotes, unless it's in a single pair" {
+  (saved, expected) = each(
+    (`backup\ -v`, `'backup --verbose'`),
+    (`"backup "'-v'`, `'backup --verbose'`),
+    (`"backup"" -o 'é b'"`, `'backup --archive='\''é b'\'''`),
+    (`'backup -o '\''a b'\'`, `'backup --archive='\''a b'\'''`),
+    (`"sh -c backup\\ -v"`, `"sh -c 'backup --verbose'"`),
+    ("\"backup -v\"\\\n sh", "\"backup --verbose\"\\\n sh"),
+  )
+
+  expect migrated("sh -c {saved}") == :ready("sh -c {expected}")
+}
+
+test "in a single pair, all but the program's arguments keep their escapes" {
+  others = "echo é\\b \\\\b $ \\$ \\\n x"
+  expect migrated("sh -c \"{others}; backup -v -- {others}; sh -c '{others}; backup -v'\"")
+    == :ready(
+      "sh -c \"{others}; backup --verbose -- {others}; sh -c '{others}; backup --verbose'\""
+    )
+}
+
+test "a new value is escaped to suit the script's quotes" {
+  options = Table.from_json(`
+    {"program": "backup", "options": [
+      {"names": ["--best"], "repeat": "last_wins"},
+      {"names": ["--label"], "repeat": "last_wins", "takes": "value"}
+    ], "later_versions": [{"name": "2", "changes": [
+      {"split": {"option": "--best", "into": [{"option": "--label", "value": "it's $5"}]}}
+    ]}]}
+    `)
+
+  mark = each("'", "\"")
+  :ready(line) =
+    options.migrate("sh -c {mark}backup --best{mark}", :long, from: "1") else panic("not ready")
+  expect line.starts_with("sh -c {mark}") and line.ends_with(mark)
+
+  script = (shlex.split(line) else panic("{line} can't be read"))[2]
+  expect shlex.split(script) is some(["backup", "--label=it's $5"])
+}
+
+test "a refusal in a script refuses the whole line" {
+  text = "backup -v; sudo sh -c 'backup --nope'"
+  expect migrated(text) == :unchanged(text, :unknown_option("--nope"))
+  expect migrated("backup; sh -c 'backup -o >log a'") is :unchanged(_, :unsupported_shell(_))
+}
+
+test "but a script that can't be read is only left alone" {
+  expect migrated("backup -v; sh -c 'cat <<E'") == :ready("backup --verbose; sh -c 'cat <<E'")
+}
+
+test "a script's notes are the whole line's" {
+  expect migrated(`sh -c 'backup -v "$@"' sh a`)
+    == :needs_review(`sh -c 'backup --verbose "$@"' sh a`, [:may_hide_arguments(`"$@"`)])
+  expect migrated("backup; sh -c 'ls; $BACKUP -o a'")
+    == :needs_review("backup; sh -c 'ls; $BACKUP -o a'", [:not_rewritten("$BACKUP -o a")])
+}
+
+test "a word before a script that may split needs review if the script has a run" {
+  opening = each("flock $A -c", "sudo -u $A sh -c", "sh -o $A -c")
+  expect migrated("{opening} 'backup; backup -v'")
+    == :needs_review("{opening} 'backup; backup --verbose'", [:uncertain_value("$A")])
+  expect migrated("backup; {opening} sync") == :ready("backup; {opening} sync")
+}
+
+test "the table's own program is never taken for a shell" {
+  expect table_for("sh").migrate("bash -c 'sh -v'; sh -c 'sh -v'", :long, from: "1")
+    is :unchanged(_, :unknown_option("-c"))
+}
+
+test "a table's flock still takes a script, but its sh doesn't" {
+  options = table_with(`{"program": "flock", "flags": ["-o"], "operands": 1}, {"program": "sh"}`)
+  expect options.rewrite("flock -o /l -c 'sh backup -v'", :long)
+    == :ready("flock -o /l -c 'sh backup --verbose'")
+  expect options.rewrite("sh -c 'backup -v'", :long) is :unchanged(_, :program_not_found(_))
+}
