@@ -59,8 +59,8 @@ fn Finder.follow(self, take command: SimpleCommand) -> Command {
 
   notes: List<Note> = match target {
     :program(_) => doubts + @missed_in_substitutions(command.tokens)
-    :script(_, script) if has_run(script) => doubts + @missed_in_substitutions(command.tokens)
-    :script(_, script) if has_note(script) => @missed_in_substitutions(command.tokens)
+    :script(at, script) if has_run(script) => doubts + @missed_around(command.tokens, at, script)
+    :script(at, script) if has_note(script) => @missed_around(command.tokens, at, script)
     :script(..) | :other => @missed_in(command, destination)
   }
 
@@ -131,13 +131,40 @@ fn Finder.may_be_hidden_in(self, command: SimpleCommand, destination: Destinatio
   [destination, named].any(each => each is :other(at) and has_unknown_name(tokens[at..]))
 }
 
+// A script may run the words around it, as in sh -c '"$@"' sh backup -v, and in
+// JOB='backup -v' sh -c '$JOB'.
+fn Finder.missed_around(self, tokens: [Token], at: Size, script: [Command]) -> List<Note> {
+  if not script.any(command => may_use_arguments(command)) {
+    return @missed_in_substitutions(tokens)
+  }
+
+  after = tokens[at + 1..]
+  var notes = @missed_in_each(tokens[..at], _ => true)
+  if @program.may_be_run_by(after) or @program.precedes_expansion(after) {
+    notes.push(missed_run(after))
+  }
+
+  notes
+}
+
+// Whether it may see its script's arguments or variables. A file that's read by . sees them too.
+fn may_use_arguments(command: Command) -> Bool {
+  source = source_of(command.tokens)
+  source.has('$')
+    or source.has('`')
+    or (name_position(command.tokens) is some(at)
+      and command.tokens[at].content.source() is "." | "source")
+}
+
 fn Finder.missed_in_substitutions(self, tokens: [Token]) -> List<Note> {
+  @missed_in_each(tokens, token => token.content is not :word(word) or word.has_expansion)
+}
+
+fn Finder.missed_in_each(self, tokens: [Token], may_run: fn(Token) -> Bool) -> List<Note> {
   var notes = List<Note>()
   for at, token in tokens {
-    if token.content is not :word(word) or word.has_expansion {
-      alone = tokens[at..at + 1]
-      if @program.may_be_run_by(alone) { notes.push(missed_run(alone)) }
-    }
+    alone = tokens[at..at + 1]
+    if may_run(token) and @program.may_be_run_by(alone) { notes.push(missed_run(alone)) }
   }
 
   notes

@@ -123,6 +123,46 @@ test "a script's notes are the whole line's" {
     == :needs_review("backup; sh -c 'ls; $BACKUP -o a'", [:not_rewritten("$BACKUP -o a")])
 }
 
+test "a command whose script has no run or note keeps the note that it would have had" {
+  other = each(
+    `sh -c "backup -o $OUT"`,
+    "sh -c 'backup -v <<E'",
+    "bash -ic 'backup -v'",
+    `sh -c 'exec "$@"' sh backup -o a`,
+    `sh -c 'B=backup && ssh host $B -o a'`,
+    "sh -c sh <<<'backup -v'",
+  )
+
+  expect migrated("backup; {other}") == :needs_review("backup; {other}", [:not_rewritten(other)])
+}
+
+test "a run that may come from the words around a script is noted, whatever else the script has" {
+  (place, missed) = each(
+    (`sh -c '_; "$@"' %`, "sh backup -o a"),
+    (`sh -c '_; "$@"' %`, "sh backup /srv $FLAGS"),
+    (`sh -c '_; . ./job' %`, "sh backup -o a"),
+    (`env % sh -c '_; $JOB'`, "JOB='backup -o a'"),
+    ("sudo -u % sh -c '_'", `"$(backup -o a)"`),
+    ("sh -c '_' %", `"$(backup -o a)"`),
+    ("sh -c '_; sh' %", "<<<'backup -o a'"),
+  )
+
+  text = place.replace("%", missed)
+  expect migrated(text.replace("_", "backup -v"))
+    == :needs_review(text.replace("_", "backup --verbose"), [:not_rewritten(missed)])
+
+  noted = text.replace("_", "ssh host backup -v")
+  expect migrated("backup; {noted}") == :needs_review("backup; {noted}", [
+    :not_rewritten("ssh host backup -v"),
+    :not_rewritten(missed),
+  ])
+}
+
+test "words that a script can't see need no review" {
+  expect migrated("sudo -u backup sh -c 'backup -v .' backup -o a")
+    == :ready("sudo -u backup sh -c 'backup --verbose .' backup -o a")
+}
+
 test "a word before a script that may split needs review if the script has a run" {
   opening = each("flock $A -c", "sudo -u $A sh -c", "sh -o $A -c")
   expect migrated("{opening} 'backup; backup -v'")
