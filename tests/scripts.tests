@@ -87,6 +87,25 @@ test "in a single pair, all but the program's arguments keep their escapes" {
     )
 }
 
+test "so do the arguments and values that don't change, wherever they're moved" {
+  expect migrated(`sh -c "backup 'a\b' 'a\\b' c$ -o my\ file -v"`, :canonical)
+    == :ready(`sh -c "backup --verbose --archive=my\ file 'a\b' 'a\\b' c$"`)
+  expect migrated("sh -c \"backup -v \\\n  -o a \\\nb\"")
+    == :ready("sh -c \"backup --verbose \\\n  --archive=a \\\nb\"")
+}
+
+test "but a lone backslash isn't left where it would escape what follows" {
+  (saved, expected) = each(
+    (`a\\\ -v`, `--verbose a\\\\`),
+    (`a\\\ -v_ls`, `--verbose a\\\\_ls`),
+    (`a\\\ -v;ls`, `--verbose a\\\;ls`),
+    (`'a\ b' -o 'a\\_b'`, `--archive='a\\_b' 'a\\ b'`),
+  )
+
+  expect migrated("sh -c \"backup {saved.replace("_", "\n")}\"", :canonical)
+    == :ready("sh -c \"backup {expected.replace("_", "\n")}\"")
+}
+
 test "a new value is escaped to suit the script's quotes" {
   options = Table.from_json(`
     {"program": "backup", "options": [
