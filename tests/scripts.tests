@@ -1,7 +1,10 @@
 // Runs in quoted scripts, migrated by the table in README.md.
-import reopt { Table }
+import random
+import reopt { Form, Table }
 import shlex
 
+import /src/line { split_commands }
+import /src/word { Word }
 import ./readme { migrated, table_for, table_with }
 
 test "a script is rewritten as a line of its own, and the words after it aren't" {
@@ -199,4 +202,76 @@ test "a table's flock still takes a script, but its sh doesn't" {
   expect options.rewrite("flock -o /l -c 'sh backup -v'", :long)
     == :ready("flock -o /l -c 'sh backup --verbose'")
   expect options.rewrite("sh -c 'backup -v'", :long) is :unchanged(_, :program_not_found(_))
+}
+
+const fragments =
+  `_ _ _ _ -v -o --out= -- = a b é ' " \ \\ $ $X ( ) <a> > & ; # ;backup ;nice_backup_-v`
+
+// Each character is escaped only if it has to be, or at random. Line continuations are thrown in.
+fn in_double_quotes(text: Str, edit rng: random.Rng) -> Text {
+  var source = "\""
+  for c in text.char_list().reversed() {
+    is_bare = match c {
+      '\\' => source[0] is not '$' | '`' | '"' | '\\' | '\n' and rng.below(2) == 0
+      '$' => source[0] is ' ' | '=' | ';' | '"' and rng.below(2) == 0
+      else => c is not '`' | '"'
+    }
+
+    source.insert(0, if is_bare { "{c}" } else { "\\{c}" })
+    if rng.below(20) == 0 { source.insert(0, "\\\n") }
+  }
+
+  "\"" + source
+}
+
+// The text of the script that's `depth` levels inside a line.
+fn script_in(line: Str, depth: Int) -> Text {
+  var text = copy line
+  for _ in 0..depth {
+    word = Word.at_start(text.trim_prefix("sh -c "))
+    expect word.is_literal() and text == "sh -c {word.source} sh -v"
+    text = word.text
+  }
+
+  text
+}
+
+// Shell syntax is thrown together at random, so most of these lines are odd and many are broken.
+test "any line is rewritten in a script as it is alone, and only once" (seed: u64, form: Form) {
+  choices = fragments.words().map(word => word.replace("_", " ")) + ["\n", "\\\n", "`"]
+  options = table_for()
+  var rng = random.new(seed)
+  for _ in 0..30 {
+    text = "backup " + List.filled_by(rng.below(12), _ => choices[rng.below(choices.size)]).join("")
+    depth = 1 + rng.below(3)
+    var saved = copy text
+    for _ in 0..depth {
+      word = if rng.below(3) == 0 { shlex.quote(saved) } else { in_double_quotes(saved, edit rng) }
+      saved = "sh -c {word} sh -v"
+    }
+
+    outcome = options.migrate(saved, form, from: "1")
+    match options.migrate(text, form, from: "1") {
+      :ready(alone) => {
+        expect outcome is :ready(line)
+          and script_in(line, depth) == alone
+          and options.rewrite(line, form) == :ready(line)
+      }
+      :needs_review(alone, owed) => {
+        expect outcome is :needs_review(line, notes)
+          and script_in(line, depth) == alone
+          and notes == owed
+      }
+      :unchanged(_, own) => {
+        // A script that can't be read isn't followed, so then the line has no run.
+        expect outcome
+          == :unchanged(saved, if is_readable(text) { own } else { :program_not_found("backup") })
+      }
+    }
+  }
+}
+
+fn is_readable(text: Str) -> Bool {
+  _ = split_commands(text) catch _ { return false }
+  true
 }
