@@ -36,6 +36,16 @@ fn expect_line(title: Str, options: Table, saved: Str, expected: Str, notes: Int
   Console.print("{title}: {Clock.monotonic() - start}")
 }
 
+// Each level doubles the backslashes.
+fn in_scripts(run: Str) -> Text {
+  var line = copy run
+  for _ in 0..19 {
+    line = "sh -c \"{line.replace("\\", "\\\\").replace("\"", "\\\"")}\""
+  }
+
+  line
+}
+
 fn main() {
   options = large_table()
   count = 200_000
@@ -90,4 +100,23 @@ fn main() {
 
   late = "run; sudo" + ` "$A/b" a`.repeat(count) + " run a $FLAGS"
   expect_line("a run after many arguments", options, late, late, notes: 1)
+
+  wrappers = "sudo -nu a A=b flock $LOCK ".repeat(count)
+  expect_line("many wrappers", options, "{wrappers}run -v", "{wrappers}run --verbose", notes: count)
+  expect_line(
+    "many scripts",
+    options,
+    "nice sh -c 'run -v' sh -v\n".repeat(count),
+    "nice sh -c 'run --verbose' sh -v\n".repeat(count),
+  )
+
+  escapes = ` a\b 'c\\d'`.repeat(count)
+  expect_line(
+    "a long script",
+    options,
+    "sh -c \"{"run -v; ".repeat(count)}run{escapes} -v\"",
+    "sh -c \"{"run --verbose; ".repeat(count)}run --verbose{escapes}\"",
+  )
+
+  expect_line("deeply nested scripts", options, in_scripts("run -v"), in_scripts("run --verbose"))
 }
