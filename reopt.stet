@@ -79,13 +79,18 @@ pub fn Table.rewrite(self, text: Str, form: Form, version: Str? = none) -> Outco
 pub fn Table.migrate(self, text: Str, form: Form, from: Str, to: Str? = none) -> Outcome {
   claim if result is :unchanged(same, _) { same == text }
 
-  // A bad name or a synopsis in any of the program's commands leaves the line unchanged. A bad name
-  // is the reason given.
+  // A bad name or a synopsis in any of the program's commands, even in a script, leaves the line
+  // unchanged. A bad name is the reason given.
   claim if @finder.commands_of(text) returns commands and @history.catalog_of(from) is some(known) {
     if any command in commands { @must_refuse(command, known) } { result is :unchanged(..) }
   }
 
   claim every Catalog.resolve(_, _) failed reason {
+    result is :unchanged(_, given) and given == reason
+  }
+
+  // So does any other refusal of one of those commands.
+  claim every Table.rewrite_arguments failed reason {
     result is :unchanged(_, given) and given == reason
   }
 
@@ -101,6 +106,12 @@ pub fn Table.migrate(self, text: Str, form: Form, from: Str, to: Str? = none) ->
     last migrate_through(migrated, _, _) returned _ and means_the_same(items, migrated)
   }
 
+  claim before write_items(items, _, _) {
+    if from == (to else @history.latest_version()) {
+      last read_arguments returned arguments and means_the_same(items, arguments.items)
+    }
+  }
+
   // No note of a migration is dropped.
   claim every migrate_through(_, _, left) returned _ {
     match result {
@@ -110,18 +121,20 @@ pub fn Table.migrate(self, text: Str, form: Form, from: Str, to: Str? = none) ->
     }
   }
 
-  // A line isn't ready if one of the program's placeholders may be redirections.
+  // A line isn't ready if one of the program's placeholders may be redirections, or if a command
+  // has a note of its own.
   claim if result is :ready(_)
       and @finder.commands_of(text) returns commands
       and @history.catalog_of(from) is some(known) {
     every command in commands { not @is_in_doubt(command, known) }
   }
 
-  // A rewrite replaces only the arguments between the program's name and the end of its options.
+  // A rewrite replaces only the arguments between the program's name and the end of its options,
+  // and the words that hold scripts. rewrite_line claims the same of each script.
   claim if result is :ready(line) | :needs_review(line, _)
       and @finder.commands_of(text) returns commands
       and @history.catalog_of(from) is some(known) {
-    @spliced(commands, write_items.calls, known) == line.bytes
+    @spliced(commands, write_items.calls, requote.calls, known) == line.bytes
   }
 
   var notes = List<Note>()
@@ -149,8 +162,30 @@ fn Table.rewrite_line(
   }
 
   claim every Catalog.resolve(_, _) failed reason { fails given and given == reason }
+  claim every Table.rewrite_arguments failed reason { fails given and given == reason }
+  claim before migrate_through(items, given, _) {
+    last read_arguments returned arguments
+      and means_the_same(items, arguments.items)
+      and identical(given, releases[1..])
+  }
+
+  claim before write_items(items, _, _) {
+    last migrate_through(migrated, _, _) returned _ and means_the_same(items, migrated)
+  }
+
+  claim before write_items(items, _, _) {
+    if releases.size == 1 {
+      last read_arguments returned arguments and means_the_same(items, arguments.items)
+    }
+  }
+
+  claim if succeeds {
+    write_items.calls.size == run_count(commands) and requote.calls.size == script_count(commands)
+  }
+
+  claim (old notes).is_prefix_of(notes)
   claim if succeeds and releases.size > 0 {
-    @spliced(commands, write_items.calls, releases[0].catalog) == result.text.bytes
+    @spliced(commands, write_items.calls, requote.calls, releases[0].catalog) == result.text.bytes
   }
 
   claim if succeeds {
@@ -164,8 +199,12 @@ fn Table.rewrite_line(
   var rewritten = Draft()
   for index, command in commands {
     invariant Catalog.resolve never failed
+    invariant Table.rewrite_arguments never failed
+    invariant write_items.calls.size == run_count(commands[..index])
+    invariant requote.calls.size == script_count(commands[..index])
     invariant if releases.size > 0 {
-      @spliced(commands[..index], write_items.calls, releases[0].catalog) == rewritten.text.bytes
+      @spliced(commands[..index], write_items.calls, requote.calls, releases[0].catalog)
+        == rewritten.text.bytes
     }
 
     tokens = command.tokens
@@ -286,39 +325,85 @@ fn expansion_note(argument: Item, known: Catalog) -> Note? {
 spec fn Table.must_refuse(self, command: Command, known: Catalog) -> Bool {
   opaque
 
-  :program(start) = command.target else return false
-  arguments_in(command.tokens[start..], known, @stops_at_positional).has(:bad_name)
-    or synopsis_in(command.tokens[start..], known, @stops_at_positional) is not none
+  match command.target {
+    :program(start) => {
+      arguments_in(command.tokens[start..], known, @stops_at_positional).has(:bad_name)
+        or synopsis_in(command.tokens[start..], known, @stops_at_positional) is not none
+    }
+    :script(_, script) => any inner in script { @must_refuse(inner, known) }
+    :other => false
+  }
 }
 
 spec fn Table.is_in_doubt(self, command: Command, known: Catalog) -> Bool {
   opaque
 
-  :program(start) = command.target else return false
-  may_redirect(command.tokens[start..], known, @stops_at_positional)
+  not command.notes.is_empty() or match command.target {
+    :program(start) => may_redirect(command.tokens[start..], known, @stops_at_positional)
+    :script(_, script) => any inner in script { @is_in_doubt(inner, known) }
+    :other => false
+  }
 }
 
 // The commands as they were typed, except that each of the program's has the next of the `written`
-// texts in place of the arguments before its tail. It's none unless there's one text for each.
+// texts in place of the arguments before its tail, and each script has the next of the `quoted`
+// words. The calls for what's inside a script are skipped. It's none unless there's one call for
+// each.
 spec fn Table.spliced(
   self,
   commands: [Command],
   written: [CallOf<write_items>],
+  quoted: [CallOf<requote>],
   known: Catalog,
 ) -> [u8]? {
-  last = commands.last() else return if written.is_empty() { some([]) } else { none }
+  last = commands.last()
+    else return if written.is_empty() and quoted.is_empty() { some([]) } else { none }
   earlier = commands[..commands.size - 1]
-  :program(start) = last.target
-    else return (try @spliced(earlier, written, known)) + typed(last.tokens) + last.ending
-  arguments = try written.last()?.result
-  (try @spliced(earlier, written[..written.size - 1], known))
-    + typed(last.tokens[..start])
-    + with_tail(
-      arguments,
-      typed(tail_of(last.tokens[start..], known, @stops_at_positional)),
-      last.ending,
-    )
-    + last.ending
+  match last.target {
+    :program(start) => {
+      arguments = try written.last()?.result
+      (try @spliced(earlier, written[..written.size - 1], quoted, known))
+        + typed(last.tokens[..start])
+        + with_tail(
+          arguments,
+          typed(tail_of(last.tokens[start..], known, @stops_at_positional)),
+          last.ending,
+        )
+        + last.ending
+    }
+    :script(at, script) => {
+      runs = written.size - run_count(script)
+      scripts = quoted.size - script_count(script) - 1
+      if runs < 0 or scripts < 0 { return none }
+      word = try quoted.last()?.result
+      (try @spliced(earlier, written[..runs], quoted[..scripts], known))
+        + typed(last.tokens[..at])
+        + last.tokens[at].gap
+        + word.text
+        + typed(last.tokens[at + 1..])
+        + last.ending
+    }
+    :other => (try @spliced(earlier, written, quoted, known)) + typed(last.tokens) + last.ending
+  }
+}
+
+spec fn run_count(commands: [Command]) -> Int {
+  claim result >= 0
+
+  last = commands.last() else return 0
+  run_count(commands[..commands.size - 1]) + match last.target {
+    :program(_) => 1
+    :script(_, script) => run_count(script)
+    :other => 0
+  }
+}
+
+spec fn script_count(commands: [Command]) -> Int {
+  claim result >= 0
+
+  last = commands.last() else return 0
+  script_count(commands[..commands.size - 1])
+    + if last.target is :script(_, script) { 1 + script_count(script) } else { 0 }
 }
 
 spec fn with_tail(arguments: Str, tail: [u8], ending: Str) -> [u8] {

@@ -1,6 +1,6 @@
 // Follows each command of a line through wrappers and scripts, to the runs of the table's program.
 import ./definition { Definition, TableError }
-import ./line { SimpleCommand, Token, source_of, split_commands }
+import ./line { SimpleCommand, Token, source_of, split_commands, typed }
 import ./prefix { is_assignment, is_prefix, name_position }
 import ./program { Program, has_unknown_name }
 import ./report { Note }
@@ -10,6 +10,11 @@ import ./wrapper { Wrapper, known_wrappers }
 
 // `notes` are about all of it but the program's own arguments.
 pub data Command { tokens: List<Token>, ending: Text, target: Target, notes: List<Note> }
+  where match target {
+    :program(start) => start <= tokens.size
+    :script(at, _) => at < tokens.size
+    :other => true
+  }
 
 // What a command runs. `start` is the position of the program's first argument, and `at` is that of
 // the word that holds a script.
@@ -39,13 +44,22 @@ pub fn Finder.new(given: Definition) -> Finder fails TableError {
   }
 }
 
+// allow(may-not-terminate): A script is shorter than the line that holds it. Each level has to quote
+// the quotes of the next, so the depth only grows as the logarithm of the line's size.
 pub fn Finder.commands_of(self, line: Str) -> List<Command> {
+  // No byte of the line is lost, added or moved.
+  claim if succeeds {
+    result.flat_map(command => typed(command.tokens) + command.ending) == line
+  }
+
   var commands = List<Command>()
   for command in split_commands(line) { commands.push(@follow(command)) }
   commands
 }
 
 fn Finder.follow(self, take command: SimpleCommand) -> Command {
+  claim result.tokens == command.tokens and result.ending == command.ending
+
   var destination = Destination.unknown, doubts = List<Note>()
   if not command.may_be_operand and @first_name(command.tokens) is some(name_at) {
     destination = @destination_from(command.tokens, name_at, edit doubts)
@@ -67,9 +81,15 @@ fn Finder.follow(self, take command: SimpleCommand) -> Command {
   Command { tokens: take command.tokens, ending: take command.ending, target, notes }
 }
 
-// Each level of scripts needs its own quotes to be quoted, so only a huge line can nest them
-// deeply.
 fn Finder.script_in(self, tokens: [Token], at: Size) -> Target {
+  // A script is followed only if the outer shell passes it on as it is, and all of it is read.
+  claim if result is :script(position, commands) {
+    position == at
+      and tokens[at].content is :word(word)
+      and word.is_literal()
+      and commands.flat_map(command => typed(command.tokens) + command.ending) == word.text
+  }
+
   :word(word) = tokens[at].content else return :other
   if not word.is_literal() { return :other }
   commands = @commands_of(word.text) catch _ { return :other }

@@ -5,6 +5,8 @@ import ./word { Word }
 
 // `script` is the word's text after a rewrite. The word has no expansions.
 pub fn requote(word: Word, script: Draft) -> Draft {
+  claim if script.changes.is_empty() { result.text == word.source and result.changes.is_empty() }
+
   var draft = Draft()
   if script.changes.is_empty() {
     draft.keep(word.source)

@@ -98,10 +98,12 @@ fn random_layer(edit rng: random.Rng) -> Layer {
   }
 }
 
+fn single_quoted(text: Str) -> Text { "'{text.replace("'", `'\''`)}'" }
+
 fn quoted(text: Str, quoting: Quoting) -> Text {
   chars = text.char_list()
   match quoting {
-    :single => "'{text.replace("'", `'\''`)}'"
+    :single => single_quoted(text)
     :double | :sparing_double => {
       var source = ""
       for at, c in chars {
@@ -122,7 +124,7 @@ fn quoted(text: Str, quoting: Quoting) -> Text {
       "\"{source}\""
     }
     :backslashes => chars.map(c => if c == '\n' { "'\n'" } else { "\\{c}" }).join("")
-    :mixed => quoted(text[..2], :sparing_double) + quoted(text[2..], :single)
+    :mixed => "\"{text[..2]}\"{single_quoted(text[2..])}"
   }
 }
 
