@@ -74,8 +74,8 @@ pub fn Table.rewrite(self, text: Str, form: Form, version: Str? = none) -> Outco
 }
 
 // Brings a line that was written for `from` up to `to`, which is the latest version by default.
-// This covers each command on the line that runs the table's program. If any of them is refused,
-// none is changed.
+// This covers each command on the line that runs the table's program, even behind wrappers or in a
+// script. If any of them is refused, none is changed.
 pub fn Table.migrate(self, text: Str, form: Form, from: Str, to: Str? = none) -> Outcome {
   claim if result is :unchanged(same, _) { same == text }
 
@@ -200,6 +200,8 @@ fn Table.rewrite_line(
   for index, command in commands {
     invariant Catalog.resolve never failed
     invariant Table.rewrite_arguments never failed
+
+    // `spliced` relies on these counts to skip the calls for what's inside a script.
     invariant write_items.calls.size == run_count(commands[..index])
     invariant requote.calls.size == script_count(commands[..index])
     invariant if releases.size > 0 {
