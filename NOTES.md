@@ -41,6 +41,8 @@
 - Behind a wrapper, a word that begins with `-` or is an assignment isn't a command's name, even if it ends with `/backup`. Nor is any word with an `=`, if the wrapper takes assignments. The `NAME` of an assignment is letters, digits and `_`, and may be quoted.
 - A wrapper's value, operand or assignment may be several words or none if it has an unquoted expansion, a `"$@"` or a `{a,b}`, or is a word by itself with a wildcard. So may the value in `-u"$U"`, since `-u` takes the next word if it's empty.
 - A shell's `-o` takes the next word even from the middle of a bundle, as in `-oe pipefail`, so it has no attached value.
+- A script may use the words around it if it has a `$` or a backquote, or a command named `.` or `source`. Otherwise `sh -c 'backup -v' backup -o a` is ready. A command whose script has no run and no note is checked for a missed run as a whole.
+- `exec` may be listed as a wrapper, to give it options.
 - A script counts as one that the outer shell expands if it has an unquoted wildcard, `~` or placeholder, or a `$'…'`.
 - In a script in double quotes, what's new gets a `\` before each `$`, backquote, `"` and `\`. A line continuation among the program's arguments may be dropped or moved.
 - These are refused too: a missing or unwanted value, an option whose name comes from an expansion, a bundle that braces repeat, as in `-vo{a,b}`, an open quote, a here-document, an unquoted carriage return, a comment or `case` inside a substitution, single quotes in a quoted default that bash and sh may read differently, as in `"${A:-'}'}"`, a line continuation in the middle of `&>` or of an opening such as `$(`, and a redirection that has no target or comes between an option and its value.

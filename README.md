@@ -83,20 +83,57 @@ Each of `later_versions` has a `name` and a list of `changes`, which are applied
 
 A split's parts have to be in the table already. The old option is removed, unless it's one of them.
 
+## Wrappers and scripts
+
+A run is followed through these wrappers, each of which may stand wherever the program may, in any folder:
+
+| Wrapper | Flags | Options with a value | Then |
+|-|-|-|-|
+| `sudo` | `-E -H -n` | `-u --user -g` | assignments |
+| `env` | `-i` | `-u -C` | assignments |
+| `nice` | `-0` to `-9` | `-n --adjustment` | |
+| `ionice` | `-t` | `-c -n` | |
+| `timeout` | `--foreground --preserve-status` | `-k -s --signal` | one operand |
+| `flock` | `-n --nonblock -s -x` | `-w -E` | one operand |
+| `time` | `-p` | | |
+| `nohup`, `command` | | | |
+
+A wrapper's options come first, with bundles and attached or separate values, and a `--` ends only those. Next come its operands, any `NAME=value` assignments that it allows, and the command, which may be another wrapper. An expansion in a value, an operand or an assignment counts as one word. If it may be several or none, as in `flock $LOCK backup -v`, the run behind it is rewritten and needs review.
+
+A table may list more, or replace a built-in one by using its name:
+
+```json
+"wrappers": [{"program": "docker exec", "flags": ["-i", "-t"], "values": ["-u"], "operands": 1, "assignments": false}]
+```
+
+Only `program` is required. A bad or repeated option name, an empty or repeated wrapper name, or a negative count is a mistake in the table. The table's own program is never taken for a wrapper or a shell.
+
+**A script** is the first operand of `sh`, `bash` or `dash` with `-c`, whose other options may be `-e -l -u -x` and `-o NAME`. One also follows `-c` after `flock`'s operand. It's rewritten as a line of its own, and its notes and refusals are the whole line's. The words after it aren't rewritten.
+
+A script that needs no change stays as it was typed. One in a single pair of quotes keeps them, and only the program's arguments differ, escaped to suit. Any other that changes is written in single quotes, so `sh -c backup\ -v` becomes `sh -c 'backup --verbose'`.
+
+**Following stops** at each of these, and a run beyond it is one that can't be rewritten, as below:
+- A wrapper or a shell that isn't listed, as in `ssh host backup -v` or `zsh -c 'backup -v'`.
+- An option that isn't listed, is abbreviated or comes from an expansion, as in `sudo -i`, `command -v`, `bash --login` or `sudo $OPTIONS`.
+- A script that the outer shell expands, as in `sh -c "backup -o $OUT"`.
+- A script that can't be read as shell text, such as one with a here-document or an open quote.
+
 ## What a line can hold
 
-A line is text for a POSIX shell or bash, and options are read as GNU `getopt_long` reads them. Each command on it that begins with the program is rewritten. Other commands, variable assignments, redirections and comments are kept. An argument such as `$FLAGS` can't be seen into, so nothing is moved across it, and the line needs review. Values also stay where they are if expanding one may change another, as in `-t "${D:=a}" -o "$D"`. [NOTES.md](NOTES.md) has the finer rules.
+A line is text for a POSIX shell or bash, and options are read as GNU `getopt_long` reads them. Each command on it that begins with the program, or reaches it through wrappers and scripts, is rewritten. Other commands, variable assignments, redirections and comments are kept. An argument such as `$FLAGS` can't be seen into, so nothing is moved across it, and the line needs review. Values also stay where they are if expanding one may change another, as in `-t "${D:=a}" -o "$D"`. [NOTES.md](NOTES.md) has the finer rules.
 
 The text can't always settle what was meant, so these rules are simple, and each has a limit.
 
 **A synopsis,** such as `backup [-o file]`, is refused. That's any line where a positional argument of the program begins with one or more unquoted `[`, followed by `-` or by nothing. It includes the argument that ends the options under `stops_at_positional`, but nothing after that or after `--`, and no option's value. So the wildcard `[-_]*` is refused too, and a synopsis that's written another way, as in `backup [SRC -o file]` or `backup {-v|-o file}`, isn't recognized.
 
 **A run that can't be rewritten** is left as it is, and a line with no other run is refused. Otherwise, a command gets a note in these cases:
-- It mentions the program, and a later word begins with `-` or the next one is an expansion, as in `sudo backup -v` or `sh -c 'backup $FLAGS'`.
-- Its name has an expansion after any folder, and an argument begins with `-` or with an expansion, quoted or not. That's `$BACKUP -o a`, and also `$CC -o a`, but not `$BIN/cc -o a` or `$EDITOR notes`.
-- One of its arguments is the program's name, alone or in a folder, followed by any subcommand, and any later argument begins with an expansion, quoted or not. That's `sudo backup /srv $FLAGS`, but not `echo "backup failed on $HOST"`.
+- It mentions the program, and a later word begins with `-` or the next one is an expansion, as in `ssh host backup -v` or `zsh -c 'backup $FLAGS'`.
+- Its name has an expansion after any folder, and an argument begins with `-` or with an expansion, quoted or not. That includes the name that's due after its wrappers. So it's `$BACKUP -o a` and `sudo $BACKUP -o a`, and also `$CC -o a`, but not `$BIN/cc -o a` or `$EDITOR notes`.
+- One of its arguments is the program's name, alone or in a folder, followed by any subcommand, and any later argument begins with an expansion, quoted or not. That's `sudo -i backup /srv $FLAGS`, but not `echo "backup failed on $HOST"`.
 
-The last two don't look inside a substitution or a quoted script. So there's no note on `A=$($BACKUP -o a)` or `sh -c 'backup /srv $FLAGS'`. Nor is there on `sudo $BACKUP -o a`, or on a `$JOB` that holds a whole command.
+The last two don't look inside a substitution or a script that isn't followed. So there's no note on `A=$($BACKUP -o a)` or `zsh -c 'backup /srv $FLAGS'`. Nor is there on `sudo -i $BACKUP -o a`, or on a `$JOB` that holds a whole command.
+
+In a script that's followed, each command is checked by itself, as on any line. So are the words around the script if it may use them, as in `sh -c 'backup -v; "$@"' sh backup -o a`.
 
 **`<name>`** is a placeholder in documentation, and a shell would read it as two redirections. What directly follows it decides:
 - Before a letter, a digit, `_`, `>`, `&`, `$`, `~` or a quote, it's redirections, as in `<in>>log`. So `<dir>$X` is too, and `<file>&& ls` is refused.
@@ -105,14 +142,15 @@ The last two don't look inside a substitution or a quoted script. So there's no 
 
 ## What's proved, and what's tested
 
-The proofs start from a table that's been built and a line that's been cut into words, and they're about calls that return.
+The proofs start from a table that's been built and a line whose words, runs and scripts have been found, and they're about calls that return. They cover the runs behind wrappers and in scripts too.
 
 **Proved of every call to `rewrite` and `migrate`:**
 - A line that's reported as unchanged is exactly the line that you passed.
 - A whole name finds its own option, and an abbreviation is completed only if it fits exactly one. Any other name before the end of the options leaves the whole line unchanged. The reason gives that name, unless another problem was found first.
 - A positional argument that opens a synopsis, up to the end of the options, leaves the whole line unchanged.
-- A line isn't ready if one of the program's arguments before the end of the options has a placeholder with a `/` after it.
-- Only the arguments between the program's name and the end of its options are replaced. A space may be added between them and a `&`. The `--` and all that follows it, other commands and comments are copied byte for byte. A `--` that's an option's value isn't the end, and with `stops_at_positional` a positional argument is.
+- Any other refusal of a run leaves the whole line unchanged too, with that reason.
+- A line isn't ready if one of the program's arguments before the end of the options has a placeholder with a `/` after it. Nor is it if a missed run or a wrapper's doubtful word was found, in it or in a script.
+- In a line, and in each script's own text, only two things are replaced: the arguments between the program's name and the end of its options, and a word that holds a script. A space may be added between those arguments and a `&`. The `--` and all that follows it, a wrapper's words, the words after a script, other commands and comments are copied byte for byte. A `--` that's an option's value isn't the end, and with `stops_at_positional` a positional argument is.
 - Options are read once each and in order, as [src/syntax.stet](src/syntax.stet) says that `getopt_long` reads them, and get the repeat behavior of their table entries. One whose value may be several words is a barrier, and one whose value the shell expands in any other way may be.
 - Positional arguments and redirections are written as they were typed.
 
@@ -129,12 +167,14 @@ The proofs start from a table that's been built and a line that's been cut into 
 
 **Only tested:**
 - Reading shell text: where a word ends, what it is without its quotes, and whether it may expand, be several words, affect another word or open a synopsis. The same goes for telling placeholders from redirections and seeing what follows one, which commands run the program, and which expansions are barriers.
+- Following wrappers and shells: where their own words end, which of those may be several words, and which word is a script.
+- Putting a script back in its word. So it's only tested that the word stands for the rewritten script, that it keeps its quotes and its other escapes, and that it stays as typed if it needs no change.
 - Finding an option's value, and writing an option with its name, value and quotes. So it's only tested that the new line reads back as the arguments that were written.
-- Building the table, which includes adding and renaming options, and turning changes into splits and retirements.
+- Building the table, which includes checking its wrappers, adding and renaming options, and turning changes into splits and retirements.
 - Which parts and literal values a split gives, and that a value such as `~/a` or `"$RANDOM"` may differ from one that's typed the same.
 - The notes on an option that a migration overrides or brings back from beyond a barrier.
 - That a good line is accepted, that overridden options are gone from it and that canonical form is sorted. The notes on expansions and on missed runs are only tested too, as is the word that the note on a placeholder names.
 
-Besides examples, random tables with random versions are compared with a plain model of rewriting and migration. Random lines are run before and after both, in bash and dash with `getopt`. That test lets a line differ if it's marked for review because a value may be empty, or may hold an option that wasn't migrated. Whole lines, with assignments, tests, nested substitutions, indirect runs and line continuations, are run in both shells too, to see that each command gets the same arguments. So are redirections that look like placeholders, to see that a ready line reads and writes what it did. One script rewrites lines of 200,000 arguments by a table of 1,000 options and 100 versions.
+Besides examples, random tables with random versions are compared with a plain model of rewriting and migration. Random lines are run before and after both, in bash and dash with `getopt`. That test lets a line differ if it's marked for review because a value may be empty, or may hold an option that wasn't migrated. Whole lines, with assignments, tests, nested substitutions, indirect runs and line continuations, are run in both shells too, to see that each command gets the same arguments. So are redirections that look like placeholders, to see that a ready line reads and writes what it did. Random runs are put behind real wrappers and in nested scripts with five kinds of quoting, to see that they get what they would if they'd been migrated alone. That leaves out `sudo` and `time`, which only have examples. One script rewrites lines of 200,000 arguments by a table of 1,000 options and 100 versions.
 
 Indexes and a few internal assumptions are checked at run time, so a bug there would panic.
