@@ -149,7 +149,7 @@ The proofs start from a table that's been built and a line whose words, runs and
 - A whole name finds its own option, and an abbreviation is completed only if it fits exactly one. Any other name before the end of the options leaves the whole line unchanged. The reason gives that name, unless another problem was found first.
 - A positional argument that opens a synopsis, up to the end of the options, leaves the whole line unchanged.
 - Any other refusal of a run leaves the whole line unchanged too, with that reason.
-- A line isn't ready if one of the program's arguments before the end of the options has a placeholder with a `/` after it. Nor is it if a missed run or a wrapper's doubtful word was found, in it or in a script.
+- A line isn't ready if one of the program's arguments before the end of the options has a placeholder with a `/` after it. Nor is it if one of its commands, even in a script, was given a note on a missed run or on a wrapper's word.
 - In a line, and in each script's own text, only two things are replaced: the arguments between the program's name and the end of its options, and a word that holds a script. A space may be added between those arguments and a `&`. The `--` and all that follows it, a wrapper's words, the words after a script, other commands and comments are copied byte for byte. A `--` that's an option's value isn't the end, and with `stops_at_positional` a positional argument is.
 - Options are read once each and in order, as [src/syntax.stet](src/syntax.stet) says that `getopt_long` reads them, and get the repeat behavior of their table entries. One whose value may be several words is a barrier, and one whose value the shell expands in any other way may be.
 - Positional arguments and redirections are written as they were typed.
