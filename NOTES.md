@@ -1,8 +1,8 @@
 # Notes
 
 ## Open questions
-- **Does a table's own `flock` still take a script after `-c`?** It's taken to, since a table has no way to say so. But a table's wrapper named `sh`, `bash` or `dash` replaces that shell, and then no script is followed.
-- **Should a mere mention behind a wrapper still get a note?** A command in which no run is reached is taken to keep the note that it had, so `sudo -u backup ls -l` and `sh -c 'cd /srv/backup && ls -l'` need review beside a plain run.
+- **Is a `%` in a crontab entry read as cron reads it?** The ticket doesn't mention it, but speaks of "the command that cron runs". So the command is taken to end at the first `%` that isn't escaped, and `\%` is a `%`. What follows is the job's input, which is kept and gets no note, even if it looks like a run.
+- **Does your cron pass `\\` on to the shell as it is?** It's taken to, since crontab(5) gives a backslash no meaning except before `%`. A cron that turns `\\` into `\` may see other words in an entry that has one.
 
 ## Rules that must always hold
 1. Changing a command's form never changes the settings that it selects.
@@ -16,6 +16,9 @@
 9. Behind any wrappers and quotes, the program gets the same arguments as if its run had been rewritten alone, and every other rule holds for that run.
 10. A wrapper's own words, and those after a script, come back byte for byte, even where they look like the program or its options.
 11. Wrappers and scripts make no difference to the answer for a line that has neither.
+12. A crontab entry's schedule, its user's name and the blanks around them come back byte for byte. So do its input and its newline.
+13. Cron runs a rewritten entry's command just as it would have been rewritten alone, and every other rule holds for that command.
+14. Crontab entries make no difference to the answer for a line that's given as shell text.
 
 ## Other rules
 - A line is text for a POSIX shell or bash, whose options are read as GNU `getopt_long` reads them. Where bash and sh differ, as on `&>`, `10>` and `$'…'`, it's read as bash reads it. Windows quoting and single-dash long options, such as `-name`, aren't supported.
@@ -42,6 +45,9 @@
 - A wrapper's value, operand or assignment may be several words or none if it has an unquoted expansion, a `"$@"` or a `{a,b}`, or is a word by itself with a wildcard. So may the value in `-u"$U"`, since `-u` takes the next word if it's empty.
 - A shell's `-o` takes the next word even from the middle of a bundle, as in `-oe pipefail`, so it has no attached value.
 - A script may use the words around it if it has a `$` or a backquote, or a command named `.` or `source`. Otherwise `sh -c 'backup -v' backup -o a` is ready. A command whose script has no run and no note is checked for a missed run as a whole.
+- A script that's followed is checked for missed runs one command at a time, so `sh -c 'backup -v && B=backup && ssh h $B -o a'` is ready.
+- A command in which no run is reached gets a note even for a mere mention behind a wrapper, so `sudo -u backup ls -l` and `sh -c 'cd /srv/backup && ls -l'` need review beside a plain run.
+- A table's own `flock` still takes a script after `-c`. But a table's wrapper named `sh`, `bash` or `dash` replaces that shell, and then no script is followed.
 - `exec` may be listed as a wrapper, to give it options.
 - A script counts as one that the outer shell expands if it has an unquoted wildcard, `~` or placeholder, or a `$'…'`.
 - In a script in double quotes, what's new gets a `\` before each `$`, backquote, `"` and `\`. A line continuation among the program's arguments may be dropped or moved.
@@ -52,3 +58,6 @@
 - Nothing is dropped across a barrier, but the program is taken to override across one. So an option that a migration leaves overridden from beyond a barrier stays and gets a note, as does one that it stops being overridden.
 - A split is refused if it would lose the value, leave a part without one, cut it into the wrong number of pieces, or have to look inside a value that the shell expands. It won't copy a value that varies.
 - Migrating to an earlier version, or from or to an unknown one, is refused.
+- In an entry, a user's name is any word, and so is what follows the `@` of a schedule. An entry that has only input, as `@daily %text` does, has no command. Text that isn't an entry gets that reason even if the versions are wrong too.
+- Cron pairs backslashes from the left, whatever the quotes, so the `%` of `\\%` ends the command. Notes and reasons quote an entry's command as the shell gets it, with `%` for `\%`.
+- An entry is refused if its new command has a newline, or a `%` after an odd number of backslashes, since cron can't pass those on. A split's value or a script that's put in single quotes may bring one.
