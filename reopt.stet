@@ -8,6 +8,7 @@ pub module
 import json
 
 import ./src/catalog { Catalog }
+import ./src/crontab { CronEntry }
 import ./src/definition
 import ./src/draft { Draft }
 import ./src/finder { Command, Finder, has_run }
@@ -42,6 +43,10 @@ pub type Outcome = report.Outcome
 pub type Note = report.Note
 pub type Refusal = report.Refusal
 
+// What a line is. A user's crontab entry is a schedule and a command, and a system entry has a
+// user's name between the two.
+pub type Kind = shell | user_entry | system_entry
+
 // A checked table of options. Make one, and use it for any number of lines.
 pub type Table { finder: Finder, stops_at_positional: Bool, history: History }
 
@@ -59,9 +64,16 @@ pub fn Table.from_json(source: [u8]) -> Table fails json.Error | TableError {
 }
 
 // Changes the form of a line that was written for `version`, which is the latest by default.
-pub fn Table.rewrite(self, text: Str, form: Form, version: Str? = none) -> Outcome {
+pub fn Table.rewrite(
+  self,
+  text: Str,
+  form: Form,
+  version: Str? = none,
+  kind: Kind = :shell,
+) -> Outcome {
   claim if result is :unchanged(same, _) { same == text }
-  claim result == @migrate(text, form, from: version else @history.latest_version(), to: version)
+  claim result
+    == @migrate(text, form, from: version else @history.latest_version(), to: version, kind: kind)
 
   // Each command is written with the settings that it was read with, and in the same order where
   // that matters.
@@ -70,13 +82,37 @@ pub fn Table.rewrite(self, text: Str, form: Form, version: Str? = none) -> Outco
   }
 
   name = version else @history.latest_version()
-  @migrate(text, form, from: name, to: name)
+  @migrate(text, form, from: name, to: name, kind: kind)
 }
 
 // Brings a line that was written for `from` up to `to`, which is the latest version by default.
 // This covers each command on the line that runs the table's program, even behind wrappers or in a
 // script. If any of them is refused, none is changed.
-pub fn Table.migrate(self, text: Str, form: Form, from: Str, to: Str? = none) -> Outcome {
+pub fn Table.migrate(
+  self,
+  text: Str,
+  form: Form,
+  from: Str,
+  to: Str? = none,
+  kind: Kind = :shell,
+) -> Outcome {
+  claim if result is :unchanged(same, _) { same == text }
+
+  if kind == :shell { return @migrate_shell(text, form, from, to) }
+
+  {
+    entry = CronEntry.read(text, has_user: kind == :system_entry)
+    match @migrate_shell(entry.command, form, from, to) {
+      :ready(command) => Outcome.ready(entry.with_command(command))
+      :needs_review(command, notes) => :needs_review(entry.with_command(command), notes)
+      :unchanged(_, reason) => :unchanged(text, reason)
+    }
+  } catch reason {
+    :unchanged(text, reason)
+  }
+}
+
+fn Table.migrate_shell(self, text: Str, form: Form, from: Str, to: Str?) -> Outcome {
   claim if result is :unchanged(same, _) { same == text }
 
   // A bad name or a synopsis in any of the program's commands, even in a script, leaves the line

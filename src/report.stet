@@ -54,6 +54,7 @@ pub type Refusal =
   | backward(from: Text, to: Text)
   | unclosed(opening: Text)
   | unsupported_shell(syntax: Text)
+  | not_an_entry(problem: Text)
 
 pub Refusal is Shown {
   fn text(self) -> Text {
@@ -75,6 +76,7 @@ pub Refusal is Shown {
       :backward(from, to) => "can't migrate back from version {from} to {to}"
       :unclosed(opening) => "the line ends in the middle of {opening}"
       :unsupported_shell(syntax) => "can't safely read {syntax}"
+      :not_an_entry(problem) => "this isn't a crontab entry, since {problem}"
     }
   }
 }

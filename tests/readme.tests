@@ -1,6 +1,6 @@
 // The table in README.md, which several test files share.
 import json
-import reopt { Definition, Form, Outcome, Table }
+import reopt { Definition, Form, Kind, Outcome, Table }
 
 const table_json = `
   {"program": "backup", "version": "1", "options": [
@@ -15,8 +15,8 @@ pub fn table_for(program: Str = "backup", stops_at_positional: Bool = false) -> 
   Table(Definition { ..json.decode_strict<Definition>(table_json), program, stops_at_positional })
 }
 
-pub fn migrated(text: Str, form: Form = :long) -> Outcome {
-  table_for().migrate(text, form, from: "1")
+pub fn migrated(text: Str, form: Form = :long, kind: Kind = :shell) -> Outcome {
+  table_for().migrate(text, form, from: "1", kind: kind)
 }
 
 // `wrappers` is the JSON of the list's items.

@@ -1,0 +1,43 @@
+// Finds the command in a line of a crontab for Vixie cron, and puts a new one in its place.
+import ./report { Refusal }
+
+// `head` is the schedule, any user's name and the blanks around them. `tail` follows the command.
+pub data CronEntry { head: Str, command: Text, tail: Str }
+
+const blanks = ascii_set(" \t")
+const field_characters = ascii_set_where(c => c.is_letter() or c.is_digit() or "*,-/".has(c))
+
+pub fn CronEntry.read(text: Str, has_user: Bool) -> CronEntry fails Refusal {
+  line = text.trim_suffix("\n")
+  if line.has('\n') { fail :not_an_entry("it has several lines") }
+
+  var rest = after_schedule(line) else fail :not_an_entry("it doesn't begin with a schedule")
+  if has_user { rest = cut_word(rest).1 }
+  if rest.is_empty() { fail :not_an_entry("it has no command") }
+  CronEntry { head: text[..line.size - rest.size], command: rest, tail: text[line.size..] }
+}
+
+pub fn CronEntry.with_command(self, command: Str) -> Text { "{@head}{command}{@tail}" }
+
+fn after_schedule(line: Str) -> Str? {
+  var rest = after_blanks(line)
+  first = try rest.get(0)
+  if first == '@' { return cut_word(rest).1 }
+  if first is not '0'..='9' | '*' { return none }
+
+  for _ in 0..5 {
+    (field, later) = cut_word(rest)
+    if field.is_empty() or not field.bytes.all(c => field_characters.has(c)) { return none }
+    rest = later
+  }
+
+  rest
+}
+
+// The word that the text begins with, and what follows the blanks after it.
+fn cut_word(text: Str) -> (Str, Str) {
+  end = text.find_in(blanks) else text.size
+  (text[..end], after_blanks(text[end..]))
+}
+
+fn after_blanks(text: Str) -> Str { text[text.bytes.skip(0, blanks)..] }

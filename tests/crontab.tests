@@ -1,0 +1,108 @@
+// Crontab entries, migrated by the table in README.md.
+import reopt { Form, Kind, Outcome }
+
+import ./readme { migrated, table_for }
+
+fn as_user(text: Str, form: Form = :long) -> Outcome { migrated(text, form, :user_entry) }
+
+fn as_system(text: Str, form: Form = :long) -> Outcome { migrated(text, form, :system_entry) }
+
+test "an entry's command is migrated, but only if it's given as an entry" {
+  text = "0 2 * * * backup -vo a /srv"
+  expect as_user(text) == :ready("0 2 * * * backup --verbose --archive=a /srv")
+  expect table_for().migrate(text, :long, from: "1")
+    == :unchanged(text, :program_not_found("backup"))
+}
+
+test "the schedule, its blanks and the newline come back as they were" {
+  (indent, gap, ending) = each(("", " ", ""), ("  ", "\t", "\n"), ("\t", " \t ", " \t\n"))
+  head = "{indent}*/15  8-18 * jan,jul mon-fri{gap}"
+  expect as_user("{head}backup /srv -o a --out b -v -- -o{ending}", :canonical)
+    == :ready("{head}backup --verbose --archive=b /srv -- -o{ending}")
+}
+
+test "wrappers and scripts are followed in an entry" {
+  expect as_user(
+    `@daily flock -n /run/b.lock sh -c 'cd /srv && backup -o "my file" .' >/dev/null 2>&1`
+  )
+    == :ready(
+      `@daily flock -n /run/b.lock sh -c 'cd /srv && backup --archive="my file" .' >/dev/null 2>&1`
+    )
+}
+
+test "only a system entry has a user's name" {
+  expect as_system("30 4 1 * * backup backup /srv -o a", :canonical)
+    == :ready("30 4 1 * * backup backup --archive=a /srv")
+  expect as_system("@reboot backup ls -l; backup -v", :canonical)
+    == :ready("@reboot backup ls -l; backup --verbose")
+
+  text = "0 2 * * * root backup -o a"
+  expect as_user(text) == :unchanged(text, :program_not_found("backup"))
+}
+
+test "the schedule and the user's name aren't shell text, and their values aren't checked" {
+  schedule = each("99 backup -v , /", "1/backup -o a - *", "@", "@/backup", "@it's;$X")
+  user = each("backup", "sudo", "$USER", "o'neil", "#1", "josé:staff")
+  expect as_system("{schedule} {user}\t ls -l; backup -v")
+    == :ready("{schedule} {user}\t ls -l; backup --verbose")
+}
+
+test "the command's notes and refusals are the entry's" {
+  expect as_user("0 2 * * * backup $FLAGS -o a")
+    == :needs_review("0 2 * * * backup $FLAGS --archive=a", [:may_hide_arguments("$FLAGS")])
+  expect as_user("0 2 * * * backup --nope")
+    == :unchanged("0 2 * * * backup --nope", :unknown_option("--nope"))
+  expect as_system("@daily root ssh h backup -v; backup\n")
+    == :needs_review("@daily root ssh h backup -v; backup\n", [:not_rewritten("ssh h backup -v")])
+  expect as_user("@daily backup -v\r\n") is :unchanged(_, :unsupported_shell(_))
+}
+
+test "an entry's newline doesn't continue its command" {
+  expect as_user("@daily backup -v \\\n") is :unchanged(_, :unclosed(_))
+}
+
+test "text with no schedule isn't an entry" {
+  text = each(
+    "# 0 2 * * * backup -o a",
+    "MAILTO=backup",
+    "backup -o a",
+    "0 2 * * ./backup -o a",
+    "",
+    " \t\n",
+    "0 2 * *",
+    "mon 2 * * * root backup -v",
+    "-0 2 * * * root backup -v",
+    "0 2 ? * * root backup -v",
+    "0 2 * * mär root backup -v",
+    "0 2 * * *\rroot backup -v",
+  )
+
+  expect migrated(text, :long, each(Kind.user_entry, Kind.system_entry))
+    == :unchanged(text, :not_an_entry("it doesn't begin with a schedule"))
+}
+
+test "nor are several lines" {
+  text = each(
+    "@daily backup -v\n@daily backup -v",
+    "@daily backup -v\n\n",
+    "\n@daily backup -v",
+    "@daily backup \\\n-v",
+  )
+
+  expect as_user(text) == :unchanged(text, :not_an_entry("it has several lines"))
+}
+
+test "nor is a schedule with no command" {
+  text = each("0 2 * * *", "0 2 * * * \t\n", "@daily")
+  expect as_user(text) == :unchanged(text, :not_an_entry("it has no command"))
+  expect as_system(text) == :unchanged(text, :not_an_entry("it has no command"))
+  expect as_system("0 2 * * * backup") is :unchanged("0 2 * * * backup", reason)
+    and "{reason}" == "this isn't a crontab entry, since it has no command"
+}
+
+test "an entry can be rewritten with no migration" {
+  expect table_for().rewrite("@hourly backup --verb --output=a", :short, "1", kind: :user_entry)
+    == :ready("@hourly backup -v -o a")
+  expect table_for().rewrite("@hourly root backup -a a", :long, kind: :system_entry)
+    == :ready("@hourly root backup --archive=a")
+}
