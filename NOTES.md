@@ -60,4 +60,4 @@
 - Migrating to an earlier version, or from or to an unknown one, is refused.
 - In an entry, a user's name is any word, and so is what follows the `@` of a schedule. An entry that has only input, as `@daily %text` does, has no command. Text that isn't an entry gets that reason even if the versions are wrong too.
 - Cron pairs backslashes from the left, whatever the quotes, so the `%` of `\\%` ends the command. Notes and reasons quote an entry's command as the shell gets it, with `%` for `\%`.
-- An entry is refused if its new command has a newline, or a `%` after an odd number of backslashes, since cron can't pass those on. A split's value or a script that's put in single quotes may bring one.
+- An entry is refused if its new command has a newline, or a `%` after an odd number of backslashes, since cron can't pass those on. A split's value may bring the first, and a script that's put in single quotes the second.

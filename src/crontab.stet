@@ -1,8 +1,9 @@
 // Finds the command in a line of a crontab for Vixie cron, and puts a new one in its place.
 import ./report { Refusal }
 
-// `head` is the schedule, any user's name and the blanks around them. `tail` follows the command.
-pub data CronEntry { head: Str, command: Text, tail: Str }
+// `head` is the schedule, any user's name and the blanks around them. `command` is what cron gives
+// the shell. `input` is any % that ends the command, and the rest of the line up to its `newline`.
+pub data CronEntry { head: Str, command: Text, input: Str, newline: Str }
 
 const blanks = ascii_set(" \t")
 const field_characters = ascii_set_where(c => c.is_letter() or c.is_digit() or "*,-/".has(c))
@@ -13,11 +14,37 @@ pub fn CronEntry.read(text: Str, has_user: Bool) -> CronEntry fails Refusal {
 
   var rest = after_schedule(line) else fail :not_an_entry("it doesn't begin with a schedule")
   if has_user { rest = cut_word(rest).1 }
-  if rest.is_empty() { fail :not_an_entry("it has no command") }
-  CronEntry { head: text[..line.size - rest.size], command: rest, tail: text[line.size..] }
+  end = command_size(rest)
+  if end == 0 { fail :not_an_entry("it has no command") }
+  CronEntry {
+    head: text[..line.size - rest.size],
+    command: rest[..end].replace(`\%`, "%"),
+    input: rest[end..],
+    newline: text[line.size..],
+  }
 }
 
-pub fn CronEntry.with_command(self, command: Str) -> Text { "{@head}{command}{@tail}" }
+pub fn CronEntry.with_command(self, command: Str) -> Text fails Refusal {
+  typed = command.replace("%", `\%`)
+
+  // A backslash before a % would pair with the one that was added, and the % would end the command.
+  if command.has('\n') or command_size(typed + @input) != typed.size {
+    fail :cannot_write_entry(command)
+  }
+
+  @head + typed + @input + @newline
+}
+
+// Cron knows nothing of quotes. It ends the command at the first % that no backslash escapes.
+fn command_size(text: Str) -> Size {
+  var is_escaped = false
+  for at, c in text.bytes {
+    if c == '%' and not is_escaped { return at }
+    is_escaped = c == '\\' and not is_escaped
+  }
+
+  text.size
+}
 
 fn after_schedule(line: Str) -> Str? {
   var rest = after_blanks(line)

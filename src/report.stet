@@ -55,6 +55,7 @@ pub type Refusal =
   | unclosed(opening: Text)
   | unsupported_shell(syntax: Text)
   | not_an_entry(problem: Text)
+  | cannot_write_entry(command: Text)
 
 pub Refusal is Shown {
   fn text(self) -> Text {
@@ -77,6 +78,7 @@ pub Refusal is Shown {
       :unclosed(opening) => "the line ends in the middle of {opening}"
       :unsupported_shell(syntax) => "can't safely read {syntax}"
       :not_an_entry(problem) => "this isn't a crontab entry, since {problem}"
+      :cannot_write_entry(command) => "cron can't pass on a newline or a \\% in {command}"
     }
   }
 }

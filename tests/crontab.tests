@@ -1,5 +1,5 @@
 // Crontab entries, migrated by the table in README.md.
-import reopt { Form, Kind, Outcome }
+import reopt { Form, Kind, Outcome, Table }
 
 import ./readme { migrated, table_for }
 
@@ -93,7 +93,7 @@ test "nor are several lines" {
 }
 
 test "nor is a schedule with no command" {
-  text = each("0 2 * * *", "0 2 * * * \t\n", "@daily")
+  text = each("0 2 * * *", "0 2 * * * \t\n", "@daily", "@daily %backup")
   expect as_user(text) == :unchanged(text, :not_an_entry("it has no command"))
   expect as_system(text) == :unchanged(text, :not_an_entry("it has no command"))
   expect as_system("0 2 * * * backup") is :unchanged("0 2 * * * backup", reason)
@@ -105,4 +105,71 @@ test "an entry can be rewritten with no migration" {
     == :ready("@hourly backup -v -o a")
   expect table_for().rewrite("@hourly root backup -a a", :long, kind: :system_entry)
     == :ready("@hourly root backup --archive=a")
+}
+
+test "a % ends the command, and the input after it is kept" {
+  input = each("%", "%-o b --nope", "%backup -v%it's \\% \\", "%F.tar -v\n")
+  expect as_user("@daily backup /srv -o a{input}", :canonical)
+    == :ready("@daily backup --archive=a /srv{input}")
+  expect as_user("@daily sh %; backup -v") is :unchanged(_, :program_not_found(_))
+}
+
+test "it does so even in quotes, and after a pair of backslashes" {
+  expect as_user("@daily backup -o " + each("'a%b'", "\"$(date +%F)\""))
+    is :unchanged(_, :unclosed(_))
+  expect as_user(`@daily backup -o a\\% -v`) == :ready(`@daily backup --archive=a\\% -v`)
+}
+
+test "but not in the schedule or the user's name" {
+  expect as_system("@a%b c%d backup -v") == :ready("@a%b c%d backup --verbose")
+}
+
+test "an escaped % is part of the command, and stays escaped" {
+  value = each(`"$(date +\%F).tar"`, `'5\%'`, `\%\%`, `a\\\%`, `"${A\%.tar}"`)
+  expect as_user("@daily backup b\\% -o {value} -v -- -\\%%in", :canonical)
+    == :ready("@daily backup --verbose --archive={value} b\\% -- -\\%%in")
+  expect as_user(`@daily sh -c "backup -o\%a 'b\%'"`)
+    == :ready(`@daily sh -c "backup --archive=\%a 'b\%'"`)
+}
+
+test "a note quotes the command as the shell gets it" {
+  expect as_user(`@daily backup $(date +\%F)`)
+    == :needs_review(`@daily backup $(date +\%F)`, [:may_hide_arguments("$(date +%F)")])
+}
+
+test "a % means nothing in shell text" {
+  expect migrated(`backup -o a%b '\%' -v`) == :ready(`backup --archive=a%b '\%' --verbose`)
+}
+
+// `value` is the JSON of what --best gives to --tag.
+fn with_splits(text: Str, value: Str = `"9"`) -> Outcome {
+  source = `
+    {"program": "backup", "version": "1", "options": [
+      {"names": ["--best"], "repeat": "last_wins"},
+      {"names": ["--rate"], "repeat": "last_wins", "takes": "value"},
+      {"names": ["--tag"], "repeat": "accumulates", "takes": "value"}
+    ], "later_versions": [{"name": "2", "changes": [
+      {"split": {"option": "--best", "into": [{"option": "--tag", "value": VALUE}]}},
+      {"split": {"option": "--rate", "separator": "%", "into": [{"option": "--tag"}, {"option": "--tag"}]}}
+    ]}]}
+    `
+
+  Table.from_json(source.replace("VALUE", value)).migrate(text, :long, from: "1", kind: :user_entry)
+}
+
+test "a split sees a value without cron's escapes" {
+  expect with_splits(`@daily backup --rate 'a\%b'`) == :ready("@daily backup --tag=a --tag=b")
+}
+
+test "a % that a migration brings is escaped" {
+  expect with_splits("@daily backup --best a%in", `"9 %"`)
+    == :ready(`@daily backup --tag='9 \%' a%in`)
+  expect with_splits("@daily backup --best", `"a\\%"`) == :ready(`@daily backup --tag='a'\\'\%'`)
+}
+
+test "a command that cron can't pass on is refused" {
+  text = "@daily backup --best\n"
+  expect with_splits(text, `"a\nb"`) == :unchanged(text, :cannot_write_entry("backup --tag='a\nb'"))
+  expect as_user(`@daily sh -c backup\ -v\ a\\\%`) is :unchanged(_, reason)
+    and "{reason}" == `cron can't pass on a newline or a \% in sh -c 'backup --verbose a\%'`
 }
