@@ -17,7 +17,7 @@
 10. A wrapper's own words, and those after a script, come back byte for byte, even where they look like the program or its options.
 11. Wrappers and scripts make no difference to the answer for a line that has neither.
 12. A crontab entry's schedule, its user's name and the blanks around them come back byte for byte. So do its input and its newline.
-13. Cron runs a rewritten entry's command just as it would have been rewritten alone, and every other rule holds for that command.
+13. Under cron, a rewritten entry gives each command the same arguments as if its shell text had been rewritten alone, and every other rule holds for that text.
 14. Crontab entries make no difference to the answer for a line that's given as shell text.
 
 ## Other rules
@@ -60,4 +60,4 @@
 - Migrating to an earlier version, or from or to an unknown one, is refused.
 - In an entry, a user's name is any word, and so is what follows the `@` of a schedule. An entry that has only input, as `@daily %text` does, has no command. Text that isn't an entry gets that reason even if the versions are wrong too.
 - Cron pairs backslashes from the left, whatever the quotes, so the `%` of `\\%` ends the command. Notes and reasons quote an entry's command as the shell gets it, with `%` for `\%`.
-- An entry is refused if its new command has a newline, or a `%` after an odd number of backslashes, since cron can't pass those on. A split's value may bring the first, and a script that's put in single quotes the second.
+- An entry is refused if a split's value would put a newline in it. Cron can't pass on a `%` after an odd number of backslashes, so a script that's put in single quotes gets `''` between them.

@@ -25,14 +25,28 @@ pub fn CronEntry.read(text: Str, has_user: Bool) -> CronEntry fails Refusal {
 }
 
 pub fn CronEntry.with_command(self, command: Str) -> Text fails Refusal {
-  typed = command.replace("%", `\%`)
+  if command.has('\n') { fail :cannot_write_entry(command) }
 
-  // A backslash before a % would pair with the one that was added, and the % would end the command.
-  if command.has('\n') or command_size(typed + @input) != typed.size {
-    fail :cannot_write_entry(command)
+  typed = escaped(command)
+  if command_size(typed + @input) != typed.size { panic("a command would escape its input's %") }
+  @head + typed + @input + @newline
+}
+
+// Cron can't pass on a % after an odd number of backslashes, since the last would pair with the one
+// that's added. A rewrite only makes one when it puts a script in single quotes, so '' can part
+// them.
+fn escaped(command: Str) -> Text {
+  var typed = "", is_escaped = false
+  for c in command.chars {
+    if c == '%' {
+      typed.add(if is_escaped { `''\` } else { `\` })
+    }
+
+    typed.push_char(c)
+    is_escaped = c == '\\' and not is_escaped
   }
 
-  @head + typed + @input + @newline
+  typed
 }
 
 // Cron knows nothing of quotes. It ends the command at the first % that no backslash escapes.

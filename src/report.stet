@@ -78,7 +78,7 @@ pub Refusal is Shown {
       :unclosed(opening) => "the line ends in the middle of {opening}"
       :unsupported_shell(syntax) => "can't safely read {syntax}"
       :not_an_entry(problem) => "this isn't a crontab entry, since {problem}"
-      :cannot_write_entry(command) => "cron can't pass on a newline or a \\% in {command}"
+      :cannot_write_entry(command) => "a crontab entry can't hold the newline in {command}"
     }
   }
 }

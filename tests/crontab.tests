@@ -167,9 +167,14 @@ test "a % that a migration brings is escaped" {
   expect with_splits("@daily backup --best", `"a\\%"`) == :ready(`@daily backup --tag='a'\\'\%'`)
 }
 
-test "a command that cron can't pass on is refused" {
+test "a newline that a migration brings is refused" {
   text = "@daily backup --best\n"
   expect with_splits(text, `"a\nb"`) == :unchanged(text, :cannot_write_entry("backup --tag='a\nb'"))
-  expect as_user(`@daily sh -c backup\ -v\ a\\\%`) is :unchanged(_, reason)
-    and "{reason}" == `cron can't pass on a newline or a \% in sh -c 'backup --verbose a\%'`
+}
+
+test "a script that's put in single quotes keeps a backslash apart from a %" {
+  expect as_user(`@daily sh -c backup\ -v\ a\\\%`)
+    == :ready(`@daily sh -c 'backup --verbose a\''\%'`)
+  expect as_user(`@daily sh -c "backup \%\\\%'\\'\\\% -o "\%""`, :canonical)
+    == :ready(`@daily sh -c 'backup --archive=\% \%\''\%'\''\'\''\''\%'`)
 }
