@@ -1,5 +1,5 @@
 // Rewrites very long lines and very many lines with a large table, to catch quadratic work.
-import reopt { Change, Definition, Option, Part, Rename, Split, Table, Version }
+import reopt { Change, Definition, Kind, Option, Part, Rename, Split, Table, Version }
 
 // 1,000 options. Each of 100 later versions renames one and splits another.
 fn large_table() -> Table {
@@ -23,9 +23,16 @@ fn large_table() -> Table {
   Table(Definition { program: "run", options, later_versions })
 }
 
-fn expect_line(title: Str, options: Table, saved: Str, expected: Str, notes: Int = 0) {
+fn expect_line(
+  title: Str,
+  options: Table,
+  saved: Str,
+  expected: Str,
+  notes: Int = 0,
+  kind: Kind = :shell,
+) {
   start = Clock.monotonic()
-  is_right = match options.migrate(saved, :canonical, from: "1") {
+  is_right = match options.migrate(saved, :canonical, from: "1", kind: kind) {
     :ready(line) => line == expected and notes == 0
     :needs_review(line, given) => line == expected and given.size == notes and notes > 0
     :unchanged(..) => false
@@ -119,4 +126,15 @@ fn main() {
   )
 
   expect_line("deeply nested scripts", options, in_scripts("run -v"), in_scripts("run --verbose"))
+
+  head = "{"1,".repeat(count)}2 * * * *{" \t".repeat(count)}root "
+  percents = ` a\% \\\%`.repeat(count)
+  input = "%run -v".repeat(count)
+  expect_line(
+    "a long crontab entry",
+    options,
+    "{head}run{percents} -v{input}\n",
+    "{head}run --verbose{percents}{input}\n",
+    kind: :system_entry,
+  )
 }
