@@ -98,6 +98,43 @@ pub fn Table.migrate(
 ) -> Outcome {
   claim if result is :unchanged(same, _) { same == text }
 
+  // Shell text gets the answer of migrate_shell, which knows nothing of entries.
+  claim if kind == :shell { result == @migrate_shell(text, form, from, to) }
+
+  // Text that isn't an entry is refused for that reason.
+  claim if kind != :shell and CronEntry.read(text, kind == :system_entry) fails reason {
+    result == :unchanged(text, reason)
+  }
+
+  // An entry gets its command's answer, with every note or the same reason.
+  claim if kind != :shell and CronEntry.read(text, kind == :system_entry) returns entry {
+    match @migrate_shell(entry.command, form, from, to) {
+      :ready(command) | :needs_review(command, _) if command.has('\n') =>
+        result is :unchanged(_, :cannot_write_entry(_))
+      :ready(command) =>
+        result is :ready(line) and entry.with_command(command) returns same and same == line
+      :needs_review(command, notes) => result is :needs_review(line, given)
+        and given == notes
+        and entry.with_command(command) returns same
+        and same == line
+      :unchanged(_, reason) => result is :unchanged(_, given) and given == reason
+    }
+  }
+
+  // The schedule, the user's name, the input and the newline come back byte for byte.
+  claim if kind != :shell
+      and result is :ready(line) | :needs_review(line, _)
+      and CronEntry.read(text, kind == :system_entry) returns entry {
+    line.starts_with(entry.head) and line.ends_with(entry.input + entry.newline)
+  }
+
+  // `rewrite` relies on this.
+  claim before write_items(items, _, _) {
+    if from == (to else @history.latest_version()) {
+      last read_arguments returned arguments and means_the_same(items, arguments.items)
+    }
+  }
+
   if kind == :shell { return @migrate_shell(text, form, from, to) }
 
   {

@@ -9,6 +9,19 @@ const blanks = ascii_set(" \t")
 const field_characters = ascii_set_where(c => c.is_letter() or c.is_digit() or "*,-/".has(c))
 
 pub fn CronEntry.read(text: Str, has_user: Bool) -> CronEntry fails Refusal {
+  claim if fails reason { reason is :not_an_entry(_) }
+
+  // An entry is one line, and no byte of it is lost. Its command is all that comes between its head
+  // and the first % that isn't escaped.
+  claim if succeeds {
+    text.slice(result.head.size, text.size - result.input.size - result.newline.size) is some(typed)
+      and text == result.head + typed + result.input + result.newline
+      and is_whole_command(typed, result.input)
+      and result.command == typed.replace(`\%`, "%")
+      and not (result.head + typed + result.input).has('\n')
+      and result.newline is "" | "\n"
+  }
+
   line = text.trim_suffix("\n")
   if line.has('\n') { fail :not_an_entry("it has several lines") }
 
@@ -25,6 +38,16 @@ pub fn CronEntry.read(text: Str, has_user: Bool) -> CronEntry fails Refusal {
 }
 
 pub fn CronEntry.with_command(self, command: Str) -> Text fails Refusal {
+  claim fails == command.has('\n')
+
+  // Only the command is replaced. None of it becomes input or another line, and no input joins it.
+  claim if succeeds {
+    typed = escaped(command)
+    result == @head + typed + @input + @newline
+      and is_whole_command(typed, @input)
+      and not typed.has('\n')
+  }
+
   if command.has('\n') { fail :cannot_write_entry(command) }
 
   typed = escaped(command)
@@ -36,8 +59,12 @@ pub fn CronEntry.with_command(self, command: Str) -> Text fails Refusal {
 // that's added. A rewrite only makes one when it puts a script in single quotes, so '' can part
 // them.
 fn escaped(command: Str) -> Text {
+  claim if not command.has('\n') { not result.has('\n') }
+
   var typed = "", is_escaped = false
   for c in command.chars {
+    invariant if not command.has('\n') { not typed.has('\n') and not _rest.has('\n') }
+
     if c == '%' {
       typed.add(if is_escaped { `''\` } else { `\` })
     }
@@ -51,8 +78,13 @@ fn escaped(command: Str) -> Text {
 
 // Cron knows nothing of quotes. It ends the command at the first % that no backslash escapes.
 fn command_size(text: Str) -> Size {
+  claim result <= text.size and is_whole_command(text.bytes[..result], text.bytes[result..])
+
   var is_escaped = false
   for at, c in text.bytes {
+    invariant is_escaped == ends_in_escape(text.bytes[..at])
+    invariant every i in 0..at { text[i] != '%' or ends_in_escape(text.bytes[..i]) }
+
     if c == '%' and not is_escaped { return at }
     is_escaped = c == '\\' and not is_escaped
   }
@@ -60,13 +92,27 @@ fn command_size(text: Str) -> Size {
   text.size
 }
 
+// Whether cron takes just `typed` for the command, when `input` follows it.
+spec fn is_whole_command(typed: [u8], input: [u8]) -> Bool {
+  (every at in 0..typed.size { typed[at] != '%' or ends_in_escape(typed[..at]) })
+    and (input.is_empty() or (input[0] == '%' and not ends_in_escape(typed)))
+}
+
+spec fn ends_in_escape(typed: [u8]) -> Bool {
+  typed.last() == '\\' and not ends_in_escape(typed[..typed.size - 1])
+}
+
 fn after_schedule(line: Str) -> Str? {
+  claim if result is some(rest) { line.ends_with(rest) }
+
   var rest = after_blanks(line)
   first = try rest.get(0)
   if first == '@' { return cut_word(rest).1 }
   if first is not '0'..='9' | '*' { return none }
 
   for _ in 0..5 {
+    invariant line.ends_with(rest)
+
     (field, later) = cut_word(rest)
     if field.is_empty() or not field.bytes.all(c => field_characters.has(c)) { return none }
     rest = later
