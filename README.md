@@ -41,10 +41,10 @@ That prints `backup --verbose --archive='my files.tar' /srv -- -v`. [demo/](demo
 | Call | What it does |
 |-|-|
 | `Table.from_json(source)`, `Table(definition)` | Checks a table, given as JSON or as a `Definition` record with the same fields. It fails if the table has a mistake. |
-| `options.rewrite(line, form, version)` | Changes a line's form. `version` is the one that it was written for, and is the latest if you leave it out. |
-| `options.migrate(line, form, from, to)` | Also applies the changes after version `from`, up to `to` or the latest. |
+| `options.rewrite(line, form, version, kind)` | Changes a line's form. `version` is the one that it was written for, and is the latest if you leave it out. |
+| `options.migrate(line, form, from, to, kind)` | Also applies the changes after version `from`, up to `to` or the latest. |
 
-The last two return `:ready(line)`, `:needs_review(line, notes)` or `:unchanged(line, reason)`. An unchanged line is still in its old version. Notes and reasons are cases that you can match or print, and [src/report.stet](src/report.stet) lists them.
+For the last two, `kind` says whether the line is shell text, which is the default, or a [crontab entry](#crontab-entries). They return `:ready(line)`, `:needs_review(line, notes)` or `:unchanged(line, reason)`. An unchanged line is still in its old version. Notes and reasons are cases that you can match or print, and [src/report.stet](src/report.stet) lists them.
 
 Every form unpacks bundles, completes abbreviations and drops overridden settings. For `backup /srv -o a --out b -vv`:
 
@@ -118,9 +118,33 @@ A script that needs no change stays as it was typed. One in a single pair of quo
 - A script that the outer shell expands, as in `sh -c "backup -o $OUT"`.
 - A script that can't be read as shell text, such as one with a here-document or an open quote.
 
+## Crontab entries
+
+| `kind` | The line is |
+|-|-|
+| `:shell` | Shell text |
+| `:user_entry` | A schedule and a command |
+| `:system_entry` | A schedule, a user's name and a command |
+
+With the table at the top of this page:
+
+```stet
+options.migrate("0 2 * * * backup -vo a /srv", :long, from: "1", kind: :user_entry)
+// :ready("0 2 * * * backup --verbose --archive=a /srv")
+
+options.migrate(`@daily root backup -o "$(date +\%F)"`, :long, from: "1", kind: :system_entry)
+// :ready(`@daily root backup --archive="$(date +\%F)"`)
+```
+
+An entry is one line of a crontab for Vixie cron, and may end with a newline. After any blanks comes its schedule, which is five fields or one word that begins with `@`. A field has only ASCII letters, digits, `*`, `,`, `-` and `/`, and the first begins with a digit or `*`. Their values aren't checked. Anything else, such as a comment, `MAILTO=me`, a blank line, several lines or an entry with no command, is unchanged with the reason `:not_an_entry`.
+
+The command that cron runs is rewritten as shell text, with its wrappers, scripts, notes and refusals. The schedule, the user's name and the blanks around them come back as they were, and never cause a note.
+
+**A `%`** is read as cron reads it. The first that isn't escaped ends the command, even in quotes, and the rest of the line is the job's input, which is kept and isn't searched for runs. The shell gets `\%` as `%`, and each `%` in the new command is written as `\%`. An entry is refused if a migration would put a newline in it. Its length isn't checked against any limit that your cron has.
+
 ## What a line can hold
 
-A line is text for a POSIX shell or bash, and options are read as GNU `getopt_long` reads them. Each command on it that begins with the program, or reaches it through wrappers and scripts, is rewritten. Other commands, variable assignments, redirections and comments are kept. An argument such as `$FLAGS` can't be seen into, so nothing is moved across it, and the line needs review. Values also stay where they are if expanding one may change another, as in `-t "${D:=a}" -o "$D"`. [NOTES.md](NOTES.md) has the finer rules.
+A line, or an entry's command, is text for a POSIX shell or bash, and options are read as GNU `getopt_long` reads them. Each command on it that begins with the program, or reaches it through wrappers and scripts, is rewritten. Other commands, variable assignments, redirections and comments are kept. An argument such as `$FLAGS` can't be seen into, so nothing is moved across it, and the line needs review. Values also stay where they are if expanding one may change another, as in `-t "${D:=a}" -o "$D"`. [NOTES.md](NOTES.md) has the finer rules.
 
 The text can't always settle what was meant, so these rules are simple, and each has a limit.
 
@@ -144,6 +168,14 @@ In a script that's followed, each command is checked by itself, as on any line. 
 
 The proofs start from a table that's been built and a line whose words, runs and scripts have been found, and they're about calls that return. They cover the runs behind wrappers and in scripts too.
 
+**Proved of crontab entries,** once the end of the schedule and the user's name has been found:
+- Those, the job's input and the newline come back byte for byte. An entry or other text that's reported as unchanged is exactly what you passed.
+- An entry has no newline but at its end, and its command ends at the first `%` that isn't escaped.
+- An entry gets the answer that its command would get as shell text, with the same notes or reason, unless the new command has a newline. Then it's refused. So what's proved of a line below holds for the command.
+- A line that's given as shell text is never read as an entry.
+
+That cron will end the new command just where the old input begins is checked on every call.
+
 **Proved of every call to `rewrite` and `migrate`:**
 - A line that's reported as unchanged is exactly the line that you passed.
 - A whole name finds its own option, and an abbreviation is completed only if it fits exactly one. Any other name before the end of the options leaves the whole line unchanged. The reason gives that name, unless another problem was found first.
@@ -166,6 +198,7 @@ The proofs start from a table that's been built and a line whose words, runs and
 - An option that a change leaves overridden before the next barrier gets a note, unless it's `last_wins` and is overridden by the same option with the same value. No note of a migration is dropped.
 
 **Only tested:**
+- Telling a schedule from other text, finding where it and the user's name end, and escaping the `%`s of a new command. Random entries are compared with a plain model of cron, and none is run by a real one.
 - Reading shell text: where a word ends, what it is without its quotes, and whether it may expand, be several words, affect another word or open a synopsis. The same goes for telling placeholders from redirections and seeing what follows one, which commands run the program, and which expansions are barriers.
 - Following wrappers and shells: where their own words end, which of those may be several words, and which word is a script.
 - Putting a script back in its word. So it's only tested that the word stands for the rewritten script, that it keeps its quotes and its other escapes, and that it stays as typed if it needs no change.

@@ -178,3 +178,8 @@ test "a script that's put in single quotes keeps a backslash apart from a %" {
   expect as_user(`@daily sh -c "backup \%\\\%'\\'\\\% -o "\%""`, :canonical)
     == :ready(`@daily sh -c 'backup --archive=\% \%\''\%'\''\'\''\''\%'`)
 }
+
+test "README.md's system entry is migrated as it shows" {
+  expect as_system(`@daily root backup -o "$(date +\%F)"`)
+    == :ready(`@daily root backup --archive="$(date +\%F)"`)
+}
