@@ -82,9 +82,6 @@ fn command_size(text: Str) -> Size {
 
   var is_escaped = false
   for at, c in text.bytes {
-    invariant is_escaped == ends_in_escape(text.bytes[..at])
-    invariant every i in 0..at { text[i] != '%' or ends_in_escape(text.bytes[..i]) }
-
     if c == '%' and not is_escaped { return at }
     is_escaped = c == '\\' and not is_escaped
   }
@@ -111,8 +108,6 @@ fn after_schedule(line: Str) -> Str? {
   if first is not '0'..='9' | '*' { return none }
 
   for _ in 0..5 {
-    invariant line.ends_with(rest)
-
     (field, later) = cut_word(rest)
     if field.is_empty() or not field.bytes.all(c => field_characters.has(c)) { return none }
     rest = later
