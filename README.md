@@ -166,39 +166,42 @@ In a script that's followed, each command is checked by itself, as on any line. 
 
 ## What's proved, and what's tested
 
-The proofs start from a table that's been built and a line whose words, runs and scripts have been found, and they're about calls that return. They cover the runs behind wrappers and in scripts too.
-
-**Proved of crontab entries,** once the end of the schedule and the user's name has been found:
-- Those, the job's input and the newline come back byte for byte. An entry or other text that's reported as unchanged is exactly what you passed.
-- An entry has no newline but at its end, and its command ends at the first `%` that isn't escaped.
-- An entry gets the answer that its command would get as shell text, with the same notes or reason, unless the new command has a newline. Then it's refused. So what's proved of a line below holds for the command.
-- A line that's given as shell text is never read as an entry.
-
-That cron will end the new command just where the old input begins is checked on every call.
+The proofs start once the table has been built, and a line's words, runs and scripts have been found. They cover runs behind wrappers and in scripts too, and they're about calls that return.
 
 **Proved of every call to `rewrite` and `migrate`:**
-- A line that's reported as unchanged is exactly the line that you passed.
-- A whole name finds its own option, and an abbreviation is completed only if it fits exactly one. Any other name before the end of the options leaves the whole line unchanged. The reason gives that name, unless another problem was found first.
+- Text that's reported as unchanged is exactly what you passed.
+- An option's whole name finds that option, and an abbreviation is completed only if it fits exactly one. Any other name before the end of the options leaves the whole line unchanged. The reason gives that name, unless another problem was found first.
 - A positional argument that opens a synopsis, up to the end of the options, leaves the whole line unchanged.
-- Any other refusal of a run leaves the whole line unchanged too, with that reason.
-- A line isn't ready if one of the program's arguments before the end of the options has a placeholder with a `/` after it. Nor is it if one of its commands, even in a script, was given a note on a missed run or on a wrapper's word.
-- In a line, and in each script's own text, only two things are replaced: the arguments between the program's name and the end of its options, and a word that holds a script. A space may be added between those arguments and a `&`. The `--` and all that follows it, a wrapper's words, the words after a script, other commands and comments are copied byte for byte. A `--` that's an option's value isn't the end, and with `stops_at_positional` a positional argument is.
-- Options are read once each and in order, as [src/syntax.stet](src/syntax.stet) says that `getopt_long` reads them, and get the repeat behavior of their table entries. One whose value may be several words is a barrier, and one whose value the shell expands in any other way may be.
+- If one run is refused for any other reason, the whole line is unchanged, with that reason.
+- A line isn't ready if any of its commands has a note on a missed run or on a wrapper's word. Nor is it ready if the program has a placeholder with a `/` after it, before the end of the options.
+- Only two things in a line or a script are replaced: the program's arguments up to the end of its options, and a word that holds a script. A space may be added between those arguments and a `&`. All the rest is copied byte for byte, including the `--` and what follows it. A `--` that's an option's value doesn't end the options, and with `stops_at_positional` a positional argument does.
+- Options are read once each and in order, by the rules of `getopt_long` in [src/syntax.stet](src/syntax.stet). Each gets the repeat behavior that the table gives it, unless the shell expands its value. Then it may be a barrier, and always is if the value may be several words.
 - Positional arguments and redirections are written as they were typed.
 
-**Proved of `rewrite`,** between reading a command's arguments and writing them:
+The next two lists are about what happens to a run's arguments after they're read and before they're written.
+
+**Proved of `rewrite`:**
 - The same uses of each setting are in force, at each barrier and at the end.
 - No positional argument or order-sensitive option is lost, added, reordered or moved across a barrier.
 
-**Proved of `migrate`,** between the same two points:
-- The splits and retirements of just the versions that you asked for are applied, once each and in order. What's done before and after them keeps settings and order, as in `rewrite`.
+**Proved of `migrate`:**
+- The splits and retirements of just the versions that you asked for are applied, once each and in order. Dropping overridden options before them, and sorting after them, keep settings and order as in `rewrite`.
 - Positional arguments all stay, in order. So do the order-sensitive options that aren't retired, split, or a part of a split.
 - Each use of a retired option that's in force is removed with a note. Each use of a split one has its parts where it stood.
-- A value that the shell expands is passed on whole. It isn't copied if it has a `$(` or a backquote, or may be several words.
-- An option that a change leaves overridden before the next barrier gets a note, unless it's `last_wins` and is overridden by the same option with the same value. No note of a migration is dropped.
+- A split passes on a value whole if the shell expands it, and doesn't copy one that has a `$(` or a backquote, or may be several words. That the split is handed the value that you typed is only tested.
+- An option that a change leaves overridden before the next barrier gets a note, unless it's `last_wins` and is overridden by the same option with the same value.
+- Every note that a migration makes reaches you, unless the line is refused.
+
+**Proved of crontab entries,** once the end of the schedule and the user's name has been found:
+- The schedule, the user's name, the job's input and the newline come back byte for byte.
+- Text of several lines is refused, and an entry's command ends at the first `%` that isn't escaped.
+- That command is rewritten just as shell text is, with the same notes or reason, except that the entry is refused if the new command has a newline. So the lists above hold for the command until it's written back into the entry. That cron then gives the shell exactly the new command is only tested.
+- A line that's given as shell text is never read as an entry.
+
+Every call also checks that cron will end the new command just where the job's input begins, and panics if it wouldn't.
 
 **Only tested:**
-- Telling a schedule from other text, finding where it and the user's name end, and escaping the `%`s of a new command. Random entries are compared with a plain model of cron, and none is run by a real one.
+- Telling a schedule from other text, finding where it and the user's name end, and writing the new command back with its `%`s escaped. Random entries are compared with a plain model of cron, and none is run by a real one.
 - Reading shell text: where a word ends, what it is without its quotes, and whether it may expand, be several words, affect another word or open a synopsis. The same goes for telling placeholders from redirections and seeing what follows one, which commands run the program, and which expansions are barriers.
 - Following wrappers and shells: where their own words end, which of those may be several words, and which word is a script.
 - Putting a script back in its word. So it's only tested that the word stands for the rewritten script, that it keeps its quotes and its other escapes, and that it stays as typed if it needs no change.
