@@ -1,8 +1,7 @@
 # Notes
 
 ## Open questions
-- **Is a `%` in a crontab entry read as cron reads it?** The ticket doesn't mention it, but speaks of "the command that cron runs". So the command is taken to end at the first `%` that isn't escaped, and `\%` is a `%`. What follows is the job's input, which is kept and gets no note, even if it looks like a run.
-- **Does your cron pass `\\` on to the shell as it is?** It's taken to, since crontab(5) gives a backslash no meaning except before `%`. A cron that turns `\\` into `\` may see other words in an entry that has one.
+None.
 
 ## Rules that must always hold
 1. Changing a command's form never changes the settings that it selects.
@@ -59,5 +58,6 @@
 - A split is refused if it would lose the value, leave a part without one, cut it into the wrong number of pieces, or have to look inside a value that the shell expands. It won't copy a value that varies.
 - Migrating to an earlier version, or from or to an unknown one, is refused.
 - In an entry, a user's name is any word, and so is what follows the `@` of a schedule. An entry that has only input, as `@daily %text` does, has no command. Text that isn't an entry gets that reason even if the versions are wrong too.
+- An entry's input gets no note, even if it looks like a run.
 - Cron pairs backslashes from the left, whatever the quotes, so the `%` of `\\%` ends the command. Notes and reasons quote an entry's command as the shell gets it, with `%` for `\%`.
 - An entry is refused if a split's value would put a newline in it. Cron can't pass on a `%` after an odd number of backslashes, so a script that's put in single quotes gets `''` between them.

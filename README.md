@@ -142,6 +142,8 @@ The command that cron runs is rewritten as shell text, with its wrappers, script
 
 **A `%`** is read as cron reads it. The first that isn't escaped ends the command, even in quotes, and the rest of the line is the job's input, which is kept and isn't searched for runs. The shell gets `\%` as `%`, and each `%` in the new command is written as `\%`. An entry is refused if a migration would put a newline in it. Its length isn't checked against any limit that your cron has.
 
+**A `\\`** is taken to reach the shell as it is, since crontab(5) gives a backslash no meaning except before `%`. That's a limit: a cron that turns `\\` into `\` may see other words in an entry that has one, and there's no note. Under such a cron, `backup -o my\\ file -o b` has no positional argument, but its rewrite has `file`.
+
 ## What a line can hold
 
 A line, or an entry's command, is text for a POSIX shell or bash, and options are read as GNU `getopt_long` reads them. Each command on it that begins with the program, or reaches it through wrappers and scripts, is rewritten. Other commands, variable assignments, redirections and comments are kept. An argument such as `$FLAGS` can't be seen into, so nothing is moved across it, and the line needs review. Values also stay where they are if expanding one may change another, as in `-t "${D:=a}" -o "$D"`. [NOTES.md](NOTES.md) has the finer rules.
