@@ -1,0 +1,80 @@
+// Placeholders whose names aren't read, migrated by the table in README.md.
+import reopt { Form, Outcome }
+
+import ./places { Place }
+import ./readme { migrated, table_for }
+
+fn expect_refused(outcome: Outcome, text: Str, placeholder: Str) {
+  expect outcome is :unchanged(same, reason)
+    and same == text
+    and "{reason}" == "{placeholder} may be a placeholder or redirections"
+}
+
+test "a placeholder that a shell would take apart is refused" {
+  (text, placeholder) = each(
+    ("backup <user@host> -o a", "<user@host>"),
+    ("backup <source dir> -o a", "<source dir>"),
+    ("backup <répertoire> -o a", "<répertoire>"),
+    ("backup <1st> -o a", "<1st>"),
+    ("backup <user@host>:<dir> -o a", "<user@host>"),
+    ("backup --output=<output file> /srv", "<output file>"),
+    ("backup --output=<key=value> /srv", "<key=value>"),
+    ("sudo sh -c 'backup <source dir> -o a'", "<source dir>"),
+  )
+
+  place = each(Place.all)
+  expect_refused(place.migrated(text, each(Form.all)), place.around(text), placeholder)
+}
+
+test "that's the reason even where a shell would reject the line" {
+  text = each(
+    "backup -o a <my file>",
+    "backup -o <my file> -v",
+    "backup -o a <my file>; ls",
+    "backup -o a <my file> # -v",
+    "backup -o a > <my file>",
+    "backup -o a <my file> <other file>",
+    "cd <my dir> && backup -o a <my file> | tee <log file>",
+    "backup -v; sh -c 'backup <my file>'",
+  )
+
+  place = each(Place.all)
+  expect_refused(place.migrated(text), place.around(text), "<my file>")
+}
+
+test "redirections, names that are read, quoted text and what follows -- are still ready" {
+  (saved, expected) = each(
+    ("backup <source-dir> -o a", "backup <source-dir> --archive=a"),
+    ("backup <list > out -o a", "backup <list > out --archive=a"),
+    ("backup <list 2>/dev/null -o a", "backup <list 2>/dev/null --archive=a"),
+    ("backup <1st>out -o a", "backup <1st >out --archive=a"),
+    ("backup </dev/null>/dev/null -o a", "backup </dev/null >/dev/null --archive=a"),
+    ("backup -o '<output file>'", "backup --archive='<output file>'"),
+    ("backup -o a -- <source dir> -v", "backup --archive=a -- <source dir> -v"),
+    ("backup <file 1> x -o a", "backup <file 1> x --archive=a"),
+    ("backup <list &> log -o a", "backup <list &> log --archive=a"),
+    ("backup <list -o a | gzip> out", "backup <list --archive=a | gzip> out"),
+    ("backup -o a; ls <source dir> -l", "backup --archive=a; ls <source dir> -l"),
+  )
+
+  place = each(Place.all)
+  expect place.migrated(saved) == :ready(place.around(expected))
+}
+
+test "anywhere else, a > with no target only makes its line or its script unreadable" {
+  text = each("backup -o a -- <my file>", "backup -o a; ls <my file>", "backup -o a >")
+  expect migrated(text) == :unchanged(text, :unsupported_shell("a redirection with no target"))
+
+  script = "sh -c '{text}'"
+  expect migrated("backup -v; {script}")
+    == :needs_review("backup --verbose; {script}", [:not_rewritten(script)])
+}
+
+test "the options have to end before the < for it to be left alone" {
+  text = each("run -o -- <a b> c", "run <a b> -v", "run -o x <a b>", "run <a -- b> c")
+  options = table_for("run", stops_at_positional: true)
+  expect options.migrate(text, :long, from: "1") is :unchanged(_, reason)
+    and "{reason}".starts_with("<a ")
+  expect options.migrate("run -v ls <a b> c", :long, from: "1")
+    == :ready("run --verbose ls <a b> c")
+}
