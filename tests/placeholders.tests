@@ -1,4 +1,5 @@
 // Placeholders whose names aren't read, migrated by the table in README.md.
+import random { Rng }
 import reopt { Form, Outcome }
 
 import ./places { Place }
@@ -77,4 +78,76 @@ test "the options have to end before the < for it to be left alone" {
     and "{reason}".starts_with("<a ")
   expect options.migrate("run -v ls <a b> c", :long, from: "1")
     == :ready("run --verbose ls <a b> c")
+}
+
+// In these lists, a space separates the choices, and _ stands for a space.
+fn pick(choices: Str, edit rng: Rng) -> Text {
+  words = choices.words().list()
+  words[rng.below(words.size)].replace("_", " ")
+}
+
+fn several(choices: Str, most: Int, edit rng: Rng) -> Text {
+  List.filled_by(rng.below(most + 1), _ => pick(choices, edit rng)).join("")
+}
+
+// This draws the names that a manual might have, and doesn't know which of them are read.
+test "a placeholder is never garbled, and never hides an option" (seed: u64, place: Place) {
+  var rng = random.new(seed)
+  for _ in 0..10 {
+    middle = several("a 2 é _ _ @ = + , . - : / * ? % ! [a] 'b_c' _-v_", 4, edit rng)
+    placeholder = "<{pick("a Z 1 é 名", edit rng)}{middle}{pick("a é", edit rng)}>"
+    word = pick("@ a:@ @.tar @:<dir> @...", edit rng).replace("@", placeholder)
+    (saved, expected) = each(
+      ("backup {word} -o a", "backup {word} --archive=a"),
+      ("backup -o a {word}", "backup --archive=a {word}"),
+      ("backup --output={word} /srv", "backup --archive={word} /srv"),
+      ("backup -vo {word} /srv", "backup --verbose --archive={word} /srv"),
+    )
+
+    outcome = place.migrated(saved)
+    if outcome != :ready(place.around(expected)) {
+      expect_refused(outcome, place.around(saved), placeholder)
+    }
+  }
+}
+
+// A plain model of README.md's rule, for text whose only quoted marks are those that it masks.
+fn first_refused(arguments: Str) -> Text? {
+  masked = arguments.replace("'>'", "'x'").replace(`\<`, `\x`).replace("$(a <b c>)", "$(a xb cx)")
+  command = masked.cut(';').0.cut_text(" -- ").0.size
+  text = masked.cut(';').0.bytes
+  for start in 0..command {
+    first = text.get(start + 1) else break
+    if text[start] != '<' or not (first.is_letter() or first.is_digit() or first >= 128) {
+      continue
+    }
+
+    end = start + 1 + (text[start + 1..].find_where(c => c is '<' | '>') else continue)
+    name = text[start + 1..end]
+    if text[end] != '>' or name.ends_with("&") or name.trim_end_chars("1").ends_with(" ") {
+      continue
+    }
+
+    if text.get(end + 1) is some('a'..='z' | '1' | '>' | '&' | '$' | '~' | '\'') { continue }
+    if first.is_letter() and name.all(c => c is 'a'..='z' | '1' | '/') { continue }
+    return arguments[start..end + 1]
+  }
+
+  none
+}
+
+test "just the <…> that README.md lists are refused" (seed: u64) {
+  pieces = `_ _ _ a 1 é @ / ~ $X <a <a <1 <é </ > > > &> a>&1 '>' \< $(a_<b_c>) _--_ ;`
+  options = table_for()
+  var rng = random.new(seed)
+  for _ in 0..100 {
+    arguments = " " + several(pieces, 8, edit rng)
+    text = "backup{arguments}"
+    outcome = options.migrate(text, :long, from: "1")
+    if first_refused(arguments) is some(placeholder) {
+      expect_refused(outcome, text, placeholder)
+    } else {
+      expect not (outcome is :unchanged(_, reason) and "{reason}".contains("placeholder"))
+    }
+  }
 }
