@@ -10,7 +10,7 @@ None.
 4. If an abbreviation is ambiguous or an option is unknown, I get my whole line back unchanged, with the reason.
 5. An argument that didn't need to change is quoted as I quoted it, and the shell expands it as it did before.
 6. Migrations are applied in order, and none loses a setting without telling me.
-7. A line that's refused as a synopsis comes back byte for byte, with the reason.
+7. A line that's refused as a synopsis or for a placeholder comes back byte for byte, with the reason.
 8. In a ready line, no redirection that's written against a `<name>`, in the ways that README.md lists, is lost or broken.
 9. Behind any wrappers and quotes, the program gets the same arguments as if its run had been rewritten alone, and every other rule holds for that run.
 10. A wrapper's own words, and those after a script, come back byte for byte, even where they look like the program or its options.
@@ -33,6 +33,7 @@ None.
 - In a synopsis only the brackets have to be unquoted, so `['-o']` is refused too. If a line has several problems, the reason is the first that's found.
 - A wildcard is assumed to match no file whose name begins with `-`.
 - After `<file>`, a backquote counts as a quote, and a line continuation is skipped. The note on `<dir>/x` isn't given for a redirection's target, as in `>logs/<day>/x`.
+- For a `<…>` that's refused, a `<` or `>` inside a substitution or a `${…}` doesn't count, but those of `<(`, `>(` and `<<<` do, and line continuations are skipped. Under `stops_at_positional`, `run <source dir> -v` is refused, and `run a<source dir> -v` isn't, since `a` has ended the options.
 - A placeholder that's moved to the end of its command gets a space between it and a following `&`.
 - A redirection among the options keeps its order with the positional arguments, and gets a space before it.
 - The program may be in any folder, and may follow variable assignments, `exec`, or a keyword such as `if`. So may a wrapper or a shell. In a substitution, or inside `[[ … ]]` or `(( … ))`, a run isn't rewritten. README.md says when that gets a note.

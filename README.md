@@ -116,7 +116,7 @@ A script that needs no change stays as it was typed. One in a single pair of quo
 - A wrapper or a shell that isn't listed, as in `ssh host backup -v` or `zsh -c 'backup -v'`.
 - An option that isn't listed, is abbreviated or comes from an expansion, as in `sudo -i`, `command -v`, `bash --login` or `sudo $OPTIONS`.
 - A script that the outer shell expands, as in `sh -c "backup -o $OUT"`.
-- A script that can't be read as shell text, such as one with a here-document or an open quote.
+- A script that can't be read as shell text, such as one with a here-document or an open quote. But a refused placeholder refuses the line even if its `>` has no target, as in `sh -c 'backup <source dir>'`.
 
 ## Crontab entries
 
@@ -161,10 +161,18 @@ The last two don't look inside a substitution or a script that isn't followed. S
 
 In a script that's followed, each command is checked by itself, as on any line. So are the words around the script if it may use them, as in `sh -c 'backup -v; "$@"' sh backup -o a`.
 
-**`<name>`** is a placeholder in documentation, and a shell would read it as two redirections. What directly follows it decides:
+**`<name>`** is a placeholder in documentation, and a shell would read it as two redirections. The names that are read begin with an ASCII letter, and have only those, digits and `_ - . : / |`, as `<source-dir>` does. What directly follows one decides:
 - Before a letter, a digit, `_`, `>`, `&`, `$`, `~` or a quote, it's redirections, as in `<in>>log`. So `<dir>$X` is too, and `<file>&& ls` is refused.
 - Before `/`, it could be either. It's read as a placeholder, and the word gets a note if it's one of the program's arguments before the end of the options, even if it's then dropped.
 - Before anything else, it's a placeholder, with no note. So real redirections such as `<in> out`, `<in>./out` and `<in>|out` are misread, and may be moved or dropped. Write `<in >./out` instead.
+
+**Other names are refused,** with a reason that quotes the `<…>`. That's `<user@host>`, `<source dir>`, `<répertoire>` and `<1st>`, and any other unquoted `<` among the program's arguments, before the end of its options, if all of these hold:
+- A letter, a digit or a non-ASCII character directly follows it.
+- The command's next unquoted `<` or `>` is a `>`.
+- What's between them doesn't end with a blank, an `&`, or a blank and a number.
+- What follows the `>` doesn't make it redirections, by the first rule above.
+
+So real redirections such as `<in.1 -v> out` are refused too. **The rest are taken for redirections,** with no note. That includes `<file 1>`, `<_name>` and `<a b|c>`, so such a placeholder may be garbled, and an option after it may be left in the old version.
 
 ## What's proved, and what's tested
 
@@ -174,6 +182,7 @@ The proofs start once the table has been built, and a line's words, runs and scr
 - Text that's reported as unchanged is exactly what you passed.
 - An option's whole name finds that option, and an abbreviation is completed only if it fits exactly one. Any other name before the end of the options leaves the whole line unchanged. The reason gives that name, unless another problem was found first.
 - A positional argument that opens a synopsis, up to the end of the options, leaves the whole line unchanged.
+- So does a `<…>` with a name that's refused, before the end of the options. The reason quotes it, unless another problem was found first. Telling which names those are is only tested.
 - If one run is refused for any other reason, the whole line is unchanged, with that reason.
 - A line isn't ready if any of its commands has a note on a missed run or on a wrapper's word. Nor is it ready if the program has a placeholder with a `/` after it, before the end of the options.
 - Only two things in a line or a script are replaced: the program's arguments up to the end of its options, and a word that holds a script. A space may be added between those arguments and a `&`. All the rest is copied byte for byte, including the `--` and what follows it. A `--` that's an option's value doesn't end the options, and with `stops_at_positional` a positional argument does.

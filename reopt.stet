@@ -21,7 +21,9 @@ import ./src/quoting { requote }
 import ./src/reading { read_arguments }
 import ./src/report
 import ./src/scanner { line_continuation }
-import ./src/syntax { argument_of, arguments_in, may_redirect, synopsis_in, tail_of }
+import ./src/syntax {
+  argument_of, arguments_in, may_redirect, synopsis_in, tail_of, unclear_placeholder_in,
+}
 import ./src/tidying { drop_overridden, in_canonical_order }
 import ./src/writing { write_items }
 
@@ -152,9 +154,10 @@ pub fn Table.migrate(
 fn Table.migrate_shell(self, text: Str, form: Form, from: Str, to: Str?) -> Outcome {
   claim if result is :unchanged(same, _) { same == text }
 
-  // A bad name or a synopsis in any of the program's commands, even in a script, leaves the line
-  // unchanged. A bad name is the reason given.
-  claim if @finder.commands_of(text) returns commands and @history.catalog_of(from) is some(known) {
+  // A bad name, a synopsis or an unclear placeholder in any of the program's commands, even in a
+  // script, leaves the line unchanged. A bad name is the reason given.
+  claim if @history.catalog_of(from) is some(known)
+      and @finder.commands_of(text, known) returns commands {
     if any command in commands { @must_refuse(command, known) } { result is :unchanged(..) }
   }
 
@@ -197,23 +200,23 @@ fn Table.migrate_shell(self, text: Str, form: Form, from: Str, to: Str?) -> Outc
   // A line isn't ready if one of the program's placeholders may be redirections, or if a command
   // has a note of its own.
   claim if result is :ready(_)
-      and @finder.commands_of(text) returns commands
-      and @history.catalog_of(from) is some(known) {
+      and @history.catalog_of(from) is some(known)
+      and @finder.commands_of(text, known) returns commands {
     every command in commands { not @is_in_doubt(command, known) }
   }
 
   // A rewrite replaces only the arguments between the program's name and the end of its options,
   // and the words that hold scripts. rewrite_line claims the same of each script.
   claim if result is :ready(line) | :needs_review(line, _)
-      and @finder.commands_of(text) returns commands
-      and @history.catalog_of(from) is some(known) {
+      and @history.catalog_of(from) is some(known)
+      and @finder.commands_of(text, known) returns commands {
     @spliced(commands, write_items.calls, requote.calls, known) == line.bytes
   }
 
   var notes = List<Note>()
   rewritten = {
     releases = @history.between(from, to else @history.latest_version())
-    commands = @finder.commands_of(text)
+    commands = @finder.commands_of(text, releases[0].catalog)
     if not has_run(commands) { fail Refusal.program_not_found(@finder.program.title) }
     @rewrite_line(commands, form, releases, edit notes).text
   } catch reason {
@@ -318,6 +321,7 @@ fn Table.rewrite_arguments(
   claim if succeeds {
     not arguments_in(tokens, releases[0].catalog, @stops_at_positional).has(:bad_name)
       and synopsis_in(tokens, releases[0].catalog, @stops_at_positional) is none
+      and unclear_placeholder_in(tokens, releases[0].catalog, @stops_at_positional) is none
   }
 
   claim every Catalog.resolve(_, _) failed reason { fails given and given == reason }
@@ -404,6 +408,7 @@ spec fn Table.must_refuse(self, command: Command, known: Catalog) -> Bool {
     :program(start) => {
       arguments_in(command.tokens[start..], known, @stops_at_positional).has(:bad_name)
         or synopsis_in(command.tokens[start..], known, @stops_at_positional) is not none
+        or unclear_placeholder_in(command.tokens[start..], known, @stops_at_positional) is not none
     }
     :script(_, script) => any inner in script { @must_refuse(inner, known) }
     :other => false

@@ -1,11 +1,16 @@
 // Splits a shell line into its simple commands, keeping every byte so that it can be put back.
 import ./prefix { may_precede_name }
 import ./report { Refusal }
-import ./scanner { after_continuations, joined, line_continuation, name_characters }
+import ./scanner {
+  Scanner, after_continuations, joined, line_continuation, makes_redirections, name_characters,
+}
 import ./word { Word }
 
-// A redirection is kept as it was typed, with its target.
-pub type Content = word(Word) | redirection(Text)
+pub type Content = word(Word) | redirection(Redirection)
+
+// `source` is as it was typed, with any target. `unclear_placeholder` is the whole of a <my file>
+// that this begins, which may not be meant as redirections.
+pub data Redirection { source: Text, has_target: Bool, unclear_placeholder: Text? }
 
 // `gap` is the blank space before it.
 pub data Token { gap: Text, content: Content }
@@ -100,15 +105,19 @@ pub fn split_commands(line: Str) -> List<SimpleCommand> {
 pub fn Content.source(self) -> Str {
   match self {
     :word(word) => word.source
-    :redirection(source) => source
+    :redirection(redirection) => redirection.source
   }
+}
+
+pub fn Content.unclear_placeholder(self) -> Text? {
+  if self is :redirection(redirection) { redirection.unclear_placeholder } else { none }
 }
 
 // The tokens as they were typed.
 pub spec fn typed(tokens: [Token]) -> [u8] {
   tokens.flat_map(token => match token.content {
     :word(word) => token.gap + word.source
-    :redirection(source) => token.gap + source
+    :redirection(redirection) => token.gap + redirection.source
   })
 }
 
@@ -164,11 +173,46 @@ fn content_at_start(text: Str) -> Content {
   gap = gap_at_start(rest[operator.size..])
   target_start = rest[operator.size + gap.size..]
   target = Word.at_start(target_start)
-  if target.source.is_empty() or ending_at_start(target_start) is not none {
-    fail Refusal.unsupported_shell("a redirection with no target")
+  has_target = not target.source.is_empty() and ending_at_start(target_start) is none
+  opening = "{word.source}{operator}"
+  :redirection(Redirection {
+    source: if has_target { "{opening}{gap}{target.source}" } else { opening },
+    has_target,
+    unclear_placeholder: unclear_placeholder_at_start(rest[operator.size - 1..]),
+  })
+}
+
+// The <…> that the text begins with, unless something shows that it's meant as redirections.
+fn unclear_placeholder_at_start(text: Str) -> Str? {
+  inside = try text.strip_prefix("<")
+  first = try after_continuations(inside).get(0)
+  if not (first.is_letter() or first.is_digit() or first >= 0x80) { return none }
+
+  following = try from_next_angle_bracket(inside)?.strip_prefix(">")
+  placeholder = text[..text.size - following.size]
+
+  // A > by itself and a 2> are redirections.
+  name = joined(placeholder[..placeholder.size - 1])
+  if name.trim_end_chars(digits).bytes.last() is some(' ' | '\t') or name.ends_with("&") {
+    return none
   }
 
-  :redirection("{word.source}{operator}{gap}{target.source}")
+  if makes_redirections(following) { none } else { placeholder }
+}
+
+const digits = ascii_set_where(c => c.is_digit())
+
+// The text from its first unquoted < or > onward. It's none if an & or the command's end is first.
+fn from_next_angle_bracket(text: Str) -> Str? {
+  var rest = text
+  while ending_at_start(rest) is none and not rest.starts_with("&") {
+    var scanner = Scanner(rest)
+    scanner.skip_to_angle_bracket()
+    if scanner.rest.get(0) is some('<' | '>') { return scanner.rest }
+    rest = scanner.rest[gap_at_start(scanner.rest).size..]
+  }
+
+  none
 }
 
 // Whether it could be the 2 of 2>log, or the {log} of {log}>file.

@@ -4,7 +4,7 @@ fn outline(line: Str) -> List<Text> {
     command.tokens
       .map(token => match token.content {
         :word(word) => word.source
-        :redirection(source) => "[{source}]"
+        :redirection(redirection) => "[{redirection.source}]"
       })
       .join(",")
   })
@@ -38,8 +38,8 @@ test "a placeholder or a process substitution isn't a redirection" {
   expect outline("a <file> --to=<dir>/x <(b -v)") == ["a,<file>,--to=<dir>/x,<(b -v)"]
 }
 
-test "here-documents and redirections without targets are refused" {
-  expect split_commands(each("a <<END\na -v\nEND", "a >", "a > # b")) fails :unsupported_shell(_)
+test "here-documents are refused" {
+  expect split_commands("a <<END\na -v\nEND") fails :unsupported_shell(_)
 }
 
 const fragments: List<Text> = [

@@ -4,8 +4,8 @@ import ./item { Item, Use, Value }
 import ./line { Token, source_of, typed }
 import ./report { Refusal }
 import ./syntax {
-  argument_of, arguments_in, awaits_value, bundle, bundle_awaits_value, options_in, synopsis_in,
-  tail_of,
+  argument_of, arguments_in, awaits_value, bundle, bundle_awaits_value, is_bad_name, options_in,
+  synopsis_in, tail_of, unclear_placeholder_in,
 }
 import ./word { Word }
 
@@ -40,7 +40,15 @@ pub fn read_arguments(tokens: [Token], catalog: Catalog, stops_at_positional: Bo
     synopsis_in(tokens, catalog, stops_at_positional) == argument.bytes
   }
 
-  claim every Catalog.resolve(_, _) failed reason { fails given and given == reason }
+  // The same goes for a placeholder that may be redirections.
+  claim if unclear_placeholder_in(tokens, catalog, stops_at_positional) is not none { fails }
+  claim if fails :unclear_placeholder(text) {
+    unclear_placeholder_in(tokens, catalog, stops_at_positional) == text
+  }
+
+  claim every Catalog.resolve(_, _) failed reason {
+    fails given and given == reason and is_bad_name(reason)
+  }
 
   var items = List<Item>(), at = 0
   is_entangled = has_entangled_words(tokens)
@@ -57,9 +65,12 @@ pub fn read_arguments(tokens: [Token], catalog: Catalog, stops_at_positional: Bo
       == tail_of(tokens, catalog, stops_at_positional)
     invariant synopsis_in(tokens[at..], catalog, stops_at_positional)
       == synopsis_in(tokens, catalog, stops_at_positional)
+    invariant unclear_placeholder_in(tokens[at..], catalog, stops_at_positional)
+      == unclear_placeholder_in(tokens, catalog, stops_at_positional)
 
     token = tokens[at]
     :word(word) = token.content else {
+      refuse_placeholder(token)
       items.push(Item { gap: token.gap, role: :in_order, kind: :verbatim(token.content.source()) })
       at += 1
       continue
@@ -93,6 +104,10 @@ pub fn read_arguments(tokens: [Token], catalog: Catalog, stops_at_positional: Bo
   }
 
   Arguments { items, end: at, tail: source_of(tokens[at..]) }
+}
+
+fn refuse_placeholder(token: Token) {
+  if token.content.unclear_placeholder() is some(text) { fail Refusal.unclear_placeholder(text) }
 }
 
 // The shell expands words from left to right. That order matters if one sets a variable, or if two
@@ -129,9 +144,18 @@ fn read_options(
     every item in items { item.has_its_role(catalog) }
   }
 
+  claim if succeeds and result == 1 { following[0].content is :word(_) }
+  claim if fails :unclear_placeholder(text) {
+    awaits_value(word, catalog)
+      and following.size > 0
+      and following[0].content.unclear_placeholder() == text
+  }
+
   claim if fails :unknown_option(_) | :ambiguous(..) { options_in(word, catalog).has(:bad_name) }
   claim if fails reason { reason is not :synopsis(_) }
-  claim every Catalog.resolve(_, _) failed reason { fails given and given == reason }
+  claim every Catalog.resolve(_, _) failed reason {
+    fails given and given == reason and is_bad_name(reason)
+  }
 
   var uses = if is_long(word.text) { [long_option(word, catalog)] } else { letters(word, catalog) }
 
@@ -140,8 +164,9 @@ fn read_options(
   if catalog.entry(last.id).takes == :value and last.value is none {
     // As in getopt, the next word is the value, even if it looks like an option.
     next = following.first() else fail Refusal.missing_value(last.name)
+    refuse_placeholder(next)
 
-    // This is likelier to be a placeholder such as <my file>, which a rewrite would take apart.
+    // This is likelier to be a placeholder such as <file 1>, which a rewrite would take apart.
     :word(value) = next.content
       else fail Refusal.unsupported_shell("a redirection between {last.name} and its value")
     last.value = Value { word: value, joint: :separate }
@@ -191,8 +216,10 @@ fn letters(word: Word, catalog: Catalog) -> List<Use> {
     bundle(word.text.bytes[1..], catalog).has(:bad_name)
   }
 
-  claim if fails reason { reason is not :synopsis(_) }
-  claim every Catalog.resolve(_, _) failed reason { fails given and given == reason }
+  claim if fails reason { reason is not :synopsis(_) | :unclear_placeholder(_) }
+  claim every Catalog.resolve(_, _) failed reason {
+    fails given and given == reason and is_bad_name(reason)
+  }
 
   var uses = List<Use>(), size = 1, has_value = false
   for letter in word.text[1..].chars {

@@ -49,7 +49,8 @@ test "what the program would reject is refused" {
 }
 
 test "a redirection between an option and its value is refused" {
-  expect read(each("-o >log out", "-o <my file> -v")) fails :unsupported_shell(_)
+  expect read(each("-o >log out", "-o <file 1> -v")) fails :unsupported_shell(_)
+  expect read("-o <my file> -v") fails :unclear_placeholder("<my file>")
 }
 
 test "an option whose name comes from an expansion is refused" {

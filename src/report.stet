@@ -46,6 +46,7 @@ pub type Refusal =
   | unexpected_value(name: Text)
   | hidden_option(argument: Text)
   | synopsis(argument: Text)
+  | unclear_placeholder(placeholder: Text)
   | unknown_value(argument: Text, version: Text)
   | cannot_split(argument: Text, version: Text)
   | cannot_write(argument: Text, name: Text)
@@ -66,6 +67,7 @@ pub Refusal is Shown {
       :unexpected_value(name) => "{name} doesn't take a value"
       :hidden_option(argument) => "which options are given depends on how {argument} expands"
       :synopsis(argument) => "{argument} looks like part of a synopsis"
+      :unclear_placeholder(placeholder) => "{placeholder} may be a placeholder or redirections"
       :unknown_value(argument, version) =>
         "migrating {argument} to version {version} depends on how it expands"
       :cannot_split(argument, version) =>

@@ -64,6 +64,13 @@ pub fn Scanner.skip_text(edit self, size: Int) {
   }
 }
 
+// Moves to the word's next unquoted < or >, or else to its end.
+pub fn Scanner.skip_to_angle_bracket(edit self) {
+  while not (@quote == :unquoted and @rest.get(0) is some('<' | '>')) {
+    if @next_piece() is none { return }
+  }
+}
+
 fn Scanner.unquoted_piece(edit self) -> Piece? {
   // To a shell, CR LF isn't a line ending, so the options on a continued line would be missed.
   if @rest.starts_with("\r") or @rest.starts_with("\\\r") {
@@ -269,10 +276,13 @@ pub fn after_continuations(text: Str) -> Str {
 fn placeholder_at_start(text: Str) -> Str? {
   if not text.starts_with("<") or not (try text.get(1)).is_letter() { return none }
   end = text.bytes.skip(1, placeholder_characters)
-  if text.get(end) != '>' { return none }
-  rest = after_continuations(text[end + 1..])
-  if rest.get(0) is some(next) and redirection_characters.has(next) { return none }
+  if text.get(end) != '>' or makes_redirections(text[end + 1..]) { return none }
   text[..end + 1]
+}
+
+// Whether a <name> is redirections when this text follows it.
+pub fn makes_redirections(following: Str) -> Bool {
+  after_continuations(following).get(0) is some(next) and redirection_characters.has(next)
 }
 
 fn Scanner.switch_to(edit self, quote: Quote) -> Piece {

@@ -3,10 +3,13 @@
 import ./catalog { Catalog, OptionId }
 import ./item { Item }
 import ./line { Token }
+import ./report { Refusal }
 import ./word { Word }
 
 // An argument, without its value and its spelling. A bad name is unknown or ambiguous.
 pub spec type Argument = option(OptionId) | bad_name | verbatim([u8])
+
+pub spec fn is_bad_name(reason: Refusal) -> Bool { reason is :unknown_option(_) | :ambiguous(..) }
 
 pub spec fn argument_of(item: Item) -> Argument {
   match item.kind {
@@ -25,7 +28,7 @@ pub spec fn arguments_in(tokens: [Token], catalog: Catalog, stops: Bool) -> [Arg
     } else {
       [:verbatim(word.source)]
     }
-    :redirection(source) => [:verbatim(source)]
+    :redirection(redirection) => [:verbatim(redirection.source)]
   }
 
   own + arguments_in(tokens[width(tokens, catalog)..], catalog, stops)
@@ -47,6 +50,16 @@ pub spec fn synopsis_in(tokens: [Token], catalog: Catalog, stops: Bool) -> [u8]?
 
   if ends_options(first, stops) { return none }
   synopsis_in(tokens[width(tokens, catalog)..], catalog, stops)
+}
+
+// The first <…> that begins before the end of the options, and may or may not be redirections. It
+// may stand where an option's value is due.
+pub spec fn unclear_placeholder_in(tokens: [Token], catalog: Catalog, stops: Bool) -> Text? {
+  first = tokens.first() else return none
+  if ends_options(first, stops) { return none }
+  size = width(tokens, catalog)
+  tokens[size - 1].content.unclear_placeholder()
+    else unclear_placeholder_in(tokens[size..], catalog, stops)
 }
 
 // Whether a word before the end of the options may really be redirections.

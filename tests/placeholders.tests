@@ -71,8 +71,14 @@ test "anywhere else, a > with no target only makes its line or its script unread
     == :needs_review("backup --verbose; {script}", [:not_rewritten(script)])
 }
 
+test "any redirection with no target is refused" {
+  text = each("a >", "a > # b", "backup < <in", "backup <in>&& ls", "> >log backup -- <a b> c")
+  expect migrated(text) == :unchanged(text, :unsupported_shell("a redirection with no target"))
+}
+
 test "the options have to end before the < for it to be left alone" {
-  text = each("run -o -- <a b> c", "run <a b> -v", "run -o x <a b>", "run <a -- b> c")
+  text =
+    each("run -o -- <a b> c", "run > -- <a b>", "run <a b> -v", "run -o x <a b>", "run <a -- b> c")
   options = table_for("run", stops_at_positional: true)
   expect options.migrate(text, :long, from: "1") is :unchanged(_, reason)
     and "{reason}".starts_with("<a ")
@@ -92,20 +98,21 @@ fn several(choices: Str, most: Int, edit rng: Rng) -> Text {
 
 // This draws the names that a manual might have, and doesn't know which of them are read.
 test "a placeholder is never garbled, and never hides an option" (seed: u64, place: Place) {
+  (before, after) = each(
+    ("backup @ -o a", "backup @ --archive=a"),
+    ("backup -o a @", "backup --archive=a @"),
+    ("backup --output=@ /srv", "backup --archive=@ /srv"),
+    ("backup -vo @ /srv", "backup --verbose --archive=@ /srv"),
+  )
+
   var rng = random.new(seed)
   for _ in 0..10 {
     middle = several("a 2 é _ _ @ = + , . - : / * ? % ! [a] 'b_c' _-v_", 4, edit rng)
     placeholder = "<{pick("a Z 1 é 名", edit rng)}{middle}{pick("a é", edit rng)}>"
     word = pick("@ a:@ @.tar @:<dir> @...", edit rng).replace("@", placeholder)
-    (saved, expected) = each(
-      ("backup {word} -o a", "backup {word} --archive=a"),
-      ("backup -o a {word}", "backup --archive=a {word}"),
-      ("backup --output={word} /srv", "backup --archive={word} /srv"),
-      ("backup -vo {word} /srv", "backup --verbose --archive={word} /srv"),
-    )
-
+    saved = before.replace("@", word)
     outcome = place.migrated(saved)
-    if outcome != :ready(place.around(expected)) {
+    if outcome != :ready(place.around(after.replace("@", word))) {
       expect_refused(outcome, place.around(saved), placeholder)
     }
   }
@@ -137,13 +144,15 @@ fn first_refused(arguments: Str) -> Text? {
 }
 
 test "just the <…> that README.md lists are refused" (seed: u64) {
-  pieces = `_ _ _ a 1 é @ / ~ $X <a <a <1 <é </ > > > &> a>&1 '>' \< $(a_<b_c>) _--_ ;`
+  // The model would take a -- that's a target for the end of the options, so each follows a word.
+  pieces = `_ _ _ a 1 é @ / ~ $X <a <a <1 <é </ > > > &> a>&1 '>' \< $(a_<b_c>) _a_--_ ;`
   options = table_for()
   var rng = random.new(seed)
   for _ in 0..100 {
     arguments = " " + several(pieces, 8, edit rng)
     text = "backup{arguments}"
     outcome = options.migrate(text, :long, from: "1")
+    Log.line("{text} became {outcome}")
     if first_refused(arguments) is some(placeholder) {
       expect_refused(outcome, text, placeholder)
     } else {

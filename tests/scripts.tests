@@ -272,6 +272,8 @@ test "any line is rewritten in a script as it is alone, and only once" (seed: u6
 }
 
 fn is_readable(text: Str) -> Bool {
-  _ = split_commands(text) catch _ { return false }
-  true
+  commands = split_commands(text) catch _ { return false }
+  commands.all(command => {
+    command.tokens.all(token => token.content is not :redirection(each) or each.has_target)
+  })
 }
