@@ -74,7 +74,17 @@ fn nested_words() -> List<Text> {
 
 // Runs of the program that a migration can't reach.
 fn indirect_runs() -> List<Text> {
-  names: List<Text> = ["backup @", `./"backup" @`, `back\up @`, "backup>log @", `${U:-./backup} @`]
+  names: List<Text> = [
+    "backup @",
+    `./"backup" @`,
+    `back\up @`,
+    "backup>log @",
+    `${U:-./backup} @`,
+    "$(command -v backup) @",
+    "`command -v backup` @",
+    `$(command -v "backup"|cat) @`,
+    "$(command -v backup;) @",
+  ]
   runs = filled(names, ["-v", `"-v"`, `\-v`, "a -v", "$FLAGS", "`echo -v`"])
   places: List<Text> = [
     "env @",

@@ -1,4 +1,6 @@
 // Runs that can't be rewritten, and whose name has punctuation after it.
+import shlex
+
 import ./places { Place }
 import ./readme { table_for }
 
@@ -36,4 +38,21 @@ test "a subcommand may have punctuation after it too" {
   subcommand = each("list", "backups", "my-backup")
   text = "vault backup; {other.replace("backup", subcommand)}"
   expect options.rewrite(text, :long) == :ready(text)
+}
+
+test "the program is mentioned if its name can't go on through what follows it, and only then" {
+  name = each("backup", "/bin/backup", `"backup"`, "'backup'", `${B:-backup}`)
+  rest = each("", "x")
+  options = table_for()
+  for byte in u8(' ')..=u8('~') {
+    if "}'\"\\".has(byte) { continue }
+    other = "ssh h {shlex.quote("x({name}{Char(byte)}{rest} -o b")}"
+    text = "backup; {other}"
+    expect options.rewrite(text, :long)
+      == if " <>)],;|&`".has(byte) {
+        :needs_review(text, [:not_rewritten(other)])
+      } else {
+        :ready(text)
+      }
+  }
 }
