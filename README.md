@@ -153,7 +153,7 @@ The text can't always settle what was meant, so these rules are simple, and each
 **A synopsis,** such as `backup [-o file]`, is refused. That's any line where a positional argument of the program begins with one or more unquoted `[`, followed by `-` or by nothing. It includes the argument that ends the options under `stops_at_positional`, but nothing after that or after `--`, and no option's value. So the wildcard `[-_]*` is refused too, and a synopsis that's written another way, as in `backup [SRC -o file]` or `backup {-v|-o file}`, isn't recognized.
 
 **A run that can't be rewritten** is left as it is, and a line with no other run is refused. Otherwise, a command gets a note in these cases:
-- It mentions the program, and a later word begins with `-` or the next one is an expansion, as in `ssh host backup -v` or `zsh -c 'backup $FLAGS'`.
+- It mentions the program, and a later word begins with `-` or the next one is an expansion, as in `ssh host backup -v` or `zsh -c 'backup $FLAGS'`. It's still mentioned if a redirection, a backquote or one of `) ] , ; | &` directly follows its name, with or without a closing quote between. That's `xargs $(which backup) -o a` and `["backup", "-o", "a"]`, but not `rsync x backup:/srv -v`. Words are parted by blanks, so there's no note on `["backup","-o","a"]`.
 - Its name has an expansion after any folder, and an argument begins with `-` or with an expansion, quoted or not. That includes the name that's due after its wrappers. So it's `$BACKUP -o a` and `sudo $BACKUP -o a`, and also `$CC -o a`, but not `$BIN/cc -o a` or `$EDITOR notes`.
 - One of its arguments is the program's name, alone or in a folder, followed by any subcommand, and any later argument begins with an expansion, quoted or not. That's `sudo -i backup /srv $FLAGS`, but not `echo "backup failed on $HOST"`.
 

@@ -45,7 +45,10 @@ pub fn Program.may_be_run_by(self, tokens: [Token]) -> Bool {
   words = unquoted.words().list()
   at = words.find_where(word => mentions(word, @name)) else return false
   later = words[at + 1..]
-  if not @subcommand.all(word => later.has(word)) { return false }
+  for name in @subcommand {
+    if not later.any(word => word.starts_with(name) and ends_name(word, name.size)) { return false }
+  }
+
   if later.any(word => word.starts_with("-")) { return true }
 
   last_name = @subcommand.last() else @name
@@ -111,10 +114,19 @@ fn is_path(outline: Str) -> Bool {
 const blanks = ascii_set(" \t\n")
 const path_openings = ascii_set_where(c => "/.~".has(c) or c == expansion_mark)
 
-// The name may be in a folder or a default, and may have a redirection after it.
+// The name may be in a folder or a default.
 fn mentions(word: Str, name: Str) -> Bool {
-  word.split_in(redirection_marks).any(part => part.trim_end_chars("}").ends_with(name))
+  for end in 0..=word.size {
+    if ends_name(word, end) and word.bytes[..end].trim_end_chars("}").ends_with(name) {
+      return true
+    }
+  }
+
+  false
 }
 
-const redirection_marks = ascii_set("<>")
+// A name may have an operator after it, or the end of a substitution or of a list's item.
+fn ends_name(word: Str, at: Int) -> Bool { at == word.size or name_endings.has(word[at]) }
+
+const name_endings = ascii_set("<>)],;|&`")
 const quote_marks = ascii_set("'\"")
