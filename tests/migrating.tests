@@ -1,6 +1,7 @@
 import reopt { Change, Definition, Option, Outcome, Part, Rename, Retire, Split, Table, Version }
 
 import /src/samples { backup_options }
+import ./places { Place }
 
 // Version 1 has the sample options, and each list of changes makes the next version.
 fn with_versions(versions: List<List<Change>>) -> Table {
@@ -194,6 +195,52 @@ test "parts can be chosen by the value, and an option can be one of its own part
   expect migrated("backup -cnever -cyes", changes) == :ready("backup --color=always")
   expect migrated("backup -c'auto'", changes) == :ready("backup --color='auto'")
   expect migrated("backup -c", changes) == :ready("backup --color")
+}
+
+fn remote_table() -> Table {
+  Table.from_json(`
+    {"program": "backup", "options": [
+      {"names": ["--remote"], "repeat": "last_wins", "takes": "value"},
+      {"names": ["--host"], "repeat": "last_wins", "takes": "value"},
+      {"names": ["--port"], "repeat": "last_wins", "takes": "value"},
+      {"names": ["--tls"], "repeat": "last_wins"},
+      {"names": ["--local"], "repeat": "last_wins"}
+    ], "later_versions": [{"name": "2", "changes": [
+      {"split": {"option": "--remote", "separator": ":", "into": [
+        {"option": "--host", "when": "vault:443"},
+        {"option": "--port", "when": "vault:443"},
+        {"option": "--tls", "when": "vault:443"},
+        {"option": "--host", "when": "home"},
+        {"option": "--port", "when": "home", "value": "22"},
+        {"option": "--host", "when": "spare"},
+        {"option": "--port", "when": "spare"},
+        {"option": "--host", "when": "a:b"},
+        {"option": "--local", "when": "no:where"},
+        {"option": "--host"},
+        {"option": "--port"}
+      ]}}
+    ]}]}
+    `)
+}
+
+test "a separator cuts a value that chose its parts too, if any of them needs a piece" {
+  (value, expected) = each(
+    ("vault:443", "--host=vault --port=443 --tls"),
+    ("home", "--host=home --port=22"),
+    ("no:where", "--local"),
+    ("other:22", "--host=other --port=22"),
+  )
+
+  place = each(Place.all)
+  expect place.migrated("backup --remote {value}", :long, remote_table())
+    == :ready(place.around("backup {expected}"))
+}
+
+test "such a value is refused if it has too few pieces or too many" {
+  argument = "--remote {each("spare", "a:b")}"
+  place = each(Place.all)
+  expect place.migrated("backup {argument}", :long, remote_table())
+    == :unchanged(place.around("backup {argument}"), :cannot_split(argument, "2"))
 }
 
 test "an argument that a split leaves as it was is still typed as it was" {
