@@ -50,10 +50,24 @@ fn SplitRule.looks_at_value(self) -> Bool {
 
 pub spec fn SplitRule.part_ids(self) -> [OptionId] { @targets.map(target => target.id) }
 
+// Whether a part has no value, or one that the table fixes, or one with no separator in it.
+spec fn SplitRule.is_cut(self, part: Use) -> Bool {
+  separator = @separator else return true
+  text = part.value?.word.text else return true
+  separator.is_empty()
+    or not text.contains(separator)
+    or any target in @targets { target.id == part.id and target.fixed_value == text }
+}
+
 // Returns the options that replace one use of the old option.
 pub fn SplitRule.apply(self, use: Use, catalog: Catalog, version: Str) -> List<Use> fails Refusal {
   claim if succeeds {
     result.size > 0 and every part in result { @part_ids().has(part.id) }
+  }
+
+  // No part is handed the old value with the separator still in it.
+  claim if succeeds {
+    every part in result { @is_cut(part) }
   }
 
   // A value that the shell expands is passed on whole. It's never copied if it runs a command, or

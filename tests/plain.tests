@@ -223,8 +223,10 @@ fn parts_of(value: Text?, split: Split, options: Options) -> List<Given>? {
   is_matched = value is not none and split.into.any(part => part.when == value)
   parts = split.into.filter(part => part.when == if is_matched { value } else { none })
 
+  needs_piece =
+    parts.any(part => part.value is none and options.named(part.option).takes != :no_value)
   var pieces: List<Text>? = none
-  if value is some(whole) and split.separator is some(separator) and not is_matched {
+  if value is some(whole) and split.separator is some(separator) and needs_piece {
     pieces = whole.split_text(separator).map(piece => copy piece).reversed()
   }
 
