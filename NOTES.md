@@ -18,6 +18,7 @@ None.
 12. A crontab entry's schedule, its user's name and the blanks around them come back byte for byte. So do its input and its newline.
 13. Under cron, a rewritten entry gives each command the same arguments as if its shell text had been rewritten alone, and every other rule holds for that text.
 14. Crontab entries make no difference to the answer for a line that's given as shell text.
+15. A split with a separator never hands a part my value with the separator still in it.
 
 ## Other rules
 - A line is text for a POSIX shell or bash, whose options are read as GNU `getopt_long` reads them. Where bash and sh differ, as on `&>`, `10>` and `$'…'`, it's read as bash reads it. Windows quoting and single-dash long options, such as `-name`, aren't supported.

@@ -83,6 +83,8 @@ Each of `later_versions` has a `name` and a list of `changes`, which are applied
 
 A split's parts have to be in the table already. The old option is removed, unless it's one of them.
 
+A `separator` cuts the value into one piece for each chosen part that takes a value and has no fixed one, even if a `when` chose them. The wrong number of pieces is refused. If no chosen part needs a piece, a value that matches a `when` is still accepted.
+
 ## Wrappers and scripts
 
 A run is followed through these wrappers, each of which may stand wherever the program may, in any folder:
@@ -199,6 +201,7 @@ The next two lists are about what happens to a run's arguments after they're rea
 - The splits and retirements of just the versions that you asked for are applied, once each and in order. Dropping overridden options before them, and sorting after them, keep settings and order as in `rewrite`.
 - Positional arguments all stay, in order. So do the order-sensitive options that aren't retired, split, or a part of a split.
 - Each use of a retired option that's in force is removed with a note. Each use of a split one has its parts where it stood.
+- A split with a separator gives no part a value that has the separator in it, other than one that the table fixes for that part. That the right piece goes to each part is only tested.
 - A split passes on a value whole if the shell expands it, and doesn't copy one that has a `$(` or a backquote, or may be several words. That the split is handed the value that you typed is only tested.
 - An option that a change leaves overridden before the next barrier gets a note, unless it's `last_wins` and is overridden by the same option with the same value.
 - Every note that a migration makes reaches you, unless the line is refused.

@@ -127,6 +127,10 @@ fn SplitRule.replacements(self, value: Value?) -> List<Use>? {
       == @targets.count(target => target.inherits_value())
   }
 
+  claim if result is some(parts) {
+    every part in parts { @is_cut(part) }
+  }
+
   matching = @targets.filter(target => target.when is not none and target.when == value?.word.text)
   is_matched = not matching.is_empty()
   targets = if is_matched { matching } else { @targets.filter(target => target.when is none) }
@@ -137,13 +141,21 @@ fn SplitRule.replacements(self, value: Value?) -> List<Use>? {
   if value is not none and heirs == 0 and not is_matched { return none }
 
   var shares = List.filled(heirs, value)
-  if value is some(whole) and @separator is some(separator) and not is_matched {
+  if value is some(whole) and @separator is some(separator) and heirs > 0 {
+    proof pieces_lack_separator(whole.word.text, separator)
     shares = whole.word.text.split_text(separator).map(piece => some(literal_value(piece)))
     if shares.size != heirs { return none }
   }
 
+  prove every share in shares {
+    if share is some(piece) and @separator is some(separator) and not separator.is_empty() {
+      not piece.word.text.contains(separator)
+    }
+  }
+
   var uses = List<Use>(), next_share = 0
   for at, target in targets {
+    invariant every part in uses { @is_cut(part) }
     invariant if value is some(whole) and not whole.word.is_literal() and not @looks_at_value() {
       uses.count(part => part.value == whole) == targets[..at].count(each => each.inherits_value())
     }
@@ -159,6 +171,26 @@ fn SplitRule.replacements(self, value: Value?) -> List<Use>? {
   }
 
   uses
+}
+
+proof fn pieces_lack_separator(text: Str, separator: Str) {
+  decreases text.size
+  claim if not separator.is_empty() {
+    every piece in text.bytes.text_parts(separator) { not piece.contains(separator) }
+  }
+
+  at = first_split_index(text, separator, 0)
+  if separator.is_empty() { return }
+  first = if at < 0 { text.bytes } else { text.bytes[..at] }
+  prove every start in 0..=first.size { not appears_at(first, separator, start) } by {
+    utf8_match(text, separator, start)
+    prove not can_split_at(text, separator, start) or start == at
+    prove if appears_at(first, separator, start) { appears_at(text, separator, start) }
+  }
+
+  if at >= 0 {
+    pieces_lack_separator(text[at + separator.size..], separator)
+  }
 }
 
 fn literal_value(text: Str) -> Value { Value { word: Word.quoting(text), joint: :equals } }
