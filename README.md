@@ -163,6 +163,8 @@ The last two don't look inside a substitution or a script that isn't followed. S
 
 In a script that's followed, each command is checked by itself, as on any line. So are the words around the script if it may use them, as in `sh -c 'backup -v; "$@"' sh backup -o a`.
 
+**`$_`** is bash's name for the last argument of the command before, which a rewrite may change, as in `backup /srv -o a.tar && gzip "$_"`. If a line changes and the shell expands `$_` anywhere in it, it's rewritten with one note. That includes `${_}` and `${_%.tar}`, but not `$_x` or `'$_'`. A script that's followed is judged as a line of its own. A `$_` on a later line that you pass separately isn't seen, and nor is one that's quoted for `eval` or for a script that isn't followed.
+
 **`<name>`** is a placeholder in documentation, and a shell would read it as two redirections. The names that are read begin with an ASCII letter, and have only those, digits and `_ - . : / |`, as `<source-dir>` does. What directly follows one decides:
 - Before a letter, a digit, `_`, `>`, `&`, `$`, `~` or a quote, it's redirections, as in `<in>>log`. So `<dir>$X` is too, and `<file>&& ls` is refused.
 - Before `/`, it could be either. It's read as a placeholder, and the word gets a note if it's one of the program's arguments before the end of the options, even if it's then dropped.
@@ -187,6 +189,7 @@ The proofs start once the table has been built, and a line's words, runs and scr
 - So does a `<…>` with a name that's refused, before the end of the options. The reason quotes it, unless another problem was found first. Telling which names those are is only tested.
 - If one run is refused for any other reason, the whole line is unchanged, with that reason.
 - A line isn't ready if any of its commands has a note on a missed run or on a wrapper's word. Nor is it ready if the program has a placeholder with a `/` after it, before the end of the options.
+- A line that changes isn't ready if a `$_` was found in one of its own commands. Finding it is only tested, and so is the note for one in a script.
 - Only two things in a line or a script are replaced: the program's arguments up to the end of its options, and a word that holds a script. A space may be added between those arguments and a `&`. All the rest is copied byte for byte, including the `--` and what follows it. A `--` that's an option's value doesn't end the options, and with `stops_at_positional` a positional argument does.
 - Options are read once each and in order, by the rules of `getopt_long` in [src/syntax.stet](src/syntax.stet). Each gets the repeat behavior that the table gives it, unless the shell expands its value. Then it may be a barrier, and always is if the value may be several words.
 - Positional arguments and redirections are written as they were typed.
@@ -225,6 +228,6 @@ Every call also checks that cron will end the new command just where the job's i
 - The notes on an option that a migration overrides or brings back from beyond a barrier.
 - That a good line is accepted, that overridden options are gone from it and that canonical form is sorted. The notes on expansions and on missed runs are only tested too, as is the word that the note on a placeholder names.
 
-Besides examples, random tables with random versions are compared with a plain model of rewriting and migration. Random lines are run before and after both, in bash and dash with `getopt`. That test lets a line differ if it's marked for review because a value may be empty, or may hold an option that wasn't migrated. Whole lines, with assignments, tests, nested substitutions, indirect runs and line continuations, are run in both shells too, to see that each command gets the same arguments. So are redirections that look like placeholders, to see that a ready line reads and writes what it did. Random runs are put behind real wrappers and in nested scripts with five kinds of quoting, to see that they get what they would if they'd been migrated alone. That leaves out `sudo` and `time`, which only have examples. One script rewrites lines of 200,000 arguments by a table of 1,000 options and 100 versions.
+Besides examples, random tables with random versions are compared with a plain model of rewriting and migration. Random lines are run before and after both, in bash and dash with `getopt`. That test lets a line differ if it's marked for review because a value may be empty, or may hold an option that wasn't migrated. Whole lines, with assignments, tests, nested substitutions, indirect runs and line continuations, are run in both shells too, to see that each command gets the same arguments. So are redirections that look like placeholders, to see that a ready line reads and writes what it did. Some 2,000 lines with a `$_` or something like one are run in bash, to see that just those that it expands get the note. Random runs are put behind real wrappers and in nested scripts with five kinds of quoting, to see that they get what they would if they'd been migrated alone. That leaves out `sudo` and `time`, which only have examples. One script rewrites lines of 200,000 arguments by a table of 1,000 options and 100 versions.
 
 Indexes and a few internal assumptions are checked at run time, so a bug there would panic.

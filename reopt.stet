@@ -14,6 +14,7 @@ import ./src/draft { Draft }
 import ./src/finder { Command, Finder, has_run }
 import ./src/history { History, Release }
 import ./src/item { Item }
+import ./src/last_argument { expands_last_argument }
 import ./src/line { Token, source_of, typed }
 import ./src/meaning { means_the_same }
 import ./src/migration { migrate_through }
@@ -205,6 +206,14 @@ fn Table.migrate_shell(self, text: Str, form: Form, from: Str, to: Str?) -> Outc
     every command in commands { not @is_in_doubt(command, known) }
   }
 
+  // Nor is it ready if it has changed, and expands $_.
+  claim if result is :ready(line)
+      and line != text
+      and @history.catalog_of(from) is some(known)
+      and @finder.commands_of(text, known) returns commands {
+    every command in commands { not expands_last_argument(command.tokens) }
+  }
+
   // A rewrite replaces only the arguments between the program's name and the end of its options,
   // and the words that hold scripts. rewrite_line claims the same of each script.
   claim if result is :ready(line) | :needs_review(line, _)
@@ -213,25 +222,30 @@ fn Table.migrate_shell(self, text: Str, form: Form, from: Str, to: Str?) -> Outc
     @spliced(commands, write_items.calls, requote.calls, known) == line.bytes
   }
 
-  var notes = List<Note>()
+  var notes = List<Note>(), cautions = List<Note>()
   rewritten = {
     releases = @history.between(from, to else @history.latest_version())
     commands = @finder.commands_of(text, releases[0].catalog)
     if not has_run(commands) { fail Refusal.program_not_found(@finder.program.title) }
-    @rewrite_line(commands, form, releases, edit notes).text
+    @rewrite_line(text, commands, form, releases, edit notes, edit cautions).text
   } catch reason {
     return :unchanged(text, reason)
   }
 
+  notes.append(cautions)
   if notes.is_empty() { :ready(rewritten) } else { :needs_review(rewritten, notes) }
 }
 
+// `text` is a line or a script, and has these `commands`. `cautions` are the notes on changing it
+// at all, which are given once however many scripts earn them.
 fn Table.rewrite_line(
   self,
+  text: Str,
   commands: [Command],
   form: Form,
   releases: [Release],
   edit notes: List<Note>,
+  edit cautions: List<Note>,
 ) -> Draft {
   claim if succeeds and releases.size > 0 {
     every command in commands { not @must_refuse(command, releases[0].catalog) }
@@ -272,6 +286,10 @@ fn Table.rewrite_line(
     every command in commands { not @is_in_doubt(command, releases[0].catalog) }
   }
 
+  claim if succeeds and result.text != text and cautions.is_empty() {
+    every command in commands { not expands_last_argument(command.tokens) }
+  }
+
   var rewritten = Draft()
   for index, command in commands {
     invariant Catalog.resolve never failed
@@ -296,7 +314,9 @@ fn Table.rewrite_line(
       :script(at, script) => {
         :word(word) = tokens[at].content else panic("a script isn't a word")
         rewritten.keep(source_of(tokens[..at]) + tokens[at].gap)
-        rewritten.append(requote(word, @rewrite_line(script, form, releases, edit notes)))
+        rewritten.append(
+          requote(word, @rewrite_line(word.text, script, form, releases, edit notes, edit cautions))
+        )
         rewritten.keep(source_of(tokens[at + 1..]))
       }
       :other => rewritten.keep(source_of(tokens))
@@ -304,6 +324,10 @@ fn Table.rewrite_line(
 
     notes.extend(command.notes)
     rewritten.keep(command.ending)
+  }
+
+  if rewritten.text != text and commands.any(command => expands_last_argument(command.tokens)) {
+    cautions.push_unique(:last_argument)
   }
 
   rewritten

@@ -16,6 +16,7 @@ pub type Note =
   | uncertain_value(argument: Text)
   | may_redirect(argument: Text)
   | not_rewritten(command: Text)
+  | last_argument
 
 pub Note is Shown {
   fn text(self) -> Text {
@@ -34,6 +35,7 @@ pub Note is Shown {
       :uncertain_value(argument) => "check that the value in {argument} expands to exactly one word"
       :may_redirect(argument) => "check that {argument} has a placeholder, and not redirections"
       :not_rewritten(command) => "this may run the program too, but wasn't rewritten: {command}"
+      :last_argument => "check that $_ still gives the argument that you meant"
     }
   }
 }

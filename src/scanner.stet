@@ -39,9 +39,27 @@ pub type Piece =
   | expansion(may_split: Bool, may_assign: Bool)
   | punctuation  // A quote mark or a line continuation, which the shell removes.
 
-pub type Scanner { pub readonly rest: Str, pub readonly quote: Quote }
+// Where an expansion may begin. `rest` is the text from its $ or backquote onward, and `is_quoted`
+// says that it's directly inside double quotes.
+pub data Opening { rest: Str, is_quoted: Bool }
 
-pub fn Scanner.new(text: Str) -> Scanner { Scanner { rest: text, quote: :unquoted } }
+// `openings` are those that it has passed, at any depth, except inside backquotes.
+pub type Scanner { pub readonly rest: Str, pub readonly quote: Quote, openings: List<Opening> }
+
+pub fn Scanner.new(text: Str) -> Scanner { Scanner { rest: text, quote: :unquoted, openings: [] } }
+
+// The openings in a word or a redirection that has been read before.
+pub fn openings_in(source: Str) -> List<Opening> {
+  var scanner = Scanner(source)
+  while not scanner.rest.is_empty() {
+    piece = scanner.next_piece() catch _ { panic("a word was read before") }
+
+    // A redirection has an operator and blanks between its words.
+    if piece is none { _ = scanner.rest.next_char() }
+  }
+
+  take scanner.openings
+}
 
 // Returns none at the end of the word.
 pub fn Scanner.next_piece(edit self) -> Piece? {
@@ -112,6 +130,7 @@ fn Scanner.double_quoted_piece(edit self) -> Piece {
 
 fn Scanner.expansion(edit self) -> Piece? {
   start = @rest
+  @record_opening(start, is_quoted: @quote == :double)
   if @open_nest(if @quote == :double { :double_quotes } else { none }) is some(nest) {
     @skip_through(nest)
     if nest == :escapes { return :expansion(may_split: false, may_assign: false) }
@@ -167,6 +186,12 @@ fn Scanner.open_nest(edit self, inside: Nest?) -> Nest? {
   if inside != :double_quotes and @skip("$'") { :escapes } else { none }
 }
 
+fn Scanner.record_opening(edit self, rest: Str, is_quoted: Bool) {
+  from rest
+
+  if rest.get(0) is some('$' | '`') { @openings.push(Opening { rest, is_quoted }) }
+}
+
 fn parenthesized(contents: Str) -> Nest {
   if after_continuations(contents).starts_with("(") { :arithmetic } else { :commands }
 }
@@ -179,7 +204,7 @@ fn has_pattern(parameter: Str) -> Bool {
 // Moves past the end of the nest, over whatever is nested in it.
 fn Scanner.skip_through(edit self, nest: Nest) {
   var open: List<Nest> = [nest]
-  var is_at_word_start = true
+  var is_at_word_start = true, is_after_dollar = false
   while open.last() is some(innermost) {
     if @skip(line_continuation) or (innermost == :commands and @skip("<<<")) { continue }
     if innermost is :commands | :arithmetic {
@@ -187,6 +212,14 @@ fn Scanner.skip_through(edit self, nest: Nest) {
     }
 
     is_opaque = innermost is :backquotes | :escapes
+
+    // The second half of a $$ begins nothing.
+    ends_pair = is_after_dollar and @rest.starts_with("$")
+    if not is_opaque and not ends_pair {
+      @record_opening(@rest, is_quoted: innermost == :double_quotes)
+    }
+
+    is_after_dollar = false
     if not is_opaque and @open_nest(innermost) is some(inner) {
       open.push(inner)
       is_at_word_start = true
@@ -194,6 +227,7 @@ fn Scanner.skip_through(edit self, nest: Nest) {
     }
 
     c = @take_char("an expansion")
+    is_after_dollar = c == '$' and not ends_pair
     is_at_word_start = c is ' ' | '\t' | '\n' | ';' | '&' | '|' | '(' | ')'
     if c == '\\' {
       _ = @take_char("an expansion")
@@ -219,6 +253,17 @@ fn Scanner.skip_single_quotes(edit self, inside: Nest) {
   if inside == :quoted_default and nesting_marks.any(mark => quoted.contains(mark)) {
     fail Refusal.unsupported_shell("a single quote in a quoted default")
   }
+
+  // Both expand a parameter there, though bash doesn't join the lines of its name.
+  if inside != :quoted_default { return }
+  for line in quoted.split('\n') {
+    var left = line
+    while not left.is_empty() {
+      @record_opening(left, is_quoted: false)
+      if left.starts_with("\\") or left.starts_with("$$") { left = left[1..] }
+      _ = left.next_char()
+    }
+  }
 }
 
 const nesting_marks: List<Text> = ["}", "\"", "`", "$(", "$\{"]
@@ -241,7 +286,7 @@ fn refuse_unbalanced_syntax(text: Str, inside: Nest, is_at_word_start: Bool) {
 }
 
 // The text after a prefix that may have line continuations in it.
-fn after_joined(text: Str, prefix: Str) -> Str? {
+pub fn after_joined(text: Str, prefix: Str) -> Str? {
   var rest = text
   for c in prefix.chars {
     if rest.next_char() != c { return none }
