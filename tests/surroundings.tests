@@ -1,8 +1,8 @@
 // Lines in which something outside the program's arguments depends on how they're written.
-import reopt { Outcome }
+import reopt { Form, Outcome }
 
 import ./places { Place }
-import ./readme { migrated }
+import ./readme { migrated, table_for }
 
 fn expect_one_note(outcome: Outcome, expected: Str, name: Str) {
   expect outcome is :needs_review(line, [note]) and line == expected and "{note}".contains(name)
@@ -46,4 +46,59 @@ test "a script that changes is a change to the line that holds it, and there's s
 
 test "a $_ in an entry's input isn't expanded" {
   expect migrated("@daily backup -v%$_", :long, :user_entry) == :ready("@daily backup --verbose%$_")
+}
+
+const variable = "POSIXLY_CORRECT"
+
+test "a line that changes and holds POSIXLY_CORRECT needs review, with one note" {
+  pattern = each(
+    "POSIXLY_CORRECT=1 @",
+    "env POSIXLY_CORRECT=1 sh -c '@'",
+    "export POSIXLY_CORRECT=; @; POSIXLY_CORRECT=1 sh -c 'POSIXLY_CORRECT=1 @'",
+    "@ # Unset POSIXLY_CORRECT first.",
+  )
+
+  (form, expected) =
+    each((Form.canonical, "backup --verbose /srv"), (Form.long, "backup /srv --verbose"))
+  place = each(Place.all)
+  expect_one_note(
+    place.migrated(pattern.replace("@", "backup /srv -v"), form),
+    place.around(pattern.replace("@", expected)),
+    variable,
+  )
+}
+
+test "a line continuation or the quotes of a script don't hide the variable" {
+  expect_one_note(
+    migrated("POSIXLY_\\\nCORRECT=1 backup -v"),
+    "POSIXLY_\\\nCORRECT=1 backup --verbose",
+    variable,
+  )
+  expect_one_note(
+    migrated(`sh -c POSIXLY_"CORRECT=1 backup -v"`),
+    "sh -c 'POSIXLY_CORRECT=1 backup --verbose'",
+    variable,
+  )
+}
+
+test "it gets no note if the line doesn't change, or if the table stops at a positional argument" {
+  place = each(Place.all)
+  text = "POSIXLY_CORRECT=1 backup --verbose /srv"
+  expect place.migrated(text, each(Form.long, Form.canonical)) == :ready(place.around(text))
+
+  options = table_for("backup", stops_at_positional: true)
+  expect place.migrated("POSIXLY_CORRECT=1 backup -v /srv -v", :long, options)
+    == :ready(place.around("POSIXLY_CORRECT=1 backup --verbose /srv -v"))
+}
+
+test "nor does it outside an entry's command" {
+  expect migrated("@daily POSIXLY_CORRECT backup -v%POSIXLY_CORRECT", :long, :system_entry)
+    == :ready("@daily POSIXLY_CORRECT backup --verbose%POSIXLY_CORRECT")
+}
+
+test "a line may have both notes, after its others" {
+  expect migrated("POSIXLY_CORRECT=1 backup -v $_")
+      is :needs_review(_, [:may_hide_arguments("$_"), first, second])
+    and "{first}".contains("$_")
+    and "{second}".contains(variable)
 }
