@@ -214,6 +214,12 @@ fn Table.migrate_shell(self, text: Str, form: Form, from: Str, to: Str?) -> Outc
     every command in commands { not expands_last_argument(command.tokens) }
   }
 
+  // Under POSIXLY_CORRECT, getopt stops at a positional argument. So a line that may set it is only
+  // ready as it was, unless the table says that the program always stops there.
+  claim if result is :ready(line) and text.contains("POSIXLY_CORRECT") {
+    line == text or @stops_at_positional
+  }
+
   // A rewrite replaces only the arguments between the program's name and the end of its options,
   // and the words that hold scripts. rewrite_line claims the same of each script.
   claim if result is :ready(line) | :needs_review(line, _)
