@@ -19,6 +19,7 @@ None.
 13. Under cron, a rewritten entry gives each command the same arguments as if its shell text had been rewritten alone, and every other rule holds for that text.
 14. Crontab entries make no difference to the answer for a line that's given as shell text.
 15. A split with a separator never hands a part my value with the separator still in it.
+16. The rules on refused placeholders, missed runs, separators, `$_` and `POSIXLY_CORRECT` hold behind wrappers, in followed scripts and in crontab entries too.
 
 ## Other rules
 - A line is text for a POSIX shell or bash, whose options are read as GNU `getopt_long` reads them. Where bash and sh differ, as on `&>`, `10>` and `$'…'`, it's read as bash reads it. Windows quoting and single-dash long options, such as `-name`, aren't supported.
@@ -40,7 +41,8 @@ None.
 - The program may be in any folder, and may follow variable assignments, `exec`, or a keyword such as `if`. So may a wrapper or a shell. In a substitution, or inside `[[ … ]]` or `(( … ))`, a run isn't rewritten. README.md says when that gets a note.
 - The two rules on a run that an expansion hides don't look inside a substitution, so `A=$($BACKUP -o a)` is ready beside a plain run.
 - For that note, a command's name also comes after `time`, `function f` or `f()`, and what follows `&&` or `(` in `[[ … ]]` or `(( … ))` isn't a name. `{a,b}` counts as an expansion, and `~` and wildcards don't.
-- A change to a script is a change to the line that holds it too, so `sh -c 'backup -v' && ls "$_"` needs review. A line gets the note on `$_` once, however many of its scripts earn it, and after its other notes. Between backquotes whose text can't be read, even a quoted `$_` counts.
+- A change to a script is a change to the line that holds it too, so `sh -c 'backup -v' && ls "$_"` needs review. Between backquotes whose text can't be read, even a quoted `$_` counts.
+- A line gets the notes on `$_` and on `POSIXLY_CORRECT` once each, however many of its scripts earn them, and after its other notes. That variable's name counts even in a comment, with a line continuation in it, or if it's only whole in the text of a script that changes.
 - An argument that ends with `/backup` is the program in a folder, unless it begins with `-`, is an assignment, or is a message. It's a message if a blank in it is followed by `/`, `.`, `~` or an expansion, so `"see /var/log/backup"` is one and `"my tools/backup"` isn't.
 - Redirections may come anywhere among a wrapper's words. If the names of several wrappers fit, as `docker` and `docker exec` do, the longest is taken.
 - Behind a wrapper, a word that begins with `-` or is an assignment isn't a command's name, even if it ends with `/backup`. Nor is any word with an `=`, if the wrapper takes assignments. The `NAME` of an assignment is letters, digits and `_`, and may be quoted.

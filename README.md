@@ -165,6 +165,8 @@ In a script that's followed, each command is checked by itself, as on any line. 
 
 **`$_`** is bash's name for the last argument of the command before, which a rewrite may change, as in `backup /srv -o a.tar && gzip "$_"`. If a line changes and the shell expands `$_` anywhere in it, it's rewritten with one note. That includes `${_}` and `${_%.tar}`, but not `$_x` or `'$_'`. A script that's followed is judged as a line of its own. A `$_` on a later line that you pass separately isn't seen, and nor is one that's quoted for `eval` or for a script that isn't followed.
 
+**`POSIXLY_CORRECT`** makes GNU `getopt` stop at the first positional argument, so it doesn't read the `-v` of `POSIXLY_CORRECT=1 backup /srv -v` as an option. If a line or an entry's command changes and holds that text anywhere, it's rewritten as usual, with one note. A table with `stops_at_positional` gets no such note. A variable that's set outside the line isn't seen, as when it's in your environment or on another line of the crontab.
+
 **`<name>`** is a placeholder in documentation, and a shell would read it as two redirections. The names that are read begin with an ASCII letter, and have only those, digits and `_ - . : / |`, as `<source-dir>` does. What directly follows one decides:
 - Before a letter, a digit, `_`, `>`, `&`, `$`, `~` or a quote, it's redirections, as in `<in>>log`. So `<dir>$X` is too, and `<file>&& ls` is refused.
 - Before `/`, it could be either. It's read as a placeholder, and the word gets a note if it's one of the program's arguments before the end of the options, even if it's then dropped.
@@ -190,6 +192,7 @@ The proofs start once the table has been built, and a line's words, runs and scr
 - If one run is refused for any other reason, the whole line is unchanged, with that reason.
 - A line isn't ready if any of its commands has a note on a missed run or on a wrapper's word. Nor is it ready if the program has a placeholder with a `/` after it, before the end of the options.
 - A line that changes isn't ready if a `$_` was found in one of its own commands. Finding it is only tested, and so is the note for one in a script.
+- A line that changes isn't ready if it holds the text `POSIXLY_CORRECT`, unless the table has `stops_at_positional`. That it gets just one note is only tested.
 - Only two things in a line or a script are replaced: the program's arguments up to the end of its options, and a word that holds a script. A space may be added between those arguments and a `&`. All the rest is copied byte for byte, including the `--` and what follows it. A `--` that's an option's value doesn't end the options, and with `stops_at_positional` a positional argument does.
 - Options are read once each and in order, by the rules of `getopt_long` in [src/syntax.stet](src/syntax.stet). Each gets the repeat behavior that the table gives it, unless the shell expands its value. Then it may be a barrier, and always is if the value may be several words.
 - Positional arguments and redirections are written as they were typed.

@@ -21,7 +21,7 @@ import ./src/migration { migrate_through }
 import ./src/quoting { requote }
 import ./src/reading { read_arguments }
 import ./src/report
-import ./src/scanner { line_continuation }
+import ./src/scanner { joined, line_continuation }
 import ./src/syntax {
   argument_of, arguments_in, may_redirect, synopsis_in, tail_of, unclear_placeholder_in,
 }
@@ -293,7 +293,8 @@ fn Table.rewrite_line(
   }
 
   claim if succeeds and result.text != text and cautions.is_empty() {
-    every command in commands { not expands_last_argument(command.tokens) }
+    (@stops_at_positional or not text.contains("POSIXLY_CORRECT"))
+      and every command in commands { not expands_last_argument(command.tokens) }
   }
 
   var rewritten = Draft()
@@ -332,11 +333,19 @@ fn Table.rewrite_line(
     rewritten.keep(command.ending)
   }
 
-  if rewritten.text != text and commands.any(command => expands_last_argument(command.tokens)) {
+  if rewritten.text != text { @add_cautions(text, commands, edit cautions) }
+  rewritten
+}
+
+fn Table.add_cautions(self, text: Str, commands: [Command], edit cautions: List<Note>) {
+  if commands.any(command => expands_last_argument(command.tokens)) {
     cautions.push_unique(:last_argument)
   }
 
-  rewritten
+  variable = "POSIXLY_CORRECT"
+  if not @stops_at_positional and (text.contains(variable) or joined(text).contains(variable)) {
+    cautions.push_unique(:posixly_correct)
+  }
 }
 
 // The arguments are read by the first release's options, and written by the last one's.

@@ -16,7 +16,9 @@ pub type Note =
   | uncertain_value(argument: Text)
   | may_redirect(argument: Text)
   | not_rewritten(command: Text)
+  // These two are about a line that has changed, and has $_ or POSIXLY_CORRECT in it.
   | last_argument
+  | posixly_correct
 
 pub Note is Shown {
   fn text(self) -> Text {
@@ -36,6 +38,7 @@ pub Note is Shown {
       :may_redirect(argument) => "check that {argument} has a placeholder, and not redirections"
       :not_rewritten(command) => "this may run the program too, but wasn't rewritten: {command}"
       :last_argument => "check that $_ still gives the argument that you meant"
+      :posixly_correct => "check which arguments are options, since POSIXLY_CORRECT may be set"
     }
   }
 }
