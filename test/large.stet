@@ -102,6 +102,41 @@ fn main() {
     notes: count,
   )
 
+  near_misses = " <a b 2>c <1st>out".repeat(count)
+  expect_line(
+    "many redirections that aren't refused",
+    options,
+    "run{near_misses}",
+    "run" + " <a b 2>c <1st >out".repeat(count),
+  )
+
+  placeholder = "<a{" b".repeat(count)}>"
+  refused = "run <a > b\n".repeat(count) + "sh -c 'run {placeholder}'"
+  if options.rewrite(refused, :long) != :unchanged(refused, :unclear_placeholder(placeholder)) {
+    panic("wrong result for a long placeholder")
+  }
+
+  marks = "run; xargs {"a)}},".repeat(count)}$(which run) -v"
+  expect_line("a mention after many marks", options, marks, marks, notes: 1)
+
+  lookalikes = "; ls \"{"$(a $_x `b '$_'` ".repeat(count)}$_{")".repeat(count)}\""
+  expect_line(
+    "a $_ after many lookalikes",
+    options,
+    "run -v{lookalikes}",
+    "run --verbose{lookalikes}",
+    notes: 1,
+  )
+
+  cautioned = "sh -c 'POSIXLY_CORRECT=1 run @; ls $_'\n".repeat(count)
+  expect_line(
+    "many scripts with the same two notes",
+    options,
+    cautioned.replace("@", "-v"),
+    cautioned.replace("@", "--verbose"),
+    notes: 2,
+  )
+
   hidden = "run\n" + "(( $N - 1 )) && $RUN -v\n".repeat(count)
   expect_line("many hidden runs", options, hidden, hidden, notes: count)
 
