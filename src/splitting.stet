@@ -50,13 +50,15 @@ fn SplitRule.looks_at_value(self) -> Bool {
 
 pub spec fn SplitRule.part_ids(self) -> [OptionId] { @targets.map(target => target.id) }
 
-// Whether a part has no value, or one that the table fixes, or one with no separator in it.
+// Whether a part has no value, or one that the table fixes, or one with no separator in it. A value
+// that the shell expands might have one.
 spec fn SplitRule.is_cut(self, part: Use) -> Bool {
   separator = @separator else return true
-  text = part.value?.word.text else return true
-  separator.is_empty()
-    or not text.contains(separator)
-    or any target in @targets { target.id == part.id and target.fixed_value == text }
+  word = part.value?.word else return true
+  word.is_literal()
+    and (separator.is_empty()
+      or not word.text.contains(separator)
+      or any target in @targets { target.id == part.id and target.fixed_value == word.text })
 }
 
 // Returns the options that replace one use of the old option.
