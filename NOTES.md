@@ -1,7 +1,7 @@
 # Notes
 
 ## Open questions
-None.
+- **Should `["backup","-o","b"]`, with no blanks, get the note on a missed run?** The program is mentioned there, but "the other limits on missed runs stay", and one is that a later word begins with `-`. So it's taken not to, and such a line is ready beside a plain run.
 
 ## Rules that must always hold
 1. Changing a command's form never changes the settings that it selects.

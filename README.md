@@ -54,7 +54,7 @@ Every form unpacks bundles, completes abbreviations and drops overridden setting
 | `:short` | `backup /srv -o b -v -v` |
 | `:canonical` | `backup --verbose --verbose --output=b /srv` |
 
-Canonical form has the options in the table's order, and then the positional arguments and order-sensitive options in their own order. It keeps your quotes, as the other forms do.
+Canonical form has the options in the table's order, and then the positional arguments and order-sensitive options in their own order. Options that share a setting by `same_setting_as` keep their own order too, at the place of the first in the table. It keeps your quotes, as the other forms do.
 
 ## The table
 
@@ -188,7 +188,7 @@ The proofs start once the table has been built, and a line's words, runs and scr
 - Text that's reported as unchanged is exactly what you passed.
 - An option's whole name finds that option, and an abbreviation is completed only if it fits exactly one. Any other name before the end of the options leaves the whole line unchanged. The reason gives that name, unless another problem was found first.
 - A positional argument that opens a synopsis, up to the end of the options, leaves the whole line unchanged.
-- So does a `<…>` with a name that's refused, before the end of the options. The reason quotes it, unless another problem was found first. Telling which names those are is only tested.
+- So does a `<…>` with a name that's refused, before the end of the options. Telling which names those are is only tested, and so is that the reason quotes it.
 - If one run is refused for any other reason, the whole line is unchanged, with that reason.
 - A line isn't ready if any of its commands has a note on a missed run or on a wrapper's word. Nor is it ready if the program has a placeholder with a `/` after it, before the end of the options.
 - A line that changes isn't ready if a `$_` was found in one of its own commands. Finding it is only tested, and so is the note for one in a script.
