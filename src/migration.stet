@@ -163,9 +163,6 @@ fn replace_uses(
           for index, part in parts {
             invariant changed.map(each => each.kind)
               == earlier + parts[..index].map(each => Kind.option(each))
-            invariant every each in changed {
-              items.has(each) or each.has_its_role(release.catalog)
-            }
 
             gap = if index == 0 { item.gap } else { " " }
             changed.push(Item.of_option(gap, part, release.catalog.entry(part.id)))

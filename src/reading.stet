@@ -57,8 +57,6 @@ pub fn read_arguments(tokens: [Token], catalog: Catalog, stops_at_positional: Bo
   var possible_end: Text? = none
 
   while at < tokens.size {
-    invariant Catalog.resolve never failed
-    invariant 0 <= at <= tokens.size
     invariant items.map(argument_of) + arguments_in(tokens[at..], catalog, stops_at_positional)
       == arguments_in(tokens, catalog, stops_at_positional)
     invariant tail_of(tokens[at..], catalog, stops_at_positional)

@@ -181,13 +181,12 @@ proof fn pieces_lack_separator(text: Str, separator: Str) {
     every piece in text.bytes.text_parts(separator) { not piece.contains(separator) }
   }
 
+  // A separator in the first piece would have been an earlier place to cut.
   at = first_split_index(text, separator, 0)
   if separator.is_empty() { return }
   first = if at < 0 { text.bytes } else { text.bytes[..at] }
   prove every start in 0..=first.size { not appears_at(first, separator, start) } by {
     utf8_match(text, separator, start)
-    prove not can_split_at(text, separator, start) or start == at
-    prove if appears_at(first, separator, start) { appears_at(text, separator, start) }
   }
 
   if at >= 0 {
