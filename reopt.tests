@@ -1,13 +1,7 @@
 import json
 import random
 
-import ./src/samples { backup_options }
-
-fn table_for(name: Str) -> Table {
-  Table(Definition { program: name, options: backup_options() })
-}
-
-fn long(text: Str) -> Outcome { table_for("backup").rewrite(text, :long) }
+import ./src/samples { backup_options, long, sample_table }
 
 test "a command is rewritten up to its end-of-options marker" {
   expect long("backup -vo out a --  -v --bogus")
@@ -79,7 +73,7 @@ test "nor a run of the program, or the rest of its options" {
 }
 
 test "a table can be for a subcommand" {
-  options = table_for("vault backup")
+  options = sample_table("vault backup")
   expect options.rewrite("vault backup -v; vault list -v", :long)
     == :ready("vault backup --verbose; vault list -v")
   expect options.rewrite("vault backup$N -v", :long) is :unchanged(_, :program_not_found(_))
@@ -144,7 +138,7 @@ test "Windows line endings are refused, but a quoted carriage return isn't" {
   expect long("backup -t '\r'") == :ready("backup --tag='\r'")
 }
 
-test "a table has to name its program" { expect table_for(" ") fails :unnamed_program }
+test "a table has to name its program" { expect sample_table(" ") fails :unnamed_program }
 
 test "a table can be read from JSON, which is checked as strictly" {
   source = `{"program": "ls", "options": [{"names": ["-w", "--width"], "repeat": "last_wins", "takes": "value"}]}`
@@ -177,7 +171,7 @@ test "a value that may hold other arguments isn't dropped" {
   expect long(text) == :needs_review(text, [:uncertain_value("--output *.tar")])
 }
 
-fn canonical(text: Str) -> Outcome { table_for("backup").rewrite(text, :canonical) }
+fn canonical(text: Str) -> Outcome { sample_table().rewrite(text, :canonical) }
 
 test "commands that mean the same have one canonical form" {
   text =
@@ -229,7 +223,7 @@ test "any line is refused, or rewritten to one that's already in that form" (
   form: Form,
 ) {
   choices = fragments.words().map(word => word.replace("_", " ")) + ["\n", "\\\n", "`"]
-  options = table_for("backup")
+  options = sample_table()
   var rng = random.new(seed)
   for _ in 0..50 {
     text = "backup " + List.filled_by(rng.below(10), _ => choices[rng.below(choices.size)]).join("")

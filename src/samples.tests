@@ -1,5 +1,5 @@
 // The options of a made-up backup program, which several test files share.
-import ./definition { Option }
+import /reopt { Definition, Option, Outcome, Table }
 
 pub fn backup_options() -> List<Option> {
   [
@@ -16,3 +16,10 @@ pub fn backup_options() -> List<Option> {
     Option { names: ["--config"], repeat: :barrier, takes: :value },
   ]
 }
+
+// A table of those options, with no later versions.
+pub fn sample_table(program: Str = "backup") -> Table {
+  Table(Definition { program, options: backup_options() })
+}
+
+pub fn long(text: Str) -> Outcome { sample_table().rewrite(text, :long) }

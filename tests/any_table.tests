@@ -5,7 +5,9 @@ import reopt { Change, Definition, Form, Note, Outcome, Part, Refusal, Split, Ta
 import shlex
 
 import ./drawing { draw_arguments, draw_change, draw_option }
-import ./plain { Call, Fate, Given, Loss, Options, Rejection, in_canonical_order, in_force }
+import ./any_table_model {
+  Call, Fate, Given, Loss, Options, Rejection, in_canonical_order, in_force,
+}
 
 // `stages` has the model's options in each version. A version is named by its position there.
 data Sample { definition: Definition, stages: List<Options> }
@@ -24,7 +26,7 @@ fn Sample.expected(self, request: Request) -> (Call, List<Loss>) fails Rejection
   call = @read("run" + line_of(request.typed), request.from)
   var options = copy @stages[request.from], given = in_force(call.given), losses = List<Loss>()
   for version in @definition.later_versions[request.from..request.to] {
-    losses.append(plain.migrate(edit options, edit given, version))
+    losses.append(any_table_model.migrate(edit options, edit given, version))
   }
 
   if request.form == :canonical { given = in_canonical_order(given) }

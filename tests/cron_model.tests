@@ -3,7 +3,7 @@ import random
 import reopt { Form, Kind }
 import shlex
 
-import ./readme { table_for }
+import ./readme { readme_table }
 
 // `rest` is the job's input and the newline, as they were typed.
 data Job { head: Text, command: Text, rest: Text }
@@ -101,7 +101,7 @@ test "cron runs an entry's command as it's migrated alone, and the rest stays" (
   seed: u64,
   form: Form,
 ) {
-  options = table_for()
+  options = readme_table()
   var rng = random.new(seed)
   for _ in 0..100 {
     text = random_text(edit rng)

@@ -1,7 +1,7 @@
 // Crontab entries, migrated by the table in README.md.
 import reopt { Form, Kind, Outcome, Table }
 
-import ./readme { migrated, table_for }
+import ./readme { migrated, readme_table }
 
 fn as_user(text: Str, form: Form = :long) -> Outcome { migrated(text, form, :user_entry) }
 
@@ -10,7 +10,7 @@ fn as_system(text: Str, form: Form = :long) -> Outcome { migrated(text, form, :s
 test "an entry's command is migrated, but only if it's given as an entry" {
   text = "0 2 * * * backup -vo a /srv"
   expect as_user(text) == :ready("0 2 * * * backup --verbose --archive=a /srv")
-  expect table_for().migrate(text, :long, from: "1")
+  expect readme_table().migrate(text, :long, from: "1")
     == :unchanged(text, :program_not_found("backup"))
 }
 
@@ -101,9 +101,9 @@ test "nor is a schedule with no command" {
 }
 
 test "an entry can be rewritten with no migration" {
-  expect table_for().rewrite("@hourly backup --verb --output=a", :short, "1", kind: :user_entry)
+  expect readme_table().rewrite("@hourly backup --verb --output=a", :short, "1", kind: :user_entry)
     == :ready("@hourly backup -v -o a")
-  expect table_for().rewrite("@hourly root backup -a a", :long, kind: :system_entry)
+  expect readme_table().rewrite("@hourly root backup -a a", :long, kind: :system_entry)
     == :ready("@hourly root backup --archive=a")
 }
 

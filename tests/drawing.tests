@@ -3,7 +3,7 @@ import random { Rng }
 import reopt { Change, Option, Part, Rename, Repeat, Retire, Split, Takes }
 import shlex
 
-import ./plain { Known, Options }
+import ./any_table_model { Known, Options }
 
 const all_names =
   "-a -b -c -d -e -é -1 -? --all --all-files --also --bar --baz --color --colour --d --éte --x.y"

@@ -1,3 +1,4 @@
+// Renames, retirements and splits of the sample options.
 import reopt { Change, Definition, Option, Outcome, Part, Rename, Retire, Split, Table, Version }
 
 import /src/samples { backup_options }
@@ -10,7 +11,7 @@ fn with_versions(versions: List<List<Change>>) -> Table {
   Table(Definition { program: "backup", options: backup_options(), later_versions })
 }
 
-fn migrated(text: Str, changes: List<Change>) -> Outcome {
+fn after_changes(text: Str, changes: List<Change>) -> Outcome {
   with_versions([changes]).migrate(text, :long, from: "1")
 }
 
@@ -35,7 +36,7 @@ test "only the versions that were asked for are applied, in order" {
 }
 
 test "an abbreviation means what it did when the command was saved" {
-  expect migrated("backup --out=a", [add_flag("--outline"), add_flag("--out")])
+  expect after_changes("backup --out=a", [add_flag("--outline"), add_flag("--out")])
     == :ready("backup --output=a")
 }
 
@@ -45,11 +46,11 @@ test "two options can trade names" {
     rename("-i", ["--exclude"]),
     rename("--spare", ["--include"]),
   ]
-  expect migrated("backup -x a -i b", changes) == :ready("backup --include=a --exclude=b")
+  expect after_changes("backup -x a -i b", changes) == :ready("backup --include=a --exclude=b")
 }
 
 test "a rename is refused if no new name can take the value" {
-  expect migrated("backup --color=", [rename("-c", ["-k"])])
+  expect after_changes("backup --color=", [rename("-c", ["-k"])])
     == :unchanged("backup --color=", :cannot_write("--color=", "-k"))
 }
 
@@ -75,21 +76,21 @@ test "changes are checked against the options of their time" {
 fn retire(option: Str) -> Change { :retire(Retire { option, advice: "see the manual" }) }
 
 test "a retired option is removed with its value and a note" {
-  expect migrated("backup -vt 'a b' c -- -t", [retire("--tag")])
+  expect after_changes("backup -vt 'a b' c -- -t", [retire("--tag")])
     == :needs_review("backup --verbose c -- -t", [:retired("-t 'a b'", "2", "see the manual")])
 }
 
 test "a command that doesn't use it needs no review" {
-  expect migrated("backup -v", [retire("--tag")]) == :ready("backup --verbose")
+  expect after_changes("backup -v", [retire("--tag")]) == :ready("backup --verbose")
 }
 
 test "retiring an option doesn't revive one that it overrode" {
-  expect migrated("backup --color --no-color", [retire("--no-color")])
+  expect after_changes("backup --color --no-color", [retire("--no-color")])
     == :needs_review("backup", [:retired("--no-color", "2", "see the manual")])
 }
 
 test "retiring a barrier reports what's overridden without it" {
-  expect migrated("backup -o a -z --config b -o c -z", [retire("--config")])
+  expect after_changes("backup -o a -z --config b -o c -z", [retire("--config")])
     == :needs_review("backup --output=c -z", [
       :retired("--config b", "2", "see the manual"),
       :overridden("-o a", "2"),
@@ -97,15 +98,16 @@ test "retiring a barrier reports what's overridden without it" {
 }
 
 test "a value that may hold other arguments isn't removed" {
-  expect migrated("backup -t *.txt", [retire("-t")])
+  expect after_changes("backup -t *.txt", [retire("-t")])
     == :unchanged("backup -t *.txt", :unknown_value("-t *.txt", "2"))
 }
 
 test "nor is one that another value may depend on" {
   text = `backup -t "${D:=a}" -o "$D"`
-  expect migrated(text, [retire("-t")]) == :unchanged(text, :unknown_value(`-t "${D:=a}"`, "2"))
-  expect migrated(text, [retire("-o")]) is :needs_review(`backup --tag="${D:=a}"`, _)
-  expect migrated(`backup -t "$(date)" -o "$D"`, [retire("-t")])
+  expect after_changes(text, [retire("-t")])
+    == :unchanged(text, :unknown_value(`-t "${D:=a}"`, "2"))
+  expect after_changes(text, [retire("-o")]) is :needs_review(`backup --tag="${D:=a}"`, _)
+  expect after_changes(`backup -t "$(date)" -o "$D"`, [retire("-t")])
     is :needs_review(`backup --output="$D"`, _)
 }
 
@@ -123,31 +125,32 @@ fn split(option: Str, into: List<Part>, separator: Text? = none) -> Change {
 
 test "a flag splits into flags and fixed values, where it stood" {
   changes: List<Change> = [split("-z", [part("--verify"), Part { option: "-x", value: "*.gz" }])]
-  expect migrated("backup a -z b", changes) == :ready("backup a --verify --exclude='*.gz' b")
+  expect after_changes("backup a -z b", changes) == :ready("backup a --verify --exclude='*.gz' b")
   expect with_versions([changes]).rewrite("backup -z", :long)
     is :unchanged(_, :unknown_option("-z"))
 }
 
 test "a value goes to each part that takes one, quoted as before" {
   changes: List<Change> = [split("-o", [part("-t"), part("-z"), part("-i")])]
-  expect migrated(`backup -o "$A b"`, changes) == :ready(`backup --tag="$A b" -z --include="$A b"`)
+  expect after_changes(`backup -o "$A b"`, changes)
+    == :ready(`backup --tag="$A b" -z --include="$A b"`)
 
   argument = each("-o $A", "-o *.txt", `-o "$(mktemp)"`)
-  expect migrated("backup {argument}", changes)
+  expect after_changes("backup {argument}", changes)
     == :unchanged("backup {argument}", :unknown_value(argument, "2"))
 }
 
 test "a value that runs a command can be moved, but not copied" {
   value = each(`"$(mktemp)"`, "\"`mktemp`\"", "\"$\{A:-`mktemp`}\"")
-  expect migrated("backup -o {value}", [split("-o", [part("-t"), part("-i")])])
+  expect after_changes("backup -o {value}", [split("-o", [part("-t"), part("-i")])])
     == :unchanged("backup -o {value}", :unknown_value("-o {value}", "2"))
-  expect migrated("backup -o {value}", [split("-o", [part("-t"), part("-z")])])
+  expect after_changes("backup -o {value}", [split("-o", [part("-t"), part("-z")])])
     == :ready("backup --tag={value} -z")
 }
 
 test "nor is any other value that may differ the second time" {
   value = each(`"$[i++]"`, `"${names[i++]}"`, `"/tmp/$RANDOM"`)
-  expect migrated("backup -o {value}", [split("-o", [part("-t"), part("-i")])])
+  expect after_changes("backup -o {value}", [split("-o", [part("-t"), part("-i")])])
     == :unchanged("backup -o {value}", :unknown_value("-o {value}", "2"))
 }
 
@@ -163,9 +166,9 @@ test "a part whose value may hold other arguments isn't overridden or moved" {
 
 test "a value that may take the next argument isn't given to a part that wouldn't" {
   text = `backup -t"$A" b`
-  expect migrated(text, [split("-t", [part("-c")])])
+  expect after_changes(text, [split("-t", [part("-c")])])
     == :unchanged(text, :unknown_value(`-t"$A"`, "2"))
-  expect migrated(text, [split("-t", [part("-o")])])
+  expect after_changes(text, [split("-t", [part("-o")])])
     == :needs_review(`backup -o"$A" b`, [:uncertain_value(`-o "$A"`)])
 }
 
@@ -176,9 +179,10 @@ test "an option that's split leaves the table, however many parts it has" {
 
 test "a separator cuts the value into one piece for each part" {
   changes: List<Change> = [split("-o", [part("-t"), part("-i")], separator: ":")]
-  expect migrated("backup -o 'a b:'", changes) == :ready("backup --tag='a b' --include=''")
-  expect migrated("backup -o {each("a", "a:b:c")}", changes) is :unchanged(_, :cannot_split(_, "2"))
-  expect migrated("backup -o {each(`"a:$B"`, "~/a:b", "<a>:<b>")}", changes)
+  expect after_changes("backup -o 'a b:'", changes) == :ready("backup --tag='a b' --include=''")
+  expect after_changes("backup -o {each("a", "a:b:c")}", changes)
+    is :unchanged(_, :cannot_split(_, "2"))
+  expect after_changes("backup -o {each(`"a:$B"`, "~/a:b", "<a>:<b>")}", changes)
     is :unchanged(_, :unknown_value(_, "2"))
 }
 
@@ -191,10 +195,10 @@ test "parts can be chosen by the value, and an option can be one of its own part
     ]),
   ]
 
-  expect migrated("backup -c'never'", changes) == :ready("backup --no-color")
-  expect migrated("backup -cnever -cyes", changes) == :ready("backup --color=always")
-  expect migrated("backup -c'auto'", changes) == :ready("backup --color='auto'")
-  expect migrated("backup -c", changes) == :ready("backup --color")
+  expect after_changes("backup -c'never'", changes) == :ready("backup --no-color")
+  expect after_changes("backup -cnever -cyes", changes) == :ready("backup --color=always")
+  expect after_changes("backup -c'auto'", changes) == :ready("backup --color='auto'")
+  expect after_changes("backup -c", changes) == :ready("backup --color")
 }
 
 fn remote_table() -> Table {
@@ -253,79 +257,79 @@ test "an argument that a split leaves as it was is still typed as it was" {
   ]
 
   text = "backup " + each(`"--output=a b"`, "--output  'a'", `--output="tar"`)
-  expect migrated(text, changes) == :ready(text)
+  expect after_changes(text, changes) == :ready(text)
 }
 
 test "a split is refused if it would lose a value or lack one" {
   only_fast = split("-o", [Part { option: "-z", when: "fast" }])
-  expect migrated("backup -o slow", [each(only_fast, split("-o", [part("-z")]))])
+  expect after_changes("backup -o slow", [each(only_fast, split("-o", [part("-z")]))])
     == :unchanged("backup -o slow", :cannot_split("-o slow", "2"))
-  expect migrated("backup -c", [split("-c", [part("-t")])])
+  expect after_changes("backup -c", [split("-c", [part("-t")])])
     == :unchanged("backup -c", :cannot_split("-c", "2"))
 }
 
 test "an overridden option isn't split" {
-  expect migrated("backup -o a -o b", [split("-o", [part("-t")])]) == :ready("backup --tag=b")
+  expect after_changes("backup -o a -o b", [split("-o", [part("-t")])]) == :ready("backup --tag=b")
 }
 
 test "a part that clashes with another option needs review" {
   changes: List<Change> = [split("-z", [Part { option: "--output", value: "a.gz" }])]
-  expect migrated("backup -o b -z", changes)
+  expect after_changes("backup -o b -z", changes)
     == :needs_review("backup --output=a.gz", [:overridden("-o b", "2")])
-  expect migrated("backup -z -o b", changes)
+  expect after_changes("backup -z -o b", changes)
     == :needs_review("backup --output=b", [:overridden("--output a.gz", "2")])
-  expect migrated("backup -o a.gz -z", changes) == :ready("backup --output=a.gz")
+  expect after_changes("backup -o a.gz -z", changes) == :ready("backup --output=a.gz")
 }
 
 test "so does one that's only repeated on the other side of a barrier" {
   changes: List<Change> = [split("-z", [Part { option: "--output", value: "a" }])]
-  expect migrated("backup -o a --config=c -z -o b", changes)
+  expect after_changes("backup -o a --config=c -z -o b", changes)
     == :needs_review("backup --output=a --config=c --output=b", [:overridden("--output a", "2")])
-  expect migrated("backup -z -o b --config=c -o a", changes)
+  expect after_changes("backup -z -o b --config=c -o a", changes)
     == :needs_review("backup --output=b --config=c --output=a", [:overridden("--output a", "2")])
 }
 
 test "a repeat has to have the same value, and not just the same text" {
   changes: List<Change> = [split("-t", [part("-o")])]
   (first, second) = each(("~/a", "~/a"), (`"$A"`, `'$A'`), (`a"$A"`, "a"), ("a", `a"$A"`))
-  expect migrated("backup -t {first} --output={second}", changes)
+  expect after_changes("backup -t {first} --output={second}", changes)
     == :needs_review("backup --output={second}", [:overridden("-o {first}", "2")])
 
   // Two values that run commands are barriers, so both stay.
-  expect migrated(`backup -t "$(mktemp)" --output="$(mktemp)"`, changes)
+  expect after_changes(`backup -t "$(mktemp)" --output="$(mktemp)"`, changes)
     == :needs_review(`backup --output="$(mktemp)" --output="$(mktemp)"`, [
       :overridden_later(`-o "$(mktemp)"`, "2"),
     ])
 
-  expect migrated(`backup -t "$N" -x "$((N += 1))" -o "$N"`, changes)
+  expect after_changes(`backup -t "$N" -x "$((N += 1))" -o "$N"`, changes)
     is :needs_review(_, [:overridden_later(`-o "$N"`, "2")])
 
-  expect migrated(`backup -t 'a' -o a`, changes) == :ready("backup --output=a")
-  expect migrated(`backup -t "$A" -o "$A"`, changes) == :ready(`backup --output="$A"`)
+  expect after_changes(`backup -t 'a' -o a`, changes) == :ready("backup --output=a")
+  expect after_changes(`backup -t "$A" -o "$A"`, changes) == :ready(`backup --output="$A"`)
 }
 
 test "losing one use of a counted option needs review, even if another remains" {
-  expect migrated("backup -v -z -v", [split("-z", [part("-q")])])
+  expect after_changes("backup -v -z -v", [split("-z", [part("-q")])])
     == :needs_review("backup --quiet --verbose", [:overridden("-v", "2")])
 }
 
 test "an option that comes to be overridden from beyond a barrier needs review" {
   changes: List<Change> = [split("-z", [Part { option: "--output", value: "a.gz" }])]
-  expect notes_of(migrated("backup -o b --config=c -z", changes))
+  expect notes_of(after_changes("backup -o b --config=c -z", changes))
     == ["a later option overrides -o b in version 2"]
-  expect notes_of(migrated(`backup -z "$SRC" -o b`, changes))[0]
+  expect notes_of(after_changes(`backup -z "$SRC" -o b`, changes))[0]
     == "a later option overrides --output a.gz in version 2"
-  expect migrated("backup -o a.gz --config=c -z", changes) is :ready(_)
+  expect after_changes("backup -o a.gz --config=c -z", changes) is :ready(_)
 }
 
 test "so does one that stops being overridden" {
   changes: List<Change> = [split("-o", [part("-t")])]
   revived = "-t a was overridden by a later option, and isn't in version 2"
-  expect notes_of(migrated("backup -o a --config=c -o b", changes)) == [revived]
+  expect notes_of(after_changes("backup -o a --config=c -o b", changes)) == [revived]
 
   rest = each(`"$SRC" -o b`, "-o $B")
-  expect notes_of(migrated("backup -o a {rest}", changes))[0] == revived
-  expect migrated("backup -o a --config=c -o b", [split("-o", [part("-c")])]) is :ready(_)
+  expect notes_of(after_changes("backup -o a {rest}", changes))[0] == revived
+  expect after_changes("backup -o a --config=c -o b", [split("-o", [part("-c")])]) is :ready(_)
 }
 
 fn notes_of(outcome: Outcome) -> List<Text> {

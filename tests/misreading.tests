@@ -1,7 +1,7 @@
 // Lines whose text can be read in more than one way, migrated by the table in README.md.
 import reopt { Form, Outcome }
 
-import ./readme { migrated, table_for }
+import ./readme { migrated, readme_table }
 
 fn expect_synopsis(outcome: Outcome, text: Str, argument: Str) {
   expect outcome is :unchanged(same, reason)
@@ -19,7 +19,7 @@ test "a synopsis is refused" {
 
   form = each(Form.all)
   expect_synopsis(migrated(text, form), text, argument)
-  expect_synopsis(table_for().rewrite(text, form, version: "1"), text, argument)
+  expect_synopsis(readme_table().rewrite(text, form, version: "1"), text, argument)
 }
 
 test "other arguments in brackets aren't" {
@@ -42,7 +42,7 @@ test "an option's value or another command doesn't open one" {
 }
 
 test "the argument that ends the options may open one, but none after it" {
-  options = table_for("run", stops_at_positional: true)
+  options = readme_table("run", stops_at_positional: true)
   text = "run -v [-o file] ls"
   expect_synopsis(options.migrate(text, :long, from: "1"), text, "[-o")
   expect options.migrate("run -v ls [-o", :long, from: "1") == :ready("run --verbose ls [-o")
@@ -68,7 +68,7 @@ test "however a synopsis is laid out, it's refused" (
     text.add(" {"[".repeat(depth)}{space}{usage}{space}{"]".repeat(depth)}")
   }
 
-  expect table_for("backup", stops).migrate(text, form, from: "1") is :unchanged(same, reason)
+  expect readme_table("backup", stops).migrate(text, form, from: "1") is :unchanged(same, reason)
     and same == text
     and "{reason}".contains("synopsis")
 }
@@ -121,7 +121,7 @@ test "a command that fits neither is ready" {
 }
 
 test "the name counts only if any subcommand follows it" {
-  options = table_for("vault backup")
+  options = readme_table("vault backup")
   other = "sudo -i vault backup /srv $A"
   expect options.rewrite("vault backup; {other}", :long)
     == :needs_review("vault backup; {other}", [:not_rewritten(other)])
@@ -168,7 +168,7 @@ test "that's only so for the program's arguments, before the end of its options"
   text = each("backup '<dir>/x' >logs/<day>/x; ls <dir>/x", "backup <a>.<b> <c>\\/x")
   expect migrated(text) == :ready(text)
 
-  options = table_for("run", stops_at_positional: true)
+  options = readme_table("run", stops_at_positional: true)
   expect_doubt(
     options.migrate("run -o <a>/x <b>/y <c>/z", :long, from: "1"),
     "run --archive=<a>/x <b>/y <c>/z",
@@ -186,7 +186,7 @@ test "a placeholder that ends up last isn't run into a following &" {
   ending = each("&", "&& ls", "&ls")
   line = "backup --verbose --archive={file} {ending}"
   expect migrated("backup -o {file} -v{ending}", :canonical) == :ready(line)
-  expect table_for().rewrite(line, :canonical) == :ready(line)
+  expect readme_table().rewrite(line, :canonical) == :ready(line)
 }
 
 test "no other line gets that space" {

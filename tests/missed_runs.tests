@@ -2,7 +2,7 @@
 import shlex
 
 import ./places { Place }
-import ./readme { table_for }
+import ./readme { readme_table }
 
 fn expect_missed(place: Place, other: Str) {
   expect place.migrated("backup -o a && {other}")
@@ -30,7 +30,7 @@ test "a mention with no option after it, or another name, is still ready" {
 }
 
 test "a subcommand may have punctuation after it too" {
-  options = table_for("vault backup")
+  options = readme_table("vault backup")
   other = each(`python3 -c 'run(["vault", "backup", "-v"])'`, "xargs $(which vault) backup -v")
   expect options.rewrite("vault backup; {other}", :long)
     == :needs_review("vault backup; {other}", [:not_rewritten(other)])
@@ -43,7 +43,7 @@ test "a subcommand may have punctuation after it too" {
 test "the program is mentioned if its name can't go on through what follows it, and only then" {
   name = each("backup", "/bin/backup", `"backup"`, "'backup'", `${B:-backup}`)
   rest = each("", "x")
-  options = table_for()
+  options = readme_table()
   for byte in u8(' ')..=u8('~') {
     if "}'\"\\".has(byte) { continue }
     other = "ssh h {shlex.quote("x({name}{Char(byte)}{rest} -o b")}"

@@ -3,7 +3,7 @@ import random { Rng }
 import reopt { Form, Outcome }
 
 import ./places { Place }
-import ./readme { migrated, table_for }
+import ./readme { migrated, readme_table }
 
 fn expect_refused(outcome: Outcome, text: Str, placeholder: Str) {
   expect outcome is :unchanged(same, reason)
@@ -79,7 +79,7 @@ test "any redirection with no target is refused" {
 test "the options have to end before the < for it to be left alone" {
   text =
     each("run -o -- <a b> c", "run > -- <a b>", "run <a b> -v", "run -o x <a b>", "run <a -- b> c")
-  options = table_for("run", stops_at_positional: true)
+  options = readme_table("run", stops_at_positional: true)
   expect options.migrate(text, :long, from: "1") is :unchanged(_, reason)
     and "{reason}".starts_with("<a ")
   expect options.migrate("run -v ls <a b> c", :long, from: "1")
@@ -146,7 +146,7 @@ fn first_refused(arguments: Str) -> Text? {
 test "just the <…> that README.md lists are refused" (seed: u64) {
   // The model would take a -- that's a target for the end of the options, so each follows a word.
   pieces = `_ _ _ a 1 é @ / ~ $X <a <a <1 <é </ > > > &> a>&1 '>' \< $(a_<b_c>) _a_--_ ;`
-  options = table_for()
+  options = readme_table()
   var rng = random.new(seed)
   for _ in 0..100 {
     arguments = " " + several(pieces, 8, edit rng)

@@ -1,7 +1,7 @@
 // The places where a rule has to hold just as it does on a plain line.
 import reopt { Form, Kind, Outcome, Table }
 
-import ./readme { table_for }
+import ./readme { readme_table }
 
 pub type Place = alone | wrapped | script | nested_script | user_entry | system_entry
 
@@ -26,7 +26,7 @@ pub fn Place.migrated(
   self,
   text: Str,
   form: Form = :long,
-  options: Table = table_for(),
+  options: Table = readme_table(),
 ) -> Outcome {
   kind: Kind = match self {
     :user_entry => :user_entry

@@ -11,15 +11,15 @@ const table_json = `
   ]}
   `
 
-pub fn table_for(program: Str = "backup", stops_at_positional: Bool = false) -> Table {
+pub fn readme_table(program: Str = "backup", stops_at_positional: Bool = false) -> Table {
   Table(Definition { ..json.decode_strict<Definition>(table_json), program, stops_at_positional })
 }
 
 pub fn migrated(text: Str, form: Form = :long, kind: Kind = :shell) -> Outcome {
-  table_for().migrate(text, form, from: "1", kind: kind)
+  readme_table().migrate(text, form, from: "1", kind: kind)
 }
 
 // `wrappers` is the JSON of the list's items.
-pub fn table_with(wrappers: Str) -> Table {
+pub fn readme_table_with(wrappers: Str) -> Table {
   Table.from_json(table_json.replace(`"options"`, "\"wrappers\": [{wrappers}], \"options\""))
 }

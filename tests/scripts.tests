@@ -5,7 +5,7 @@ import shlex
 
 import /src/line { split_commands }
 import /src/word { Word }
-import ./readme { migrated, table_for, table_with }
+import ./readme { migrated, readme_table, readme_table_with }
 
 test "a script is rewritten as a line of its own, and the words after it aren't" {
   (saved, expected) = each(
@@ -193,12 +193,13 @@ test "a word before a script that may split needs review if the script has a run
 }
 
 test "the table's own program is never taken for a shell" {
-  expect table_for("sh").migrate("bash -c 'sh -v'; sh -c 'sh -v'", :long, from: "1")
+  expect readme_table("sh").migrate("bash -c 'sh -v'; sh -c 'sh -v'", :long, from: "1")
     is :unchanged(_, :unknown_option("-c"))
 }
 
 test "a table's flock still takes a script, but its sh doesn't" {
-  options = table_with(`{"program": "flock", "flags": ["-o"], "operands": 1}, {"program": "sh"}`)
+  options =
+    readme_table_with(`{"program": "flock", "flags": ["-o"], "operands": 1}, {"program": "sh"}`)
   expect options.rewrite("flock -o /l -c 'sh backup -v'", :long)
     == :ready("flock -o /l -c 'sh backup --verbose'")
   expect options.rewrite("sh -c 'backup -v'", :long) is :unchanged(_, :program_not_found(_))
@@ -239,7 +240,7 @@ fn script_in(line: Str, depth: Int) -> Text {
 // Shell syntax is thrown together at random, so most of these lines are odd and many are broken.
 test "any line is rewritten in a script as it is alone, and only once" (seed: u64, form: Form) {
   choices = fragments.words().map(word => word.replace("_", " ")) + ["\n", "\\\n", "`"]
-  options = table_for()
+  options = readme_table()
   var rng = random.new(seed)
   for _ in 0..30 {
     text = "backup " + List.filled_by(rng.below(12), _ => choices[rng.below(choices.size)]).join("")

@@ -2,7 +2,7 @@
 import reopt { Form, Outcome }
 
 import ./places { Place }
-import ./readme { migrated, table_for }
+import ./readme { migrated, readme_table }
 
 fn expect_one_note(outcome: Outcome, expected: Str, name: Str) {
   expect outcome is :needs_review(line, [note]) and line == expected and "{note}".contains(name)
@@ -86,7 +86,7 @@ test "it gets no note if the line doesn't change, or if the table stops at a pos
   text = "POSIXLY_CORRECT=1 backup --verbose /srv"
   expect place.migrated(text, each(Form.long, Form.canonical)) == :ready(place.around(text))
 
-  options = table_for("backup", stops_at_positional: true)
+  options = readme_table("backup", stops_at_positional: true)
   expect place.migrated("POSIXLY_CORRECT=1 backup -v /srv -v", :long, options)
     == :ready(place.around("POSIXLY_CORRECT=1 backup --verbose /srv -v"))
 }

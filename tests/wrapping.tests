@@ -1,7 +1,7 @@
 // Runs behind wrappers, migrated by the table in README.md.
 import reopt { Form, Table, TableError }
 
-import ./readme { migrated, table_for, table_with }
+import ./readme { migrated, readme_table, readme_table_with }
 
 test "a run is rewritten behind any number of wrappers" {
   expect migrated("sudo -nu backup nice -19 ionice -c3 /usr/bin/backup -vo a /srv")
@@ -97,7 +97,7 @@ test "a run in a substitution among a wrapper's words is still noted" {
 }
 
 test "the table's own program is never taken for a wrapper" {
-  expect table_for("nice").migrate("sudo nice -o a nice -v", :long, from: "1")
+  expect readme_table("nice").migrate("sudo nice -o a nice -v", :long, from: "1")
     == :ready("sudo nice --archive=a nice --verbose")
 
   options = Table.from_json(`
@@ -174,26 +174,28 @@ const docker_exec =
   `{"program": "docker exec", "flags": ["-i", "-t"], "values": ["-u"], "operands": 1}`
 
 test "a table may list more wrappers" {
-  options = table_with(docker_exec)
+  options = readme_table_with(docker_exec)
   expect options.migrate("sudo docker exec -it -u backup db backup -o a", :long, from: "1")
     == :ready("sudo docker exec -it -u backup db backup --archive=a")
   expect options.rewrite("docker run db backup -v", :long) is :unchanged(_, :program_not_found(_))
 }
 
 test "one replaces the built-in of the same name" {
-  options = table_with(`{"program": "sudo", "flags": ["-i"], "operands": 2, "assignments": true}`)
+  options =
+    readme_table_with(`{"program": "sudo", "flags": ["-i"], "operands": 2, "assignments": true}`)
   expect options.rewrite("sudo -i a b A=1 backup -v", :long)
     == :ready("sudo -i a b A=1 backup --verbose")
   expect options.rewrite("sudo -n a b backup -v", :long) is :unchanged(_, :program_not_found(_))
 }
 
 test "exec may be listed too" {
-  expect table_with(`{"program": "exec", "values": ["-a"]}`).rewrite("exec -a job backup -v", :long)
+  expect readme_table_with(`{"program": "exec", "values": ["-a"]}`)
+      .rewrite("exec -a job backup -v", :long)
     == :ready("exec -a job backup --verbose")
 }
 
 test "the longest name that fits is taken" {
-  options = table_with(`{"program": "docker"}, ` + docker_exec + `, {"program": "env run"}`)
+  options = readme_table_with(`{"program": "docker"}, ` + docker_exec + `, {"program": "env run"}`)
   wrapper = each("docker", "docker exec db", "env", "env run")
   expect options.rewrite("{wrapper} backup -v", :long) == :ready("{wrapper} backup --verbose")
 }
@@ -210,5 +212,5 @@ test "a table's wrappers are checked" {
     (docker_exec.replace("-u", "-i"), TableError.duplicate_name("-i")),
   )
 
-  expect table_with(wrappers) fails TableError(given) and given == mistake
+  expect readme_table_with(wrappers) fails TableError(given) and given == mistake
 }

@@ -1,9 +1,9 @@
 // Compares commands before and after a rewrite by what a plain model of the sample program makes
 // of them. The model uses none of the package's code.
-import reopt { Definition, Form, Outcome, Table }
+import reopt { Form, Outcome }
 import shlex
 
-import /src/samples { backup_options }
+import /src/samples { sample_table }
 
 table Known | letter: Str | long: Str  | takes: Str {
   verbose   | "v"         | "verbose"  | ""
@@ -92,9 +92,7 @@ fn line_of(picks: [u16], words: [Text]) -> Text {
   "backup " + picks.map(pick => copy words[Int(pick) % words.size]).join(" ")
 }
 
-fn rewrite(line: Str, form: Form) -> Outcome {
-  Table(Definition { program: "backup", options: backup_options() }).rewrite(line, form)
-}
+fn rewrite(line: Str, form: Form) -> Outcome { sample_table().rewrite(line, form) }
 
 fn expect_same_run(line: Str, form: Form) {
   match rewrite(line, form) {
