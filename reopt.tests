@@ -98,40 +98,6 @@ test "an expansion that may hold options needs review" {
     ])
 }
 
-test "so does a command that may run the program some other way" {
-  other = each("sudo -i backup -q", "zsh -c 'backup -q'", "A=$(backup -q)")
-  expect long("backup -v; {other}")
-    == :needs_review("backup --verbose; {other}", [:not_rewritten(other)])
-}
-
-test "so does a substitution in one of its own arguments" {
-  expect long(`backup -o "$(backup -q)"`)
-    == :needs_review(`backup --output="$(backup -q)"`, [:not_rewritten(`"$(backup -q)"`)])
-}
-
-test "and one in a redirection" {
-  redirection = each(`>"$(backup -q)"`, "> >(backup -q)")
-  expect long("backup -v {redirection}")
-    == :needs_review("backup --verbose {redirection}", [:not_rewritten(redirection)])
-}
-
-test "such a run is noticed however it's quoted, and if its options are in a variable" {
-  other = each(
-    "sudo -i backup $FLAGS",
-    "sudo -i backup>log -q",
-    `ssh host backup\ -q`,
-    `zsh -c "backup \"-q\""`,
-    `${BACKUP:-/bin/backup} -q`,
-  )
-
-  expect long("backup -v; {other}")
-    == :needs_review("backup --verbose; {other}", [:not_rewritten(other)])
-}
-
-test "a mere mention of the program needs no review" {
-  expect long(`backup -v || echo "backup failed on $HOST" > /var/log/backup`) is :ready(_)
-}
-
 test "Windows line endings are refused, but a quoted carriage return isn't" {
   expect long(each("backup -v \\\r\n  -q", "backup a -o b\r\n"))
     is :unchanged(_, :unsupported_shell(_))

@@ -1,8 +1,43 @@
-// Runs that can't be rewritten, and whose name has punctuation after it.
+// The notes on runs that can't be rewritten.
 import shlex
 
+import /src/samples { long }
 import ./places { Place }
-import ./readme { readme_table }
+import ./readme { migrated, readme_table }
+
+test "a command that may run the program some other way needs review" {
+  other = each("sudo -i backup -q", "zsh -c 'backup -q'", "A=$(backup -q)")
+  expect long("backup -v; {other}")
+    == :needs_review("backup --verbose; {other}", [:not_rewritten(other)])
+}
+
+test "so does a substitution in one of its own arguments" {
+  expect long(`backup -o "$(backup -q)"`)
+    == :needs_review(`backup --output="$(backup -q)"`, [:not_rewritten(`"$(backup -q)"`)])
+}
+
+test "and one in a redirection" {
+  redirection = each(`>"$(backup -q)"`, "> >(backup -q)")
+  expect long("backup -v {redirection}")
+    == :needs_review("backup --verbose {redirection}", [:not_rewritten(redirection)])
+}
+
+test "such a run is noticed however it's quoted, and if its options are in a variable" {
+  other = each(
+    "sudo -i backup $FLAGS",
+    "sudo -i backup>log -q",
+    `ssh host backup\ -q`,
+    `zsh -c "backup \"-q\""`,
+    `${BACKUP:-/bin/backup} -q`,
+  )
+
+  expect long("backup -v; {other}")
+    == :needs_review("backup --verbose; {other}", [:not_rewritten(other)])
+}
+
+test "a mere mention of the program needs no review" {
+  expect long(`backup -v || echo "backup failed on $HOST" > /var/log/backup`) is :ready(_)
+}
 
 fn expect_missed(place: Place, other: Str) {
   expect place.migrated("backup -o a && {other}")
@@ -55,4 +90,61 @@ test "the program is mentioned if its name can't go on through what follows it, 
         :ready(text)
       }
   }
+}
+
+test "a run that's hidden by an expansion needs review" {
+  other =
+    each("$BACKUP -o a", "$(which backup) -o a", `"$BACKUP" $FLAGS`, "sudo -i backup /srv $FLAGS")
+  expect migrated("backup -v; {other}")
+    == :needs_review("backup --verbose; {other}", [:not_rewritten(other)])
+  expect migrated(other) == :unchanged(other, :program_not_found("backup"))
+}
+
+test "other commands with expansions don't" {
+  others = `|| echo "backup failed on $HOST"; $BIN/cc -o a; $EDITOR notes`
+  expect migrated("backup -v {others}") == :ready("backup --verbose {others}")
+}
+
+test "an unknown name needs review if it may be given an option" {
+  name = each("$CC", `"${A:-/bin/cc}"`, "$BIN/$CC", "/bin/cc$N", "`which cc`", `/bin/{a,b}`)
+  other = "{name} {each("-o", `a "-o"`, "$A", `a "$A/b"`, ">log $(ls)")}"
+  expect migrated("backup; {other}") == :needs_review("backup; {other}", [:not_rewritten(other)])
+}
+
+test "so does the program's name, with an expansion anywhere after it" {
+  name = each("'backup'", "./backup", `"$HOME/my tools/backup"`, "$(dirname $0)/backup")
+  other = "sudo -i {name} /srv {each("$A", `a "$A/b" c`)}"
+  expect migrated("backup; {other}") == :needs_review("backup; {other}", [:not_rewritten(other)])
+}
+
+test "a command that fits neither is ready" {
+  text = "backup; " + each(
+    `"$(dirname $0)"/cc -o a`,
+    `{a,b}/cc -o a`,
+    `'$CC' -o "$A"`,
+    `$EDITOR a$A '$B' >$LOG`,
+    "A=$B cc -o a",
+    "A=$B C=$D",
+    "sudo $A backup /srv",
+    "sudo -i backup /srv a$A '$B' >$LOG",
+    "sudo my-backup /srv $A",
+    `echo "no backup" on $HOST`,
+    `echo "saved to $DIR/backup" on $HOST`,
+    "cc --log=/srv/backup a $A",
+    "env A=/srv/backup cc $A",
+    "[[ a && $N -eq 1 ]] && (( $N - 1 ))",
+    "f() \{ ls -l; }",
+  )
+
+  expect migrated(text) == :ready(text)
+}
+
+test "the name counts only if any subcommand follows it" {
+  options = readme_table("vault backup")
+  other = "sudo -i vault backup /srv $A"
+  expect options.rewrite("vault backup; {other}", :long)
+    == :needs_review("vault backup; {other}", [:not_rewritten(other)])
+
+  text = "vault backup; sudo -i {each("vault list a $A", "backup /srv $A", "vault a $A backup")}"
+  expect options.rewrite(text, :long) == :ready(text)
 }

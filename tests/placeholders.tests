@@ -1,9 +1,74 @@
-// Placeholders whose names aren't read, migrated by the table in README.md.
+// Placeholders, and redirections that look like them, migrated by the table in README.md.
 import random { Rng }
 import reopt { Form, Outcome }
 
 import ./places { Place }
 import ./readme { migrated, readme_table }
+
+test "redirections that look like a placeholder are kept" {
+  (saved, expected) = each(
+    ("backup -o a <in>>log -v", "backup --archive=a <in >>log --verbose"),
+    ("backup -o a <in>&2 -v", "backup --archive=a <in >&2 --verbose"),
+    (`backup -o a<in>"$LOG" -o b`, `backup <in >"$LOG" --archive=b`),
+  )
+
+  expect migrated(saved) == :ready(expected)
+}
+
+fn expect_doubt(outcome: Outcome, expected: Str, words: [Text]) {
+  expect outcome is :needs_review(line, notes)
+    and line == expected
+    and notes.map(note => "{note}")
+      == words.map(word => "check that {word} has a placeholder, and not redirections")
+}
+
+test "a placeholder before a slash needs review" {
+  (saved, expected, word) = each(
+    ("backup -o a<in>/dev/null -o b", "backup --archive=b", "a<in>/dev/null"),
+    ("backup <in|gzip>/tmp/a -v", "backup <in|gzip>/tmp/a --verbose", "<in|gzip>/tmp/a"),
+  )
+
+  expect_doubt(migrated(saved), expected, [word])
+}
+
+test "each such word gets one note, which gives all of it" {
+  expect_doubt(
+    migrated("backup -vo<a>/<b>/c --out=<d>/e <f>\\\n/g"),
+    "backup --verbose --archive=<d>/e <f>\\\n/g",
+    ["-vo<a>/<b>/c", "--out=<d>/e", "<f>\\\n/g"],
+  )
+}
+
+test "that's only so for the program's arguments, before the end of its options" {
+  text = each("backup '<dir>/x' >logs/<day>/x; ls <dir>/x", "backup <a>.<b> <c>\\/x")
+  expect migrated(text) == :ready(text)
+
+  options = readme_table("run", stops_at_positional: true)
+  expect_doubt(
+    options.migrate("run -o <a>/x <b>/y <c>/z", :long, from: "1"),
+    "run --archive=<a>/x <b>/y <c>/z",
+    ["<a>/x"],
+  )
+}
+
+test "other placeholders need no review" {
+  expect migrated("backup -o <file> -v <user>@<host>:<path> <src>... -- <dir>/x")
+    == :ready("backup --archive=<file> --verbose <user>@<host>:<path> <src>... -- <dir>/x")
+}
+
+test "a placeholder that ends up last isn't run into a following &" {
+  file = each("<file>", "<file>\\\n")
+  ending = each("&", "&& ls", "&ls")
+  line = "backup --verbose --archive={file} {ending}"
+  expect migrated("backup -o {file} -v{ending}", :canonical) == :ready(line)
+  expect readme_table().rewrite(line, :canonical) == :ready(line)
+}
+
+test "no other line gets that space" {
+  (last, ending) = each((`a\>`, "&"), ("'a>'", "&"), ("<file>", ";"), ("<file>", " &"))
+  expect migrated("backup {last} -v{ending}", :canonical)
+    == :ready("backup --verbose {last}{ending}")
+}
 
 fn expect_refused(outcome: Outcome, text: Str, placeholder: Str) {
   expect outcome is :unchanged(same, reason)
