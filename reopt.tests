@@ -2,6 +2,7 @@ import json
 import random
 
 import ./src/samples { backup_options, long, sample_table }
+import ./test/support/choices { pick, words_in }
 
 test "a command is rewritten up to its end-of-options marker" {
   expect long("backup -vo out a --  -v --bogus")
@@ -188,11 +189,11 @@ test "any line is refused, or rewritten to one that's already in that form" (
   seed: u64,
   form: Form,
 ) {
-  choices = fragments.words().map(word => word.replace("_", " ")) + ["\n", "\\\n", "`"]
+  choices = words_in(fragments) + ["\n", "\\\n", "`"]
   options = sample_table()
   var rng = random.new(seed)
   for _ in 0..50 {
-    text = "backup " + List.filled_by(rng.below(10), _ => choices[rng.below(choices.size)]).join("")
+    text = "backup " + List.filled_by(rng.below(10), _ => pick(choices, edit rng)).join("")
     match options.rewrite(text, form) {
       :ready(once) | :needs_review(once, _) => {
         (:ready(twice) | :needs_review(twice, _)) =

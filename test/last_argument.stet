@@ -1,10 +1,11 @@
 // Runs lines in bash that have a $_ or something like one, in all kinds of quotes and expansions,
 // before and after a migration. A line has to be ready if its later command gets the same words,
 // and has to have the one note if it doesn't.
-import exec
 import reopt { Outcome, Table }
-import shlex
 import tasks
+
+import ./support/choices { filled }
+import ./support/running { Disagreement, traces }
 
 const table_json = `
   {"program": "backup", "options": [{"names": ["-o", "--output"], "repeat": "last_wins", "takes": "value"}]}
@@ -16,11 +17,6 @@ const preamble = `
   other() { printf '[%s]' "$@"; }
   try() { (eval "$1"); printf '<end>'; }
   `
-
-// Each of the patterns, with each of the fillings in place of its @.
-fn filled(patterns: [Text], fillings: [Text]) -> List<Text> {
-  patterns.flat_map(pattern => fillings.map(filling => pattern.replace("@", filling)))
-}
 
 fn lines() -> List<Text> {
   spellings: List<Text> = [
@@ -79,12 +75,6 @@ fn lines() -> List<Text> {
   )
 }
 
-type Disagreement { message: Text }
-
-Disagreement is Shown {
-  fn text(self) -> Text { @message }
-}
-
 // Just here, bash leaves the backslash of a \" between backquotes, so the single quotes count.
 const noted_needlessly = "\"$\{U:-\"`echo \\\"'$_'\\\"`\"}\""
 
@@ -100,16 +90,10 @@ fn agrees(outcome: Outcome, is_same: Bool) -> Bool {
 fn compare(batch: [Text]) -> Int {
   options = Table.from_json(table_json)
   readable = batch.filter(line => options.rewrite(line, :long) is not :unchanged(..))
-  tries = readable.map(line => {
-    "try {shlex.quote(line)}; try {shlex.quote(line.replace("-o ", "--output="))}"
-  })
-
-  script: Text = "{preamble}\n{tries.join("\n")}"
-  printed = exec.output(exec.any_shell("bash", script), timeout: 120s)
-  traces = printed.split_text("<end>")
-  if traces.size != 2 * readable.size + 1 { fail Disagreement { message: "bash lost a line" } }
+  pairs: List<Text> = readable.flat_map(line => [line, line.replace("-o ", "--output=")])
+  printed = traces("bash", preamble, pairs)
   for at, line in readable {
-    (before, after) = (traces[2 * at], traces[2 * at + 1])
+    (before, after) = (printed[2 * at], printed[2 * at + 1])
     outcome = options.rewrite(line, :long)
     if not agrees(outcome, before == after and not line.ends_with(noted_needlessly)) {
       fail Disagreement { message: "{line} gave {before}, and {outcome} gave {after}" }

@@ -1,12 +1,14 @@
 // Runs random commands in real shells, before and after each kind of rewrite and migration. The
 // program is a stand-in that prints what getopt(1) makes of its arguments, so neither the shell's
 // rules nor getopt's come from the package.
-import exec
 import json
 import random
 import reopt { Definition, Form, Note, Outcome, Table }
 import shlex
 import tasks
+
+import ./support/choices { pick_word }
+import ./support/running { Disagreement, printed_by, resulting_line }
 
 const table_json = """
   \{"program": "backup", "options": [
@@ -49,6 +51,7 @@ const preamble: List<Text> = [
   `  -- "$@" > "$SCRATCH" && read -r line < "$SCRATCH" && printf '%s\n' "$line" || echo rejected; }`,
 ]
 
+// These three are lists for pick_word.
 const flags =
   `-v -q -vqv '-v' --verb --verify --ver -k -c --color --quiet=1 -- - 2>&1 </dev/null $MANY`
 
@@ -57,28 +60,16 @@ const pieces = `a é 2 - = # ~ ~/b a=~/b *bin b?n [bs]*n [b]in {c,d} {} '' "" 'e
 
 data Trial { shell: Text, form: Form, stops_at_positional: Bool, target: Release }
 
-type Disagreement { message: Text }
-
-Disagreement is Shown {
-  fn text(self) -> Text { @message }
-}
-
-// In the lists above, a space separates the choices, and _ stands for a space.
-fn pick(choices: Str, edit rng: random.Rng) -> Text {
-  words = choices.words().list()
-  words[rng.below(words.size)].replace("_", " ")
-}
-
 fn random_line(edit rng: random.Rng) -> Text {
   var line = "backup"
   for _ in 0..=rng.below(5) {
     // A comment can't be continued, so the shell would run the rest as a command of its own.
     line.add(if rng.below(10) == 0 and not line.contains(" #") { " \\\n " } else { " " })
     if rng.below(3) == 0 {
-      line.add(pick(flags, edit rng))
+      line.add(pick_word(flags, edit rng))
     } else {
-      line.add(pick(openings, edit rng))
-      for _ in 0..=rng.below(2) { line.add(pick(pieces, edit rng)) }
+      line.add(pick_word(openings, edit rng))
+      for _ in 0..=rng.below(2) { line.add(pick_word(pieces, edit rng)) }
     }
   }
 
@@ -145,7 +136,7 @@ fn Trial.run_all(self, lines: [Text], release: Release) -> List<Text> {
   variables = "SCRATCH=$(mktemp) LETTERS={mode}{release.letters} WORDS={release.words}"
   runs = lines.map(line => "reset; {line}").join("\n")
   script: Text = "{variables}\n{preamble.join("\n")}\n{runs}\nrm $SCRATCH $SCRATCH.in"
-  printed = exec.output(exec.any_shell(@shell, script), timeout: 120s)
+  printed = printed_by(@shell, script)
   results = printed.lines().map(line => copy line)
   if results.size != lines.size { fail Disagreement { message: "{@shell} lost a line" } }
   results
@@ -159,9 +150,7 @@ fn Trial.compare(self, lines: [Text]) -> Int {
   })
 
   outcomes = lines.map(line => options.migrate(line, @form, from: "1", to: @target.version))
-  rewritten = outcomes.map(outcome => match outcome {
-    :ready(line) | :needs_review(line, _) | :unchanged(line, _) => line
-  })
+  rewritten = outcomes.map(outcome => resulting_line(outcome))
 
   before = @run_all(lines, :first)
   after = @run_all(rewritten, @target)

@@ -1,9 +1,10 @@
 // Runs commands whose redirections look like <in>, in real shells, before and after a migration in
 // each form. A line that's ready has to read and write what it did, with the same settings.
-import exec
 import reopt { Form, Outcome, Table }
-import shlex
 import tasks
+
+import ./support/choices { filled }
+import ./support/running { Disagreement, traces }
 
 const table_json = `
   {"program": "backup", "options": [
@@ -29,11 +30,6 @@ const preamble = `
   try() { echo old > log; (eval "$1"; wait) 8>>log; echo "log: $(cat log)<end>"; }
   `
 
-// Each of the patterns, with each of the fillings in place of its @.
-fn filled(patterns: [Text], fillings: [Text]) -> List<Text> {
-  patterns.flat_map(pattern => fillings.map(filling => pattern.replace("@", filling)))
-}
-
 fn commands(outputs: [Text]) -> List<Text> {
   places: List<Text> = [
     "backup @ -v",
@@ -48,19 +44,8 @@ fn commands(outputs: [Text]) -> List<Text> {
   filled(places, filled(["<in>@", "<in|cat>@"], outputs))
 }
 
-type Disagreement { message: Text }
-
-Disagreement is Shown {
-  fn text(self) -> Text { @message }
-}
-
-fn traces(shell: Str, flag: Str, lines: [Text]) -> List<Text> {
-  tries = lines.map(line => "try {shlex.quote(line)}").join("\n")
-  script: Text = "{preamble}\nFLAG={flag}\n{tries}\nrm in log; rmdir \"$PWD\""
-  printed = exec.output(exec.any_shell(shell, script), timeout: 120s)
-  results = printed.split_text("<end>").map(trace => copy trace)
-  if results.size != lines.size + 1 { fail Disagreement { message: "{shell} lost a line" } }
-  results
+fn run_all(shell: Str, flag: Str, lines: [Text]) -> List<Text> {
+  traces(shell, "{preamble}\nFLAG={flag}", lines, cleanup: `rm in log; rmdir "$PWD"`)
 }
 
 // Returns how many lines were ready.
@@ -71,8 +56,8 @@ fn compare(shell: Str, form: Form, lines: [Text]) -> Int {
     (copy saved, copy line)
   })
 
-  before = traces(shell, "-v", ready.map(pair => pair.0))
-  after = traces(shell, "-w", ready.map(pair => pair.1))
+  before = run_all(shell, "-v", ready.map(pair => pair.0))
+  after = run_all(shell, "-w", ready.map(pair => pair.1))
   for at, (saved, line) in ready {
     if not before[at].contains("flag=") or after[at] != before[at] {
       fail Disagreement {

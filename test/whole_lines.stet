@@ -1,9 +1,10 @@
 // Runs whole lines in real shells, before and after a migration that renames -v, and compares what
 // each command was given. So it's the shell that says where a word ends and what runs the program.
-import exec
 import reopt { Outcome, Table }
-import shlex
 import tasks
+
+import ./support/choices { filled }
+import ./support/running { Disagreement, resulting_line, traces }
 
 // -e is here so that the -ef of a test looks like an option.
 const table_json = `
@@ -24,11 +25,6 @@ const preamble = `
   chmod +x other backup
   try() { (eval "$1"; wait); printf '<end>' >&9; }
   `
-
-// Each of the patterns, with each of the fillings in place of its @.
-fn filled(patterns: [Text], fillings: [Text]) -> List<Text> {
-  patterns.flat_map(pattern => fillings.map(filling => pattern.replace("@", filling)))
-}
 
 // Lines that have the program's name where it's run, and where it isn't.
 fn commands() -> List<Text> {
@@ -160,21 +156,10 @@ fn continued_lines() -> List<Text> {
   lines.flat_map(line => List.filled_by(line.size, at => "{line[..at]}\\\n{line[at..]}"))
 }
 
-type Disagreement { message: Text }
-
-Disagreement is Shown {
-  fn text(self) -> Text { @message }
-}
-
 // What the commands of each line were given.
-fn traces(shell: Str, flag: Str, lines: [Text]) -> List<Text> {
-  tries = lines.map(line => "try {shlex.quote(line)}").join("\n")
-  script: Text =
-    "{preamble}\nexport FLAG={flag} FLAGS=-v RUN=backup; backup=2 v=1\n{tries}\nrm -r \"$SCRATCH\""
-  printed = exec.output(exec.any_shell(shell, script), timeout: 120s)
-  results = printed.split_text("<end>").map(trace => copy trace)
-  if results.size != lines.size + 1 { fail Disagreement { message: "{shell} lost a line" } }
-  results
+fn run_all(shell: Str, flag: Str, lines: [Text]) -> List<Text> {
+  setup = "{preamble}\nexport FLAG={flag} FLAGS=-v RUN=backup; backup=2 v=1"
+  traces(shell, setup, lines, cleanup: `rm -r "$SCRATCH"`)
 }
 
 // A line that needs review may have a flag that wasn't renamed. Nothing else may differ.
@@ -190,12 +175,10 @@ fn agrees(outcome: Outcome, before: Str, after: Str) -> Bool {
 fn compare(shell: Str, lines: [Text]) -> Int {
   options = Table.from_json(table_json)
   outcomes = lines.map(line => options.migrate(line, :long, from: "1"))
-  migrated = outcomes.map(outcome => match outcome {
-    :ready(line) | :needs_review(line, _) | :unchanged(line, _) => line
-  })
+  migrated = outcomes.map(outcome => resulting_line(outcome))
 
-  before = traces(shell, "-v", lines)
-  after = traces(shell, "--loud", migrated)
+  before = run_all(shell, "-v", lines)
+  after = run_all(shell, "--loud", migrated)
   for at, outcome in outcomes {
     if not before[at].starts_with(" backup(flag)") or not agrees(outcome, before[at], after[at]) {
       fail Disagreement {

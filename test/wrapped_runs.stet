@@ -1,11 +1,12 @@
 // Puts random runs behind real wrappers and in scripts, and migrates them in each form. In real
 // shells, each command has to get what it would if the run had been migrated alone and then
 // wrapped.
-import exec
 import random
 import reopt { Form, Outcome, Table }
-import shlex
 import tasks
+
+import ./support/choices { pick, pick_word }
+import ./support/running { Disagreement, traces }
 
 const table_json = `
   {"program": "backup", "options": [
@@ -28,7 +29,9 @@ const preamble = `
   try() { (eval "$1"); printf '<end>' >&9; }
   `
 
-// In these lists, a space separates the choices, and _ stands for a space.
+const cleanup = `rm -r "$SCRATCH"`
+
+// These two are lists for pick_word.
 const openings = `_ _ _-v_ _-o_ _-vo _--out= _--best_ _--_`
 
 const pieces =
@@ -61,18 +64,6 @@ const scripts: List<Text> = [
 type Quoting = single | double | sparing_double | backslashes | mixed
 
 data Layer { wrappers: List<Text>, shell: Text, script: Text, quoting: Quoting }
-
-type Disagreement { message: Text }
-
-Disagreement is Shown {
-  fn text(self) -> Text { @message }
-}
-
-fn pick(choices: [Text], edit rng: random.Rng) -> Text { choices[rng.below(choices.size)] }
-
-fn pick_word(choices: Str, edit rng: random.Rng) -> Text {
-  pick(choices.words().map(word => word.replace("_", " ")), edit rng)
-}
 
 fn random_run(edit rng: random.Rng) -> Text {
   var run = "backup"
@@ -146,15 +137,6 @@ fn Job.around(self, run: Str) -> Text {
   behind(line, @wrappers)
 }
 
-fn traces(shell: Str, lines: [Text]) -> List<Text> {
-  tries = lines.map(line => "try {shlex.quote(line)}").join("\n")
-  script: Text = "{preamble}\n{tries}\nrm -r \"$SCRATCH\""
-  printed = exec.output(exec.any_shell(shell, script), timeout: 120s)
-  results = printed.split_text("<end>").map(trace => copy trace)
-  if results.size != lines.size + 1 { fail Disagreement { message: "{shell} lost a line" } }
-  results
-}
-
 // Returns the wrapped line's migration, and the run's own migration with the same things around it.
 fn Job.both_ways(self, options: Table, form: Form) -> (Text, Text) {
   saved = @around(@run)
@@ -170,8 +152,8 @@ fn Job.both_ways(self, options: Table, form: Form) -> (Text, Text) {
 fn compare(shell: Str, form: Form, jobs: [Job]) {
   options = Table.from_json(table_json)
   pairs = jobs.map(job => job.both_ways(options, form))
-  given = traces(shell, pairs.map(pair => pair.0))
-  owed = traces(shell, pairs.map(pair => pair.1))
+  given = traces(shell, preamble, pairs.map(pair => pair.0), cleanup)
+  owed = traces(shell, preamble, pairs.map(pair => pair.1), cleanup)
   for at, (line, model) in pairs {
     if not given[at].contains("[backup]") or given[at] != owed[at] {
       fail Disagreement {

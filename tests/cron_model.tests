@@ -3,6 +3,7 @@ import random
 import reopt { Form, Kind }
 import shlex
 
+import /test/support/choices { pick_word }
 import ./readme { readme_table }
 
 // `rest` is the job's input and the newline, as they were typed.
@@ -63,29 +64,24 @@ fn Job.becomes(self, rewritten: Job?, command: Str) -> Bool {
 
 fn text_of(chars: [Char]) -> Text { chars.map(c => "{c}").join("") }
 
-// In these lists, a space separates the choices, and _ stands for a space.
+// These three are lists for pick_word.
 const head_words = `* * * 0 */5 1,2 8-18 mon backup -v @daily @ # A=b é %`
 const commands = `backup backup backup ls;_backup nice_backup ls`
 
 const pieces =
   `_ _ _-v _-o_ _-vo _--out= _--_ a é % \% \% \\ \ '\%' "\%" \\\% '\\' ' $X ; _# _--nope`
 
-fn pick(choices: Str, edit rng: random.Rng) -> Text {
-  words = choices.words().list()
-  words[rng.below(words.size)].replace("_", " ")
-}
-
 fn random_text(edit rng: random.Rng) -> Text {
   blanks = [" ", " ", "\t", " \t "]
   var text = " ".repeat(rng.below(2))
   is_plain = rng.below(2) == 0
   for _ in 0..if is_plain { 5 + rng.below(2) } else { rng.below(7) } {
-    text.add(if is_plain { "*" } else { pick(head_words, edit rng) })
+    text.add(if is_plain { "*" } else { pick_word(head_words, edit rng) })
     text.add(blanks[rng.below(blanks.size)])
   }
 
-  arguments = List.filled_by(rng.below(8), _ => pick(pieces, edit rng)).join("")
-  command = "{pick(commands, edit rng)} {arguments}"
+  arguments = List.filled_by(rng.below(8), _ => pick_word(pieces, edit rng)).join("")
+  command = "{pick_word(commands, edit rng)} {arguments}"
   text.add(match rng.below(8) {
     0 => "sh -c '{command}'"
     1 => "sh -c \"{command}\""

@@ -3,16 +3,13 @@ import random { Rng }
 import reopt { Change, Option, Part, Rename, Repeat, Retire, Split, Takes }
 import shlex
 
+import /test/support/choices { pick }
 import ./any_table_model { Known, Options }
 
 const all_names =
   "-a -b -c -d -e -é -1 -? --all --all-files --also --bar --baz --color --colour --d --éte --x.y"
 
 const values: List<Text> = ["a", "b", "a", "b", "a:b", "c d:", "", "-a", "--", "-", "it's", "=é"]
-
-fn pick<T: Copy>(choices: [T], edit rng: Rng) -> T {
-  rng.choice(choices) else panic("there's nothing to choose from")
-}
 
 // From one to three names that aren't taken, or fewer if they've run out.
 fn draw_names(taken: [Text], edit rng: Rng) -> List<Text> {

@@ -2,6 +2,7 @@
 import random { Rng }
 import reopt { Form, Outcome }
 
+import /test/support/choices { pick_word }
 import ./places { Place }
 import ./readme { migrated, readme_table }
 
@@ -151,14 +152,8 @@ test "the options have to end before the < for it to be left alone" {
     == :ready("run --verbose ls <a b> c")
 }
 
-// In these lists, a space separates the choices, and _ stands for a space.
-fn pick(choices: Str, edit rng: Rng) -> Text {
-  words = choices.words().list()
-  words[rng.below(words.size)].replace("_", " ")
-}
-
 fn several(choices: Str, most: Int, edit rng: Rng) -> Text {
-  List.filled_by(rng.below(most + 1), _ => pick(choices, edit rng)).join("")
+  List.filled_by(rng.below(most + 1), _ => pick_word(choices, edit rng)).join("")
 }
 
 // This draws the names that a manual might have, and doesn't know which of them are read.
@@ -173,8 +168,8 @@ test "a placeholder is never garbled, and never hides an option" (seed: u64, pla
   var rng = random.new(seed)
   for _ in 0..10 {
     middle = several("a 2 é _ _ @ = + , . - : / * ? % ! [a] 'b_c' _-v_", 4, edit rng)
-    placeholder = "<{pick("a Z 1 é 名", edit rng)}{middle}{pick("a é", edit rng)}>"
-    word = pick("@ a:@ @.tar @:<dir> @...", edit rng).replace("@", placeholder)
+    placeholder = "<{pick_word("a Z 1 é 名", edit rng)}{middle}{pick_word("a é", edit rng)}>"
+    word = pick_word("@ a:@ @.tar @:<dir> @...", edit rng).replace("@", placeholder)
     saved = before.replace("@", word)
     outcome = place.migrated(saved)
     if outcome != :ready(place.around(after.replace("@", word))) {

@@ -5,6 +5,7 @@ import shlex
 
 import /src/line { split_commands }
 import /src/word { Word }
+import /test/support/choices { pick, words_in }
 import ./readme { migrated, readme_table, readme_table_with }
 
 test "a script is rewritten as a line of its own, and the words after it aren't" {
@@ -239,11 +240,11 @@ fn script_in(line: Str, depth: Int) -> Text {
 
 // Shell syntax is thrown together at random, so most of these lines are odd and many are broken.
 test "any line is rewritten in a script as it is alone, and only once" (seed: u64, form: Form) {
-  choices = fragments.words().map(word => word.replace("_", " ")) + ["\n", "\\\n", "`"]
+  choices = words_in(fragments) + ["\n", "\\\n", "`"]
   options = readme_table()
   var rng = random.new(seed)
   for _ in 0..30 {
-    text = "backup " + List.filled_by(rng.below(12), _ => choices[rng.below(choices.size)]).join("")
+    text = "backup " + List.filled_by(rng.below(12), _ => pick(choices, edit rng)).join("")
     depth = 1 + rng.below(3)
     var saved = copy text
     for _ in 0..depth {
