@@ -151,6 +151,21 @@ test "canonical form keeps the order of positional arguments, ordered options an
     == :ready("backup --verbose --tag=y --tag=x b --exclude=2 a --include=1 --exclude=0 -- -z")
 }
 
+test "options that share a setting are sorted to the place of the first in the table" {
+  options = Table(Definition {
+    program: "backup",
+    options: [
+      Option { names: ["--color"], repeat: :last_wins },
+      Option { names: ["-o", "--output"], repeat: :last_wins, takes: :value },
+      Option { names: ["-z", "--zip"], repeat: :last_wins },
+      Option { names: ["--no-color"], repeat: :last_wins, same_setting_as: "--color" },
+    ],
+  })
+
+  expect options.migrate("backup -o a -z --no-color", :canonical, from: "1")
+    == :ready("backup --no-color --output=a --zip")
+}
+
 test "canonical form moves nothing across a barrier" {
   expect canonical("backup a -z --config b -z -v") == :ready("backup -z a --config=b --verbose -z")
 }

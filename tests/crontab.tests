@@ -183,3 +183,16 @@ test "README.md's system entry is migrated as it shows" {
   expect as_system(`@daily root backup -o "$(date +\%F)"`)
     == :ready(`@daily root backup --archive="$(date +\%F)"`)
 }
+
+test "an unknown version comes before a problem in the command, but after one in the entry" {
+  (text, kind) = each((`backup "a`, Kind.shell), ("@daily backup -o a", Kind.user_entry))
+  expect readme_table().migrate(text, :long, from: "9", kind: kind)
+    == :unchanged(text, :unknown_version("9"))
+  expect readme_table().migrate("MAILTO=me", :long, from: "9", kind: :user_entry)
+    == :unchanged("MAILTO=me", :not_an_entry("it doesn't begin with a schedule"))
+}
+
+test "an entry is read as bash reads it, so its command goes on after &>" {
+  expect as_user("@daily backup -o a &>/dev/null -o b")
+    == :ready("@daily backup &>/dev/null --archive=b")
+}

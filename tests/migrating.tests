@@ -313,6 +313,27 @@ test "losing one use of a counted option needs review, even if another remains" 
     == :needs_review("backup --quiet --verbose", [:overridden("-v", "2")])
 }
 
+test "but a counted option that's split into a last_wins one loses its count without a note" {
+  options = Table(Definition {
+    program: "backup",
+    options: [
+      Option { names: ["-v"], repeat: :accumulates },
+      Option { names: ["--debug"], repeat: :last_wins },
+    ],
+    later_versions: [Version { name: "2", changes: [split("-v", [part("--debug")])] }],
+  })
+
+  expect options.migrate("backup -vvv", :long, from: "1") == :ready("backup --debug")
+}
+
+test "an option that's a barrier because of its value may be only repeated too" {
+  expect after_changes("backup -t $A -o $A", [split("-t", [part("-o")])])
+    == :needs_review("backup --output $A --output $A", [
+      :uncertain_value("-o $A"),
+      :uncertain_value("-o $A"),
+    ])
+}
+
 test "an option that comes to be overridden from beyond a barrier needs review" {
   changes: List<Change> = [split("-z", [Part { option: "--output", value: "a.gz" }])]
   expect notes_of(after_changes("backup -o b --config=c -z", changes))

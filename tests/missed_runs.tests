@@ -148,3 +148,13 @@ test "the name counts only if any subcommand follows it" {
   text = "vault backup; sudo -i {each("vault list a $A", "backup /srv $A", "vault a $A backup")}"
   expect options.rewrite(text, :long) == :ready(text)
 }
+
+test "options aren't seen in a list with no blanks, or if they come by a pipe or an alias" {
+  other = each(
+    `python3 -c 'run(["backup","-o","b"])'`,
+    "echo -o b | xargs backup",
+    "alias b=backup; b -o c",
+  )
+
+  expect migrated("backup -o a; {other}") == :ready("backup --archive=a; {other}")
+}

@@ -142,6 +142,39 @@ test "any redirection with no target is refused" {
   expect migrated(text) == :unchanged(text, :unsupported_shell("a redirection with no target"))
 }
 
+test "a run with such a placeholder gives its first problem, even if its > has no target" {
+  text = each("backup --nope <my file>", "backup -o a; sh -c 'backup --nope <my file>'")
+  expect migrated(text) == :unchanged(text, :unknown_option("--nope"))
+}
+
+test "that comes before the problems of other runs, and a script's come before its line's" {
+  text = each(
+    "backup --nope; backup <my file>",
+    "backup --nope; sh -c 'backup <my file>'",
+    "backup <other file>; sh -c 'backup <my file>'",
+    `sh -c 'backup <other file>; sh -c "backup <my file>"'`,
+  )
+
+  expect_refused(migrated(text), text, "<my file>")
+}
+
+test "a run with no such placeholder isn't read if a > has no target" {
+  expect migrated("backup --nope >")
+    == :unchanged("backup --nope >", :unsupported_shell("a redirection with no target"))
+
+  script = "sh -c 'backup --nope; cat >'"
+  expect migrated("backup -o a; {script}")
+    == :needs_review("backup --archive=a; {script}", [:not_rewritten(script)])
+}
+
+test "text that can't be read comes before a missing target" {
+  text = `backup -o a > ; echo "a`
+  expect migrated(text) == :unchanged(text, :unclosed("a quote"))
+
+  script = "sh -c 'backup -o >log a <my file>'"
+  expect migrated("backup; {script}") == :needs_review("backup; {script}", [:not_rewritten(script)])
+}
+
 test "the options have to end before the < for it to be left alone" {
   text =
     each("run -o -- <a b> c", "run > -- <a b>", "run <a b> -v", "run -o x <a b>", "run <a -- b> c")

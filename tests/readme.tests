@@ -23,3 +23,12 @@ pub fn migrated(text: Str, form: Form = :long, kind: Kind = :shell) -> Outcome {
 pub fn readme_table_with(wrappers: Str) -> Table {
   Table.from_json(table_json.replace(`"options"`, "\"wrappers\": [{wrappers}], \"options\""))
 }
+
+test "README.md's example is migrated as it shows" {
+  expect migrated("backup -vo old.tar --out 'my files.tar' /srv -- -v")
+    == :ready("backup --verbose --archive='my files.tar' /srv -- -v")
+}
+
+test "as README.md warns, an overridden value is dropped with its check" {
+  expect migrated(`backup -o "${A:?}" -o b`) == :ready("backup --archive=b")
+}

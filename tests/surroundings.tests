@@ -102,3 +102,21 @@ test "a line may have both notes, after its others" {
     and "{first}".contains("$_")
     and "{second}".contains(variable)
 }
+
+test "a command's notes on its arguments come first, and those on the whole line come last" {
+  pattern = "POSIXLY_CORRECT=1 flock $L backup $F @; ssh h backup -v; ls $_"
+  expect migrated(pattern.replace("@", "-o <d>/x"))
+    == :needs_review(pattern.replace("@", "--archive=<d>/x"), [
+      :may_redirect("<d>/x"),
+      :may_hide_arguments("$F"),
+      :uncertain_value("$L"),
+      :not_rewritten("ssh h backup -v"),
+      :last_argument,
+      :posixly_correct,
+    ])
+}
+
+test "a script earns its notes on the whole line before the line that holds it does" {
+  expect migrated("sh -c 'POSIXLY_CORRECT=1 backup -v'; backup $_")
+    is :needs_review(_, [:may_hide_arguments("$_"), :posixly_correct, :last_argument])
+}
