@@ -42,7 +42,7 @@ pub fn CronEntry.with_command(self, command: Str) -> Text fails Refusal {
 
   // Only the command is replaced. None of it becomes input or another line, and no input joins it.
   claim if succeeds {
-    typed = escaped(command)
+    typed = escaped_for_cron(command)
     result == @head + typed + @input + @newline
       and is_whole_command(typed, @input)
       and not typed.has('\n')
@@ -50,7 +50,7 @@ pub fn CronEntry.with_command(self, command: Str) -> Text fails Refusal {
 
   if command.has('\n') { fail :cannot_write_entry(command) }
 
-  typed = escaped(command)
+  typed = escaped_for_cron(command)
   if command_size(typed + @input) != typed.size { panic("a command would escape its input's %") }
   @head + typed + @input + @newline
 }
@@ -58,7 +58,7 @@ pub fn CronEntry.with_command(self, command: Str) -> Text fails Refusal {
 // Cron can't pass on a % after an odd number of backslashes, since the last would pair with the one
 // that's added. A rewrite only makes one when it puts a script in single quotes, so '' can part
 // them.
-fn escaped(command: Str) -> Text {
+fn escaped_for_cron(command: Str) -> Text {
   claim if not command.has('\n') { not result.has('\n') }
 
   var typed = "", is_escaped = false

@@ -4,7 +4,7 @@ import ./word { Word }
 
 // `gap` is the blank space before it. Only an option can have a setting, and so be dropped or
 // sorted.
-pub data Item { gap: Text, role: Role, kind: Kind }
+pub data Item { gap: Text, role: Role, kind: ItemKind }
   where kind is :option(_) or role is :in_order | :barrier
 
 // Whether an option has the role that the table gives it, or is a barrier if its value may spill or
@@ -16,7 +16,7 @@ pub spec fn Item.has_its_role(self, catalog: Catalog) -> Bool {
 }
 
 // Positional arguments and redirections are verbatim.
-pub type Kind = option(Use) | verbatim(Text)
+pub type ItemKind = option(Use) | verbatim(Text)
 
 // One use of an option.
 pub data Use {
@@ -41,6 +41,11 @@ pub table Joint | mark: Str {
 pub fn Item.of_option(gap: Str, take use: Use, entry: Entry) -> Item {
   role: Role = if use.may_spill(entry) or use.is_pinned() { :barrier } else { entry.role }
   Item { gap, role, kind: :option(use) }
+}
+
+// Whether both are the same option with the same value, so that overriding this one loses nothing.
+pub fn Item.is_repeated_by(self, winner: Item) -> Bool {
+  @kind is :option(use) and winner.kind is :option(other) and use.is_same_as(other)
 }
 
 // Whether the shell may turn the value into several arguments, or into none, so that the option

@@ -1,7 +1,7 @@
 // Brings a command's arguments from one version to the next.
 import ./catalog { OptionId }
 import ./history { Release }
-import ./item { Item, Kind, Use }
+import ./item { Item, ItemKind, Use }
 import ./meaning { casualties, is_spared, others, survivors }
 import ./overriding { notes_across_barriers }
 import ./report { Note, Refusal }
@@ -162,7 +162,7 @@ fn replace_uses(
           parts = rule.apply(use, release.catalog, release.version)
           for index, part in parts {
             invariant changed.map(each => each.kind)
-              == earlier + parts[..index].map(each => Kind.option(each))
+              == earlier + parts[..index].map(each => ItemKind.option(each))
 
             gap = if index == 0 { item.gap } else { " " }
             changed.push(Item.of_option(gap, part, release.catalog.entry(part.id)))
@@ -189,7 +189,11 @@ spec fn is_reported(item: Item, step: Step, notes: [Note]) -> Bool {
 
 // The arguments, with the next of the `splits` in place of each use of the option. It's none unless
 // there's one split for each.
-spec fn with_parts(items: [Item], option: OptionId, splits: [CallOf<SplitRule.apply>]) -> [Kind]? {
+spec fn with_parts(
+  items: [Item],
+  option: OptionId,
+  splits: [CallOf<SplitRule.apply>],
+) -> [ItemKind]? {
   last = items.last() else return if splits.is_empty() { some([]) } else { none }
   earlier = items[..items.size - 1]
   if not (last.kind is :option(use) and use.id == option) {
@@ -198,7 +202,7 @@ spec fn with_parts(items: [Item], option: OptionId, splits: [CallOf<SplitRule.ap
 
   parts = try splits.last()?.result
   (try with_parts(earlier, option, splits[..splits.size - 1]))
-    + parts.map(part => Kind.option(part))
+    + parts.map(part => ItemKind.option(part))
 }
 
 spec fn changes_only(step: Step, before: [Item], after: [Item]) -> Bool {
@@ -239,10 +243,11 @@ fn drop_newly_overridden(items: [Item], version: Str, edit notes: List<Note>) ->
 
     item = items[dropped.at]
     :option(use) = item.kind else panic("only options are overridden")
-    is_repeated = item.role is :overrides(_)
-      and items[dropped.overrider].kind is :option(other)
-      and use.is_same_as(other)
-    if not is_repeated { notes.push(:overridden(use.description(), version)) }
+
+    // Only a last_wins option can override itself, so testing the role changes no answer. It's for
+    // the proof, which doesn't know that two uses of an option have their roles from one table.
+    is_harmless = item.role is :overrides(_) and item.is_repeated_by(items[dropped.overrider])
+    if not is_harmless { notes.push(:overridden(use.description(), version)) }
   }
 
   sifted.kept

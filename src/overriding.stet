@@ -21,7 +21,10 @@ pub fn notes_across_barriers(
     :option(use) = after[at].kind else continue
     was_in_force = earlier[origins[at]] is none
     if overrider is some(winner) {
-      if was_in_force and winner.is_beyond_barrier and not is_repeat(after[at], after[winner.at]) {
+      // A repeat needs no note whatever its role, since its value may have made it a barrier.
+      if was_in_force
+          and winner.is_beyond_barrier
+          and not after[at].is_repeated_by(after[winner.at]) {
         notes.push(:overridden_later(use.description(), release.version))
       }
     } else if not was_in_force {
@@ -30,10 +33,6 @@ pub fn notes_across_barriers(
   }
 
   notes
-}
-
-fn is_repeat(lost: Item, winner: Item) -> Bool {
-  lost.kind is :option(use) and winner.kind is :option(other) and use.is_same_as(other)
 }
 
 // Each item's overrider, if it has one.

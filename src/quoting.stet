@@ -5,32 +5,35 @@ import ./word { Word }
 
 // `script` is the word's text after a rewrite. The word has no expansions.
 pub fn requote(word: Word, script: Draft) -> Draft {
-  claim if script.changes.is_empty() { result.text == word.source and result.changes.is_empty() }
+  claim if script.replacements.is_empty() {
+    result.text == word.source and result.replacements.is_empty()
+  }
 
   var draft = Draft()
-  if script.changes.is_empty() {
+  if script.replacements.is_empty() {
     draft.keep(word.source)
     return draft
   }
 
   quote = enclosing_quote(word)
   if quote == :unquoted {
-    draft.replace(word.source, "'{escaped(script.text, :single)}'")
+    draft.replace(word.source, "'{escaped_for_quotes(script.text, :single)}'")
     return draft
   }
 
   var scanner = Scanner(word.source), old_text = word.text[..], done = 0
-  for change in script.changes {
-    kept_size = change.start - done
+  for replacement in script.replacements {
+    kept_size = replacement.start - done
     draft.keep(source_for(kept_size, edit scanner))
     old_text = old_text[kept_size..]
 
     start = scanner.rest
-    spellings = spellings_of(old_text[..change.old_size], edit scanner)
-    written = spelled(script.text[change.start..change.end], spellings, quote, scanner.rest)
+    spellings = spellings_of(old_text[..replacement.old_size], edit scanner)
+    written =
+      spelled(script.text[replacement.start..replacement.end], spellings, quote, scanner.rest)
     draft.replace(start[..start.size - scanner.rest.size], written)
-    old_text = old_text[change.old_size..]
-    done = change.end
+    old_text = old_text[replacement.old_size..]
+    done = replacement.end
   }
 
   draft.keep(scanner.rest)
@@ -76,7 +79,7 @@ fn spelled(text: Str, take spellings: Spellings, quote: Quote, following: Str) -
   var source = ""
   for chunk in chunks_of(text) {
     typed = if edit spellings.get(chunk) is some(left) { left.pop_front() } else { none }
-    next = typed else escaped(chunk, quote)
+    next = typed else escaped_for_quotes(chunk, quote)
     if would_escape(source, next, quote) { source.push('\\') }
     source.add(next)
   }
@@ -110,7 +113,7 @@ fn chunks_of(text: Str) -> List<Str> {
 const separators = ascii_set(" \t\n=")
 
 // What stands for the text between a pair of these quotes.
-fn escaped(text: Str, quote: Quote) -> Text {
+fn escaped_for_quotes(text: Str, quote: Quote) -> Text {
   if quote == :single { return text.replace("'", `'\''`) }
 
   var source = ""

@@ -5,21 +5,21 @@ import ./item { Use, Value }
 import ./report { Refusal }
 import ./word { Word }
 
-pub type SplitRule { targets: List<Target>, separator: Text? }
+pub type SplitRule { successors: List<Successor>, separator: Text? }
 
-// A part of a split, checked against the table.
-data Target { id: OptionId, name: Text, takes: Takes, fixed_value: Text?, when: Text? }
+// An option that takes the old one's place. It's a Part that has been checked against the table.
+data Successor { id: OptionId, name: Text, takes: Takes, fixed_value: Text?, when: Text? }
 
-fn Target.inherits_value(self) -> Bool { @takes != :no_value and @fixed_value is none }
+fn Successor.inherits_value(self) -> Bool { @takes != :no_value and @fixed_value is none }
 
 pub fn SplitRule.new(split: Split, catalog: Catalog) -> SplitRule fails TableError {
-  targets = split.into.map(part => {
+  successors = split.into.map(part => {
     id = catalog.id_of(part.option)
     takes = catalog.entry(id).takes
-    Target { id, name: part.option, takes, fixed_value: part.value, when: part.when }
+    Successor { id, name: part.option, takes, fixed_value: part.value, when: part.when }
   })
 
-  rule = SplitRule { targets, separator: split.separator }
+  rule = SplitRule { successors, separator: split.separator }
   if rule.problem(catalog.entry(catalog.id_of(split.option)).takes) is some(problem) {
     fail :bad_split(split.option, problem)
   }
@@ -28,16 +28,16 @@ pub fn SplitRule.new(split: Split, catalog: Catalog) -> SplitRule fails TableErr
 }
 
 fn SplitRule.problem(self, old_takes: Takes) -> Text? {
-  if @targets.is_empty() { return "it has no parts" }
+  if @successors.is_empty() { return "it has no parts" }
   if @separator == "" { return "the separator is empty" }
   if old_takes == :no_value and @looks_at_value() { return "it has no value to match or cut" }
-  for target in @targets {
-    if target.takes == :no_value and target.fixed_value is not none {
-      return "{target.name} doesn't take a value"
+  for successor in @successors {
+    if successor.takes == :no_value and successor.fixed_value is not none {
+      return "{successor.name} doesn't take a value"
     }
 
-    if old_takes == :no_value and target.takes == :value and target.fixed_value is none {
-      return "{target.name} needs a value"
+    if old_takes == :no_value and successor.takes == :value and successor.fixed_value is none {
+      return "{successor.name} needs a value"
     }
   }
 
@@ -45,10 +45,10 @@ fn SplitRule.problem(self, old_takes: Takes) -> Text? {
 }
 
 fn SplitRule.looks_at_value(self) -> Bool {
-  @separator is not none or @targets.any(target => target.when is not none)
+  @separator is not none or @successors.any(successor => successor.when is not none)
 }
 
-pub spec fn SplitRule.part_ids(self) -> [OptionId] { @targets.map(target => target.id) }
+pub spec fn SplitRule.part_ids(self) -> [OptionId] { @successors.map(successor => successor.id) }
 
 // Whether a part has no value, or one that the table fixes, or one with no separator in it. A value
 // that the shell expands might have one.
@@ -56,9 +56,9 @@ spec fn SplitRule.is_cut(self, part: Use) -> Bool {
   separator = @separator else return true
   word = part.value?.word else return true
   word.is_literal()
-    and (separator.is_empty()
-      or not word.text.contains(separator)
-      or any target in @targets { target.id == part.id and target.fixed_value == word.text })
+    and (separator.is_empty() or not word.text.contains(separator) or any successor in @successors {
+      successor.id == part.id and successor.fixed_value == word.text
+    })
 }
 
 // Returns the options that replace one use of the old option.
@@ -110,7 +110,7 @@ fn SplitRule.can_see_enough(self, use: Use, catalog: Catalog) -> Bool {
 
   // A second copy of the value would repeat any other arguments in it, or might differ from the
   // first.
-  @targets.count(target => target.inherits_value()) <= 1
+  @successors.count(successor => successor.inherits_value()) <= 1
     or not (word.may_vary() or use.may_spill(catalog.entry(use.id)))
 }
 
@@ -126,20 +126,27 @@ fn SplitRule.replacements(self, value: Value?) -> List<Use>? {
       and not @looks_at_value() {
     0
       < parts.count(part => part.value == whole)
-      == @targets.count(target => target.inherits_value())
+      == @successors.count(successor => successor.inherits_value())
   }
 
   claim if result is some(parts) {
     every part in parts { @is_cut(part) }
   }
 
-  matching = @targets.filter(target => target.when is not none and target.when == value?.word.text)
+  matching = @successors.filter(
+    successor => successor.when is not none and successor.when == value?.word.text
+  )
   is_matched = not matching.is_empty()
-  targets = if is_matched { matching } else { @targets.filter(target => target.when is none) }
-  if targets.is_empty() { return none }
+  successors = if is_matched {
+    matching
+  } else {
+    @successors.filter(successor => successor.when is none)
+  }
 
-  prove if not @looks_at_value() { not is_matched and targets == @targets }
-  heirs = targets.count(target => target.inherits_value())
+  if successors.is_empty() { return none }
+
+  prove if not @looks_at_value() { not is_matched and successors == @successors }
+  heirs = successors.count(successor => successor.inherits_value())
   if value is not none and heirs == 0 and not is_matched { return none }
 
   var shares = List.filled(heirs, value)
@@ -156,20 +163,21 @@ fn SplitRule.replacements(self, value: Value?) -> List<Use>? {
   }
 
   var uses = List<Use>(), next_share = 0
-  for at, target in targets {
+  for at, successor in successors {
     invariant every part in uses { @is_cut(part) }
     invariant if value is some(whole) and not whole.word.is_literal() and not @looks_at_value() {
-      uses.count(part => part.value == whole) == targets[..at].count(each => each.inherits_value())
+      uses.count(part => part.value == whole)
+        == successors[..at].count(each => each.inherits_value())
     }
 
-    var share = target.fixed_value.map(text => literal_value(text))
-    if target.inherits_value() {
+    var share = successor.fixed_value.map(text => literal_value(text))
+    if successor.inherits_value() {
       share = shares[next_share]
       next_share += 1
     }
 
-    if share is none and target.takes == :value { return none }
-    uses.push(Use { id: target.id, name: target.name, value: share, source: none })
+    if share is none and successor.takes == :value { return none }
+    uses.push(Use { id: successor.id, name: successor.name, value: share, source: none })
   }
 
   uses
