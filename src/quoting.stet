@@ -43,20 +43,16 @@ pub fn requote(word: Word, script: Draft) -> Draft {
 // It's :unquoted unless the whole word is in a single pair of quotes.
 fn enclosing_quote(word: Word) -> Quote {
   var scanner = Scanner(word.source)
-  pass_piece(edit scanner)
+  _ = scanner.reread_piece()
   quote = scanner.quote
-  while scanner.quote != :unquoted { pass_piece(edit scanner) }
+  while scanner.quote != :unquoted { _ = scanner.reread_piece() }
   if after_continuations(scanner.rest).is_empty() { quote } else { :unquoted }
-}
-
-fn pass_piece(edit scanner: Scanner) {
-  _ = scanner.next_piece() catch _ { panic("a word was read before") }
 }
 
 // Moves past the next `size` bytes of a word's text, and returns them as they were typed.
 fn source_for(size: Int, edit scanner: Scanner) -> Text {
   start = scanner.rest
-  scanner.skip_text(size) catch _ { panic("a word was read before") }
+  scanner.skip_text(size)
   start[..start.size - scanner.rest.size]
 }
 

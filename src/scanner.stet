@@ -21,7 +21,7 @@ pub table Quote | mark: Str {
 
 // A part of a word that goes on to a closing mark. A quoted default is a ${…} in double quotes,
 // unless it has a pattern. Escapes are a $'…', and brackets are a $[…].
-table Nest       | closing: Char {
+pub table Nest   | closing: Char {
   commands       | ')'
   arithmetic     | ')'
   brackets       | ']'
@@ -39,26 +39,13 @@ pub type Piece =
   | expansion(may_split: Bool, may_assign: Bool)
   | punctuation  // A quote mark or a line continuation, which the shell removes.
 
-// Where an expansion may begin. `rest` is the text from its $ or backquote onward, and `is_quoted`
-// says that it's directly inside double quotes.
-pub data Opening { rest: Str, is_quoted: Bool }
+pub type Scanner { pub readonly rest: Str, pub readonly quote: Quote }
 
-// `openings` are those that it has passed, at any depth, except inside backquotes.
-pub type Scanner { pub readonly rest: Str, pub readonly quote: Quote, openings: List<Opening> }
+pub fn Scanner.new(text: Str) -> Scanner { Scanner { rest: text, quote: :unquoted } }
 
-pub fn Scanner.new(text: Str) -> Scanner { Scanner { rest: text, quote: :unquoted, openings: [] } }
-
-// The openings in a word or a redirection that has been read before.
-pub fn openings_in(source: Str) -> List<Opening> {
-  var scanner = Scanner(source)
-  while not scanner.rest.is_empty() {
-    piece = scanner.next_piece() catch _ { panic("a word was read before") }
-
-    // A redirection has an operator and blanks between its words.
-    if piece is none { _ = scanner.rest.next_char() }
-  }
-
-  take scanner.openings
+// Scans text that has been read before, and so can't be refused.
+pub fn reread<T>(scan: fn() -> T fails Refusal) -> T {
+  scan() catch _ { panic("a word was read before") }
 }
 
 // Returns none at the end of the word.
@@ -70,11 +57,14 @@ pub fn Scanner.next_piece(edit self) -> Piece? {
   }
 }
 
-// Moves past the next `size` bytes of the word's text.
+// The same, in a word that has been read before.
+pub fn Scanner.reread_piece(edit self) -> Piece? { reread(() => @next_piece()) }
+
+// Moves past the next `size` bytes of the text of a word that has been read before.
 pub fn Scanner.skip_text(edit self, size: Int) {
   var passed = 0
   while passed < size {
-    match @next_piece() else panic("a word's source is shorter than its text") {
+    match @reread_piece() else panic("a word's source is shorter than its text") {
       :bare(c) | :quoted(c) => passed += c.utf8_size()
       :placeholder(name) => passed += name.size
       :expansion(..) | :punctuation => {}
@@ -101,9 +91,8 @@ fn Scanner.unquoted_piece(edit self) -> Piece? {
   if @skip("\"") { return @switch_to(:double) }
   if @expansion() is some(piece) { return piece }
 
-  // These are process substitutions, arrays and extended patterns.
-  if @skip("<(") or @skip(">(") or @skip("(") {
-    @skip_through(parenthesized(@rest))
+  if @open_parentheses() is some(nest) {
+    @skip_through(nest)
     return :expansion(may_split: true, may_assign: false)
   }
 
@@ -129,9 +118,9 @@ fn Scanner.double_quoted_piece(edit self) -> Piece {
 }
 
 fn Scanner.expansion(edit self) -> Piece? {
+  if not may_begin_expansion(@rest) { return none }
   start = @rest
-  @record_opening(start, is_quoted: @quote == :double)
-  if @open_nest(if @quote == :double { :double_quotes } else { none }) is some(nest) {
+  if @open_expansion(if @quote == :double { :double_quotes } else { none }) is some(nest) {
     @skip_through(nest)
     if nest == :escapes { return :expansion(may_split: false, may_assign: false) }
   } else {
@@ -145,6 +134,8 @@ fn Scanner.expansion(edit self) -> Piece? {
     source == "$@" or source.starts_with("$\{!") or (source.starts_with("$\{") and source.has('@'))
   :expansion(may_split: @quote == :unquoted or is_list, may_assign: may_assign(source))
 }
+
+fn may_begin_expansion(text: Str) -> Bool { text.get(0) is some('$' | '`') }
 
 // ${NAME:=a} and $((n += 1)) set a variable. A command can't, since it runs in a shell of its own.
 fn may_assign(source: Str) -> Bool {
@@ -171,8 +162,24 @@ fn parameter_size(text: Str, quote: Quote) -> Int? {
   text.size - rest.size
 }
 
-// Moves past the opening of a nested part of a word, if the text begins with one.
-fn Scanner.open_nest(edit self, inside: Nest?) -> Nest? {
+// Moves past the opening of the word's next piece, if that's a nest, for a caller that wants to go
+// through it a step at a time.
+pub fn Scanner.open_nest(edit self) -> Nest? {
+  match @quote {
+    :unquoted => @open_expansion(none) else @open_parentheses()
+    :double => @open_expansion(:double_quotes)
+    :single => none
+  }
+}
+
+// These are process substitutions, arrays and extended patterns.
+fn Scanner.open_parentheses(edit self) -> Nest? {
+  if @skip("<(") or @skip(">(") or @skip("(") { parenthesized(@rest) } else { none }
+}
+
+// Moves past the opening of an expansion that has a closing mark, if the text begins with one.
+fn Scanner.open_expansion(edit self, inside: Nest?) -> Nest? {
+  if not may_begin_expansion(@rest) { return none }
   if @rest.strip_prefix("$") is some(after_dollar) { refuse_broken_opening(after_dollar) }
 
   if @skip("`") { return :backquotes }
@@ -186,12 +193,6 @@ fn Scanner.open_nest(edit self, inside: Nest?) -> Nest? {
   if inside != :double_quotes and @skip("$'") { :escapes } else { none }
 }
 
-fn Scanner.record_opening(edit self, rest: Str, is_quoted: Bool) {
-  from rest
-
-  if rest.get(0) is some('$' | '`') { @openings.push(Opening { rest, is_quoted }) }
-}
-
 fn parenthesized(contents: Str) -> Nest {
   if after_continuations(contents).starts_with("(") { :arithmetic } else { :commands }
 }
@@ -201,47 +202,51 @@ fn has_pattern(parameter: Str) -> Bool {
   parameter.get(parameter.bytes.skip(0, name_characters)) is some('#' | '%' | '/')
 }
 
+// Nothing is quoted or nested inside these, as far as finding their end goes.
+pub fn Nest.is_opaque(self) -> Bool { self is :backquotes | :escapes }
+
+// The nests that a scanner is inside, with the innermost last.
+pub type Nesting { open: List<Nest>, is_at_word_start: Bool }
+
+pub fn Nesting.new(nest: Nest) -> Nesting { Nesting { open: [nest], is_at_word_start: true } }
+
+// It's none once the outermost has closed.
+pub fn Nesting.innermost(self) -> Nest? { @open.last() }
+
 // Moves past the end of the nest, over whatever is nested in it.
 fn Scanner.skip_through(edit self, nest: Nest) {
-  var open: List<Nest> = [nest]
-  var is_at_word_start = true, is_after_dollar = false
-  while open.last() is some(innermost) {
-    if @skip(line_continuation) or (innermost == :commands and @skip("<<<")) { continue }
-    if innermost is :commands | :arithmetic {
-      refuse_unbalanced_syntax(@rest, innermost, is_at_word_start)
-    }
+  var nesting = Nesting(nest)
+  while nesting.innermost() is some(innermost) { @step_inside(innermost, edit nesting) }
+}
 
-    is_opaque = innermost is :backquotes | :escapes
+// Moves past one character of the innermost nest, or else past one opening, escape, <<< or text in
+// single quotes.
+pub fn Scanner.step_inside(edit self, innermost: Nest, edit nesting: Nesting) {
+  if @skip(line_continuation) or (innermost == :commands and @skip("<<<")) { return }
+  if innermost is :commands | :arithmetic {
+    refuse_unbalanced_syntax(@rest, innermost, nesting.is_at_word_start)
+  }
 
-    // The second half of a $$ begins nothing.
-    ends_pair = is_after_dollar and @rest.starts_with("$")
-    if not is_opaque and not ends_pair {
-      @record_opening(@rest, is_quoted: innermost == :double_quotes)
-    }
+  if not innermost.is_opaque() and @open_expansion(innermost) is some(inner) {
+    nesting.open.push(inner)
+    nesting.is_at_word_start = true
+    return
+  }
 
-    is_after_dollar = false
-    if not is_opaque and @open_nest(innermost) is some(inner) {
-      open.push(inner)
-      is_at_word_start = true
-      continue
-    }
-
-    c = @take_char("an expansion")
-    is_after_dollar = c == '$' and not ends_pair
-    is_at_word_start = c is ' ' | '\t' | '\n' | ';' | '&' | '|' | '(' | ')'
-    if c == '\\' {
-      _ = @take_char("an expansion")
-    } else if c == innermost.closing {
-      _ = open.pop()
-    } else if is_opaque or innermost == :double_quotes {
-      continue
-    } else if c == '"' {
-      open.push(:double_quotes)
-    } else if c == '\'' {
-      @skip_single_quotes(innermost)
-    } else if (c == '(' and innermost.closing == ')') or (c == '[' and innermost == :brackets) {
-      open.push(innermost)
-    }
+  c = @take_char("an expansion")
+  nesting.is_at_word_start = c is ' ' | '\t' | '\n' | ';' | '&' | '|' | '(' | ')'
+  if c == '\\' {
+    _ = @take_char("an expansion")
+  } else if c == innermost.closing {
+    _ = nesting.open.pop()
+  } else if innermost.is_opaque() or innermost == :double_quotes {
+    return
+  } else if c == '"' {
+    nesting.open.push(:double_quotes)
+  } else if c == '\'' {
+    @skip_single_quotes(innermost)
+  } else if (c == '(' and innermost.closing == ')') or (c == '[' and innermost == :brackets) {
+    nesting.open.push(innermost)
   }
 }
 
@@ -252,17 +257,6 @@ fn Scanner.skip_single_quotes(edit self, inside: Nest) {
   // In "${A:-it's}", the ' opens a quote for bash but not for sh, so they may end the word apart.
   if inside == :quoted_default and nesting_marks.any(mark => quoted.contains(mark)) {
     fail Refusal.unsupported_shell("a single quote in a quoted default")
-  }
-
-  // Both expand a parameter there, though bash doesn't join the lines of its name.
-  if inside != :quoted_default { return }
-  for line in quoted.split('\n') {
-    var left = line
-    while not left.is_empty() {
-      @record_opening(left, is_quoted: false)
-      if left.starts_with("\\") or left.starts_with("$$") { left = left[1..] }
-      _ = left.next_char()
-    }
   }
 }
 

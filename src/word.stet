@@ -107,7 +107,7 @@ pub fn Word.outline(self) -> Text {
   if not @has_expansion { return @text }
 
   var scanner = Scanner(@source), outline = ""
-  while (scanner.next_piece() catch _ { panic("a word was read before") }) is some(piece) {
+  while scanner.reread_piece() is some(piece) {
     match piece {
       :bare(c) | :quoted(c) => outline.push_char(c)
       :placeholder(name) => outline.add(name)

@@ -44,6 +44,11 @@ test "a script that changes is a change to the line that holds it, and there's s
   expect_one_note(migrated(text.replace("@", "-v")), text.replace("@", "--verbose"), "$_")
 }
 
+test "between backquotes whose text can't be read, anything like a $_ counts" {
+  word = each("`echo '$_' <<E`", "`_(`")
+  expect_one_note(migrated("backup -v; ls {word}"), "backup --verbose; ls {word}", "$_")
+}
+
 test "a $_ in an entry's input isn't expanded" {
   expect migrated("@daily backup -v%$_", :long, :user_entry) == :ready("@daily backup --verbose%$_")
 }
