@@ -1,9 +1,8 @@
 // Splits a shell line into its simple commands, keeping every byte so that it can be put back.
+import ./placeholder { unclear_placeholder_at_start }
 import ./prefix { may_precede_name }
 import ./report { Refusal }
-import ./scanner {
-  Scanner, after_continuations, joined, line_continuation, makes_redirections, name_characters,
-}
+import ./scanner { after_continuations, joined, line_continuation, name_characters }
 import ./word { Word }
 
 pub type Content = word(Word) | redirection(Redirection)
@@ -133,7 +132,7 @@ pub fn source_of(tokens: [Token]) -> Text {
   source
 }
 
-fn gap_at_start(text: Str) -> Str {
+pub fn gap_at_start(text: Str) -> Str {
   claim text.starts_with(result)
 
   var rest = text
@@ -147,7 +146,7 @@ fn gap_at_start(text: Str) -> Str {
   }
 }
 
-fn ending_at_start(text: Str) -> Str? {
+pub fn ending_at_start(text: Str) -> Str? {
   first = text.get(0) else return text
   if first == '#' { return text.cut('\n').0 }
   if command_separators.has(first) and not text.starts_with("&>") { text[..1] } else { none }
@@ -180,39 +179,6 @@ fn content_at_start(text: Str) -> Content {
     has_target,
     unclear_placeholder: unclear_placeholder_at_start(rest[operator.size - 1..]),
   })
-}
-
-// The <…> that the text begins with, unless something shows that it's meant as redirections.
-fn unclear_placeholder_at_start(text: Str) -> Str? {
-  inside = try text.strip_prefix("<")
-  first = try after_continuations(inside).get(0)
-  if not (first.is_letter() or first.is_digit() or first >= 0x80) { return none }
-
-  following = try from_next_angle_bracket(inside)?.strip_prefix(">")
-  placeholder = text[..text.size - following.size]
-
-  // A > by itself and a 2> are redirections.
-  name = joined(placeholder[..placeholder.size - 1])
-  if name.trim_end_chars(digits).bytes.last() is some(' ' | '\t') or name.ends_with("&") {
-    return none
-  }
-
-  if makes_redirections(following) { none } else { placeholder }
-}
-
-const digits = ascii_set_where(c => c.is_digit())
-
-// The text from its first unquoted < or > onward. It's none if an & or the command's end is first.
-fn from_next_angle_bracket(text: Str) -> Str? {
-  var rest = text
-  while ending_at_start(rest) is none and not rest.starts_with("&") {
-    var scanner = Scanner(rest)
-    scanner.skip_to_angle_bracket()
-    if scanner.rest.get(0) is some('<' | '>') { return scanner.rest }
-    rest = scanner.rest[gap_at_start(scanner.rest).size..]
-  }
-
-  none
 }
 
 // Whether it could be the 2 of 2>log, or the {log} of {log}>file.

@@ -1,17 +1,12 @@
 // Steps through one word of a shell line, following its quotes. Nothing is expanded. This is here
 // because shlex gives only a word's text, and a rewrite needs to know how the word was typed.
+import ./placeholder { placeholder_at_start }
 import ./report { Refusal }
 
 pub const line_continuation = "\\\n"
 
 const word_endings = ascii_set(" \t\n|&;)<>")
 pub const name_characters = ascii_set_where(c => c.is_letter() or c.is_digit() or c == '_')
-
-const placeholder_characters =
-  ascii_set_where(c => c.is_letter() or c.is_digit() or "_-.:/|".has(c))
-
-// After <in>, each of these is taken to begin a target or to go on with the >.
-const redirection_characters = ascii_set_where(c => name_characters.has(c) or ">&$~'\"`".has(c))
 
 pub table Quote | mark: Str {
   unquoted      | ""
@@ -309,19 +304,6 @@ pub fn after_continuations(text: Str) -> Str {
 
     rest = rest.strip_prefix(line_continuation) else return rest
   }
-}
-
-// A shell would read <file> as two redirections, but that's seldom meant unless a target follows.
-fn placeholder_at_start(text: Str) -> Str? {
-  if not text.starts_with("<") or not (try text.get(1)).is_letter() { return none }
-  end = text.bytes.skip(1, placeholder_characters)
-  if text.get(end) != '>' or makes_redirections(text[end + 1..]) { return none }
-  text[..end + 1]
-}
-
-// Whether a <name> is redirections when this text follows it.
-pub fn makes_redirections(following: Str) -> Bool {
-  after_continuations(following).get(0) is some(next) and redirection_characters.has(next)
 }
 
 fn Scanner.switch_to(edit self, quote: Quote) -> Piece {
