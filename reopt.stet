@@ -18,6 +18,7 @@ import ./src/last_argument { expands_last_argument }
 import ./src/line { Token, source_of, typed }
 import ./src/meaning { means_the_same }
 import ./src/migration { migrate_through }
+import ./src/missing_target { refuse_missing_target }
 import ./src/quoting { requote }
 import ./src/reading { read_arguments }
 import ./src/report
@@ -157,8 +158,7 @@ fn Table.migrate_shell(self, text: Str, form: Form, from: Str, to: Str?) -> Outc
 
   // A bad name, a synopsis or an unclear placeholder in any of the program's commands, even in a
   // script, leaves the line unchanged. A bad name is the reason given.
-  claim if @history.catalog_of(from) is some(known)
-      and @finder.commands_of(text, known) returns commands {
+  claim if @history.catalog_of(from) is some(known) and @finder.commands_of(text) returns commands {
     if any command in commands { @must_refuse(command, known) } { result is :unchanged(..) }
   }
 
@@ -202,7 +202,7 @@ fn Table.migrate_shell(self, text: Str, form: Form, from: Str, to: Str?) -> Outc
   // has a note of its own.
   claim if result is :ready(_)
       and @history.catalog_of(from) is some(known)
-      and @finder.commands_of(text, known) returns commands {
+      and @finder.commands_of(text) returns commands {
     every command in commands { not @is_in_doubt(command, known) }
   }
 
@@ -210,7 +210,7 @@ fn Table.migrate_shell(self, text: Str, form: Form, from: Str, to: Str?) -> Outc
   claim if result is :ready(line)
       and line != text
       and @history.catalog_of(from) is some(known)
-      and @finder.commands_of(text, known) returns commands {
+      and @finder.commands_of(text) returns commands {
     every command in commands { not expands_last_argument(command.tokens) }
   }
 
@@ -224,14 +224,15 @@ fn Table.migrate_shell(self, text: Str, form: Form, from: Str, to: Str?) -> Outc
   // and the words that hold scripts. rewrite_line claims the same of each script.
   claim if result is :ready(line) | :needs_review(line, _)
       and @history.catalog_of(from) is some(known)
-      and @finder.commands_of(text, known) returns commands {
+      and @finder.commands_of(text) returns commands {
     @spliced(commands, write_items.calls, requote.calls, known) == line.bytes
   }
 
   var notes = List<Note>(), cautions = List<Note>()
   rewritten = {
     releases = @history.between(from, to else @history.latest_version())
-    commands = @finder.commands_of(text, releases[0].catalog)
+    commands = @finder.commands_of(text)
+    refuse_missing_target(commands, releases[0].catalog, @stops_at_positional)
     if not has_run(commands) { fail Refusal.program_not_found(@finder.program.title) }
     @rewrite_line(text, commands, form, releases, edit notes, edit cautions).text
   } catch reason {
@@ -326,7 +327,7 @@ fn Table.rewrite_line(
         )
         rewritten.keep(source_of(tokens[at + 1..]))
       }
-      :other => rewritten.keep(source_of(tokens))
+      :broken_script(_) | :other => rewritten.keep(source_of(tokens))
     }
 
     notes.extend(command.notes)
@@ -450,7 +451,7 @@ spec fn Table.must_refuse(self, command: Command, known: Catalog) -> Bool {
         or unclear_placeholder_in(command.tokens[start..], known, @stops_at_positional) is not none
     }
     :script(_, script) => any inner in script { @must_refuse(inner, known) }
-    :other => false
+    :broken_script(_) | :other => false
   }
 }
 
@@ -460,7 +461,7 @@ spec fn Table.is_in_doubt(self, command: Command, known: Catalog) -> Bool {
   not command.notes.is_empty() or match command.target {
     :program(start) => may_redirect(command.tokens[start..], known, @stops_at_positional)
     :script(_, script) => any inner in script { @is_in_doubt(inner, known) }
-    :other => false
+    :broken_script(_) | :other => false
   }
 }
 
@@ -502,7 +503,8 @@ spec fn Table.spliced(
         + typed(last.tokens[at + 1..])
         + last.ending
     }
-    :other => (try @spliced(earlier, written, quoted, known)) + typed(last.tokens) + last.ending
+    :broken_script(_) | :other =>
+      (try @spliced(earlier, written, quoted, known)) + typed(last.tokens) + last.ending
   }
 }
 
@@ -513,7 +515,7 @@ spec fn run_count(commands: [Command]) -> Int {
   run_count(commands[..commands.size - 1]) + match last.target {
     :program(_) => 1
     :script(_, script) => run_count(script)
-    :other => 0
+    :broken_script(_) | :other => 0
   }
 }
 

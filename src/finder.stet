@@ -1,13 +1,11 @@
 // Follows each command of a line through wrappers and scripts, to the runs of the table's program.
-import ./catalog { Catalog }
 import ./definition { Definition, TableError }
 import ./line { SimpleCommand, Token, source_of, split_commands, typed }
+import ./missing_target { lacks_target }
 import ./prefix { is_assignment, is_prefix, name_position }
 import ./program { Program, has_unknown_name }
-import ./reading { read_arguments }
-import ./report { Note, Refusal }
+import ./report { Note }
 import ./shell { known_shells, script_position }
-import ./syntax { is_bad_name }
 import ./word { Word }
 import ./wrapper { Wrapper, known_wrappers }
 
@@ -16,18 +14,23 @@ pub data Command { tokens: List<Token>, ending: Text, target: Target, notes: Lis
   where match target {
     :program(start) => start <= tokens.size
     :script(at, _) => at < tokens.size
-    :other => true
+    :broken_script(_) | :other => true
   }
 
 // What a command runs. `start` is the position of the program's first argument, and `at` is that of
-// the word that holds a script.
-pub type Target = program(start: Size) | script(at: Size, commands: List<Command>) | other
+// the word that holds a script. A broken script has a redirection with no target, and isn't
+// followed.
+pub type Target =
+  | program(start: Size)
+  | script(at: Size, commands: List<Command>)
+  | broken_script(commands: List<Command>)
+  | other
 
 pub fn has_run(commands: [Command]) -> Bool {
   commands.any(command => match command.target {
     :program(_) => true
     :script(_, script) => has_run(script)
-    :other => false
+    :broken_script(_) | :other => false
   })
 }
 
@@ -37,75 +40,31 @@ fn has_note(commands: [Command]) -> Bool {
   })
 }
 
-pub type Finder {
-  pub readonly program: Program,
-  wrappers: List<Wrapper>,
-  shells: List<Program>,
-  stops_at_positional: Bool,
-}
+pub type Finder { pub readonly program: Program, wrappers: List<Wrapper>, shells: List<Program> }
 
 pub fn Finder.new(given: Definition) -> Finder fails TableError {
   Finder {
     program: Program(given.program),
     wrappers: known_wrappers(given.wrappers),
     shells: known_shells(),
-    stops_at_positional: given.stops_at_positional,
   }
 }
 
-// `known` is the options that the line was written for.
 // allow(may-not-terminate): A script is shorter than the line that holds it. Each level has to quote
 // the quotes of the next, so the depth only grows as the logarithm of the line's size.
-pub fn Finder.commands_of(self, line: Str, known: Catalog) -> List<Command> {
+pub fn Finder.commands_of(self, line: Str) -> List<Command> {
   // No byte of the line is lost, added or moved.
   claim if succeeds {
     result.flat_map(command => typed(command.tokens) + command.ending) == line
   }
 
-  claim every Catalog.resolve(_, _) failed reason {
-    fails given and given == reason and is_bad_name(reason)
-  }
-
   var commands = List<Command>()
-  for command in split_commands(line) { commands.push(@follow(command, known)) }
-  if commands.any(command => lacks_target(command.tokens)) {
-    @refuse_missing_target(commands, known)
-  }
-
+  for command in split_commands(line) { commands.push(@follow(command)) }
   commands
 }
 
-fn lacks_target(tokens: [Token]) -> Bool {
-  tokens.any(token => token.content is :redirection(redirection) and not redirection.has_target)
-}
-
-// The > of backup <my file> has no target, but the placeholder is the reason to give. It takes
-// reading the run to know whether that's before the end of its options.
-fn Finder.refuse_missing_target(self, commands: [Command], known: Catalog) {
-  claim fails
-  claim every Catalog.resolve(_, _) failed reason {
-    fails given and given == reason and is_bad_name(reason)
-  }
-
-  for command in commands {
-    :program(start) = command.target else continue
-    arguments = command.tokens[start..]
-    if arguments.any(token => token.content.unclear_placeholder() is not none) {
-      _ = read_arguments(arguments, known, @stops_at_positional)
-    }
-  }
-
-  fail Refusal.unsupported_shell("a redirection with no target")
-}
-
-fn Finder.follow(self, take command: SimpleCommand, known: Catalog) -> Command {
-  claim if succeeds {
-    result.tokens == command.tokens and result.ending == command.ending
-  }
-
-  claim every Catalog.resolve(_, _) failed reason {
-    fails given and given == reason and is_bad_name(reason)
-  }
+fn Finder.follow(self, take command: SimpleCommand) -> Command {
+  claim result.tokens == command.tokens and result.ending == command.ending
 
   var destination = Destination.unknown, doubts = List<Note>()
   if not command.may_be_operand and @first_name(command.tokens) is some(name_at) {
@@ -114,7 +73,7 @@ fn Finder.follow(self, take command: SimpleCommand, known: Catalog) -> Command {
 
   target: Target = match destination {
     :program(start) => :program(start)
-    :script(at) => @script_in(command.tokens, at, known)
+    :script(at) => @script_in(command.tokens, at)
     :other(_) | :unknown => :other
   }
 
@@ -122,32 +81,25 @@ fn Finder.follow(self, take command: SimpleCommand, known: Catalog) -> Command {
     :program(_) => doubts + @missed_in_substitutions(command.tokens)
     :script(at, script) if has_run(script) => doubts + @missed_around(command.tokens, at, script)
     :script(at, script) if has_note(script) => @missed_around(command.tokens, at, script)
-    :script(..) | :other => @missed_in(command, destination)
+    :script(..) | :broken_script(_) | :other => @missed_in(command, destination)
   }
 
   Command { tokens: take command.tokens, ending: take command.ending, target, notes }
 }
 
-fn Finder.script_in(self, tokens: [Token], at: Size, known: Catalog) -> Target {
+fn Finder.script_in(self, tokens: [Token], at: Size) -> Target {
   // A script is followed only if the outer shell passes it on as it is, and all of it is read.
-  claim if succeeds and result is :script(position, commands) {
+  claim if result is :script(position, commands) {
     position == at
       and tokens[at].content is :word(word)
       and word.is_literal()
       and commands.flat_map(command => typed(command.tokens) + command.ending) == word.text
   }
 
-  claim every Catalog.resolve(_, _) failed reason {
-    fails given and given == reason and is_bad_name(reason)
-  }
-
   :word(word) = tokens[at].content else return :other
   if not word.is_literal() { return :other }
-  commands = @commands_of(word.text, known) catch :unclosed(_) | :unsupported_shell(_) {
-    return :other
-  }
-
-  :script(at, commands)
+  commands = @commands_of(word.text) catch _ { return :other }
+  if lacks_target(commands) { :broken_script(commands) } else { :script(at, commands) }
 }
 
 // exec is passed as a keyword is, unless the table lists it as a wrapper to give it options.

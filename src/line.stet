@@ -56,6 +56,7 @@ const redirection_operators: List<Text> = [
   "<<<", "&>>", "&>", ">>", ">&", "<&", ">|", "<>", ">", "<",
 ]
 
+// A redirection with no target is kept, for missing_target.stet to refuse.
 pub fn split_commands(line: Str) -> List<SimpleCommand> {
   // No byte of the line is lost, added or moved.
   claim if succeeds {
