@@ -1,9 +1,10 @@
 // Follows each command of a line through wrappers and scripts, to the runs of the table's program.
 import ./definition { Definition, TableError }
-import ./line { SimpleCommand, Token, source_of, split_commands, typed }
+import ./line { SimpleCommand, Token, split_commands, typed }
+import ./missed_runs { missed_runs }
 import ./missing_target { lacks_target }
-import ./prefix { is_assignment, is_prefix, name_position }
-import ./program { Program, has_unknown_name }
+import ./prefix { is_assignment, is_prefix }
+import ./program { Program }
 import ./report { Note }
 import ./shell { known_shells, script_position }
 import ./word { Word }
@@ -26,19 +27,11 @@ pub type Target =
   | broken_script(commands: List<Command>)
   | other
 
-pub fn has_run(commands: [Command]) -> Bool {
-  commands.any(command => match command.target {
-    :program(_) => true
-    :script(_, script) => has_run(script)
-    :broken_script(_) | :other => false
-  })
+pub fn Target.has_run(self) -> Bool {
+  self is :program(_) or (self is :script(_, script) and has_run(script))
 }
 
-fn has_note(commands: [Command]) -> Bool {
-  commands.any(command => {
-    not command.notes.is_empty() or (command.target is :script(_, script) and has_note(script))
-  })
-}
+pub fn has_run(commands: [Command]) -> Bool { commands.any(command => command.target.has_run()) }
 
 pub type Finder { pub readonly program: Program, wrappers: List<Wrapper>, shells: List<Program> }
 
@@ -66,9 +59,9 @@ pub fn Finder.commands_of(self, line: Str) -> List<Command> {
 fn Finder.follow(self, take command: SimpleCommand) -> Command {
   claim result.tokens == command.tokens and result.ending == command.ending
 
-  var destination = Destination.unknown, doubts = List<Note>()
-  if not command.may_be_operand and @first_name(command.tokens) is some(name_at) {
-    destination = @destination_from(command.tokens, name_at, edit doubts)
+  var destination = Destination.unknown, notes = List<Note>()
+  if not command.may_be_operand and @position_after_prefixes(command.tokens) is some(name_at) {
+    destination = @destination_from(command.tokens, name_at, edit notes)
   }
 
   target: Target = match destination {
@@ -77,13 +70,9 @@ fn Finder.follow(self, take command: SimpleCommand) -> Command {
     :other(_) | :unknown => :other
   }
 
-  notes: List<Note> = match target {
-    :program(_) => doubts + @missed_in_substitutions(command.tokens)
-    :script(at, script) if has_run(script) => doubts + @missed_around(command.tokens, at, script)
-    :script(at, script) if has_note(script) => @missed_around(command.tokens, at, script)
-    :script(..) | :broken_script(_) | :other => @missed_in(command, destination)
-  }
-
+  // The notes on a wrapper's words only matter if a run is behind them.
+  if not target.has_run() { notes.clear() }
+  notes.append(missed_runs(command, target, destination, self))
   Command { tokens: take command.tokens, ending: take command.ending, target, notes }
 }
 
@@ -102,34 +91,35 @@ fn Finder.script_in(self, tokens: [Token], at: Size) -> Target {
   if lacks_target(commands) { :broken_script(commands) } else { :script(at, commands) }
 }
 
+// Where following begins. Unlike position_after_headings, it doesn't enter a function's definition.
 // exec is passed as a keyword is, unless the table lists it as a wrapper to give it options.
-fn Finder.first_name(self, tokens: [Token]) -> Size? {
+fn Finder.position_after_prefixes(self, tokens: [Token]) -> Size? {
   tokens.find_where(token => {
     not is_prefix(token) or @wrappers.any(each => each.program.title == token.content.source())
   })
 }
 
 // Where a command's wrappers lead, if it has any.
-type Destination = program(start: Size) | script(at: Size) | other(name_at: Size) | unknown
+pub type Destination = program(start: Size) | script(at: Size) | other(name_at: Size) | unknown
 
-fn Finder.destination_from(
+pub fn Finder.destination_from(
   self,
   tokens: [Token],
   name_at: Size,
-  edit doubts: List<Note>,
+  edit notes: List<Note>,
 ) -> Destination {
   var at = name_at
   loop {
-    if @program.end_of_name(tokens, at) is some(start) { return :program(start) }
-    wrapper = @wrappers.first_where(each => each.program.is_named_at(tokens, at)) else break
-    at = wrapper.command_start(tokens, at + wrapper.program.word_count(), edit doubts)
+    if @program.arguments_start(tokens, at) is some(start) { return :program(start) }
+    wrapper = @wrappers.first_where(each => each.program.is_run_at(tokens, at)) else break
+    at = wrapper.command_start(tokens, at + wrapper.program.word_count(), edit notes)
       else return :unknown
     if wrapper.script_position(tokens, at) is some(script_at) { return :script(script_at) }
     if tokens[at].content is :word(word) and not may_be_name(word, wrapper) { return :other(at) }
   }
 
-  if not @shells.any(shell => shell.is_named_at(tokens, at)) { return :other(at) }
-  :script(script_position(tokens, at + 1, edit doubts) else return :unknown)
+  if not @shells.any(shell => shell.is_run_at(tokens, at)) { return :other(at) }
+  :script(script_position(tokens, at + 1, edit notes) else return :unknown)
 }
 
 // An option or an assignment may end with /backup too. To env, any word with an = is an assignment.
@@ -139,61 +129,3 @@ fn may_be_name(word: Word, behind: Wrapper) -> Bool {
     and not is_assignment(outline)
     and not (behind.takes_assignments and outline.has('='))
 }
-
-fn Finder.missed_in(self, command: SimpleCommand, destination: Destination) -> List<Note> {
-  is_missed = @program.may_be_run_by(command.tokens) or @may_be_hidden_in(command, destination)
-  if is_missed { [missed_run(command.tokens)] } else { [] }
-}
-
-fn Finder.may_be_hidden_in(self, command: SimpleCommand, destination: Destination) -> Bool {
-  tokens = command.tokens
-  has_expansion = tokens.any(token => token.content is :word(word) and word.has_expansion)
-  if command.is_operand or not has_expansion { return false }
-  if has_unknown_name(tokens) or @program.precedes_expansion(tokens) { return true }
-
-  // Wrappers are also passed where no run would be rewritten, as in f() { sudo $BACKUP -v; }.
-  var doubts = List<Note>()
-  named = @destination_from(tokens, name_position(tokens) else return false, edit doubts)
-  [destination, named].any(each => each is :other(at) and has_unknown_name(tokens[at..]))
-}
-
-// A script may run the words around it, as in sh -c '"$@"' sh backup -v, and in
-// JOB='backup -v' sh -c '$JOB'.
-fn Finder.missed_around(self, tokens: [Token], at: Size, script: [Command]) -> List<Note> {
-  if not script.any(command => may_use_arguments(command)) {
-    return @missed_in_substitutions(tokens)
-  }
-
-  after = tokens[at + 1..]
-  var notes = @missed_in_each(tokens[..at], _ => true)
-  if @program.may_be_run_by(after) or @program.precedes_expansion(after) {
-    notes.push(missed_run(after))
-  }
-
-  notes
-}
-
-// Whether it may see its script's arguments or variables. A file that's read by . sees them too.
-fn may_use_arguments(command: Command) -> Bool {
-  source = source_of(command.tokens)
-  source.has('$')
-    or source.has('`')
-    or (name_position(command.tokens) is some(at)
-      and command.tokens[at].content.source() is "." | "source")
-}
-
-fn Finder.missed_in_substitutions(self, tokens: [Token]) -> List<Note> {
-  @missed_in_each(tokens, token => token.content is not :word(word) or word.has_expansion)
-}
-
-fn Finder.missed_in_each(self, tokens: [Token], may_run: fn(Token) -> Bool) -> List<Note> {
-  var notes = List<Note>()
-  for at, token in tokens {
-    alone = tokens[at..at + 1]
-    if may_run(token) and @program.may_be_run_by(alone) { notes.push(missed_run(alone)) }
-  }
-
-  notes
-}
-
-fn missed_run(tokens: [Token]) -> Note { :not_rewritten(source_of(tokens).trim()) }

@@ -43,7 +43,8 @@ pub fn may_precede_name(tokens: [Token], at: Int) -> Bool {
     or (at > 0 and joined(tokens[at - 1].content.source()) == "function")
 }
 
-pub fn name_position(tokens: [Token]) -> Size? {
+// Where the shell looks for the command's name, even in a place where no run is rewritten.
+pub fn position_after_headings(tokens: [Token]) -> Size? {
   for at in 0..tokens.size {
     if not may_precede_name(tokens, at) { return at }
   }

@@ -11,7 +11,7 @@ pub fn known_shells() -> List<Program> fails TableError {
 
 // Returns the position of the first operand, if there's a -c and no option that isn't listed. The
 // shell's options begin at `start`.
-pub fn script_position(tokens: [Token], start: Size, edit doubts: List<Note>) -> Size? {
+pub fn script_position(tokens: [Token], start: Size, edit notes: List<Note>) -> Size? {
   claim if result is some(at) { start <= at < tokens.size }
 
   var is_in_options = true, has_script = false, names_due = 0
@@ -19,7 +19,7 @@ pub fn script_position(tokens: [Token], start: Size, edit doubts: List<Note>) ->
     :word(word) = tokens[at].content else continue
     if names_due > 0 {
       names_due -= 1
-      count_as_one(word, edit doubts)
+      count_as_one(word, edit notes)
     } else if is_in_options and word.is_exactly("--") {
       is_in_options = false
     } else if is_in_options and word.is_option() {

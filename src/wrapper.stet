@@ -74,8 +74,8 @@ fn Wrapper.new(given: definition.Wrapper) -> Wrapper fails TableError {
 
 // Returns the position of the word after the wrapper's own, which begin at `start`. It's none if
 // there's no such word, or if an option isn't listed. Each value, operand and assignment counts as
-// one word, and is added to `doubts` if it may not be.
-pub fn Wrapper.command_start(self, tokens: [Token], start: Size, edit doubts: List<Note>) -> Size? {
+// one word, and gets a note if it may not be.
+pub fn Wrapper.command_start(self, tokens: [Token], start: Size, edit notes: List<Note>) -> Size? {
   claim if result is some(at) { start <= at < tokens.size }
 
   var is_in_options = true, is_value_due = false, operands_due = @operands
@@ -83,13 +83,13 @@ pub fn Wrapper.command_start(self, tokens: [Token], start: Size, edit doubts: Li
     :word(word) = tokens[at].content else continue
     if is_value_due {
       is_value_due = false
-      count_as_one(word, edit doubts)
+      count_as_one(word, edit notes)
     } else if is_in_options and word.is_exactly("--") {
       is_in_options = false
     } else if is_in_options and word.is_option() {
       place = try @read_options(word)
       is_value_due = place == :separate
-      if word.may_split or place == :attached_or_separate { doubts.push(doubt_about(word)) }
+      if word.may_split or place == :attached_or_separate { notes.push(note_on(word)) }
     } else {
       is_in_options = false
       if operands_due > 0 {
@@ -98,7 +98,7 @@ pub fn Wrapper.command_start(self, tokens: [Token], start: Size, edit doubts: Li
         return at
       }
 
-      count_as_one(word, edit doubts)
+      count_as_one(word, edit notes)
     }
   }
 
@@ -112,11 +112,11 @@ pub fn Wrapper.script_position(self, tokens: [Token], at: Size) -> Size? {
   at + 1 + try tokens[at + 1..].find_where(token => token.content is :word(_))
 }
 
-pub fn count_as_one(word: Word, edit doubts: List<Note>) {
-  if word.may_split or word.has_wildcard { doubts.push(doubt_about(word)) }
+pub fn count_as_one(word: Word, edit notes: List<Note>) {
+  if word.may_split or word.has_wildcard { notes.push(note_on(word)) }
 }
 
-fn doubt_about(word: Word) -> Note { :uncertain_value(word.source) }
+fn note_on(word: Word) -> Note { :uncertain_value(word.source) }
 
 // Where the value of a word's last option is. In -u"$U", it's the next word if $U is empty.
 type ValuePlace = nowhere | attached | separate | attached_or_separate
