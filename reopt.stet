@@ -312,7 +312,7 @@ fn Table.rewrite_line(
     }
 
     tokens = command.tokens
-    match command.target {
+    match command.destination {
       :program(start) => {
         rewritten.keep(source_of(tokens[..start]))
         rewritten.append(
@@ -327,7 +327,7 @@ fn Table.rewrite_line(
         )
         rewritten.keep(source_of(tokens[at + 1..]))
       }
-      :broken_script(_) | :other => rewritten.keep(source_of(tokens))
+      else => rewritten.keep(source_of(tokens))
     }
 
     notes.extend(command.notes)
@@ -444,24 +444,24 @@ fn expansion_note(argument: Item, known: Catalog) -> Note? {
 spec fn Table.must_refuse(self, command: Command, known: Catalog) -> Bool {
   opaque
 
-  match command.target {
+  match command.destination {
     :program(start) => {
       arguments_in(command.tokens[start..], known, @stops_at_positional).has(:bad_name)
         or synopsis_in(command.tokens[start..], known, @stops_at_positional) is not none
         or unclear_placeholder_in(command.tokens[start..], known, @stops_at_positional) is not none
     }
     :script(_, script) => any inner in script { @must_refuse(inner, known) }
-    :broken_script(_) | :other => false
+    else => false
   }
 }
 
 spec fn Table.is_in_doubt(self, command: Command, known: Catalog) -> Bool {
   opaque
 
-  not command.notes.is_empty() or match command.target {
+  not command.notes.is_empty() or match command.destination {
     :program(start) => may_redirect(command.tokens[start..], known, @stops_at_positional)
     :script(_, script) => any inner in script { @is_in_doubt(inner, known) }
-    :broken_script(_) | :other => false
+    else => false
   }
 }
 
@@ -479,7 +479,7 @@ spec fn Table.spliced(
   last = commands.last()
     else return if written.is_empty() and quoted.is_empty() { some([]) } else { none }
   earlier = commands[..commands.size - 1]
-  match last.target {
+  match last.destination {
     :program(start) => {
       arguments = try written.last()?.result
       (try @spliced(earlier, written[..written.size - 1], quoted, known))
@@ -503,8 +503,7 @@ spec fn Table.spliced(
         + typed(last.tokens[at + 1..])
         + last.ending
     }
-    :broken_script(_) | :other =>
-      (try @spliced(earlier, written, quoted, known)) + typed(last.tokens) + last.ending
+    else => (try @spliced(earlier, written, quoted, known)) + typed(last.tokens) + last.ending
   }
 }
 
@@ -512,10 +511,10 @@ spec fn run_count(commands: [Command]) -> Int {
   claim result >= 0
 
   last = commands.last() else return 0
-  run_count(commands[..commands.size - 1]) + match last.target {
+  run_count(commands[..commands.size - 1]) + match last.destination {
     :program(_) => 1
     :script(_, script) => run_count(script)
-    :broken_script(_) | :other => 0
+    else => 0
   }
 }
 
@@ -524,7 +523,7 @@ spec fn script_count(commands: [Command]) -> Int {
 
   last = commands.last() else return 0
   script_count(commands[..commands.size - 1])
-    + if last.target is :script(_, script) { 1 + script_count(script) } else { 0 }
+    + if last.destination is :script(_, script) { 1 + script_count(script) } else { 0 }
 }
 
 spec fn with_tail(arguments: Str, tail: [u8], ending: Str) -> [u8] {

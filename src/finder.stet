@@ -11,27 +11,33 @@ import ./word { Word }
 import ./wrapper { Wrapper, known_wrappers }
 
 // `notes` are about all of it but the program's own arguments.
-pub data Command { tokens: List<Token>, ending: Text, target: Target, notes: List<Note> }
-  where match target {
+pub data Command { tokens: List<Token>, ending: Text, destination: Destination, notes: List<Note> }
+  where match destination {
     :program(start) => start <= tokens.size
     :script(at, _) => at < tokens.size
-    :broken_script(_) | :other => true
+    else => true
   }
 
-// What a command runs. `start` is the position of the program's first argument, and `at` is that of
-// the word that holds a script. A broken script has a redirection with no target, and isn't
-// followed.
-pub type Target =
+// What a command runs, behind any wrappers. Each position is that of one of its tokens.
+pub type Destination =
+  // The table's program, whose arguments begin at `start`.
   | program(start: Size)
+  // A script that's followed, in the word at `at`.
   | script(at: Size, commands: List<Command>)
+  // These two aren't followed. A broken script has a redirection with no target.
+  | unread_script(at: Size)
   | broken_script(commands: List<Command>)
-  | other
+  | other(name_at: Size)
+  // It has no name, or the words of a wrapper or a shell don't lead to a command or a script.
+  | unknown
 
-pub fn Target.has_run(self) -> Bool {
+pub fn Destination.has_run(self) -> Bool {
   self is :program(_) or (self is :script(_, script) and has_run(script))
 }
 
-pub fn has_run(commands: [Command]) -> Bool { commands.any(command => command.target.has_run()) }
+pub fn has_run(commands: [Command]) -> Bool {
+  commands.any(command => command.destination.has_run())
+}
 
 pub type Finder { pub readonly program: Program, wrappers: List<Wrapper>, shells: List<Program> }
 
@@ -64,19 +70,15 @@ fn Finder.follow(self, take command: SimpleCommand) -> Command {
     destination = @destination_from(command.tokens, name_at, edit notes)
   }
 
-  target: Target = match destination {
-    :program(start) => :program(start)
-    :script(at) => @script_in(command.tokens, at)
-    :other(_) | :unknown => :other
-  }
+  if destination is :unread_script(at) { destination = @read_script(command.tokens, at) }
 
   // The notes on a wrapper's words only matter if a run is behind them.
-  if not target.has_run() { notes.clear() }
-  notes.append(missed_runs(command, target, destination, self))
-  Command { tokens: take command.tokens, ending: take command.ending, target, notes }
+  if not destination.has_run() { notes.clear() }
+  notes.append(missed_runs(command, destination, self))
+  Command { tokens: take command.tokens, ending: take command.ending, destination, notes }
 }
 
-fn Finder.script_in(self, tokens: [Token], at: Size) -> Target {
+fn Finder.read_script(self, tokens: [Token], at: Size) -> Destination {
   // A script is followed only if the outer shell passes it on as it is, and all of it is read.
   claim if result is :script(position, commands) {
     position == at
@@ -85,9 +87,9 @@ fn Finder.script_in(self, tokens: [Token], at: Size) -> Target {
       and commands.flat_map(command => typed(command.tokens) + command.ending) == word.text
   }
 
-  :word(word) = tokens[at].content else return :other
-  if not word.is_literal() { return :other }
-  commands = @commands_of(word.text) catch _ { return :other }
+  :word(word) = tokens[at].content else return :unread_script(at)
+  if not word.is_literal() { return :unread_script(at) }
+  commands = @commands_of(word.text) catch _ { return :unread_script(at) }
   if lacks_target(commands) { :broken_script(commands) } else { :script(at, commands) }
 }
 
@@ -99,9 +101,7 @@ fn Finder.position_after_prefixes(self, tokens: [Token]) -> Size? {
   })
 }
 
-// Where a command's wrappers lead, if it has any.
-pub type Destination = program(start: Size) | script(at: Size) | other(name_at: Size) | unknown
-
+// Passes any wrappers, from the name at `name_at`. It stops at a script, and leaves that unread.
 pub fn Finder.destination_from(
   self,
   tokens: [Token],
@@ -114,12 +114,12 @@ pub fn Finder.destination_from(
     wrapper = @wrappers.first_where(each => each.program.is_run_at(tokens, at)) else break
     at = wrapper.command_start(tokens, at + wrapper.program.word_count(), edit notes)
       else return :unknown
-    if wrapper.script_position(tokens, at) is some(script_at) { return :script(script_at) }
+    if wrapper.script_position(tokens, at) is some(script_at) { return :unread_script(script_at) }
     if tokens[at].content is :word(word) and not may_be_name(word, wrapper) { return :other(at) }
   }
 
   if not @shells.any(shell => shell.is_run_at(tokens, at)) { return :other(at) }
-  :script(script_position(tokens, at + 1, edit notes) else return :unknown)
+  :unread_script(script_position(tokens, at + 1, edit notes) else return :unknown)
 }
 
 // An option or an assignment may end with /backup too. To env, any word with an = is an assignment.

@@ -1,6 +1,6 @@
 // Guesses at the runs that the finder couldn't follow, by README.md's three rules. A guess only
 // adds a note, so these accept more spellings of the program than Program.is_run_at does.
-import ./finder { Command, Destination, Finder, Target, has_run }
+import ./finder { Command, Destination, Finder, has_run }
 import ./line { SimpleCommand, Token, source_of }
 import ./prefix { is_assignment, position_after_headings }
 import ./program { Program }
@@ -9,14 +9,9 @@ import ./scanner { joined }
 import ./word { Word, expansion_mark }
 
 // The notes on the part of a command that wasn't followed.
-pub fn missed_runs(
-  command: SimpleCommand,
-  target: Target,
-  destination: Destination,
-  finder: Finder,
-) -> List<Note> {
+pub fn missed_runs(command: SimpleCommand, destination: Destination, finder: Finder) -> List<Note> {
   tokens = command.tokens
-  match target {
+  match destination {
     :program(_) => missed_in_substitutions(tokens, finder.program)
     :script(at, script) if has_run(script) or has_note(script) =>
       missed_around(tokens, at, script, finder.program)
@@ -183,7 +178,7 @@ fn missed_in_each(tokens: [Token], program: Program, may_run: fn(Token) -> Bool)
 
 fn has_note(commands: [Command]) -> Bool {
   commands.any(command => {
-    not command.notes.is_empty() or (command.target is :script(_, script) and has_note(script))
+    not command.notes.is_empty() or (command.destination is :script(_, script) and has_note(script))
   })
 }
 

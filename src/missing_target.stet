@@ -22,7 +22,7 @@ pub fn refuse_missing_target(commands: [Command], known: Catalog, stops_at_posit
   }
 
   for command in commands {
-    (:script(_, script) | :broken_script(script)) = command.target else continue
+    (:script(_, script) | :broken_script(script)) = command.destination else continue
 
     // A script that can't be read is left alone. Any other reason is the whole line's.
     refuse_missing_target(script, known, stops_at_positional) catch :unclosed(_)
@@ -33,7 +33,7 @@ pub fn refuse_missing_target(commands: [Command], known: Catalog, stops_at_posit
 
   // The reader refuses a placeholder that's among a run's options, or else an earlier problem.
   for command in commands {
-    :program(start) = command.target else continue
+    :program(start) = command.destination else continue
     arguments = command.tokens[start..]
     if arguments.any(token => token.content.unclear_placeholder() is not none) {
       _ = read_arguments(arguments, known, stops_at_positional)
