@@ -11,8 +11,8 @@ import ./missing_target { refuse_missing_target }
 import ./promises { is_in_doubt, must_refuse, spliced }
 import ./quoting { requote }
 import ./reading { read_arguments }
-import ./report { Note, Outcome, Refusal }
-import ./rewriter { Rewriter }
+import ./report { Outcome, Refusal }
+import ./rewriter { Notes, Rewriter }
 import ./writing { Form, write_items }
 
 pub type Pipeline { finder: Finder, stops_at_positional: Bool, history: History }
@@ -69,7 +69,7 @@ pub fn Pipeline.migrate_shell(self, text: Str, form: Form, from: Str, to: Str?) 
   claim every migrate_through(_, _, left) returned _ {
     match result {
       :ready(_) => left.is_empty()
-      :needs_review(_, all) => left.is_prefix_of(all)
+      :needs_review(_, given) => left.is_prefix_of(given)
       :unchanged(..) => true
     }
   }
@@ -104,18 +104,18 @@ pub fn Pipeline.migrate_shell(self, text: Str, form: Form, from: Str, to: Str?) 
     spliced(commands, write_items.calls, requote.calls, known, @stops_at_positional) == line.bytes
   }
 
-  var notes = List<Note>(), cautions = List<Note>()
+  var notes = Notes {}
   rewritten = {
     releases = @history.between(from, to else @history.latest_version())
     commands = @finder.commands_of(text)
     refuse_missing_target(commands, releases[0].catalog, @stops_at_positional)
     if not has_run(commands) { fail Refusal.program_not_found(@finder.program.title) }
     rewriter = Rewriter { releases, form, stops_at_positional: @stops_at_positional }
-    rewriter.rewrite_line(text, commands, edit notes, edit cautions).text
+    rewriter.rewrite_line(text, commands, edit notes).text
   } catch reason {
     return :unchanged(text, reason)
   }
 
-  notes.append(cautions)
-  if notes.is_empty() { :ready(rewritten) } else { :needs_review(rewritten, notes) }
+  all = notes.on_commands + notes.on_whole_line
+  if all.is_empty() { :ready(rewritten) } else { :needs_review(rewritten, all) }
 }

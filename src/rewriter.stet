@@ -23,15 +23,12 @@ import ./writing { Form, write_items }
 pub data Rewriter { releases: [Release], form: Form, stops_at_positional: Bool }
   where not releases.is_empty()
 
-// `text` is a line or a script, and has these `commands`. `cautions` are the notes on changing it
-// at all, which are given once however many scripts earn them.
-pub fn Rewriter.rewrite_line(
-  self,
-  text: Str,
-  commands: [Command],
-  edit notes: List<Note>,
-  edit cautions: List<Note>,
-) -> Draft {
+// A line's notes so far. Those on the whole line are about changing it at all. They're given last,
+// and once each however many scripts earn them.
+pub data Notes { on_commands: List<Note> = [], on_whole_line: List<Note> = [] }
+
+// `text` is a line or a script, and has these `commands`.
+pub fn Rewriter.rewrite_line(self, text: Str, commands: [Command], edit notes: Notes) -> Draft {
   claim if succeeds {
     every command in commands {
       not must_refuse(command, @releases[0].catalog, @stops_at_positional)
@@ -60,23 +57,23 @@ pub fn Rewriter.rewrite_line(
     write_items.calls.size == run_count(commands) and requote.calls.size == script_count(commands)
   }
 
-  claim (old notes).is_prefix_of(notes)
+  claim (old notes.on_commands).is_prefix_of(notes.on_commands)
   claim if succeeds {
     spliced(commands, write_items.calls, requote.calls, @releases[0].catalog, @stops_at_positional)
       == result.text.bytes
   }
 
   claim if succeeds {
-    every migrate_through(_, _, left) returned _ { left.is_prefix_of(notes) }
+    every migrate_through(_, _, left) returned _ { left.is_prefix_of(notes.on_commands) }
   }
 
-  claim if succeeds and notes.is_empty() {
+  claim if succeeds and notes.on_commands.is_empty() {
     every command in commands {
       not is_in_doubt(command, @releases[0].catalog, @stops_at_positional)
     }
   }
 
-  claim if succeeds and result.text != text and cautions.is_empty() {
+  claim if succeeds and result.text != text and notes.on_whole_line.is_empty() {
     (@stops_at_positional or not text.contains("POSIXLY_CORRECT"))
       and every command in commands { not expands_last_argument(command.tokens) }
   }
@@ -101,33 +98,38 @@ pub fn Rewriter.rewrite_line(
     match command.destination {
       :program(start) => {
         rewritten.keep(source_of(tokens[..start]))
-        rewritten.append(@rewrite_arguments(tokens[start..], command.ending, edit notes))
+        rewritten.append(
+          @rewrite_arguments(tokens[start..], command.ending, edit notes.on_commands)
+        )
       }
       :script(at, script) => {
         :word(word) = tokens[at].content else panic("a script isn't a word")
         rewritten.keep(source_of(tokens[..at]) + tokens[at].gap)
-        rewritten.append(requote(word, @rewrite_line(word.text, script, edit notes, edit cautions)))
+        rewritten.append(requote(word, @rewrite_line(word.text, script, edit notes)))
         rewritten.keep(source_of(tokens[at + 1..]))
       }
       else => rewritten.keep(source_of(tokens))
     }
 
-    notes.extend(command.notes)
+    notes.on_commands.extend(command.notes)
     rewritten.keep(command.ending)
   }
 
-  if rewritten.text != text { @add_cautions(text, commands, edit cautions) }
+  if rewritten.text != text { @note_whole_line(text, commands, edit notes.on_whole_line) }
   rewritten
 }
 
-fn Rewriter.add_cautions(self, text: Str, commands: [Command], edit cautions: List<Note>) {
+// The notes that a line or a script earns by having changed.
+fn Rewriter.note_whole_line(self, text: Str, commands: [Command], edit notes: List<Note>) {
   if commands.any(command => expands_last_argument(command.tokens)) {
-    cautions.push_unique(:last_argument)
+    notes.push_unique(:last_argument)
   }
 
+  // The shell joins continued lines, so the joined text is the one that counts. It has the name
+  // whenever the text as typed does, but the prover can't see that, so both are searched.
   variable = "POSIXLY_CORRECT"
   if not @stops_at_positional and (text.contains(variable) or joined(text).contains(variable)) {
-    cautions.push_unique(:posixly_correct)
+    notes.push_unique(:posixly_correct)
   }
 }
 
