@@ -9,9 +9,8 @@ import json
 
 import ./src/crontab { CronEntry }
 import ./src/definition
-import ./src/meaning { means_the_same }
 import ./src/pipeline { Pipeline }
-import ./src/reading { read_arguments }
+import ./src/promises { are_as_read }
 import ./src/report
 import ./src/writing { write_items }
 
@@ -63,12 +62,9 @@ pub fn Table.rewrite(
 
   // Each command is written with the settings that it was read with, and in the same order where
   // that matters.
-  claim before write_items(items, _, _) {
-    last read_arguments returned arguments and means_the_same(items, arguments.items)
-  }
+  claim before write_items(items, _, _) { are_as_read(items) }
 
-  name = version else @pipeline.latest_version()
-  @migrate(text, form, from: name, to: name, kind: kind)
+  @migrate(text, form, from: version else @pipeline.latest_version(), to: version, kind: kind)
 }
 
 // Brings a line that was written for `from` up to `to`, which is the latest version by default.
@@ -114,11 +110,9 @@ pub fn Table.migrate(
     line.starts_with(entry.head) and line.ends_with(entry.input + entry.newline)
   }
 
-  // `rewrite` relies on this.
+  // For the proof only: this carries the last claim of `rewrite` up from migrate_shell.
   claim before write_items(items, _, _) {
-    if from == (to else @pipeline.latest_version()) {
-      last read_arguments returned arguments and means_the_same(items, arguments.items)
-    }
+    if from == (to else @pipeline.latest_version()) { are_as_read(items) }
   }
 
   if kind == :shell { return @pipeline.migrate_shell(text, form, from, to) }

@@ -4,13 +4,10 @@ import ./catalog { Catalog }
 import ./definition { Definition, TableError }
 import ./finder { Finder, has_run }
 import ./history { History }
-import ./last_argument { expands_last_argument }
-import ./meaning { means_the_same }
 import ./migration { migrate_through }
 import ./missing_target { refuse_missing_target }
-import ./promises { is_in_doubt, must_refuse, spliced }
+import ./promises { Found, are_as_migrated, are_as_read, is_refused_for, passes_on, spliced }
 import ./quoting { requote }
-import ./reading { read_arguments }
 import ./report { Outcome, Refusal }
 import ./rewriter { Notes, Rewriter }
 import ./writing { Form, write_items }
@@ -27,81 +24,45 @@ pub fn Pipeline.new(given: Definition) -> Pipeline fails TableError {
 
 pub fn Pipeline.latest_version(self) -> Str { @history.latest_version() }
 
+// Its claims are the promises to users about a whole line, which README.md puts in words.
 pub fn Pipeline.migrate_shell(self, text: Str, form: Form, from: Str, to: Str?) -> Outcome {
+  spec target = to else @latest_version()
+  spec found = @found_in(text, from)
+
+  // If one run is refused, the whole line comes back as it was, with that reason.
   claim if result is :unchanged(same, _) { same == text }
+  claim every Catalog.resolve(_, _) failed reason { is_refused_for(reason, result) }
+  claim every Rewriter.rewrite_arguments failed reason { is_refused_for(reason, result) }
 
-  // A bad name, a synopsis or an unclear placeholder in any of the program's commands, even in a
-  // script, leaves the line unchanged. A bad name is the reason given.
-  claim if @history.catalog_of(from) is some(known) and @finder.commands_of(text) returns commands {
-    if any command in commands { must_refuse(command, known, @stops_at_positional) } {
-      result is :unchanged(..)
-    }
-  }
+  // A bad name, a synopsis or an unclear placeholder in any run, even in a script, is refused.
+  claim if found is some(line) and line.must_be_refused() { result is :unchanged(..) }
 
-  claim every Catalog.resolve(_, _) failed reason {
-    result is :unchanged(_, given) and given == reason
-  }
-
-  // So does any other refusal of one of those commands.
-  claim every Rewriter.rewrite_arguments failed reason {
-    result is :unchanged(_, given) and given == reason
-  }
-
-  // A command goes through just the releases that were asked for. Only tidying comes before and
-  // after.
+  // A run goes through just the releases that were asked for. Only tidying comes before and after.
   claim before migrate_through(items, releases, _) {
-    last read_arguments returned arguments
-      and means_the_same(items, arguments.items)
-      and identical(releases, @history.between(from, to else @history.latest_version())[1..])
+    are_as_read(items) and identical(releases, @history.between(from, target)[1..])
   }
 
   claim before write_items(items, _, _) {
-    last migrate_through(migrated, _, _) returned _ and means_the_same(items, migrated)
+    are_as_migrated(items) and if from == target { are_as_read(items) }
   }
 
-  claim before write_items(items, _, _) {
-    if from == (to else @history.latest_version()) {
-      last read_arguments returned arguments and means_the_same(items, arguments.items)
-    }
-  }
-
-  // No note of a migration is dropped.
-  claim every migrate_through(_, _, left) returned _ {
-    match result {
-      :ready(_) => left.is_empty()
-      :needs_review(_, given) => left.is_prefix_of(given)
-      :unchanged(..) => true
-    }
-  }
-
-  // A line isn't ready if one of the program's placeholders may be redirections, or if a command
-  // has a note of its own.
-  claim if result is :ready(_)
-      and @history.catalog_of(from) is some(known)
-      and @finder.commands_of(text) returns commands {
-    every command in commands { not is_in_doubt(command, known, @stops_at_positional) }
-  }
-
-  // Nor is it ready if it has changed, and expands $_.
-  claim if result is :ready(line)
-      and line != text
-      and @history.catalog_of(from) is some(known)
-      and @finder.commands_of(text) returns commands {
-    every command in commands { not expands_last_argument(command.tokens) }
+  // No note of a migration is dropped, and a line is only ready if nothing in it needs one.
+  claim every migrate_through(_, _, left) returned _ { passes_on(left, result) }
+  claim if found is some(line) and result is :ready(written) {
+    line.may_be_ready(is_changed: written != text)
   }
 
   // Under POSIXLY_CORRECT, getopt stops at a positional argument. So a line that may set it is only
   // ready as it was, unless the table says that the program always stops there.
-  claim if result is :ready(line) and text.contains("POSIXLY_CORRECT") {
-    line == text or @stops_at_positional
+  claim if result is :ready(written) and text.contains("POSIXLY_CORRECT") {
+    written == text or @stops_at_positional
   }
 
   // A rewrite replaces only the arguments between the program's name and the end of its options,
   // and the words that hold scripts. rewrite_line claims the same of each script.
-  claim if result is :ready(line) | :needs_review(line, _)
-      and @history.catalog_of(from) is some(known)
-      and @finder.commands_of(text) returns commands {
-    spliced(commands, write_items.calls, requote.calls, known, @stops_at_positional) == line.bytes
+  claim if found is some(line) and result is :ready(written) | :needs_review(written, _) {
+    spliced(line.commands, write_items.calls, requote.calls, line.known, line.stops)
+      == written.bytes
   }
 
   var notes = Notes {}
@@ -118,4 +79,14 @@ pub fn Pipeline.migrate_shell(self, text: Str, form: Form, from: Str, to: Str?) 
 
   all = notes.on_commands + notes.on_whole_line
   if all.is_empty() { :ready(rewritten) } else { :needs_review(rewritten, all) }
+}
+
+// It's none if the table has no such version, or if the text can't be read.
+spec fn Pipeline.found_in(self, text: Str, version: Str) -> Found? {
+  known = try @history.catalog_of(version)
+  if @finder.commands_of(text) returns commands {
+    Found { commands, known, stops: @stops_at_positional }
+  } else {
+    none
+  }
 }

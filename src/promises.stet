@@ -2,12 +2,58 @@
 // code with the rewriter that it checks, except gap_before_ending, which has a claim of its own.
 import ./catalog { Catalog }
 import ./finder { Command }
+import ./item { Item }
+import ./last_argument { expands_last_argument }
 import ./line { typed }
+import ./meaning { means_the_same }
+import ./migration { migrate_through }
 import ./quoting { requote }
+import ./reading { read_arguments }
+import ./report { Note, Outcome, Refusal }
 import ./rewriter { gap_before_ending }
 import ./syntax { arguments_in, may_redirect, synopsis_in, tail_of, unclear_placeholder_in }
 import ./writing { write_items }
 
+// A line's commands, with the options that it was written for. `stops` says that a positional
+// argument ends those.
+pub spec data Found { commands: [Command], known: Catalog, stops: Bool }
+
+pub spec fn Found.must_be_refused(self) -> Bool {
+  any command in @commands { must_refuse(command, @known, @stops) }
+}
+
+// A line isn't ready if a command needs a note, or if the line has changed and expands $_.
+pub spec fn Found.may_be_ready(self, is_changed: Bool) -> Bool {
+  (every command in @commands { not needs_note(command, @known, @stops) })
+    and if is_changed {
+      every command in @commands { not expands_last_argument(command.tokens) }
+    }
+}
+
+pub spec fn is_refused_for(reason: Refusal, outcome: Outcome) -> Bool {
+  outcome is :unchanged(_, given) and given == reason
+}
+
+// Whether the outcome begins with these notes, unless it's a refusal.
+pub spec fn passes_on(notes: [Note], outcome: Outcome) -> Bool {
+  match outcome {
+    :ready(_) => notes.is_empty()
+    :needs_review(_, given) => notes.is_prefix_of(given)
+    :unchanged(..) => true
+  }
+}
+
+// Whether the items mean what the arguments of the latest run did when they were read.
+pub spec fn are_as_read(items: [Item]) -> Bool {
+  last read_arguments returned arguments and means_the_same(items, arguments.items)
+}
+
+// Whether they mean what the latest migration left.
+pub spec fn are_as_migrated(items: [Item]) -> Bool {
+  last migrate_through(migrated, _, _) returned _ and means_the_same(items, migrated)
+}
+
+// Whether a run has a bad name, a synopsis or an unclear placeholder, even in a script.
 pub spec fn must_refuse(command: Command, known: Catalog, stops: Bool) -> Bool {
   opaque
 
@@ -22,12 +68,14 @@ pub spec fn must_refuse(command: Command, known: Catalog, stops: Bool) -> Bool {
   }
 }
 
-pub spec fn is_in_doubt(command: Command, known: Catalog, stops: Bool) -> Bool {
+// Whether the command has a note of its own, or a placeholder that may be redirections, even in a
+// script.
+pub spec fn needs_note(command: Command, known: Catalog, stops: Bool) -> Bool {
   opaque
 
   not command.notes.is_empty() or match command.destination {
     :program(start) => may_redirect(command.tokens[start..], known, stops)
-    :script(_, script) => any inner in script { is_in_doubt(inner, known, stops) }
+    :script(_, script) => any inner in script { needs_note(inner, known, stops) }
     else => false
   }
 }

@@ -1,4 +1,7 @@
 // Rewrites the runs that have been found in a line, and puts the line back together.
+//
+// The promises to users are on Pipeline.migrate_shell. The claims here are for their proof, which
+// has to be carried up through each run and script.
 import ./catalog { Catalog }
 import ./draft { Draft }
 import ./finder { Command }
@@ -8,7 +11,10 @@ import ./last_argument { expands_last_argument }
 import ./line { Token, source_of, typed }
 import ./meaning { means_the_same }
 import ./migration { migrate_through }
-import ./promises { is_in_doubt, must_refuse, run_count, script_count, spliced, with_tail }
+import ./promises {
+  are_as_migrated, are_as_read, must_refuse, needs_note, run_count, script_count, spliced,
+  with_tail,
+}
 import ./quoting { requote }
 import ./reading { read_arguments }
 import ./report { Note }
@@ -38,19 +44,12 @@ pub fn Rewriter.rewrite_line(self, text: Str, commands: [Command], edit notes: N
   claim every Catalog.resolve(_, _) failed reason { fails given and given == reason }
   claim every Rewriter.rewrite_arguments failed reason { fails given and given == reason }
   claim before migrate_through(items, given, _) {
-    last read_arguments returned arguments
-      and means_the_same(items, arguments.items)
-      and identical(given, @releases[1..])
+    are_as_read(items) and identical(given, @releases[1..])
   }
 
+  claim before write_items(items, _, _) { are_as_migrated(items) }
   claim before write_items(items, _, _) {
-    last migrate_through(migrated, _, _) returned _ and means_the_same(items, migrated)
-  }
-
-  claim before write_items(items, _, _) {
-    if @releases.size == 1 {
-      last read_arguments returned arguments and means_the_same(items, arguments.items)
-    }
+    if @releases.size == 1 { are_as_read(items) }
   }
 
   claim if succeeds {
@@ -69,7 +68,7 @@ pub fn Rewriter.rewrite_line(self, text: Str, commands: [Command], edit notes: N
 
   claim if succeeds and notes.on_commands.is_empty() {
     every command in commands {
-      not is_in_doubt(command, @releases[0].catalog, @stops_at_positional)
+      not needs_note(command, @releases[0].catalog, @stops_at_positional)
     }
   }
 
