@@ -215,8 +215,8 @@ fn Scanner.skip_through(edit self, nest: Nest) {
 }
 
 // Moves past one character of the innermost nest, or else past one opening, escape, <<< or text in
-// single quotes.
-pub fn Scanner.step_inside(edit self, innermost: Nest, edit nesting: Nesting) {
+// single quotes. This and take_char are inline since they run for each character.
+pub inline fn Scanner.step_inside(edit self, innermost: Nest, edit nesting: Nesting) {
   if @skip(line_continuation) or (innermost == :commands and @skip("<<<")) { return }
   if innermost is :commands | :arithmetic {
     refuse_unbalanced_syntax(@rest, innermost, nesting.is_at_word_start)
@@ -316,6 +316,6 @@ fn Scanner.skip(edit self, prefix: Str) -> Bool {
   true
 }
 
-fn Scanner.take_char(edit self, inside: Str) -> Char {
+inline fn Scanner.take_char(edit self, inside: Str) -> Char {
   @rest.next_char() else fail Refusal.unclosed(inside)
 }
