@@ -1,8 +1,10 @@
 # reopt
 
-A Stet package that rewrites stored command lines into long, short or canonical form, and migrates them when a program's options are renamed, split or retired. You give it a table of the program's options. It runs nothing and expands nothing.
+reopt is a Stet package for command lines that have been saved in jobs, crontabs and documentation, and that outlive the options they were written for. You give it a table of a program's options and of how they changed between versions. It rewrites a line into long, short or canonical form, and migrates it when options are renamed, split or retired. It runs nothing and expands nothing.
 
-Add it to your project with `stet add PATH/TO/THIS/FOLDER tools/reopt`, and then:
+## Migrating a line
+
+Add the package to your project with `stet add PATH/TO/THIS/FOLDER tools/reopt`. Then put this in src/main.stet, and run it with `stet run`. Its table says that version 2 of `backup` renamed `--output` to `--archive`.
 
 ```stet
 import tools/reopt
@@ -34,7 +36,43 @@ fn main() {
 }
 ```
 
-That prints `backup --verbose --archive='my files.tar' /srv -- -v`. [demo/](demo/main.stet) has a longer example, with a split and a retirement.
+That prints `backup --verbose --archive='my files.tar' /srv -- -v`. The bundle `-vo` is unpacked, `--out` is completed and renamed, and `old.tar` is dropped because the later value overrides it. The quotes stay, and so does everything after the `--`.
+
+A call has one of three outcomes:
+- `:ready` gives you the new line.
+- `:needs_review` gives you the new line with notes for a person, as when a retired option was removed.
+- `:unchanged` gives you your own line back with the reason, as when an option is unknown.
+
+[demo/](demo/main.stet) has a longer example, with a split and a retirement.
+
+## What's proved, and what's only tested
+
+The proofs start once the table has been built, and a line's words and its runs of the program have been found. From there, these hold for every call that returns:
+- A refused line comes back exactly as you passed it. An unknown option or an ambiguous abbreviation among a run's options refuses the whole line.
+- Only the program's arguments before the end of its options are replaced, along with any word that holds a script. The rest of the shell text is copied byte for byte, though a `&` may get a space before it. A crontab entry keeps its schedule, its user's name and its input.
+- Between reading a run's arguments and writing them, a change of form keeps the same settings in force. It keeps the positional arguments and order-sensitive options in their order.
+- A migration applies the splits and retirements of just the versions that you asked for, in order. It keeps the positional arguments in their order, and each use of a retired option that's in force is removed with a note.
+
+The jobs on either side of those are only tested:
+- Building the table is only tested, and that includes renaming options and choosing a split's parts.
+- Reading shell text and crontab schedules is only tested, and so is finding runs behind wrappers and in scripts.
+- Reading an option's value, and writing options back with the right names and quotes, are only tested.
+- It's only tested that a good line is accepted, and that a run which can't be rewritten gets a note.
+
+The tests compare random tables with plain models, and run random lines in bash and dash before and after a migration. [The proofs and tests in detail](#the-proofs-and-tests-in-detail) says exactly where each proof stops.
+
+## Limits
+
+These are the main cases in which a line can be ready and still be wrong:
+- A wrapper that hands its words to another shell, such as `ssh`, isn't safe to list in the table. That shell reads them again, so a quoted `'&&'` ends the command there, while reopt takes what follows for the program's arguments.
+- Crontab entries and `sh -c` scripts are read as bash reads them, like any other line. So the words after `&>` mean something else under sh, where they aren't the program's arguments. Bash and sh also differ on `10>` and `$'…'`.
+- A quoted expansion counts as a wrapper's operand even if it holds an option. So `flock "$OPTS" ./backup backup -o a` is misread, and its lock file is taken for the program.
+- A program that the table names with a path or an interpreter is found only by that spelling. If it's `/usr/bin/backup`, then `backup -o a` isn't a run of it.
+- Options that come by a pipe or an alias aren't seen, as in `echo -o b | xargs backup`. Nor is a run among the program's own arguments, or one whose subcommand is an expansion.
+- Splitting a counted option into a `last_wins` one loses the count, so `-vvv` may become a single `--debug`.
+- An overridden `${A:?}` is dropped with its check, so `backup -o "${A:?}" -o b` no longer stops when `A` is unset.
+
+The rest of this page is for reference. It gives each rule with any smaller limits of its own, and [NOTES.md](NOTES.md) has the finest points.
 
 ## Calls
 
@@ -44,7 +82,7 @@ That prints `backup --verbose --archive='my files.tar' /srv -- -v`. [demo/](demo
 | `options.rewrite(line, form, version, kind)` | Changes a line's form. `version` is the one that it was written for, and is the latest if you leave it out. |
 | `options.migrate(line, form, from, to, kind)` | Also applies the changes after version `from`, up to `to` or the latest. |
 
-For the last two, `kind` says whether the line is shell text, which is the default, or a [crontab entry](#crontab-entries). They return `:ready(line)`, `:needs_review(line, notes)` or `:unchanged(line, reason)`. An unchanged line is still in its old version. Notes and reasons are cases that you can match or print, and [src/report.stet](src/report.stet) lists them.
+In the last two, `kind` says whether the line is shell text, which is the default, or a [crontab entry](#crontab-entries). An unchanged line is still in its old version. Notes and reasons are cases that you can match or print, and [src/report.stet](src/report.stet) lists them.
 
 Every form unpacks bundles, completes abbreviations and drops overridden settings. For `backup /srv -o a --out b -vv`:
 
@@ -148,7 +186,7 @@ The command that cron runs is rewritten as shell text, with its wrappers, script
 
 ## What a line can hold
 
-A line, or an entry's command, is text for a POSIX shell or bash, and options are read as GNU `getopt_long` reads them. Each command on it that begins with the program, or reaches it through wrappers and scripts, is rewritten. Other commands, variable assignments, redirections and comments are kept. An argument such as `$FLAGS` can't be seen into, so nothing is moved across it, and the line needs review. Values also stay where they are if expanding one may change another, as in `-t "${D:=a}" -o "$D"`. [NOTES.md](NOTES.md) has the finer rules.
+A line, or an entry's command, is text for a POSIX shell or bash, and options are read as GNU `getopt_long` reads them. Each command on it that begins with the program, or reaches it through wrappers and scripts, is rewritten. Other commands, variable assignments, redirections and comments are kept. An argument such as `$FLAGS` can't be seen into, so nothing is moved across it, and the line needs review. Values also stay where they are if expanding one may change another, as in `-t "${D:=a}" -o "$D"`.
 
 The text can't always settle what was meant, so these rules are simple, and each has a limit.
 
@@ -180,7 +218,7 @@ In a script that's followed, each command is checked by itself, as on any line. 
 
 So real redirections such as `<in.1 -v> out` are refused too. **The rest are taken for redirections,** with no note. That includes `<file 1>`, `<_name>` and `<a b|c>`, so such a placeholder may be garbled, and an option after it may be left in the old version.
 
-## What's proved, and what's tested
+## The proofs and tests in detail
 
 The proofs start once the table has been built, and a line's words, runs and scripts have been found. They cover runs behind wrappers and in scripts too, and they're about calls that return.
 
@@ -221,16 +259,26 @@ The next two lists are about what happens to a run's arguments after they're rea
 Every call also checks that cron will end the new command just where the job's input begins, and panics if it wouldn't.
 
 **Only tested:**
-- Telling a schedule from other text, finding where it and the user's name end, and writing the new command back with its `%`s escaped. Random entries are compared with a plain model of cron, and none is run by a real one.
-- Reading shell text: where a word ends, what it is without its quotes, and whether it may expand, be several words, affect another word or open a synopsis. The same goes for telling placeholders from redirections and seeing what follows one, which commands run the program, and which expansions are barriers.
-- Following wrappers and shells: where their own words end, which of those may be several words, and which word is a script.
-- Putting a script back in its word. So it's only tested that the word stands for the rewritten script, that it keeps its quotes and its other escapes, and that it stays as typed if it needs no change.
-- Finding an option's value, and writing an option with its name, value and quotes. So it's only tested that the new line reads back as the arguments that were written.
-- Building the table, which includes checking its wrappers, adding and renaming options, and turning changes into splits and retirements.
-- Which parts and literal values a split gives, and that a value such as `~/a` or `"$RANDOM"` may differ from one that's typed the same.
-- The notes on an option that a migration overrides or brings back from beyond a barrier.
-- That a good line is accepted, that overridden options are gone from it and that canonical form is sorted. The notes on expansions and on missed runs are only tested too, as is the word that the note on a placeholder names.
+- Telling a schedule from other text is only tested, as are finding where it and the user's name end, and writing the new command back with its `%`s escaped. Random entries are compared with a plain model of cron, and none is run by a real one.
+- Reading shell text is only tested. That covers where a word ends, what it is without its quotes, and whether it may expand, be several words, affect another word or open a synopsis. The same goes for telling placeholders from redirections and seeing what follows one, which commands run the program, and which expansions are barriers.
+- Following wrappers and shells is only tested. That covers where their own words end, which of those may be several words, and which word is a script.
+- Putting a script back in its word is only tested. That covers whether the word stands for the rewritten script, keeps its quotes and its other escapes, and stays as typed if it needs no change.
+- Finding an option's value is only tested, as is writing an option with its name, value and quotes. So it isn't proved that the new line reads back as the arguments that were written.
+- Building the table is only tested. That includes checking its wrappers, adding and renaming options, and turning changes into splits and retirements.
+- It's only tested which parts and literal values a split gives, and that a value such as `~/a` or `"$RANDOM"` may differ from one that's typed the same.
+- The notes on an option that a migration overrides or brings back from beyond a barrier are only tested.
+- It's only tested that a good line is accepted, that overridden options are gone from it and that canonical form is sorted. The notes on expansions and on missed runs are only tested too, as is the word that the note on a placeholder names.
 
 Besides examples, random tables with random versions are compared with a plain model of rewriting and migration. Random lines are run before and after both, in bash and dash with `getopt`. That test lets a line differ if it's marked for review because a value may be empty, or may hold an option that wasn't migrated. Whole lines, with assignments, tests, nested substitutions, indirect runs and line continuations, are run in both shells too, to see that each command gets the same arguments. So are redirections that look like placeholders, to see that a ready line reads and writes what it did. Some 2,000 lines with a `$_` or something like one are run in bash, to see that just those that it expands get the note. Random runs are put behind real wrappers and in nested scripts with five kinds of quoting, to see that they get what they would if they'd been migrated alone. That leaves out `sudo` and `time`, which only have examples. One script rewrites lines of 200,000 arguments by a table of 1,000 options and 100 versions.
 
 Indexes and a few internal assumptions are checked at run time, so a bug there would panic.
+
+## Finding your way in the code
+
+[reopt.stet](reopt.stet) has the public calls. [src/pipeline.stet](src/pipeline.stet) takes a line through these stages, and its claims are the promises about a whole line:
+1. `line`, `word`, `scanner` and `placeholder` split the text into commands and words.
+2. `finder` follows each command through wrappers and scripts, and `missed_runs` guesses at the runs that it couldn't reach.
+3. `missing_target` refuses a redirection that has no target.
+4. `rewriter` takes each run through `reading`, `tidying`, `migration` and `writing`, and puts the line back together.
+
+The spec functions in `promises`, `syntax` and `meaning`, and the models in tests/, say the same things as that code in another way. They check it only while they stay apart from it. The scripts in test/ run the package at full size and against real shells, and test/support/ has the helpers that they share with the other tests.

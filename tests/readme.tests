@@ -1,4 +1,4 @@
-// The table in README.md, which several test files share.
+// The table in README.md, which several test files share, and that page's example and limits.
 import json
 import reopt { Definition, Form, Kind, Outcome, Table }
 
@@ -31,4 +31,24 @@ test "README.md's example is migrated as it shows" {
 
 test "as README.md warns, an overridden value is dropped with its check" {
   expect migrated(`backup -o "${A:?}" -o b`) == :ready("backup --archive=b")
+}
+
+test "and a listed ssh, or a quoted option of flock, is misread" {
+  with_ssh = readme_table_with(`{"program": "ssh", "operands": 1}`)
+  expect with_ssh.migrate("ssh h backup -o a '&&' grep -o b log", :long, from: "1")
+    == :ready("ssh h backup '&&' grep --archive=b log")
+  expect migrated(`flock "$OPTS" ./backup backup -o a`, :canonical)
+    == :ready(`flock "$OPTS" ./backup --archive=a backup`)
+}
+
+test "and a run isn't seen by another spelling, among arguments or with a hidden subcommand" {
+  (program, rest) = each(
+    ("/usr/bin/backup", "; backup -o b"),
+    ("python manage.py dump", "; python /srv/manage.py dump -o b"),
+    ("backup", " -- backup -o b"),
+    ("git commit", `; git "$SUB" -o b`),
+  )
+
+  expect readme_table(program).migrate("{program} -o a{rest}", :long, from: "1")
+    == :ready("{program} --archive=a{rest}")
 }
